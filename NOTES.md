@@ -1,0 +1,17 @@
+# Notes
+
+## Open questions
+SPEC.md is silent on these, so each has the answer that seemed safest.
+
+1. **May anything carry over from one day to the next?** For now, no. A plan starts with all equipment off, and it's a clash to leave something on or to run past midnight. A day has at most one approved plan. Otherwise two plans could each pass their checks and still clash with each other. This rules out a heater that stays on overnight.
+2. **What is a conflicting use of equipment?** For now, two commands that keep it busy in the same second, even from one routine, or a command that finds it in the wrong state: on when it's on, or off or in use when it's off. A routine may use or switch off what another switched on.
+3. **What does a caller do when the routine that it's waiting for is canceled?** For now, it and the rest of the plan keep their planned times. If the probe resumes the caller at once, or cancels it too, the abort report needs to change.
+4. **How many routines at once are too many?** More than 8, until the flight director sets another limit.
+
+## Rules that must always hold
+1. Every command's time is the exact sum of the offsets and waits that lead to it, and no command is lost or made up.
+2. A routine can never start itself, directly or through others.
+3. A plan with a clash can't be approved.
+4. An approved plan never changes. It keeps the calls, the routine versions and the limit that the flight director saw it checked with.
+5. The flight director is shown every moment at which canceling a branch would leave equipment on.
+6. Only its own team changes a routine, only a planner changes a plan, and only a flight director approves one.
