@@ -1,0 +1,20 @@
+// Short ways to write routines in tests.
+import format
+import ./names { Name }
+import ./steps { Action, BusySeconds, Library, Routine, Seconds, Step, Switch, Target, Use, Wait }
+
+fn step(after: Seconds, take action: Action) -> Step { Step { after, action: format.Flat(action) } }
+
+pub fn on(after: Seconds, equipment: Name) -> Step { step(after, :on(Switch { equipment })) }
+pub fn off(after: Seconds, equipment: Name) -> Step { step(after, :off(Switch { equipment })) }
+pub fn pause(after: Seconds, seconds: Seconds) -> Step { step(after, :wait(Wait { seconds })) }
+pub fn call(after: Seconds, routine: Name) -> Step { step(after, :call(Target { routine })) }
+pub fn start(after: Seconds, routine: Name) -> Step { step(after, :start(Target { routine })) }
+
+pub fn use(after: Seconds, equipment: Name, seconds: BusySeconds) -> Step {
+  step(after, :use(Use { equipment, command: "work", seconds }))
+}
+
+pub fn library_of(routines: [(Name, List<Step>)]) -> Library {
+  Map.of(routines, ((name, list)) => (copy name, Routine { version: 1, steps: list }))
+}
