@@ -2,6 +2,7 @@
 import format
 import ./names { Name }
 import ./steps { Action, BusySeconds, Library, Routine, Seconds, Step, Switch, Target, Use, Wait }
+import ./timeline { Call, Timeline }
 
 fn step(after: Seconds, take action: Action) -> Step { Step { after, action: format.Flat(action) } }
 
@@ -17,4 +18,10 @@ pub fn use(after: Seconds, equipment: Name, seconds: BusySeconds) -> Step {
 
 pub fn library_of(routines: [(Name, List<Step>)]) -> Library {
   Map.of(routines, ((name, list)) => (copy name, Routine { version: 1, steps: list }))
+}
+
+// Unfolds a plan that calls each of these routines at the start of the day.
+pub fn side_by_side(routines: [List<Step>]) -> Timeline {
+  library = library_of(List.filled_by(routines.size, i => (Name("r{i}"), copy routines[i])))
+  timeline.unfold(library, library.keys().map(routine => Call { at: 0, routine }))
 }

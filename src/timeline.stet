@@ -42,6 +42,8 @@ pub Command is Json {
   name as "command"
 }
 
+pub fn Command.end(self) -> Int { @at + @seconds }
+
 pub type Timeline { pub readonly runs: List<Run> = [], pub readonly commands: List<Command> = [] }
   claim is_in_order(@commands)
 
