@@ -3,7 +3,7 @@ import format
 import json { Json }
 import ./names { Name }
 import ./steps { seconds_in_day }
-import ./timeline { Command, Run, Timeline, is_in_order }
+import ./timeline { Command, Run, Timeline }
 
 pub data Clash is Json { at: Int, reason: format.Flat<Reason> }
 
@@ -13,24 +13,34 @@ pub type Reason =
   | already_off(Single)
   | used_while_off(Single)
   | left_on(Single)  // Nothing switches it off again.
+  | too_many_routines(Crowd)
+  | past_midnight(Overrun)
 
 pub Reason is Json { tag = :member("kind") }
 
 pub data Pair { command: Command, earlier: Command }
 pub data Single { command: Command }
+pub data Crowd { running: Int }
+pub data Overrun { run: Int, routine: Name }
 
 fn clash(at: Int, take reason: Reason) -> Clash { Clash { at, reason: format.Flat(reason) } }
 
 // Returns the clashes in order of time.
-pub fn find_clashes(unfolded: Timeline) -> List<Clash> {
-  claim result.is_empty() == is_clear(unfolded)
+pub fn find_clashes(unfolded: Timeline, max_running: Size) -> List<Clash> {
+  claim result.is_empty() == is_clear(unfolded, max_running)
 
-  found = overlaps(unfolded.commands) + wrong_states(unfolded.commands)
+  found = overlaps(unfolded.commands)
+    + wrong_states(unfolded.commands)
+    + crowds(unfolded.runs, max_running)
+    + overruns(unfolded.runs)
   found.sorted_by(each => each.at)
 }
 
-pub spec fn is_clear(unfolded: Timeline) -> Bool {
-  takes_turns(unfolded.commands) and is_switched_properly(unfolded.commands)
+pub spec fn is_clear(unfolded: Timeline, max_running: Int) -> Bool {
+  takes_turns(unfolded.commands)
+    and is_switched_properly(unfolded.commands)
+    and is_never_crowded(unfolded.runs, max_running)
+    and every run in unfolded.runs { run.end < seconds_in_day }
 }
 
 // ## One command at a time
@@ -51,12 +61,13 @@ spec fn is_busy_with(command: Command, equipment: Name, second: Int) -> Bool {
 
 pub proof fn no_equipment_has_two_jobs(
   unfolded: Timeline,
+  max_running: Int,
   equipment: Name,
   second: Int,
   a: Int,
   b: Int,
 ) {
-  require is_clear(unfolded)
+  require is_clear(unfolded, max_running)
   require 0 <= a < unfolded.commands.size and 0 <= b < unfolded.commands.size and a != b
   claim not (is_busy_with(unfolded.commands[a], equipment, second)
     and is_busy_with(unfolded.commands[b], equipment, second))
@@ -135,4 +146,100 @@ fn wrong_states(commands: [Command]) -> List<Clash> {
   }
 
   found + powered.values().map(command => clash(command.at, :left_on(Single { command })))
+}
+
+// ## Routines at once
+
+// A routine that takes no time still counts for the second that it's in.
+spec fn running_at(runs: [Run], second: Int) -> Int {
+  runs.count(run => run.start == second or run.start < second < run.end)
+}
+
+spec fn is_never_crowded(runs: [Run], max_running: Int) -> Bool {
+  every second: Int { running_at(runs, second) <= max_running }
+}
+
+// The count only rises when a routine starts, so those are the seconds that are reported.
+fn crowds(runs: [Run], max_running: Size) -> List<Clash> {
+  claim result.is_empty() == is_never_crowded(runs, max_running)
+
+  starts = runs.map(run => run.start).sorted()
+  ends = runs.map(run => max(run.end, run.start + 1)).sorted()
+  var found = List<Clash>()
+  for position, second in starts {
+    invariant found.is_empty()
+      == every i in 0..position { running_at(runs, starts[i]) <= max_running }
+
+    if position > 0 and starts[position - 1] == second { continue }
+    running = count_up_to(starts, second) - count_up_to(ends, second)
+    proof started_less_ended(runs, second)
+    prove running == running_at(runs, second)
+    if running > max_running {
+      found.push(clash(second, :too_many_routines(Crowd { running })))
+    }
+  }
+
+  prove if found.is_empty() {
+    every run in runs { running_at(runs, run.start) <= max_running }
+  }
+
+  prove every second: Int {
+    if found.is_empty() { running_at(runs, second) <= max_running }
+  } by {
+    peaks_at_a_start(runs, max_running, second)
+  }
+
+  found
+}
+
+fn count_up_to(times: [Int], second: Int) -> Int {
+  proved require times.is_sorted()
+  claim result == times.count(time => time <= second)
+
+  times.partition_point(time => time <= second)
+}
+
+proof fn started_less_ended(runs: [Run], second: Int) {
+  claim running_at(runs, second)
+    == runs.count(run => run.start <= second)
+      - runs.count(run => max(run.end, run.start + 1) <= second)
+}
+
+// Everything that's running in a second was running when the last of them started.
+proof fn peaks_at_a_start(runs: [Run], max_running: Size, second: Int) {
+  claim if (every run in runs { running_at(runs, run.start) <= max_running }) {
+    running_at(runs, second) <= max_running
+  }
+
+  if latest_start(runs, second) is some(latest) {
+    prove running_at(runs, second) <= running_at(runs, latest)
+  }
+}
+
+spec fn latest_start(runs: [Run], second: Int) -> Int? {
+  claim if result is some(latest) {
+    latest <= second and any run in runs { run.start == latest }
+  }
+
+  claim every run in runs {
+    if run.start <= second { result is some(latest) and run.start <= latest }
+  }
+
+  last = try runs.last()
+  earlier = latest_start(runs[..runs.size - 1], second)
+  if last.start > second { earlier } else { max(last.start, earlier else last.start) }
+}
+
+// ## Within the day
+
+// The next day's plan is checked by itself, so nothing of this one may still be running then.
+fn overruns(runs: [Run]) -> List<Clash> {
+  claim result.is_empty() == every run in runs { run.end < seconds_in_day }
+
+  runs
+    .filter(run => run.end >= seconds_in_day)
+    .map(run => clash(seconds_in_day, :past_midnight(Overrun {
+      run: run.id,
+      routine: run.routine,
+    })))
 }

@@ -1,5 +1,6 @@
-import ./samples { off, on, side_by_side, use }
+import ./samples { call, library_of, off, on, pause, side_by_side, start, use }
 import ./steps { Step }
+import ./timeline { Call }
 
 fn describe(found: Clash) -> Text {
   what = match found.reason.value {
@@ -8,13 +9,15 @@ fn describe(found: Clash) -> Text {
     :already_off(_) => "already off"
     :used_while_off(_) => "used while off"
     :left_on(_) => "left on"
+    :too_many_routines(crowd) => "{crowd.running} running"
+    :past_midnight(overrun) => "{overrun.routine} overruns"
   }
 
   "{found.at} {what}"
 }
 
 fn clashes_of(routines: [List<Step>]) -> List<Text> {
-  find_clashes(side_by_side(routines)).map(found => describe(found))
+  find_clashes(side_by_side(routines), 8).map(found => describe(found))
 }
 
 fn session(after: steps.Seconds, equipment: Name) -> List<Step> {
@@ -48,4 +51,28 @@ test "a routine that switches equipment under another clashes with it" {
 test "equipment has to be off when the plan ends" {
   expect clashes_of([[on(7, "heater")]]) == ["7 left on"]
   expect clashes_of([[on(7, "heater")], [off(900, "heater")]]) == []
+}
+
+// The plan calls a routine of these steps, which may start one that takes 10 seconds.
+fn crowds_of(list: List<Step>, max_running: Size) -> List<Text> {
+  library = library_of([("top", list), ("ten", [pause(0, 10)]), ("instant", [])])
+  find_clashes(timeline.unfold(library, [Call { at: 0, routine: "top" }]), max_running)
+    .map(found => describe(found))
+}
+
+test "a routine that's waiting counts as running, and one that has just ended doesn't" {
+  expect crowds_of([call(5, "ten"), call(0, "ten")], 2) == []
+  expect crowds_of([call(5, "ten"), call(0, "ten")], 1) == ["5 2 running", "15 2 running"]
+  expect crowds_of([start(0, "ten"), call(9, "ten")], 2) == ["9 3 running"]
+  expect crowds_of([start(0, "ten"), call(10, "ten")], 2) == []
+}
+
+test "a routine that takes no time counts for its second" {
+  expect crowds_of([start(3, "instant"), start(0, "instant")], 2) == []
+  expect crowds_of([start(3, "instant"), start(0, "instant")], 1) == ["3 2 running"]
+}
+
+test "every routine has to end before midnight" {
+  expect clashes_of([[on(0, "heater"), off(86_399, "heater")]]) == []
+  expect clashes_of([[on(0, "heater"), off(86_400, "heater")]]) == ["86400 r0 overruns"]
 }
