@@ -12,8 +12,8 @@ pub type TooLarge = too_many_steps | too_deep
 pub type SecondOfDay = Int where 0 <= it < seconds_in_day
 pub data Call is Json { at: SecondOfDay, routine: Name }
 
-// One running of a routine. Its branch is itself and all that it starts, however indirectly, which
-// are the runs from `id` to `last_in_branch`.
+// One running of a routine. Its branch is itself and all that it starts, directly or through
+// others.
 pub data Run is Json {
   id: Int,  // Its position in the timeline's runs.
   routine: Name,
@@ -22,7 +22,6 @@ pub data Run is Json {
   step: Int,     // The position of the parent's step, or of the plan's call, that started it.
   start: Int,
   end: Int,  // When its last step ends. What it started alongside may carry on after that.
-  last_in_branch: Int,
 }
 
 pub type Kind = on | off | use
@@ -113,7 +112,6 @@ fn Unfolding.add_run(
     step: origin.step,
     start,
     end: start,
-    last_in_branch: run,
   })
 
   var now = start
@@ -146,7 +144,6 @@ fn Unfolding.add_run(
   }
 
   @runs[run].end = now
-  @runs[run].last_in_branch = @runs.size - 1
   now
 }
 

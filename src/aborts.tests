@@ -1,0 +1,42 @@
+import ./samples { call, library_of, off, on, pause, start }
+import ./steps { Step }
+import ./timeline { Call }
+
+// The plan calls "top" at second 100.
+fn unsafe_cancels(routines: [(Name, List<Step>)]) -> List<Text> {
+  unfolded = timeline.unfold(library_of(routines), [Call { at: 100, routine: "top" }])
+  find_hazards(unfolded).flat_map(hazard => hazard.windows.map(window => {
+    "{hazard.on.equipment}: {unfolded.runs[window.run].routine} {window.from} to {window.until}"
+  }))
+}
+
+test "a cancel is unsafe from just after the on, up to and including the second of the off" {
+  expect unsafe_cancels([
+    ("top", [on(5, "heater"), off(10, "heater"), on(10, "heater"), off(1, "heater")]),
+  ]) == ["heater: top 106 to 115", "heater: top 126 to 126"]
+}
+
+test "a branch that only switches off is unsafe from its start, even before the on" {
+  expect unsafe_cancels([
+    ("top", [start(1, "timer"), on(9, "heater")]),
+    ("timer", [off(60, "heater")]),
+  ]) == ["heater: timer 101 to 161", "heater: top 111 to 161"]
+}
+
+test "a branch that only switches on is safe to cancel, but its caller isn't" {
+  expect unsafe_cancels([
+    ("top", [call(0, "warm"), off(5, "heater")]),
+    ("warm", [on(2, "heater"), pause(0, 8)]),
+  ]) == ["heater: top 103 to 115"]
+}
+
+test "a branch outlasts its routine, for as long as what that started is running" {
+  expect unsafe_cancels([
+    ("top", [start(0, "warm")]),
+    ("warm", [on(50, "heater"), off(50, "heater")]),
+  ]) == ["heater: warm 151 to 200", "heater: top 151 to 200"]
+}
+
+test "equipment that's never switched off has no off command to skip" {
+  expect unsafe_cancels([("top", [on(0, "heater"), off(1, "camera")])]) == []
+}
