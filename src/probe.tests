@@ -1,0 +1,232 @@
+// Compares the timeline and its reports with a model of the probe, which runs routines a second at
+// a time by counting down, and adds up no times.
+import random
+import ./aborts
+import ./clashes
+import ./names { Name }
+import ./samples
+import ./steps { Library, Step }
+import ./timeline { Call, Kind, Timeline }
+
+// A run or a command is known by the positions of the call and the steps that lead to it.
+type Trail = List<Int>
+
+type Task {
+  trail: Trail,
+  left: List<Step>,
+  start: Int,
+  end: Int? = none,
+  taken: Int = 0,
+  idle: Int = 0,    // Seconds since its last step ended.
+  asleep: Int = 0,  // Seconds left of a wait.
+  awaits: Int? = none,
+}
+
+type Signal { trail: Trail, at: Int, kind: Kind, equipment: Name, seconds: Int }
+type Probe { tasks: List<Task> = [], signals: List<Signal> = [], now: Int = 0 }
+
+fn Probe.launch(edit self, library: Library, name: Name, trail: Trail) {
+  routine = library.get(name) else panic("a generated routine")
+  @tasks.push(Task { trail, left: routine.steps, start: @now })
+}
+
+// Returns whether the task could do anything in this second.
+fn Probe.advance(edit self, library: Library, id: Int) -> Bool {
+  task = copy @tasks[id]
+  if task.end is not none or task.asleep > 0 { return false }
+  if task.awaits is some(other) {
+    if @tasks[other].end is none { return false }
+    @tasks[id].awaits = none
+    return true
+  }
+
+  step = task.left.get(task.taken) else {
+    @tasks[id].end = @now
+    return true
+  }
+
+  if task.idle < step.after { return false }
+  @tasks[id].taken += 1
+  @tasks[id].idle = 0
+  (trail, at) = (task.trail + [task.taken], @now)
+  match step.action.value {
+    :on(it) => @signals.push(Signal { trail, at, kind: :on, equipment: it.equipment, seconds: 1 })
+    :off(it) => @signals.push(Signal { trail, at, kind: :off, equipment: it.equipment, seconds: 1 })
+    :use(it) =>
+      @signals.push(Signal { trail, at, kind: :use, equipment: it.equipment, seconds: it.seconds })
+    :wait(it) => @tasks[id].asleep = it.seconds
+    :start(it) => @launch(library, it.routine, trail)
+    :call(it) => {
+      @tasks[id].awaits = @tasks.size
+      @launch(library, it.routine, trail)
+    }
+  }
+
+  true
+}
+
+fn fly(library: Library, calls: [Call]) -> Probe {
+  var probe = Probe {}
+  while calls.any(call => call.at >= probe.now) or probe.tasks.any(task => task.end is none) {
+    for position, call in calls {
+      if call.at == probe.now { probe.launch(library, call.routine, [position]) }
+    }
+
+    var is_moving = true
+    while is_moving {
+      is_moving = false
+      for id in 0..probe.tasks.size {
+        if probe.advance(library, id) { is_moving = true }
+      }
+    }
+
+    probe.now += 1
+    for edit task in probe.tasks {
+      if task.asleep > 0 { task.asleep -= 1 } else if task.awaits is none { task.idle += 1 }
+    }
+  }
+
+  probe
+}
+
+fn Probe.has_clash(self, max_running: Int) -> Bool {
+  var powered = Set<Name>()
+  for second in 0..@now + 5 {
+    running = @tasks.count(
+      task => task.start == second or task.start < second < (task.end else panic("it ended"))
+    )
+    if running > max_running { return true }
+
+    busy = @signals.filter(signal => signal.at <= second < signal.at + signal.seconds)
+    if Set.of(busy.map(signal => copy signal.equipment)).size < busy.size { return true }
+    for signal in busy.filter(signal => signal.at == second) {
+      if powered.has(signal.equipment) == (signal.kind == :on) { return true }
+      if signal.kind == :on { powered.add(signal.equipment) }
+      if signal.kind == :off { _ = powered.swap_remove(signal.equipment) }
+    }
+  }
+
+  powered.size > 0
+}
+
+fn is_skipped(signal: Signal, branch: Trail, second: Int) -> Bool {
+  signal.at >= second
+    and signal.trail.size > branch.size
+    and signal.trail[..branch.size] == branch[..]
+}
+
+// The equipment whose off command is skipped while it's on.
+fn Probe.stranded_by(self, branch: Trail, second: Int) -> Set<Name> {
+  var powered = Set<Name>(), stranded = Set<Name>()
+  for signal in @signals {
+    is_sent = not is_skipped(signal, branch, second)
+    if signal.kind == :on and is_sent { powered.add(signal.equipment) }
+    if signal.kind == :off {
+      if powered.has(signal.equipment) and not is_sent { stranded.add(signal.equipment) }
+      _ = powered.swap_remove(signal.equipment)
+    }
+  }
+
+  stranded
+}
+
+// ## Random plans
+
+const devices: List<Name> = ["camera", "heater", "radar"]
+
+// Four routines, each of which may start later ones. Most switch equipment on and off in pairs, at
+// times through different routines, so that a fair share of the plans has no clash.
+fn random_library(edit rng: random.Rng) -> Library {
+  var routines = List.filled(4, List<Step>())
+  for owner in 0..4 {
+    for _ in 0..rng.below(3) {
+      (after, device) = (rng.below(4), devices[rng.below(3)])
+      later = min(owner + 1 + rng.below(2), 4)
+      match rng.below(8) {
+        0 | 1 if later < 4 => routines[owner].push(samples.call(after, "r{later}"))
+        2 | 3 if later < 4 => routines[owner].push(samples.start(after, "r{later}"))
+        4 => routines[owner].push(samples.pause(after, rng.below(5)))
+        5 if later < 4 => {
+          routines[owner].append([samples.on(after, device), samples.call(1, "r{later}")])
+          routines[later].push(samples.off(rng.below(3), device))
+        }
+        else => routines[owner].append([
+          samples.on(after, device),
+          samples.use(1, device, 1 + rng.below(2)),
+          samples.off(1 + rng.below(4), device),
+        ])
+      }
+    }
+  }
+
+  samples.library_of(List.filled_by(4, i => (Name("r{i}"), copy routines[i])))
+}
+
+fn trail_of(unfolded: Timeline, id: Int) -> Trail {
+  run = unfolded.runs[id]
+  parent = run.parent else return [run.step]
+  trail_of(unfolded, parent) + [run.step]
+}
+
+fn expect_same_timeline(unfolded: Timeline, probe: Probe) {
+  expect unfolded.runs.size == probe.tasks.size and unfolded.commands.size == probe.signals.size
+  for id, run in unfolded.runs {
+    expect run.id == id
+    trail = trail_of(unfolded, id)
+    expect probe.tasks.any(
+      task => task.trail == trail and task.start == run.start and task.end == run.end
+    )
+  }
+
+  for command in unfolded.commands {
+    trail = trail_of(unfolded, command.run) + [command.step]
+    expect probe.signals.has(Signal {
+      trail,
+      at: command.at,
+      kind: command.kind,
+      equipment: command.equipment,
+      seconds: command.seconds,
+    })
+  }
+}
+
+fn expect_same_hazards(unfolded: Timeline, probe: Probe) {
+  hazards = aborts.find_hazards(unfolded)
+  for run in unfolded.runs {
+    for second in run.start..=probe.now {
+      warned = hazards.filter(
+        hazard => hazard.windows.any(
+          window => window.run == run.id and window.from <= second <= window.until
+        )
+      )
+      expect Set.of(warned.map(hazard => copy hazard.on.equipment))
+        == probe.stranded_by(trail_of(unfolded, run.id), second)
+    }
+  }
+}
+
+test "the timeline, the clashes and the unsafe cancels are those of a probe that flies the plan" {
+  var rng = random.new(1), clear_with_branches = 0, clashing = 0
+  for _ in 0..3_000 {
+    library = random_library(edit rng)
+    calls =
+      List.filled_by(1 + rng.below(2), _ => Call { at: rng.below(30), routine: "r{rng.below(2)}" })
+    max_running = 1 + rng.below(5)
+    (unfolded, probe) = (timeline.unfold(library, calls), fly(library, calls))
+    expect_same_timeline(unfolded, probe)
+
+    has_clash = not clashes.find_clashes(unfolded, max_running).is_empty()
+    expect has_clash == probe.has_clash(max_running)
+    if has_clash {
+      clashing += 1
+    } else {
+      // With a clash, the order of the commands in a second may be open, and so may their effect.
+      expect_same_hazards(unfolded, probe)
+      if unfolded.runs.size > calls.size and not unfolded.commands.is_empty() {
+        clear_with_branches += 1
+      }
+    }
+  }
+
+  expect clear_with_branches >= 200 and clashing >= 200
+}
