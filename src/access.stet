@@ -1,18 +1,20 @@
 // Who is calling, and which rows they may reach. A statement takes each table from one of these
 // functions, and the library adds the owner's condition, so a handler can't forget it.
 
+import error
 import json { Json }
 import keys
 import sql { Row }
 import server/auth
 import server/http { MaybeStaff, SignedIn, Staff }
 import server/tables
+import server/verbs
 
 // ## Callers
 
 // The library knows a role by its position, and takes the last one for its Staff. No role has
 // another's rights.
-pub type Role = planner | director | admin
+pub type Role = engineer | planner | director | admin
 pub Role is Json
 pub Role is Row
 
@@ -37,6 +39,16 @@ pub fn sign_in(request: http.SignInRequest, admin_token: keys.Key) -> auth.SignI
   })
 }
 
+pub check Director { pub readonly account: Int }
+
+pub Director is verbs.Caller<Text> {
+  checks = ["director"]
+  fn admit(take by: SignedIn<Text>, _: (), edit _tx: verbs.NoDatabase) -> Director {
+    if by.role != Int(Role.director) { fail error.forbidden("Only a flight director may do that.") }
+    Director { account: by.id.to_int() else panic("sign_in gives an account's id") }
+  }
+}
+
 // ## Tables
 // The whole mission may read routines and plans, so what differs by caller is who may write.
 
@@ -51,8 +63,24 @@ pub fn accounts_for_staff(staff: Staff<Text>) -> sql.Writable<Accounts, sql.Ever
   Accounts.whole().for_staff(staff)
 }
 
+pub type Teams {}
+Teams is tables.Shared { name = "team" }
+
+pub fn teams_for_staff(_: Staff<Text>) -> sql.Writable<Teams, sql.Everyone> { Teams.rows() }
+
+pub type Spacecraft {}
+Spacecraft is tables.Shared { name = "spacecraft" }
+
+pub fn spacecraft() -> sql.Rows<Spacecraft> { Spacecraft.rows().read_only() }
+
+pub fn spacecraft_to_change(_: Director) -> sql.Writable<Spacecraft, sql.Everyone> {
+  Spacecraft.rows()
+}
+
 pub type Equipment {}
 Equipment is tables.Shared { name = "equipment" }
+
+pub fn equipment() -> sql.Rows<Equipment> { Equipment.rows().read_only() }
 
 pub fn equipment_to_add(_: Staff<Text>) -> sql.Writable<Equipment, sql.Everyone> {
   Equipment.rows()

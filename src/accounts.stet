@@ -1,4 +1,5 @@
-// The admin adds accounts, and hands out their tokens.
+// The admin adds teams and accounts, and hands out tokens.
+import error
 import json { Json }
 import sql { Row }
 import server/auth
@@ -7,23 +8,48 @@ import server/http { Created, Staff }
 import server/row
 import server/verbs { Verbs }
 import ./access { Role }
+import ./names { Name }
 
 pub fn add_routes(edit router: http.Router<Text>) {
+  router.change("POST /teams", add_team)
   router.change("POST /accounts", add_account)
 
   // A token is never stored, so a retry can't be sent the same one. It gets a new one.
   router.change("POST /accounts/:id/token", replace_token, key: :ignored)
 }
 
-type Name = Text where 1 <= it.char_count() <= 100
+data NewTeam is Json { name: Name }
 
-data NewAccount is Json { name: Name, role: Role }
+fn add_team(staff: Staff<Text>, edit tx: Tx, new: NewTeam) -> http.Response {
+  added = tx.execute_and_count(
+    "insert into {access.teams_for_staff(staff)} (name) values ({new.name}) on conflict do nothing"
+  )
+  if added == 0 {
+    fail error.conflict("That name is taken.", code: "name_taken")
+  }
+
+  http.empty(201)
+}
+
+type PersonName = Text where 1 <= it.char_count() <= 100
+
+data NewAccount is Json { name: PersonName, role: Role, team: Name? }
 data Added is Json, Row { id: Int }
 
 fn add_account(staff: Staff<Text>, edit tx: Tx, new: NewAccount) -> Created<Added> {
+  error.check(
+    (new.role == :engineer) == (new.team is not none),
+    "An engineer needs a team, and nobody else has one.",
+  )
+  if new.team is some(team)
+      and tx.one<Text>("select name from {access.teams_for_staff(staff)} where name = {team}")
+        is none {
+    fail error.new(422, "There's no such team.", code: "unknown_team")
+  }
+
   Created(row.required(tx.execute_one<Added>("""
-    insert into {access.accounts_for_staff(staff)} (name, role) values ({new.name}, {new.role})
-    returning *
+    insert into {access.accounts_for_staff(staff)} (name, role, team)
+    values ({new.name}, {new.role}, {new.team}) returning *
     """)))
 }
 

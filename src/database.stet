@@ -25,5 +25,22 @@ pub Migrations is db.Schema {
         """,
     ),
     db.step("create_equipment", "create table equipment (name text primary key)"),
+    db.step(
+      "create_team",
+      """
+        create table team (name text primary key);
+        alter table account add team text references team,
+          add constraint only_engineers_have_teams check ((role = 'engineer') = (team is not null))
+        """,
+    ),
+    db.step(
+      "create_spacecraft",
+      """
+        create table spacecraft (
+          is_the_one boolean primary key default true check (is_the_one),
+          max_running bigint not null check (max_running >= 1));
+        insert into spacecraft (max_running) values (8)
+        """,
+    ),
   ]
 }

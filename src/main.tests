@@ -13,3 +13,15 @@ test "only the admin hands out tokens, and a new token ends the last one" {
     expect pat.post("/accounts/2/token", "").status() == 401
   })
 }
+
+test "an engineer belongs to a team that exists, and nobody else has one" {
+  with_server(() => {
+    expect scenes.add_team("optics").get("/limits").status() == 200
+    expect admin().post("/teams", `{"name":"optics"}`).status() == 409
+    expect admin().post("/accounts", `{"name":"x","role":"engineer"}`).status() == 400
+    expect admin().post("/accounts", `{"name":"x","role":"engineer","team":"radio"}`).status()
+      == 422
+    expect admin().post("/accounts", `{"name":"x","role":"planner","team":"optics"}`).status()
+      == 400
+  })
+}

@@ -22,9 +22,20 @@ fn with_token(name: Str, token: Str) -> TestClient {
 
 pub fn admin() -> TestClient { with_token("admin", admin_token) }
 
-pub fn add_account(name: Str, role: Str) -> TestClient {
-  id = admin()
-    .post("/accounts", json.object().text("name", name).text("role", role).finish())
-    .int_at("id")
+fn sign_up(name: Str, account: Str) -> TestClient {
+  id = admin().post("/accounts", account).int_at("id")
   with_token(name, admin().post("/accounts/{id}/token", "").text_at("token"))
+}
+
+pub fn add_account(name: Str, role: Str) -> TestClient {
+  sign_up(name, json.object().text("name", name).text("role", role).finish())
+}
+
+// Adds a team, and returns an engineer of it.
+pub fn add_team(name: Str) -> TestClient {
+  expect admin().post("/teams", json.object().text("name", name).finish()).status() == 201
+  sign_up(
+    name,
+    json.object().text("name", name).text("role", "engineer").text("team", name).finish(),
+  )
 }

@@ -1,17 +1,27 @@
-// What the probe has on board.
+// What the probe has on board, and how many routines it can run at once.
 import error
 import json { Json }
-import server/db { Tx }
-import server/http { Staff }
+import sql { Row }
+import server/db { Page, Tx }
+import server/http { SignedIn, Staff }
+import server/owned
+import server/row
 import server/verbs { Verbs }
-import ./access
+import ./access { Director }
 import ./names { Name }
 
 pub fn add_routes(edit router: http.Router<Text>) {
+  router.read("GET /equipment", list_equipment)
   router.change("POST /equipment", add_equipment)
+  router.query("GET /limits", show_limits)
+  router.change("PUT /limits", set_limits)
 }
 
-data Equipment is Json { name: Name }
+data Equipment is Json, Row { name: Name }
+
+fn list_equipment(_: SignedIn<Text>, paging: owned.Wanted<100>) -> Page<Equipment> {
+  db.page<Equipment>(access.equipment(), "name", paging.page())
+}
 
 fn add_equipment(admin: Staff<Text>, edit tx: Tx, new: Equipment) -> http.Response {
   added = tx.execute_and_count(
@@ -22,4 +32,23 @@ fn add_equipment(admin: Staff<Text>, edit tx: Tx, new: Equipment) -> http.Respon
   }
 
   http.empty(201)
+}
+
+pub type MaxRunning = Size where it >= 1
+
+data Limits is Json { max_running: MaxRunning }
+
+pub fn max_running(edit tx: Tx) -> MaxRunning {
+  row.required(tx.one<MaxRunning>("select max_running from {access.spacecraft()}"))
+}
+
+fn show_limits(_: SignedIn<Text>, edit tx: Tx) -> Limits {
+  Limits { max_running: max_running(edit tx) }
+}
+
+fn set_limits(director: Director, edit tx: Tx, new: Limits) -> Limits {
+  tx.must_change(
+    "update {access.spacecraft_to_change(director)} set max_running = {new.max_running}"
+  )
+  new
 }
