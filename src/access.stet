@@ -6,9 +6,12 @@ import json { Json }
 import keys
 import sql { Row }
 import server/auth
+import server/db { Tx }
 import server/http { MaybeStaff, SignedIn, Staff }
+import server/row
 import server/tables
 import server/verbs
+import ./names { Name }
 
 // ## Callers
 
@@ -37,6 +40,19 @@ pub fn sign_in(request: http.SignInRequest, admin_token: keys.Key) -> auth.SignI
     owner = Accounts.whole().find_by_token<TokenOwner>("token_hash", hash) else return :unknown
     :found("{owner.id}", Int(owner.role))
   })
+}
+
+pub check Engineer { caller: SignedIn<Text>, pub readonly team: Name }
+
+pub Engineer is verbs.Caller<Text> {
+  checks = ["engineer"]
+  fn admit(take by: SignedIn<Text>, _: (), edit tx: Tx) -> Engineer {
+    if by.role != Int(Role.engineer) { fail error.forbidden("Only a team's engineer may do that.") }
+    team = row.required(
+      tx.one<Name>("select team from {Accounts.readable(by.owner())} where team is not null")
+    )
+    Engineer { caller: by, team }
+  }
 }
 
 pub check Director { pub readonly account: Int }
@@ -84,4 +100,35 @@ pub fn equipment() -> sql.Rows<Equipment> { Equipment.rows().read_only() }
 
 pub fn equipment_to_add(_: Staff<Text>) -> sql.Writable<Equipment, sql.Everyone> {
   Equipment.rows()
+}
+
+pub type Routines {}
+
+Routines is tables.Shared {
+  name = "routine"
+  fixed = ["name", "team"]
+}
+
+pub fn routines() -> sql.Rows<Routines> { Routines.rows().read_only() }
+
+pub fn own_routines(engineer: Engineer) -> sql.Writable<Routines, sql.Everyone> {
+  Routines.rows().restrict_to("team = {engineer.team}")
+}
+
+pub type Versions {}
+
+Versions is tables.OfParent {
+  Parent = Routines
+  name = "routine_version"
+  parent_column = "routine"
+  parent_key = "name"
+  author_column = "author_id"
+}
+
+pub fn versions() -> sql.Rows<Versions> { Versions.under(Routines.rows().as_parents()).readable() }
+
+pub fn versions_to_add(engineer: Engineer, routine: Name) -> sql.Writable<Versions> {
+  Versions.under(own_routines(engineer).as_parents())
+    .mine(engineer.caller.owner())
+    .under_parent(routine)
 }

@@ -9,6 +9,7 @@ import server/row
 import server/verbs { Verbs }
 import ./access { Role }
 import ./names { Name }
+import ./refusals
 
 pub fn add_routes(edit router: http.Router<Text>) {
   router.change("POST /teams", add_team)
@@ -24,9 +25,7 @@ fn add_team(staff: Staff<Text>, edit tx: Tx, new: NewTeam) -> http.Response {
   added = tx.execute_and_count(
     "insert into {access.teams_for_staff(staff)} (name) values ({new.name}) on conflict do nothing"
   )
-  if added == 0 {
-    fail error.conflict("That name is taken.", code: "name_taken")
-  }
+  if added == 0 { fail refusals.name_taken() }
 
   http.empty(201)
 }

@@ -42,5 +42,25 @@ pub Migrations is db.Schema {
         insert into spacecraft (max_running) values (8)
         """,
     ),
+    db.step(
+      "create_routine",
+      """
+        create table routine (
+          name text primary key,
+          team text not null references team,
+          version bigint not null); -- the latest
+        create table routine_version (
+          routine text not null references routine,
+          version bigint not null,
+          steps jsonb not null,
+          step_count bigint not null check (step_count = jsonb_array_length(steps)),
+          callees text[] not null, -- the routines that its steps start
+          author_id bigint not null references account,
+          created_at timestamptz not null default now(),
+          primary key (routine, version));
+        alter table routine add foreign key (name, version) references routine_version
+          deferrable initially deferred
+        """,
+    ),
   ]
 }

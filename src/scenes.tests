@@ -2,10 +2,11 @@
 import json
 import keys { FakeKeys }
 import server/db { Schema }
-import server/scenarios { TestClient, as_user }
+import server/scenarios { Reply, TestClient, as_user }
 import server/test_db
 import ./database
 import ./main
+import ./steps { Step }
 
 const admin_token: Str = "the admin's token for tests"
 
@@ -38,4 +39,14 @@ pub fn add_team(name: Str) -> TestClient {
     name,
     json.object().text("name", name).text("role", "engineer").text("team", name).finish(),
   )
+}
+
+pub fn add_equipment(names: [Str]) {
+  for name in names {
+    expect admin().post("/equipment", json.object().text("name", name).finish()).status() == 201
+  }
+}
+
+pub fn create(engineer: TestClient, name: Str, list: List<Step>) -> Reply {
+  engineer.post("/routines", json.object().text("name", name).put("steps", list).finish())
 }

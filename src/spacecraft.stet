@@ -1,5 +1,4 @@
 // What the probe has on board, and how many routines it can run at once.
-import error
 import json { Json }
 import sql { Row }
 import server/db { Page, Tx }
@@ -9,6 +8,7 @@ import server/row
 import server/verbs { Verbs }
 import ./access { Director }
 import ./names { Name }
+import ./refusals
 
 pub fn add_routes(edit router: http.Router<Text>) {
   router.read("GET /equipment", list_equipment)
@@ -27,9 +27,7 @@ fn add_equipment(admin: Staff<Text>, edit tx: Tx, new: Equipment) -> http.Respon
   added = tx.execute_and_count(
     "insert into {access.equipment_to_add(admin)} (name) values ({new.name}) on conflict do nothing"
   )
-  if added == 0 {
-    fail error.conflict("That name is taken.", code: "name_taken")
-  }
+  if added == 0 { fail refusals.name_taken() }
 
   http.empty(201)
 }

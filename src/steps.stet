@@ -10,7 +10,8 @@ pub type BusySeconds = Int where 1 <= it <= seconds_in_day
 
 // A step is taken `after` seconds from when the one before it ended, or from its routine's start.
 // Only a wait or a call takes any of the routine's time.
-pub data Step is Json { after: Seconds = 0, action: format.Flat<Action> }
+pub data Step { after: Seconds = 0, action: format.Flat<Action> }
+pub Step is Json { is_saved = true }
 
 pub type Action =
   | on(Switch)
@@ -32,6 +33,14 @@ pub fn Step.target(self) -> Name? {
   match @action.value {
     :call(target) | :start(target) => target.routine
     :on(_) | :off(_) | :use(_) | :wait(_) => none
+  }
+}
+
+pub fn Step.equipment(self) -> Name? {
+  match @action.value {
+    :on(switch) | :off(switch) => switch.equipment
+    :use(use) => use.equipment
+    :wait(_) | :call(_) | :start(_) => none
   }
 }
 

@@ -1,0 +1,80 @@
+// Loads and saves the versions of routines. A version never changes once it's saved.
+import json
+import sql { Row }
+import server/db { Tx }
+import ./access { Engineer }
+import ./cycles
+import ./names { Name }
+import ./refusals
+import ./steps { Library, Routine, Step }
+import ./timeline { max_steps }
+
+pub data VersionKey is Row { routine: Name, version: Int }
+
+data Summary is Row { key: VersionKey, step_count: Int }
+data Stored is Row { routine: Name, version: Int, steps: json.AsText<List<Step>> }
+
+// Returns the latest version of each of these routines and of all that they lead to.
+pub fn latest_library(edit tx: Tx, roots: [Name]) -> Library {
+  reached = tx.all<Summary>("""
+    with recursive reached (name) as (
+      select unnest({roots}::text[])
+      union
+      select unnest(routine_version.callees) from reached
+      join {access.routines()} on routine.name = reached.name
+      join {access.versions()}
+        on routine_version.routine = routine.name and routine_version.version = routine.version
+    )
+    select routine_version.routine, routine_version.version, routine_version.step_count from reached
+    join {access.routines()} on routine.name = reached.name
+    join {access.versions()}
+      on routine_version.routine = routine.name and routine_version.version = routine.version
+    """)
+
+  // Each would be unfolded at least once, so this is known before their steps are loaded.
+  if reached.sum(each => each.step_count) > max_steps { fail refusals.too_large(:too_many_steps) }
+  library_of(edit tx, reached.map(each => copy each.key))
+}
+
+pub fn library_of(edit tx: Tx, keys: [VersionKey]) -> Library {
+  (routines, versions) = (keys.map(key => copy key.routine), keys.map(key => key.version))
+  stored = tx.all<Stored>("""
+    select routine, version, steps from {access.versions()}
+    where (routine, version) in (select * from unnest({routines}::text[], {versions}::bigint[]))
+    """)
+  Map.of(
+    stored,
+    each => (copy each.routine, Routine { version: each.version, steps: each.steps.value }),
+  )
+}
+
+pub fn require_routines(edit tx: Tx, wanted: [Name]) {
+  known = Set.of(tx.all<Name>("select name from {access.routines()} where name = any({wanted})"))
+  if wanted.first_where(name => not known.has(name)) is some(name) {
+    fail refusals.unknown_routine(name)
+  }
+}
+
+fn require_equipment(edit tx: Tx, wanted: [Name]) {
+  known = Set.of(tx.all<Name>("select name from {access.equipment()} where name = any({wanted})"))
+  if wanted.first_where(name => not known.has(name)) is some(name) {
+    fail refusals.unknown_equipment(name)
+  }
+}
+
+// The routine's own row has to be there already. Only a cycle through this routine can be new, and
+// since transactions are serializable, two teams can't each add half of one at the same time.
+pub fn add_version(edit tx: Tx, engineer: Engineer, name: Name, routine: Routine) {
+  callees = Set.of(routine.steps.filter_map(step => step.target())).keys()
+  require_routines(edit tx, callees)
+  require_equipment(edit tx, routine.steps.filter_map(step => step.equipment()))
+
+  var library = latest_library(edit tx, callees)
+  library[name] = routine
+  if cycles.find_cycle(library, name) is some(chain) { fail refusals.cycle(chain) }
+
+  tx.execute("""
+    insert into {access.versions_to_add(engineer, name)} (version, steps, step_count, callees)
+    values ({routine.version}, {json.AsText(copy routine.steps)}, {routine.steps.size}, {callees}::text[])
+    """)
+}

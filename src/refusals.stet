@@ -1,0 +1,48 @@
+// Why a well-formed request can't be carried out. The names in a reply are kept out of the log.
+import error
+import json
+import server/http
+import ./names { Name }
+import ./timeline { TooLarge, max_nesting, max_steps }
+
+pub fn name_taken() -> error.Error { error.conflict("That name is taken.", code: "name_taken") }
+
+pub fn unknown_equipment(name: Name) -> error.Error {
+  error.with_sentence(
+    error.new(422, code: "unknown_equipment"),
+    `There's no equipment called {name}.`,
+    [("name", name)],
+  )
+}
+
+pub fn unknown_routine(name: Name) -> error.Error {
+  error.with_sentence(
+    error.new(422, code: "unknown_routine"),
+    `There's no routine called {name}.`,
+    [("name", name)],
+  )
+}
+
+pub fn cycle(chain: [Name]) -> error.Error {
+  error.with_sentence(error.new(422, code: "cycle"), `A routine can't start itself: {chain}.`, [
+    ("chain", chain.join(" -> ")),
+  ])
+}
+
+pub fn too_large(why: TooLarge) -> error.Error {
+  match why {
+    :too_many_steps =>
+      error.new(422, "It unfolds into more than {max_steps} steps.", code: "too_many_steps")
+    :too_deep => error.new(422, "Its routines nest more than {max_nesting} deep.", code: "too_deep")
+  }
+}
+
+pub fn respond(request: http.Request, failure: error.Error) -> http.Response {
+  (sentence, values) = failure.sentence() else return http.json_errors(request, failure)
+  var message = sentence
+  for (name, value) in values { message = message.replace("\{{name}\}", value) }
+  http.json(
+    failure.status,
+    json.object().text("error", message).text("code", failure.client_code()).finish(),
+  )
+}
