@@ -1,5 +1,6 @@
 // The tables. `stet test` checks every statement in the program against them.
 import server/db
+import server/db_rules
 import server/idempotency_sql
 
 pub type Migrations {}
@@ -62,5 +63,7 @@ pub Migrations is db.Schema {
           deferrable initially deferred
         """,
     ),
+    db_rules.on_update("version_is_final", "routine_version", "false"),
+    db_rules.on_delete("version_is_kept", "routine_version", "false"),
   ]
 }

@@ -16,6 +16,8 @@ pub fn add_routes(edit router: http.Router<Text>) {
   router.read("GET /routines", list_routines)
   router.read("GET /routines/:name", show_latest)
   router.change("POST /routines", add_routine)
+  router.read("GET /routines/:name/versions/:version", show_version)
+  router.change("POST /routines/:name/versions", revise_routine)
 }
 
 data Listed is Json, Row { name: Name, team: Name, version: Int }
@@ -33,12 +35,20 @@ data Version is Json, Row {
   steps: json.AsText<List<Step>>,
 }
 
-fn show_latest(_: SignedIn<Text>, name: Name) -> Version {
-  error.found(db.one<Version>("""
+fn versions_of(name: Name) -> sql.Rows<Version> {
+  """
     select name, team, routine_version.version, author_id, created_at, steps
     from {access.routines()} join {access.versions()} on routine_version.routine = routine.name
-    where name = {name} and routine_version.version = routine.version
-    """))
+    where name = {name}
+    """
+}
+
+fn show_latest(_: SignedIn<Text>, name: Name) -> Version {
+  error.found(db.one<Version>("select * from {versions_of(name)} order by version desc limit 1"))
+}
+
+fn show_version(_: SignedIn<Text>, name: Name, version: Int) -> Version {
+  error.found(db.one<Version>("select * from {versions_of(name)} where version = {version}"))
 }
 
 type Steps = List<Step> where it.size <= 1_000
@@ -55,4 +65,22 @@ fn add_routine(engineer: Engineer, edit tx: Tx, new: NewRoutine) -> Created<Save
 
   catalog.add_version(edit tx, engineer, new.name, Routine { version: 1, steps: new.steps })
   Created(Saved { version: 1 })
+}
+
+// `based_on` is the version that was edited, so that nobody undoes a teammate's work unawares.
+data Revision is Json { based_on: Int, steps: Steps }
+
+fn revise_routine(engineer: Engineer, edit tx: Tx, name: Name, new: Revision) -> Created<Saved> {
+  current = error.found(tx.one<Listed>("select * from {access.routines()} where name = {name}"))
+  if current.team != engineer.team { fail error.forbidden("That routine is another team's.") }
+  if current.version != new.based_on {
+    fail error.conflict("The routine has changed since that version.", code: "stale")
+  }
+
+  version = current.version + 1
+  tx.must_change(
+    "update {access.own_routines(engineer)} set version = {version} where name = {name}"
+  )
+  catalog.add_version(edit tx, engineer, name, Routine { version, steps: new.steps })
+  Created(Saved { version })
 }

@@ -1,8 +1,11 @@
 import json
 import keys
+import tasks
 import server/scenarios
-import ./samples { call, off, on, start }
-import ./scenes { add_account, add_equipment, add_team, create, with_server }
+import ./samples { call, off, on, pause, start }
+import ./scenes {
+  add_account, add_equipment, add_team, create, rule_broken_by, revise, with_server,
+}
 
 with scenarios
 with Keys, keys.KeyChecks = scenes.test_keys()
@@ -31,5 +34,71 @@ test "a routine that names something unknown, or itself, is refused and leaves n
     expect create(optics, "a", [start(0, "a")]).text_at("error")
       == "A routine can't start itself: a -> a."
     expect optics.get("/routines").int_at("items.size") == 0
+  })
+}
+
+test "only its team revises a routine, from its latest version, and the old ones stay" {
+  with_server(() => {
+    (optics, radio) = (add_team("optics"), add_team("radio"))
+    _ = create(optics, "nap", [pause(0, 10)])
+    expect revise(radio, "nap", 1, []).status() == 403
+    expect revise(scenes.admin(), "nap", 1, []).status() == 403
+    expect revise(optics, "other", 1, []).status() == 404
+    expect revise(optics, "nap", 1, [pause(0, 20)]).int_at("version") == 2
+    expect revise(optics, "nap", 1, [pause(0, 30)]).text_at("code") == "stale"
+
+    expect radio.get("/routines/nap").int_at("steps.0.seconds") == 20
+    expect radio.get("/routines/nap/versions/1").int_at("steps.0.seconds") == 10
+    expect radio.get("/routines/nap/versions/3").status() == 404
+  })
+}
+
+test "a revision can't close a cycle through other teams' routines, until that's been opened" {
+  with_server(() => {
+    (optics, radio) = (add_team("optics"), add_team("radio"))
+    _ = create(optics, "a", [])
+    _ = create(radio, "b", [start(5, "a")])
+    _ = create(radio, "c", [call(0, "b")])
+    expect revise(optics, "a", 1, [call(0, "c")]).text_at("error")
+      == "A routine can't start itself: a -> c -> b -> a."
+    expect optics.get("/routines/a").int_at("version") == 1
+
+    expect revise(radio, "b", 1, []).status() == 201
+    expect revise(optics, "a", 1, [call(0, "c")]).status() == 201
+    expect revise(radio, "b", 2, [start(5, "a")]).text_at("code") == "cycle"
+  })
+}
+
+test "when three teams each add a third of a cycle at once, one is refused" {
+  with_server(() => {
+    names: List<Name> = ["a", "b", "c"]
+    teams = names.map(name => add_team(name))
+    for i, team in teams { _ = create(team, names[i], []) }
+    statuses = simulate(only: [], () => {
+      tasks.map_index(3, i => revise(teams[i], names[i], 1, [call(0, names[(i + 1) % 3])]).status())
+    })
+
+    expect statuses.sorted() == [201, 201, 422]
+  })
+}
+
+test "a retry doesn't add a version twice, even if a reply is lost" {
+  with_server(() => {
+    optics = add_team("optics")
+    _ = create(optics, "a", [])
+    retrying = optics.with_header("idempotency-key", "k")
+    _ = simulate(only: [:lost_reply], () => revise(retrying, "a", 1, []))
+    expect revise(retrying, "a", 1, []).int_at("version") == 2
+    expect optics.get("/routines/a").int_at("version") == 2
+  })
+}
+
+test "the database refuses to change or delete a version" {
+  with_server(() => {
+    optics = add_team("optics")
+    _ = create(optics, "a", [])
+    _ = revise(optics, "a", 1, [])
+    expect rule_broken_by("update routine_version set callees = array['a']") == "version_is_final"
+    expect rule_broken_by("delete from routine_version where version = 1") == "version_is_kept"
   })
 }

@@ -1,6 +1,7 @@
 // Helpers for the tests that run the real server beside an empty database.
 import json
 import keys { FakeKeys }
+import sql
 import server/db { Schema }
 import server/scenarios { Reply, TestClient, as_user }
 import server/test_db
@@ -49,4 +50,20 @@ pub fn add_equipment(names: [Str]) {
 
 pub fn create(engineer: TestClient, name: Str, list: List<Step>) -> Reply {
   engineer.post("/routines", json.object().text("name", name).put("steps", list).finish())
+}
+
+pub fn revise(engineer: TestClient, name: Str, based_on: Int, list: List<Step>) -> Reply {
+  engineer.post(
+    "/routines/{name}/versions",
+    json.object().int("based_on", based_on).put("steps", list).finish(),
+  )
+}
+
+// Sends the database a statement that no route does, and returns the rule that refuses it.
+pub fn rule_broken_by(statement: sql.Statement) -> Text? {
+  with db.Pool = db.new_pool(), db.Db = test_db.of_scene() {
+    db.transaction(tx => tx.execute(statement)) catch e { return "{e.log_tag()}" }
+  }
+
+  none
 }
