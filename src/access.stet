@@ -55,6 +55,16 @@ pub Engineer is verbs.Caller<Text> {
   }
 }
 
+pub check Planner {}
+
+pub Planner is verbs.Caller<Text> {
+  checks = ["planner"]
+  fn admit(take by: SignedIn<Text>, _: (), edit _tx: verbs.NoDatabase) -> Planner {
+    if by.role != Int(Role.planner) { fail error.forbidden("Only a planner may do that.") }
+    Planner {}
+  }
+}
+
 pub check Director { pub readonly account: Int }
 
 pub Director is verbs.Caller<Text> {
@@ -132,3 +142,10 @@ pub fn versions_to_add(engineer: Engineer, routine: Name) -> sql.Writable<Versio
     .mine(engineer.caller.owner())
     .under_parent(routine)
 }
+
+pub type Plans {}
+Plans is tables.Shared { name = "plan" }
+
+pub fn plans() -> sql.Rows<Plans> { Plans.rows().read_only() }
+
+pub fn drafts(_: Planner) -> sql.Writable<Plans, sql.Everyone> { Plans.rows() }

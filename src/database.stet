@@ -65,5 +65,16 @@ pub Migrations is db.Schema {
     ),
     db_rules.on_update("version_is_final", "routine_version", "false"),
     db_rules.on_delete("version_is_kept", "routine_version", "false"),
+    db.step(
+      "create_plan",
+      """
+        create table plan (
+          id bigserial primary key,
+          day date not null,
+          revision bigint not null default 1,
+          calls jsonb not null);
+        create index plan_by_day on plan (day, id)
+        """,
+    ),
   ]
 }

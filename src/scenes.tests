@@ -7,7 +7,9 @@ import server/scenarios { Reply, TestClient, as_user }
 import server/test_db
 import ./database
 import ./main
+import ./names { Name }
 import ./steps { Step }
+import ./timeline { Call, SecondOfDay }
 
 const admin_token: Str = "the admin's token for tests"
 
@@ -57,6 +59,25 @@ pub fn revise(engineer: TestClient, name: Str, based_on: Int, list: List<Step>) 
     "/routines/{name}/versions",
     json.object().int("based_on", based_on).put("steps", list).finish(),
   )
+}
+
+fn calls_of(list: [(SecondOfDay, Name)]) -> List<Call> {
+  list.map(((at, routine)) => Call { at, routine })
+}
+
+pub fn draft(planner: TestClient, list: [(SecondOfDay, Name)], day: Str = "2027-03-02") -> Reply {
+  planner.post("/plans", json.object().text("day", day).put("calls", calls_of(list)).finish())
+}
+
+pub fn replan(
+  planner: TestClient,
+  id: Int,
+  based_on: Int,
+  list: [(SecondOfDay, Name)],
+  day: Str = "2027-03-02",
+) -> Reply {
+  body = json.object().int("based_on", based_on).text("day", day).put("calls", calls_of(list))
+  planner.put("/plans/{id}", body.finish())
 }
 
 // Sends the database a statement that no route does, and returns the rule that refuses it.

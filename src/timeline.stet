@@ -10,7 +10,8 @@ pub const max_nesting = 32
 pub type TooLarge = too_many_steps | too_deep
 
 pub type SecondOfDay = Int where 0 <= it < seconds_in_day
-pub data Call is Json { at: SecondOfDay, routine: Name }
+pub data Call { at: SecondOfDay, routine: Name }
+pub Call is Json { is_saved = true }
 
 // One running of a routine. Its branch is itself and all that it starts, directly or through
 // others.

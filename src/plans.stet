@@ -1,0 +1,68 @@
+// A planner arranges a day's calls.
+import error
+import json { Json }
+import sql { Row }
+import time { Date }
+import server/db { Page, Tx }
+import server/http { Created, SignedIn }
+import server/owned
+import server/row
+import server/verbs { Verbs }
+import ./access { Planner }
+import ./catalog
+import ./timeline { Call }
+
+pub fn add_routes(edit router: http.Router<Text>) {
+  router.read("GET /plans", list_plans)
+  router.query("GET /plans/:id", show_plan)
+  router.change("POST /plans", add_plan)
+  router.change("PUT /plans/:id", revise_plan)
+}
+
+pub data Plan is Json, Row { id: Int, day: Date, revision: Int, calls: json.AsText<List<Call>> }
+
+pub fn find(edit tx: Tx, id: Int) -> Plan { error.found(tx.find<Plan>(access.plans(), id)) }
+
+fn show_plan(_: SignedIn<Text>, edit tx: Tx, id: Int) -> Plan { find(edit tx, id) }
+
+data Listed is Json, Row { id: Int, day: Date, revision: Int }
+data Filter is http.Query { day: Date? = none }
+
+fn list_plans(_: SignedIn<Text>, filter: Filter, paging: owned.Wanted<100>) -> Page<Listed> {
+  var rows = access.plans()
+  if filter.day is some(day) { rows = rows.where("day = {day}") }
+  db.page<Listed>(rows, "id", paging.page())
+}
+
+type Calls = List<Call> where it.size <= 5_000
+
+data NewPlan is Json { day: Date, calls: Calls }
+data Saved is Json, Row { id: Int, revision: Int }
+
+// A draft may have clashes, since finding them is what it's for.
+fn add_plan(planner: Planner, edit tx: Tx, new: NewPlan) -> Created<Saved> {
+  catalog.require_routines(edit tx, new.calls.map(call => copy call.routine))
+  Created(row.required(tx.execute_one<Saved>("""
+    insert into {access.drafts(planner)} (day, calls)
+    values ({new.day}, {json.AsText<List<Call>>(new.calls)}) returning id, revision
+    """)))
+}
+
+// `based_on` is the revision that was edited.
+data Revision is Json { based_on: Int, day: Date, calls: Calls }
+
+fn revise_plan(planner: Planner, edit tx: Tx, id: Int, new: Revision) -> Saved {
+  plan = find(edit tx, id)
+  if plan.revision != new.based_on {
+    fail error.conflict("The plan has changed since that revision.", code: "stale")
+  }
+
+  catalog.require_routines(edit tx, new.calls.map(call => copy call.routine))
+  revision = plan.revision + 1
+  tx.must_change("""
+    update {access.drafts(planner)}
+    set day = {new.day}, calls = {json.AsText<List<Call>>(new.calls)}, revision = {revision}
+    where id = {id}
+    """)
+  Saved { id, revision }
+}

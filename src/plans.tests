@@ -1,0 +1,42 @@
+import keys
+import tasks
+import server/scenarios
+import ./scenes { add_account, draft, add_team, create, replan, with_server }
+
+with scenarios
+with Keys, keys.KeyChecks = scenes.test_keys()
+
+test "a planner arranges calls of routines that exist, within the day" {
+  with_server(() => {
+    (optics, pat) = (add_team("optics"), add_account("pat", "planner"))
+    _ = create(optics, "nap", [])
+    expect draft(optics, [(60, "nap")]).status() == 403
+    expect draft(pat, [(60, "npa")]).text_at("code") == "unknown_routine"
+    expect pat.post("/plans", `{"day":"2027-03-02","calls":[{"at":86400,"routine":"nap"}]}`)
+        .status()
+      == 400
+    expect draft(pat, [], "2027-02-29").status() == 400
+
+    id = draft(pat, [(60, "nap")]).int_at("id")
+    _ = draft(pat, [], "9999-12-31")
+    expect optics.get("/plans/{id}").json_at("calls") == `[{"at":60,"routine":"nap"}]`
+    expect optics.get("/plans").int_at("items.size") == 2
+    expect optics.get("/plans?day=2027-03-02").int_at("items.size") == 1
+    expect optics.get("/plans/99").status() == 404
+
+    expect replan(optics, id, 1, []).status() == 403
+    expect replan(pat, id, 1, [(60, "npa")]).text_at("code") == "unknown_routine"
+    expect replan(pat, id, 1, [(90, "nap")]).int_at("revision") == 2
+    expect optics.get("/plans/{id}").int_at("calls.0.at") == 90
+  })
+}
+
+test "when two planners edit the same revision at once, one is told that it has changed" {
+  with_server(() => {
+    planners = [add_account("pat", "planner"), add_account("pia", "planner")]
+    id = draft(planners[0], []).int_at("id")
+    statuses =
+      simulate(only: [], () => tasks.map_index(2, i => replan(planners[i], id, 1, []).status()))
+    expect statuses.sorted() == [200, 409]
+  })
+}
