@@ -1,5 +1,5 @@
 // Loads and saves the versions of routines. A version never changes once it's saved.
-import json
+import json { Json }
 import sql { Row }
 import server/db { Tx }
 import ./access { Engineer }
@@ -9,7 +9,7 @@ import ./refusals
 import ./steps { Library, Routine, Step }
 import ./timeline { max_steps }
 
-pub data VersionKey is Row { routine: Name, version: Int }
+pub data VersionKey is Json, Row { routine: Name, version: Int }
 
 data Summary is Row { key: VersionKey, step_count: Int }
 data Stored is Row { routine: Name, version: Int, steps: json.AsText<List<Step>> }

@@ -13,6 +13,7 @@ import ./accounts
 import ./database
 import ./plans
 import ./refusals
+import ./reports
 import ./routines
 import ./spacecraft
 
@@ -21,6 +22,7 @@ fn add_routes(edit router: http.Router<Text>) {
   spacecraft.add_routes(edit router)
   routines.add_routes(edit router)
   plans.add_routes(edit router)
+  reports.add_routes(edit router)
   router.health("/healthz", () => true)
 }
 

@@ -8,6 +8,7 @@ import server/test_db
 import ./database
 import ./main
 import ./names { Name }
+import ./samples { off, on, start, use }
 import ./steps { Step }
 import ./timeline { Call, SecondOfDay }
 
@@ -78,6 +79,24 @@ pub fn replan(
 ) -> Reply {
   body = json.object().int("based_on", based_on).text("day", day).put("calls", calls_of(list))
   planner.put("/plans/{id}", body.finish())
+}
+
+pub data Crew { optics: TestClient, thermal: TestClient, planner: TestClient, director: TestClient }
+
+// "warm" has the heater on for 60 seconds. "survey" has the camera on for 30, and starts "warm"
+// alongside it after 5.
+pub fn mission() -> Crew {
+  add_equipment(["camera", "heater"])
+  (optics, thermal) = (add_team("optics"), add_team("thermal"))
+  expect create(thermal, "warm", [on(0, "heater"), off(60, "heater")]).status() == 201
+  survey: List<Step> = [on(0, "camera"), start(5, "warm"), use(5, "camera", 20), off(20, "camera")]
+  expect create(optics, "survey", survey).status() == 201
+  Crew {
+    optics,
+    thermal,
+    planner: add_account("pat", "planner"),
+    director: add_account("flo", "director"),
+  }
 }
 
 // Sends the database a statement that no route does, and returns the rule that refuses it.

@@ -1,0 +1,91 @@
+// Shows a plan's timeline, its clashes and its unsafe cancels. Each is worked out when it's asked
+// for, and after the database's connection has been given back.
+import error
+import json { Json }
+import server/db
+import server/http { SignedIn }
+import server/verbs { Verbs }
+import ./aborts { Hazard }
+import ./clashes { Clash }
+import ./snapshots { Basis, Snapshot }
+import ./timeline { Command, Run }
+
+pub fn add_routes(edit router: http.Router<Text>) {
+  router.read("GET /plans/:id/timeline", show_timeline)
+  router.read("GET /plans/:id/check", show_check)
+  router.read("GET /plans/:id/aborts", show_aborts)
+}
+
+fn report<R: Json + Owned>(
+  request: http.Request,
+  id: Int,
+  make: pure fn(Snapshot) -> R fails error.Error,
+) -> http.Response {
+  snapshot = db.snapshot(tx => snapshots.load(edit tx, id))
+  http.json(200, request.compute(() => json.encode(make(snapshot))))
+}
+
+data TimelineReport is Json { fingerprint: Text, runs: List<Run>, commands: List<Command> }
+
+fn show_timeline(_: SignedIn<Text>, request: http.Request, id: Int) -> http.Response {
+  report(request, id, snapshot => {
+    unfolded = snapshot.unfold()
+    TimelineReport {
+      fingerprint: snapshot.fingerprint(),
+      runs: unfolded.runs,
+      commands: unfolded.commands,
+    }
+  })
+}
+
+data CheckReport is Json { fingerprint: Text, basis: Basis, clashes: List<Clash> }
+
+fn show_check(_: SignedIn<Text>, request: http.Request, id: Int) -> http.Response {
+  report(request, id, snapshot => CheckReport {
+    fingerprint: snapshot.fingerprint(),
+    basis: snapshot.basis(),
+    clashes: clashes.find_clashes(snapshot.unfold(), snapshot.max_running),
+  })
+}
+
+// Narrows the report to canceling one run, or canceling in one second, or both.
+data WhatIf is http.Query { run: Size? = none, at: Size? = none }
+
+// `runs` has those that the windows name.
+data AbortReport is Json { fingerprint: Text, hazards: List<Hazard>, runs: List<Run> }
+
+fn show_aborts(_: SignedIn<Text>, request: http.Request, id: Int, asked: WhatIf) -> http.Response {
+  report(request, id, snapshot => abort_report(snapshot, asked))
+}
+
+fn abort_report(snapshot: Snapshot, asked: WhatIf) -> AbortReport {
+  unfolded = snapshot.unfold()
+
+  // An empty report reads as "safe to cancel", so a question that has no answer mustn't get one.
+  if asked.run is some(id) {
+    run = unfolded.runs.get(id)
+      else fail error.new(422, "The plan has no such run.", code: "unknown_run")
+    if asked.at is some(at) and at < run.start {
+      fail error.new(422, "That run doesn't start until second {run.start}.", code: "not_started")
+    }
+  }
+
+  var hazards = aborts.find_hazards(unfolded), named = Set<Int>()
+  for edit hazard in hazards {
+    hazard.windows.retain(window => asked.is_about(window))
+    for window in hazard.windows { named.add(window.run) }
+  }
+
+  hazards.retain(hazard => not hazard.windows.is_empty())
+  AbortReport {
+    fingerprint: snapshot.fingerprint(),
+    hazards,
+    runs: unfolded.runs.filter(run => named.has(run.id)),
+  }
+}
+
+fn WhatIf.is_about(self, window: aborts.Window) -> Bool {
+  if @run is some(run) and run != window.run { return false }
+  at = @at else return true
+  window.from <= at <= window.until
+}

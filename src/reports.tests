@@ -1,0 +1,83 @@
+import keys
+import server/scenarios
+import ./samples { call, off, on, start }
+import ./scenes { create, draft, mission, revise, with_server }
+
+with scenarios
+with Keys, keys.KeyChecks = scenes.test_keys()
+
+test "a draft's timeline follows the latest versions of all that it leads to" {
+  with_server(() => {
+    crew = mission()
+    id = draft(crew.planner, [(100, "survey")]).int_at("id")
+    before = crew.director.get("/plans/{id}/timeline")
+    expect before.json_at("commands")
+      == `[`
+        + `{"at":100,"do":"on","equipment":"camera","seconds":1,"run":0,"step":0},`
+        + `{"at":105,"do":"on","equipment":"heater","seconds":1,"run":1,"step":0},`
+        + `{"at":110,"do":"use","equipment":"camera","command":"work","seconds":20,"run":0,"step":2},`
+        + `{"at":130,"do":"off","equipment":"camera","seconds":1,"run":0,"step":3},`
+        + `{"at":165,"do":"off","equipment":"heater","seconds":1,"run":1,"step":1}]`
+    expect before.json_at("runs.1")
+      == `{"id":1,"routine":"warm","version":1,"parent":0,"step":1,"start":105,"end":165}`
+
+    _ = create(crew.thermal, "cool", [off(7, "heater")])
+    _ = revise(crew.thermal, "warm", 1, [on(0, "heater"), call(70, "cool")])
+    after = crew.director.get("/plans/{id}/timeline")
+    expect after.int_at("commands.4.at") == 182 and after.int_at("runs.1.version") == 2
+    expect after.text_at("fingerprint") != before.text_at("fingerprint")
+    expect crew.director.get("/plans/99/timeline").status() == 404
+  })
+}
+
+test "the check names the commands that clash, and what the plan was checked with" {
+  with_server(() => {
+    crew = mission()
+    id = draft(crew.planner, [(100, "survey"), (140, "warm")]).int_at("id")
+    _ = crew.director.put("/limits", `{"max_running":2}`)
+    check = crew.optics.get("/plans/{id}/check")
+    expect check.json_at("basis")
+      == `{"max_running":2,"versions":[{"routine":"survey","version":1},{"routine":"warm","version":1}]}`
+    expect check.int_at("clashes.size") == 2 and check.text_at("clashes.1.kind") == "already_off"
+    expect check.text_at("clashes.0.kind") == "already_on" and check.int_at("clashes.0.at") == 140
+    expect check.int_at("clashes.0.command.run") == 2 and check.int_at("clashes.0.earlier.run") == 1
+
+    _ = crew.director.put("/limits", `{"max_running":1}`)
+    expect crew.optics.get("/plans/{id}/check").json_at("clashes.0")
+      == `{"kind":"too_many_routines","at":105,"running":2}`
+  })
+}
+
+test "the director sees every unsafe cancel, or those of one run or one second" {
+  with_server(() => {
+    crew = mission()
+    path = "/plans/{draft(crew.planner, [(100, "survey")]).int_at("id")}/aborts"
+    whole = crew.director.get(path)
+    expect whole.json_at("hazards.0.windows") == `[{"run":0,"from":101,"until":130}]`
+    expect whole.json_at("hazards.1.windows")
+      == `[{"run":1,"from":106,"until":165},{"run":0,"from":106,"until":165}]`
+    expect whole.text_at("hazards.1.off.equipment") == "heater" and whole.int_at("runs.size") == 2
+
+    for (at, count) in [(100, 0), (101, 1), (106, 2), (130, 2), (131, 1), (165, 1), (166, 0)] {
+      expect crew.director.get("{path}?run=0&at={at}").int_at("hazards.size") == count
+    }
+
+    warm = crew.director.get("{path}?run=1")
+    expect warm.int_at("hazards.size") == 1 and warm.text_at("runs.0.routine") == "warm"
+    expect crew.director.get("{path}?at=150").int_at("hazards.0.windows.size") == 2
+    expect crew.director.get("{path}?run=2").text_at("code") == "unknown_run"
+    expect crew.director.get("{path}?run=1&at=104").text_at("code") == "not_started"
+  })
+}
+
+test "a plan that unfolds too far gets no report" {
+  with_server(() => {
+    crew = mission()
+    _ = create(crew.optics, "many", List.filled(300, start(0, "warm")))
+    _ = create(crew.optics, "more", List.filled(300, start(0, "many")))
+    id = draft(crew.planner, [(0, "more")]).int_at("id")
+    for name in ["timeline", "check", "aborts"] {
+      expect crew.planner.get("/plans/{id}/{name}").text_at("code") == "too_many_steps"
+    }
+  })
+}

@@ -1,0 +1,40 @@
+// A plan together with all else that its timeline and its clashes depend on.
+import codec
+import json { Json }
+import sha256
+import server/db { Tx }
+import ./catalog { VersionKey }
+import ./plans { Plan }
+import ./refusals
+import ./spacecraft { MaxRunning }
+import ./steps { Library }
+import ./timeline { Timeline, TooLarge }
+
+pub type Snapshot {
+  pub readonly plan: Plan,
+  pub readonly library: Library,
+  pub readonly max_running: MaxRunning,
+}
+
+// What a plan is checked with, apart from its own calls.
+pub data Basis is Json { max_running: MaxRunning, versions: List<VersionKey> }
+
+pub fn load(edit tx: Tx, id: Int) -> Snapshot {
+  plan = plans.find(edit tx, id)
+  library = catalog.latest_library(edit tx, plan.calls.value.map(call => copy call.routine))
+  Snapshot { plan, library, max_running: spacecraft.max_running(edit tx) }
+}
+
+pub fn Snapshot.unfold(self) -> Timeline {
+  timeline.unfold(@library, @plan.calls.value) catch why { fail refusals.too_large(why) }
+}
+
+pub fn Snapshot.basis(self) -> Basis {
+  versions = @library.map((name, routine) => VersionKey { routine: name, version: routine.version })
+  Basis { max_running: @max_running, versions: versions.sorted_by(key => key.routine[..]) }
+}
+
+// Two reports with the same fingerprint are about the same calls, versions and limit.
+pub fn Snapshot.fingerprint(self) -> Text {
+  codec.hex(sha256.sha256("{@plan.id} {@plan.revision} {json.encode(@basis())}"))
+}
