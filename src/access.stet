@@ -148,4 +148,8 @@ Plans is tables.Shared { name = "plan" }
 
 pub fn plans() -> sql.Rows<Plans> { Plans.rows().read_only() }
 
-pub fn drafts(_: Planner) -> sql.Writable<Plans, sql.Everyone> { Plans.rows() }
+pub fn drafts(_: Planner) -> sql.Writable<Plans, sql.Everyone> {
+  Plans.rows().restrict_to("status = 'draft'")
+}
+
+pub fn plans_to_decide(_: Director) -> sql.Writable<Plans, sql.Everyone> { Plans.rows() }

@@ -76,5 +76,20 @@ pub Migrations is db.Schema {
         create index plan_by_day on plan (day, id)
         """,
     ),
+    db.step(
+      "add_approval",
+      """
+        alter table plan
+          add status text not null default 'draft',
+          add basis jsonb, -- the routine versions and the limit that it was approved with
+          add approved_by bigint references account,
+          add approved_at timestamptz,
+          add constraint approval_is_whole check (
+            num_nonnulls(basis, approved_by, approved_at) = case status when 'draft' then 0 else 3 end);
+        create unique index one_approved_plan_a_day on plan (day) where status = 'approved'
+        """,
+    ),
+    db_rules.on_update("approval_is_final", "plan", "old.status = 'draft'"),
+    db_rules.on_delete("approval_is_kept", "plan", "old.status = 'draft'"),
   ]
 }

@@ -10,12 +10,22 @@ import server/db { Db, Tx }
 import server/http
 import ./access { Role }
 import ./accounts
+import ./approvals
+import ./clashes
 import ./database
 import ./plans
 import ./refusals
 import ./reports
 import ./routines
+import ./snapshots { Snapshot }
 import ./spacecraft
+
+// Whichever route approves a plan has unfolded it in the same transaction, and it has no clash.
+claim before approvals.record_approval(_, _, snapshot) inside db.change {
+  any Snapshot.unfold(checked) returned unfolded {
+    identical(checked, snapshot) and clashes.is_clear(unfolded, snapshot.max_running)
+  }
+}
 
 fn add_routes(edit router: http.Router<Text>) {
   accounts.add_routes(edit router)
@@ -23,6 +33,7 @@ fn add_routes(edit router: http.Router<Text>) {
   routines.add_routes(edit router)
   plans.add_routes(edit router)
   reports.add_routes(edit router)
+  approvals.add_routes(edit router)
   router.health("/healthz", () => true)
 }
 

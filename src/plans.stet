@@ -9,7 +9,8 @@ import server/owned
 import server/row
 import server/verbs { Verbs }
 import ./access { Planner }
-import ./catalog
+import ./catalog { VersionKey }
+import ./spacecraft { MaxRunning }
 import ./timeline { Call }
 
 pub fn add_routes(edit router: http.Router<Text>) {
@@ -19,13 +20,36 @@ pub fn add_routes(edit router: http.Router<Text>) {
   router.change("PUT /plans/:id", revise_plan)
 }
 
-pub data Plan is Json, Row { id: Int, day: Date, revision: Int, calls: json.AsText<List<Call>> }
+pub type Status = draft | approved
+pub Status is Json
+pub Status is Row
+
+// What a plan is checked with, apart from its own calls.
+pub data Basis { max_running: MaxRunning, versions: List<VersionKey> }
+pub Basis is Json { is_saved = true }
+
+pub data Plan is Json, Row {
+  id: Int,
+  day: Date,
+  revision: Int,
+  status: Status,
+  calls: json.AsText<List<Call>>,
+  basis: json.AsText<Basis>?,  // A draft has none, and is checked with whatever is latest.
+  approved_by: Int?,
+  approved_at: Moment?,
+}
+
+pub fn Plan.require_draft(self) {
+  if @status != :draft {
+    fail error.conflict("The plan has been approved.", code: "not_a_draft")
+  }
+}
 
 pub fn find(edit tx: Tx, id: Int) -> Plan { error.found(tx.find<Plan>(access.plans(), id)) }
 
 fn show_plan(_: SignedIn<Text>, edit tx: Tx, id: Int) -> Plan { find(edit tx, id) }
 
-data Listed is Json, Row { id: Int, day: Date, revision: Int }
+data Listed is Json, Row { id: Int, day: Date, revision: Int, status: Status }
 data Filter is http.Query { day: Date? = none }
 
 fn list_plans(_: SignedIn<Text>, filter: Filter, paging: owned.Wanted<100>) -> Page<Listed> {
@@ -53,6 +77,7 @@ data Revision is Json { based_on: Int, day: Date, calls: Calls }
 
 fn revise_plan(planner: Planner, edit tx: Tx, id: Int, new: Revision) -> Saved {
   plan = find(edit tx, id)
+  plan.require_draft()
   if plan.revision != new.based_on {
     fail error.conflict("The plan has changed since that revision.", code: "stale")
   }

@@ -7,7 +7,8 @@ import server/http { SignedIn }
 import server/verbs { Verbs }
 import ./aborts { Hazard }
 import ./clashes { Clash }
-import ./snapshots { Basis, Snapshot }
+import ./plans { Basis }
+import ./snapshots { Snapshot }
 import ./timeline { Command, Run }
 
 pub fn add_routes(edit router: http.Router<Text>) {

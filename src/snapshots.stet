@@ -4,7 +4,7 @@ import json { Json }
 import sha256
 import server/db { Tx }
 import ./catalog { VersionKey }
-import ./plans { Plan }
+import ./plans { Basis, Plan }
 import ./refusals
 import ./spacecraft { MaxRunning }
 import ./steps { Library }
@@ -16,11 +16,13 @@ pub type Snapshot {
   pub readonly max_running: MaxRunning,
 }
 
-// What a plan is checked with, apart from its own calls.
-pub data Basis is Json { max_running: MaxRunning, versions: List<VersionKey> }
-
 pub fn load(edit tx: Tx, id: Int) -> Snapshot {
   plan = plans.find(edit tx, id)
+  if plan.basis is some(pinned) {
+    library = catalog.library_of(edit tx, pinned.value.versions)
+    return Snapshot { plan, library, max_running: pinned.value.max_running }
+  }
+
   library = catalog.latest_library(edit tx, plan.calls.value.map(call => copy call.routine))
   Snapshot { plan, library, max_running: spacecraft.max_running(edit tx) }
 }

@@ -1,0 +1,54 @@
+// The flight director approves a plan that has no clash, which fixes it for good.
+import error
+import json { Json }
+import server/db { Tx }
+import server/http
+import server/verbs { Verbs }
+import ./access { Director }
+import ./clashes
+import ./plans { Status }
+import ./snapshots { Snapshot }
+
+pub fn add_routes(edit router: http.Router<Text>) {
+  router.change("POST /plans/:id/approve", approve)
+}
+
+// The fingerprint is from the report that the director read.
+data Approval is Json { fingerprint: Text }
+data Outcome is Json { id: Int, status: Status }
+
+// The plan is checked again in the transaction that approves it.
+fn approve(director: Director, edit tx: Tx, id: Int, approval: Approval) -> Outcome {
+  snapshot = snapshots.load(edit tx, id)
+  snapshot.plan.require_draft()
+  if approval.fingerprint != snapshot.fingerprint() {
+    fail error.conflict(
+      "The plan, a routine or the limit has changed since that report.",
+      code: "stale",
+    )
+  }
+
+  if not clashes.find_clashes(snapshot.unfold(), snapshot.max_running).is_empty() {
+    fail error.conflict("The plan has a clash.", code: "has_clash")
+  }
+
+  rival = tx.one<Int>(
+    "select id from {access.plans()} where day = {snapshot.plan.day} and status = 'approved'"
+  )
+  if rival is some(other) {
+    fail error.conflict("Plan {other} is approved for that day.", code: "day_taken")
+  }
+
+  record_approval(edit tx, director, snapshot)
+  Outcome { id, status: :approved }
+}
+
+// main.stet claims that this is only called for a plan that has no clash.
+pub fn record_approval(edit tx: Tx, director: Director, snapshot: Snapshot) {
+  tx.must_change("""
+    update {access.plans_to_decide(director)}
+    set status = 'approved', basis = {json.AsText(snapshot.basis())},
+      approved_by = {director.account}, approved_at = now()
+    where id = {snapshot.plan.id}
+    """)
+}

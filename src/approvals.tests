@@ -1,0 +1,132 @@
+import json
+import keys
+import tasks
+import server/scenarios { Reply, TestClient, kill, start }
+import ./samples { off, on }
+import ./scenes { Crew, draft, mission, replan, revise, rule_broken_by, with_server }
+
+with scenarios
+with Keys, keys.KeyChecks = scenes.test_keys()
+
+fn fingerprint(crew: Crew, id: Int) -> Text {
+  crew.director.get("/plans/{id}/check").text_at("fingerprint")
+}
+
+fn approve_as(client: TestClient, id: Int, seen: Str) -> Reply {
+  client.post("/plans/{id}/approve", json.object().text("fingerprint", seen).finish())
+}
+
+fn check_and_approve(crew: Crew, id: Int) -> Reply {
+  approve_as(crew.director, id, fingerprint(crew, id))
+}
+
+fn reports(crew: Crew, id: Int) -> List<Text> {
+  ["", "/timeline", "/check", "/aborts"].map(
+    path => copy crew.director.get("/plans/{id}{path}").body
+  )
+}
+
+test "only a flight director approves a plan, and only once it has no clash" {
+  with_server(() => {
+    crew = mission()
+    id = draft(crew.planner, [(100, "survey"), (165, "warm")]).int_at("id")
+    expect check_and_approve(crew, id).text_at("code") == "has_clash"
+
+    _ = replan(crew.planner, id, 1, [(100, "survey"), (166, "warm")])
+    _ = crew.director.put("/limits", `{"max_running":1}`)
+    expect check_and_approve(crew, id).text_at("code") == "has_clash"
+
+    _ = crew.director.put("/limits", `{"max_running":2}`)
+    for other in [crew.planner, crew.optics, scenes.admin()] {
+      expect approve_as(other, id, fingerprint(crew, id)).status() == 403
+    }
+
+    expect crew.planner.get("/plans/{id}").text_at("status") == "draft"
+    expect check_and_approve(crew, id).status() == 200
+    expect crew.planner.get("/plans/{id}").text_at("status") == "approved"
+    expect check_and_approve(crew, id).text_at("code") == "not_a_draft"
+  })
+}
+
+test "a plan isn't approved if anything has changed since the director's report" {
+  with_server(() => {
+    crew = mission()
+    id = draft(crew.planner, [(100, "survey")]).int_at("id")
+    seen = fingerprint(crew, id)
+    changed = match each(0..3) {
+      0 => replan(crew.planner, id, 1, [(100, "survey")], "2027-03-09")
+      1 => revise(crew.thermal, "warm", 1, [])
+      else => crew.director.put("/limits", `{"max_running":9}`)
+    }
+
+    expect changed.status() < 300
+    expect approve_as(crew.director, id, seen).text_at("code") == "stale"
+    expect check_and_approve(crew, id).status() == 200
+  })
+}
+
+test "an approved plan stays as it was checked, while a draft of the same calls moves on" {
+  with_server(() => {
+    crew = mission()
+    id = draft(crew.planner, [(100, "survey")]).int_at("id")
+    twin = draft(crew.planner, [(100, "survey")]).int_at("id")
+    checked = reports(crew, id)
+    _ = check_and_approve(crew, id)
+    approved = reports(crew, id)
+    expect approved[1..] == checked[1..]
+
+    expect revise(crew.thermal, "warm", 1, [on(0, "camera"), off(1, "camera")]).status() == 201
+    expect crew.director.put("/limits", `{"max_running":1}`).status() == 200
+    expect replan(crew.planner, id, 1, []).text_at("code") == "not_a_draft"
+    kill()
+    start([])
+    expect reports(crew, id) == approved
+    expect crew.director.get("/plans/{twin}/check").int_at("clashes.size") == 4
+  })
+}
+
+test "an approval that races with a clashing edit gets what was checked, or nothing" {
+  with_server(() => {
+    crew = mission()
+    id = draft(crew.planner, [(100, "survey")]).int_at("id")
+    seen = fingerprint(crew, id)
+    statuses = simulate(only: [], () => tasks.map_index(3, i => match i {
+      0 => approve_as(crew.director, id, seen).status()
+      1 => replan(crew.planner, id, 1, [(100, "survey"), (100, "survey")]).status()
+      else => revise(crew.thermal, "warm", 1, [on(0, "heater")]).status()
+    }))
+
+    expect statuses == [200, 409, 201] or statuses == [409, 200, 201]
+    is_approved = crew.director.get("/plans/{id}").text_at("status") == "approved"
+    expect is_approved == (statuses[0] == 200)
+    expect is_approved == (crew.director.get("/plans/{id}/check").int_at("clashes.size") == 0)
+  })
+}
+
+test "of two plans for one day that are approved at once, only one is" {
+  with_server(() => {
+    crew = mission()
+    ids = List.filled_by(2, _ => draft(crew.planner, [(100, "survey")]).int_at("id"))
+    seen = ids.map(id => fingerprint(crew, id))
+    statuses = simulate(
+      only: [],
+      () => tasks.map_index(2, i => approve_as(crew.director, ids[i], seen[i]).status()),
+    )
+    expect statuses.sorted() == [200, 409]
+
+    loser = ids[if statuses[0] == 200 { 1 } else { 0 }]
+    expect check_and_approve(crew, loser).text_at("code") == "day_taken"
+    _ = replan(crew.planner, loser, 1, [(100, "survey")], "2027-03-03")
+    expect check_and_approve(crew, loser).status() == 200
+  })
+}
+
+test "the database refuses to change or delete an approved plan" {
+  with_server(() => {
+    crew = mission()
+    _ = check_and_approve(crew, draft(crew.planner, [(100, "survey")]).int_at("id"))
+    expect rule_broken_by("update plan set calls = '[]'") == "approval_is_final"
+    expect rule_broken_by("update plan set basis = '[]'") == "approval_is_final"
+    expect rule_broken_by("delete from plan") == "approval_is_kept"
+  })
+}
