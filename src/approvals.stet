@@ -1,4 +1,4 @@
-// The flight director approves a plan that has no clash, which fixes it for good.
+// The flight director approves a plan that has no clash, after which it can only be withdrawn.
 import error
 import json { Json }
 import server/db { Tx }
@@ -11,6 +11,7 @@ import ./snapshots { Snapshot }
 
 pub fn add_routes(edit router: http.Router<Text>) {
   router.change("POST /plans/:id/approve", approve)
+  router.change("POST /plans/:id/withdraw", withdraw)
 }
 
 // The fingerprint is from the report that the director read.
@@ -51,4 +52,18 @@ pub fn record_approval(edit tx: Tx, director: Director, snapshot: Snapshot) {
       approved_by = {director.account}, approved_at = now()
     where id = {snapshot.plan.id}
     """)
+}
+
+// This frees the day for another plan. The withdrawn one stays on record, with its versions.
+fn withdraw(director: Director, edit tx: Tx, id: Int) -> Outcome {
+  if plans.find(edit tx, id).status != :approved {
+    fail error.conflict("The plan isn't approved.", code: "not_approved")
+  }
+
+  tx.must_change("""
+    update {access.plans_to_decide(director)}
+    set status = 'withdrawn', withdrawn_by = {director.account}, withdrawn_at = now()
+    where id = {id}
+    """)
+  Outcome { id, status: :withdrawn }
 }

@@ -121,12 +121,34 @@ test "of two plans for one day that are approved at once, only one is" {
   })
 }
 
+test "a withdrawn plan frees its day, and stays as it was approved" {
+  with_server(() => {
+    crew = mission()
+    id = draft(crew.planner, [(100, "survey")]).int_at("id")
+    expect crew.director.post("/plans/{id}/withdraw", "").text_at("code") == "not_approved"
+    _ = check_and_approve(crew, id)
+    approved = reports(crew, id)
+    expect crew.planner.post("/plans/{id}/withdraw", "").status() == 403
+    expect crew.director.post("/plans/{id}/withdraw", "").text_at("status") == "withdrawn"
+
+    _ = revise(crew.thermal, "warm", 1, [])
+    expect reports(crew, id)[1..] == approved[1..]
+    expect check_and_approve(crew, id).text_at("code") == "not_a_draft"
+    expect replan(crew.planner, id, 1, []).text_at("code") == "not_a_draft"
+    expect check_and_approve(crew, draft(crew.planner, []).int_at("id")).status() == 200
+  })
+}
+
 test "the database refuses to change or delete an approved plan" {
   with_server(() => {
     crew = mission()
     _ = check_and_approve(crew, draft(crew.planner, [(100, "survey")]).int_at("id"))
-    expect rule_broken_by("update plan set calls = '[]'") == "approval_is_final"
-    expect rule_broken_by("update plan set basis = '[]'") == "approval_is_final"
+    expect rule_broken_by("update plan set calls = '[]'") == "approval_can_only_be_withdrawn"
+    expect rule_broken_by("update plan set basis = '[]'") == "approval_can_only_be_withdrawn"
+    expect rule_broken_by("""
+      update plan set status = 'withdrawn', withdrawn_by = 1, withdrawn_at = now(), calls = '[]'
+      """)
+      == "approval_can_only_be_withdrawn"
     expect rule_broken_by("delete from plan") == "approval_is_kept"
   })
 }

@@ -91,5 +91,25 @@ pub Migrations is db.Schema {
     ),
     db_rules.on_update("approval_is_final", "plan", "old.status = 'draft'"),
     db_rules.on_delete("approval_is_kept", "plan", "old.status = 'draft'"),
+    db.step(
+      "add_withdrawal",
+      """
+        alter table plan
+          add withdrawn_by bigint references account,
+          add withdrawn_at timestamptz,
+          add constraint withdrawal_is_whole check (
+            num_nonnulls(withdrawn_by, withdrawn_at) = case status when 'withdrawn' then 2 else 0 end)
+        """,
+    ),
+    db_rules.drop("approval_is_final"),
+    db_rules.on_update(
+      "approval_can_only_be_withdrawn",
+      "plan",
+      """
+        old.status = 'draft' or (old.status = 'approved' and new.status = 'withdrawn'
+          and (new.id, new.day, new.revision, new.calls, new.basis, new.approved_by, new.approved_at)
+            = (old.id, old.day, old.revision, old.calls, old.basis, old.approved_by, old.approved_at))
+        """,
+    ),
   ]
 }

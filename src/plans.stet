@@ -20,7 +20,7 @@ pub fn add_routes(edit router: http.Router<Text>) {
   router.change("PUT /plans/:id", revise_plan)
 }
 
-pub type Status = draft | approved
+pub type Status = draft | approved | withdrawn
 pub Status is Json
 pub Status is Row
 
@@ -37,11 +37,13 @@ pub data Plan is Json, Row {
   basis: json.AsText<Basis>?,  // A draft has none, and is checked with whatever is latest.
   approved_by: Int?,
   approved_at: Moment?,
+  withdrawn_by: Int?,
+  withdrawn_at: Moment?,
 }
 
 pub fn Plan.require_draft(self) {
   if @status != :draft {
-    fail error.conflict("The plan has been approved.", code: "not_a_draft")
+    fail error.conflict("The plan is no longer a draft.", code: "not_a_draft")
   }
 }
 
