@@ -125,7 +125,10 @@ fn windows_of(runs: [Run], on: Command, off: Command) -> List<Window> {
 }
 
 // Returns a run, the run that started it, and so on up to the one that the plan called.
+// allow(deep-input): a timeline nests at most max_nesting deep.
 fn lineage(runs: [Run], run: Int) -> List<Int> {
+  decreases max(run, 0)
+  claim terminates
   claim every root: Int { result.has(root) == is_in_branch(runs, root, run) }
 
   parent = runs[run].parent else return [run]

@@ -59,8 +59,13 @@ pub fn unfold(library: Library, calls: [Call]) -> Timeline {
     is_permutation(result.commands.map(command => sent(command)), sent_by_plan(library, calls))
   }
 
+  claim if succeeds {
+    result.runs.map(run => span(run)) == spans_of_plan(library, calls)
+  }
+
   var unfolding = Unfolding {}
   for position, call in calls {
+    invariant unfolding.runs.map(run => span(run)) == spans_of_plan(library, calls[..position])
     invariant unfolding.commands.map(command => sent(command))
       == sent_by_plan(library, calls[..position])
 
@@ -81,6 +86,7 @@ type Unfolding { runs: List<Run> = [], commands: List<Command> = [], steps_taken
 type Origin { parent: Int?, step: Int }
 
 // Adds a run and the rest of its branch, and returns when that run ends.
+// allow(deep-input): `levels` starts at max_nesting.
 fn Unfolding.add_run(
   edit self,
   library: Library,
@@ -89,6 +95,13 @@ fn Unfolding.add_run(
   origin: Origin,
   levels: Int,
 ) -> Int {
+  decreases max(levels, 0)
+  claim terminates
+  claim if succeeds {
+    @runs.map(each => span(each))
+      == (old @runs).map(each => span(each)) + spans_of_branch(library, name, start, levels)
+  }
+
   claim if succeeds {
     result == start + length(library, steps_of(library, name), levels)
   }
@@ -115,8 +128,11 @@ fn Unfolding.add_run(
     end: start,
   })
 
+  spec so_far = @runs.map(each => span(each))
   var now = start
   for step, Step { after, action } in routine.steps {
+    invariant @runs.map(each => span(each))
+      == so_far + spans_started_by(library, routine.steps[..step], start, levels)
     invariant now == start + length(library, routine.steps[..step], levels)
     invariant @commands.map(command => sent(command))
       == (old @commands).map(command => sent(command))
@@ -205,4 +221,38 @@ spec fn sent_by_plan(library: Library, calls: [Call]) -> [Sent] {
   last = calls.last() else return []
   sent_by_plan(library, calls[..calls.size - 1])
     + sent_by(library, steps_of(library, last.routine), last.at, max_nesting)
+}
+
+// When a routine runs.
+spec data Span { routine: Name, start: Int, end: Int }
+
+spec fn span(run: Run) -> Span {
+  Span { routine: run.routine, start: run.start, end: run.end }
+}
+
+spec fn spans_of_branch(library: Library, routine: Name, start: Int, levels: Int) -> [Span] {
+  decreases (max(levels, 0), 1, 0)
+
+  list = steps_of(library, routine)
+  [Span { routine, start, end: start + length(library, list, levels) }]
+    + spans_started_by(library, list, start, levels)
+}
+
+spec fn spans_started_by(library: Library, list: [Step], start: Int, levels: Int) -> [Span] {
+  decreases (max(levels, 0), 0, list.size)
+
+  if levels <= 0 { return [] }
+  last = list.last() else return []
+  earlier = list[..list.size - 1]
+  at = start + length(library, earlier, levels) + last.after
+  spans_started_by(library, earlier, start, levels) + match last.action.value {
+    :call(target) | :start(target) => spans_of_branch(library, target.routine, at, levels - 1)
+    :on(_) | :off(_) | :use(_) | :wait(_) => []
+  }
+}
+
+spec fn spans_of_plan(library: Library, calls: [Call]) -> [Span] {
+  last = calls.last() else return []
+  spans_of_plan(library, calls[..calls.size - 1])
+    + spans_of_branch(library, last.routine, last.at, max_nesting)
 }
