@@ -1,5 +1,12 @@
+import json
+import sim
+import server/access_test { Customer }
+import server/request_search
 import server/scenarios { anonymous }
-import ./scenes { add_account, admin, with_server }
+import server/test_db
+import ./samples { call, off, on }
+import ./scenes { add_account, add_team, admin, create, draft, replan, revise, with_server }
+import ./names
 
 with scenarios
 with Keys, KeyChecks = scenes.test_keys()
@@ -24,4 +31,59 @@ test "an engineer belongs to a team that exists, and nobody else has one" {
     expect admin().post("/accounts", `{"name":"x","role":"planner","team":"optics"}`).status()
       == 400
   })
+}
+
+// Takes a team's routine through to an approved plan and a withdrawn one, and leaves a draft.
+fn set_up_crew(name: Str) -> Customer {
+  (engineer, device) = (add_team(name), names.Name(name))
+  (planner, director) =
+    (add_account("{name} planner", "planner"), add_account("{name} director", "director"))
+  scenes.add_equipment([name])
+  _ = create(add_team("{name}-rival"), "{name}-rival", [])
+  _ = create(engineer, name, [])
+  _ = create(engineer, "{name}-caller", [call(1, device)])
+  _ = revise(engineer, name, 1, [on(0, device), off(5, device)])
+  _ = director.put("/limits", `{"max_running":2}`)
+
+  day = if name == access_test.names[0] { "2027-03-02" } else { "2027-03-03" }
+  for round in 0..3 {
+    id = draft(planner, [], day).int_at("id")
+    _ = replan(planner, id, 1, [(10, "{name}-caller")], day)
+    seen =
+      json.object().text("fingerprint", director.get("/plans/{id}/check").text_at("fingerprint"))
+    if round < 2 {
+      expect director.post("/plans/{id}/approve", seen.finish()).status() == 200
+    }
+
+    if round == 0 {
+      expect director.post("/plans/{id}/withdraw", "").status() == 200
+    }
+  }
+
+  Customer {
+    people: [director, planner, engineer],
+    staff: [admin(), add_account("{name} admin", "admin")],
+    staff_only: ["/accounts/*", "/teams"],
+    never_changes: [
+      ([director, planner], "select * from routine_version"),
+      ([engineer], "select * from routine where team <> {name}"),
+      ([engineer], "select * from plan"),
+      ([director], "select id, day, revision, calls from plan"),
+      ([planner], "select * from plan where status <> 'draft'"),
+      ([engineer, planner], "select * from spacecraft"),
+      ([director, planner, engineer], "select * from equipment"),
+    ],
+  }
+}
+
+// This finds each route by itself, including any that's added later. The whole mission shares its
+// data, so what it tests is who may change what.
+test "no route lets a role change what isn't theirs" {
+  set_time_limit(5m)
+  access_test.run(with_server, set_up_crew, [:shared("/*")], read_rows: test_db.rows)
+}
+
+test "no sequence of requests breaks a rule of the database or gets a 500" (seed: sim.Seed) {
+  set_time_limit(5m)
+  request_search.run(with_server, seed, set_up_crew)
 }
