@@ -30,10 +30,15 @@ claim before approvals.record_approval(_, _, snapshot) inside db.change {
 fn add_routes(edit router: http.Router<Text>) {
   accounts.add_routes(edit router)
   spacecraft.add_routes(edit router)
-  routines.add_routes(edit router)
   plans.add_routes(edit router)
-  reports.add_routes(edit router)
-  approvals.add_routes(edit router)
+
+  // These load or unfold up to timeline.max_steps steps, which can take half a second.
+  router.with(http.Options { cpu: 3s }, group => {
+    routines.add_routes(edit group)
+    reports.add_routes(edit group)
+    approvals.add_routes(edit group)
+  })
+
   router.health("/healthz", () => true)
 }
 

@@ -1,0 +1,130 @@
+#!/usr/bin/env python3
+"""Sends the built server the largest routines and plans that its limits allow."""
+import json, os, secrets, subprocess, time, urllib.error, urllib.request
+from concurrent.futures import ThreadPoolExecutor
+
+URL = os.environ["URL"]
+ADMIN = secrets.token_hex(16)
+opener = urllib.request.build_opener(urllib.request.ProxyHandler({}))
+
+
+def send(token, method, path, body=None, status=200):
+    data = None if body is None else json.dumps(body).encode()
+    headers = {"authorization": f"Bearer {token}", "content-type": "application/json"}
+    began = time.monotonic()
+    try:
+        reply = opener.open(urllib.request.Request(URL + path, data, headers, method=method), timeout=60)
+    except urllib.error.HTTPError as refusal:
+        reply = refusal
+    text = reply.read()
+    took = time.monotonic() - began
+    if took > 0.25:
+        print(f"{method} {path[:40]}: {took:.2f} s, {len(text)} bytes")
+    assert reply.status == status, (method, path, reply.status, text[:300])
+    return json.loads(text) if text else None
+
+
+def wait_until_up():
+    for _ in range(600):
+        try:
+            return opener.open(URL + "/healthz", timeout=5)
+        except OSError:
+            time.sleep(0.1)
+    raise SystemExit("the server didn't start")
+
+
+def sign_up(**account):
+    id = send(ADMIN, "POST", "/accounts", {"name": "someone", **account}, 201)["id"]
+    return send(ADMIN, "POST", f"/accounts/{id}/token", None, 201)["token"]
+
+
+def longest(name):
+    return name.ljust(64, "_")
+
+
+def step(after, do, **fields):
+    return {"after": after, "do": do, **fields}
+
+
+class Mission:
+    def __init__(self):
+        send(ADMIN, "POST", "/teams", {"name": "optics"}, 201)
+        self.engineer = sign_up(role="engineer", team="optics")
+        self.planner, self.director = sign_up(role="planner"), sign_up(role="director")
+        self.camera = longest("camera")
+        send(ADMIN, "POST", "/equipment", {"name": self.camera}, 201)
+
+    def routine(self, name, steps, status=201):
+        send(self.engineer, "POST", "/routines", {"name": longest(name), "steps": steps}, status)
+        return longest(name)
+
+    def plan(self, day, routines):
+        calls = [{"at": at, "routine": name} for at, name in routines]
+        return "/plans/%d" % send(self.planner, "POST", "/plans", {"day": day, "calls": calls}, 201)["id"]
+
+    def nest(self, name, leaves):
+        """Returns a routine that calls each of these in turn, 32 levels down."""
+        inner = self.routine(f"{name}-0", [step(0, "call", routine=leaf) for leaf in leaves])
+        for level in range(1, 31):
+            inner = self.routine(f"{name}-{level}", [step(0, "call", routine=inner)])
+        return inner
+
+    def reports(self, plan):
+        return [send(self.director, "GET", f"{plan}/{name}") for name in ["timeline", "check", "aborts"]]
+
+    def approve(self, plan, check, status):
+        send(self.director, "POST", f"{plan}/approve", {"fingerprint": check["fingerprint"]}, status)
+
+
+def deepest_plan_with_no_clash(mission):
+    pair = [step(1, "on", equipment=mission.camera), step(1, "off", equipment=mission.camera)]
+    mission.routine("too-long", pair * 500 + pair[:1], 400)
+    leaves = [mission.routine(f"leaf-{i}", pair * (500 if i < 49 else 460)) for i in range(50)]
+    top = mission.nest("clear", leaves)  # 49,920 commands and 80 calls
+    send(mission.director, "PUT", "/limits", {"max_running": 32})
+
+    plan = mission.plan("2027-03-01", [(0, top)])
+    timeline, check, aborts = mission.reports(plan)
+    assert [command["at"] for command in timeline["commands"]] == list(range(1, 49_921))
+    assert check["clashes"] == []
+    assert len(aborts["hazards"]) == 24_960 and len(aborts["hazards"][-1]["windows"]) == 32
+    mission.approve(plan, check, 200)
+    assert mission.reports(plan) == [timeline, check, aborts]
+
+    one_more = mission.plan("2027-03-01", [(0, top), (0, mission.routine("one", pair[:1]))])
+    assert send(mission.director, "GET", f"{one_more}/check", status=422)["code"] == "too_many_steps"
+    too_much = [step(0, "call", routine=top), step(0, "call", routine=longest("one"))]
+    mission.routine("too-much", too_much, 422)
+
+
+def plan_in_which_everything_clashes(mission):
+    on, off = step(0, "on", equipment=mission.camera), step(1, "off", equipment=mission.camera)
+    ons, last = mission.routine("ons", [on] * 1000), mission.routine("last", [on] * 919 + [off])
+    plan = mission.plan("2027-03-02", [(0, mission.nest("clashing", [ons] * 49 + [last]))])
+    _, check, aborts = mission.reports(plan)
+    assert len(check["clashes"]) > 2 * 49_900 and len(aborts["hazards"]) == 49_919
+    mission.approve(plan, check, 409)
+
+    with ThreadPoolExecutor(4) as readers:
+        assert all(readers.map(lambda _: send(mission.director, "GET", f"{plan}/aborts") == aborts, range(4)))
+
+
+def plan_of_the_most_calls_and_runs(mission):
+    idle = mission.routine("idle", [])
+    names = [mission.routine(f"wide-{i}", [step(1, "start", routine=idle)] * 10) for i in range(1000)]
+    plan = mission.plan("2027-03-03", [(i * 17, names[i % 1000]) for i in range(5000)])
+    timeline, check, _ = mission.reports(plan)
+    assert len(timeline["runs"]) == 55_000
+    mission.approve(plan, check, 200)
+
+
+server = subprocess.Popen([os.environ["PROGRAM"]], env={**os.environ, "ADMIN_TOKEN": ADMIN})
+try:
+    wait_until_up()
+    mission = Mission()
+    deepest_plan_with_no_clash(mission)
+    plan_in_which_everything_clashes(mission)
+    plan_of_the_most_calls_and_runs(mission)
+finally:
+    server.terminate()
+    server.wait()
