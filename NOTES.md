@@ -15,3 +15,15 @@ SPEC.md is silent on these, so each has the answer that seemed safest.
 4. An approved plan never changes. It keeps the calls, the routine versions and the limit that the flight director saw it checked with.
 5. The flight director is shown every moment at which canceling a branch would leave equipment on.
 6. Only its own team changes a routine, only a planner changes a plan, and only a flight director approves one.
+
+## Other rules
+- A routine counts as running from its start until its last step ends, including while it waits for another. One that ends in the second that another starts isn't counted with it. One that takes no time counts for its second.
+- A cancel skips the commands of its own second too.
+- Asking about a cancel of a run that doesn't exist, or hasn't started by then, gets 422, since an empty report would read as safe. A branch that only switches something off is unsafe to cancel from its start, even before that's been switched on.
+- A day is 86,400 seconds, with no time zone or leap second. A plan may be for a date that has passed.
+- A step can only name equipment and routines that exist, so a misspelling can't hide a clash. A name is 1 to 64 of a-z, 0-9, `_` and `-`.
+- A routine may start another team's. Saving one is refused if the routines that it leads to have over 50,000 steps between them.
+- A draft may have clashes. Any planner may edit any draft.
+- A withdrawn plan can't be edited or approved again.
+- Nothing is ever deleted or renamed, and an account keeps its role and team. To shut someone out, replace their token.
+- The admin can't edit routines or plans, or approve one.

@@ -1,3 +1,94 @@
 # Spacecraft sequence unfolding
 
-An HTTP service on Postgres that unfolds a probe's stored routines into a day's timeline, and checks it. SPEC.md has the brief, and NOTES.md has the rules.
+An HTTP service on Postgres for a probe whose stored routines start other routines. Instrument teams maintain the routines, and a planner arranges a day's calls. The service unfolds those into one timeline, finds its clashes, and shows the flight director when canceling a branch would leave equipment on. NOTES.md has the rules, and the questions that SPEC.md leaves open.
+
+## Running it
+
+    stet build
+    export ADMIN_TOKEN=$(openssl rand -hex 16)
+    kit/bin/with-database tmp/main &
+
+That serves http://127.0.0.1:8080 on a development database, and needs Postgres 14 or later installed. To use your own database, set `DATABASE_URL` and run the program by itself. `HOST` and `PORT` say where it listens, and `HOSTS` lists the names that it answers to.
+
+Once it's up, this takes a plan from nothing to approved:
+
+    api() { curl -s "127.0.0.1:8080$2" -H "Authorization: Bearer $1" ${3:+--json "$3"}; echo; }
+    field() { sed "s/.*\"$1\":\"\{0,1\}\([^\",}]*\).*/\1/"; }
+    hire() { api $ADMIN_TOKEN /accounts/$(api $ADMIN_TOKEN /accounts "$1" | field id)/token '{}' | field token; }
+
+    api $ADMIN_TOKEN /teams '{"name":"optics"}'
+    api $ADMIN_TOKEN /equipment '{"name":"camera"}'
+    engineer=$(hire '{"name":"Eve","role":"engineer","team":"optics"}')
+    planner=$(hire '{"name":"Pat","role":"planner"}')
+    director=$(hire '{"name":"Flo","role":"director"}')
+
+    api $engineer /routines '{"name":"snap","steps":[
+      {"do":"use","equipment":"camera","command":"expose","seconds":20}, {"do":"wait","seconds":20}]}'
+    api $engineer /routines '{"name":"survey","steps":[
+      {"do":"on","equipment":"camera"}, {"after":5,"do":"call","routine":"snap"},
+      {"after":2,"do":"off","equipment":"camera"}]}'
+    api $planner /plans '{"day":"2027-03-02","calls":[{"at":3600,"routine":"survey"}]}'
+
+    api $director /plans/1/timeline  # on at 3600, expose at 3605, off at 3627
+    api $director /plans/1/aborts    # canceling run 0 from 3601 to 3627 leaves the camera on
+    seen=$(api $director /plans/1/check | field fingerprint)
+    api $director /plans/1/approve "{\"fingerprint\":\"$seen\"}"
+
+## Routines
+
+A step is taken `after` seconds (0 if that's left out) from the end of the step before it, or from the routine's start. Only `wait` and `call` take any of the routine's time.
+
+| `do` | Other fields | What it does |
+|-|-|-|
+| `on`, `off` | `equipment` | Switches it, which keeps it busy for one second |
+| `use` | `equipment`, `command`, `seconds` (1 if left out) | Sends it a command that keeps it busy that long |
+| `wait` | `seconds` | Waits |
+| `call` | `routine` | Starts it, and waits for its last step, but not for what it started alongside |
+| `start` | `routine` | Starts it, and carries on alongside |
+
+## Routes
+
+Send a token as `Authorization: Bearer …`. Anyone who has one may read anything. Times in a plan are seconds from the start of its day. A refusal is `{"error": …}`, often with a `code`. A list has `items`, and a `next` to pass as `?after=`. A write may have an `idempotency-key`.
+
+| Route | Who | Body, or what it shows |
+|-|-|-|
+| `POST /teams`, `POST /equipment` | admin | `name` |
+| `POST /accounts` | admin | `name`, `role` (`engineer`, `planner`, `director` or `admin`), and an engineer's `team` |
+| `POST /accounts/:id/token` | admin | A new token, which ends the last one |
+| `PUT /limits` | director | `max_running` |
+| `POST /routines` | engineer | `name`, `steps` |
+| `POST /routines/:name/versions` | its team | `based_on` (the latest version), `steps` |
+| `POST /plans` | planner | `day`, and `calls`, each with `at` and `routine` |
+| `PUT /plans/:id` | planner | `based_on` (the latest revision), `day`, `calls` |
+| `POST /plans/:id/approve` | director | `fingerprint`, from a report that's still current |
+| `POST /plans/:id/withdraw` | director | Frees an approved plan's day for another |
+| `GET /equipment`, `/limits`, `/routines`, `/routines/:name`, `/routines/:name/versions/:version`, `/plans?day=`, `/plans/:id` | anyone | What's stored |
+| `GET /plans/:id/timeline` | anyone | Each run of a routine, and each command in order of time |
+| `GET /plans/:id/check` | anyone | The `clashes`, and the versions and limit that it was checked with |
+| `GET /plans/:id/aborts?run=&at=` | anyone | The `hazards`, or just those of canceling one run, or in one second |
+
+A draft's reports use the latest routines and limit. An approved plan's use those that it was approved with.
+
+| A clash's `kind` | Means |
+|-|-|
+| `overlap` | A command reaches equipment that's still busy |
+| `already_on`, `already_off`, `used_while_off` | A command finds its equipment in the wrong state |
+| `left_on` | The plan ends with equipment on |
+| `too_many_routines` | A routine starts, and more than `max_running` are then running |
+| `past_midnight` | A routine doesn't end before midnight |
+
+A hazard is an `on` command, the `off` that follows it, and `windows`. Canceling a window's `run`, with all that it starts, in any second from `from` to `until` skips that `off` but not that `on`.
+
+A routine has at most 1,000 steps, and a plan 5,000 calls. A plan may unfold into 50,000 steps, nested 32 routines deep, and past that its reports and its approval get 422.
+
+## What's proved, and what's only tested
+
+| Proved | Only tested |
+|-|-|
+| A timeline has just the commands that its routines send, each at the exact sum of the offsets and waits that lead to it. Each run's start and end are exact too. | Which run sent a command and which run started which, and that a plan within the limits gets a timeline. These are compared with a model probe that flies random plans a second at a time. |
+| The search for a way from a routine back to itself misses none among the routines that it's given. | That it's given the right ones before each save, even when teams save at once, and that a cycle it reports is real. |
+| The check is empty just when no equipment has two jobs in one second, every command finds its equipment in the right state, everything ends off, no second has too many routines, and all of them end before midnight. | The kind, time and commands that a clash is reported with. |
+| An approval is only recorded for a plan that was unfolded in the same transaction and has no clash. | Loading the plan, its routines and the limit, and the SQL that records the approval. |
+| If canceling a branch that has started would leave equipment on that the plan switches off, a hazard says so. A hazard's windows are just the cancels that skip its `off` and not its `on`. | Narrowing the report by `run` and `at`. |
+
+That an approved plan keeps its versions, and who may change what, are only tested. The database also checks on each write that no saved version changes, that an approved plan can only be withdrawn, and that a day has at most one.
