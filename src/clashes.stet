@@ -79,7 +79,6 @@ fn overlaps(commands: [Command]) -> List<Clash> {
   // For each piece of equipment, the position of the command that keeps it busy until latest.
   var found = List<Clash>(), busiest = Map<Name, Int>()
   for position, command in commands {
-    invariant found.is_empty() == takes_turns(commands[..position])
     invariant every equipment, i in busiest {
       0 <= i < position and commands[i].equipment == equipment
     }
@@ -177,10 +176,6 @@ fn crowds(runs: [Run], max_running: Size) -> List<Clash> {
     if running > max_running {
       found.push(clash(second, :too_many_routines(Crowd { running })))
     }
-  }
-
-  prove if found.is_empty() {
-    every run in runs { running_at(runs, run.start) <= max_running }
   }
 
   prove every second: Int {

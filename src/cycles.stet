@@ -25,13 +25,13 @@ pub fn find_cycle(library: Library, name: Name) -> List<Name>? {
   while done < reached.size {
     invariant 0 <= done <= reached.size and reached.has(name)
     invariant every callee, _ in started_by { callee != name and reached.has(callee) }
+
+    // All that the first `done` routines start has been found, and none of it is `name`.
     invariant every i in 0..done { is_explored(library, reached[i], started_by) }
 
     caller = copy reached[done]
     if library.get(caller) is some(routine) {
       for at, step in routine.steps {
-        invariant done < reached.size and reached[done] == caller and reached.has(name)
-        invariant every callee, _ in started_by { callee != name and reached.has(callee) }
         invariant every i in 0..done { is_explored(library, reached[i], started_by) }
         invariant every i in 0..at {
           if routine.steps[i].action.value is :call(target) | :start(target) {

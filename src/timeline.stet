@@ -66,6 +66,8 @@ pub fn unfold(library: Library, calls: [Call]) -> Timeline {
   var unfolding = Unfolding {}
   for position, call in calls {
     invariant unfolding.runs.map(run => span(run)) == spans_of_plan(library, calls[..position])
+
+    // The commands so far are those of the calls so far, not yet in order of time.
     invariant unfolding.commands.map(command => sent(command))
       == sent_by_plan(library, calls[..position])
 
