@@ -85,5 +85,5 @@ test "no route lets a role change what isn't theirs" {
 
 test "no sequence of requests breaks a rule of the database or gets a 500" (seed: sim.Seed) {
   set_time_limit(5m)
-  request_search.run(with_server, seed, set_up_crew)
+  request_search.run(with_server, seed, set_up_crew, requests: 250)
 }
