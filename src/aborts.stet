@@ -44,21 +44,83 @@ spec fn covers(windows: [Window], cancel: Cancel) -> Bool {
   }
 }
 
-spec fn warns(hazards: [Hazard], cancel: Cancel, equipment: Name) -> Bool {
+// The cancel skips `off`, though `on` is still sent.
+spec fn separates(runs: [Run], cancel: Cancel, on: Command, off: Command) -> Bool {
+  has_started(runs, cancel) and skips(runs, cancel, off) and not skips(runs, cancel, on)
+}
+
+// The commands that have switched the equipment on since it was last switched off.
+spec fn ons_in_force(commands: [Command], equipment: Name) -> [Command] {
+  claim every on in result { on.equipment == equipment and on.kind == :on }
+  claim (result.size > 0) == is_left_on(commands, equipment)
+
+  last = commands.last() else return []
+  earlier = ons_in_force(commands[..commands.size - 1], equipment)
+  if last.equipment != equipment { return earlier }
+  match last.kind {
+    :on => earlier + [last]
+    :use => earlier
+    :off => []
+  }
+}
+
+// The on commands that the command at this position undoes.
+spec fn undone_at(commands: [Command], position: Int) -> [Command] {
+  command = commands.get(position) else return []
+  if command.kind == :off { ons_in_force(commands[..position], command.equipment) } else { [] }
+}
+
+spec fn has_exact_windows(runs: [Run], hazard: Hazard) -> Bool {
+  every cancel: Cancel {
+    covers(hazard.windows, cancel) == separates(runs, cancel, hazard.on, hazard.off)
+  }
+}
+
+// After the first `sent` commands of the plan, the equipment should be off, but the cancel has left
+// it on.
+spec fn is_stranded(unfolded: Timeline, cancel: Cancel, equipment: Name, sent: Int) -> Bool {
+  0 < sent <= unfolded.commands.size
+    and has_started(unfolded.runs, cancel)
+    and is_left_on(still_sent(unfolded.runs, unfolded.commands[..sent], cancel), equipment)
+    and not is_left_on(unfolded.commands[..sent], equipment)
+}
+
+// A hazard says that the cancel skips a command that switches the equipment off by this second.
+spec fn warns(hazards: [Hazard], cancel: Cancel, equipment: Name, second: Int) -> Bool {
   any hazard in hazards {
-    hazard.on.equipment == equipment and covers(hazard.windows, cancel)
+    hazard.on.equipment == equipment and hazard.off.at <= second and covers(hazard.windows, cancel)
+  }
+}
+
+spec fn has_every_pair(hazards: [Hazard], commands: [Command], sent: Int) -> Bool {
+  every position in 0..min(sent, commands.size) {
+    every on in undone_at(commands, position) {
+      any hazard in hazards { hazard.on == on and hazard.off == commands[position] }
+    }
+  }
+}
+
+spec fn is_real(unfolded: Timeline, hazard: Hazard) -> Bool {
+  has_exact_windows(unfolded.runs, hazard) and any position in 0..unfolded.commands.size {
+    hazard.off == unfolded.commands[position]
+      and undone_at(unfolded.commands, position).has(hazard.on)
   }
 }
 
 // Returns the hazards in the order of their off commands.
 pub fn find_hazards(unfolded: Timeline) -> List<Hazard> {
-  // No cancel leaves equipment on without a warning, unless the plan leaves it on anyway.
+  // There's a hazard for each off command and each on that it undoes, and no other.
+  claim has_every_pair(result, unfolded.commands, unfolded.commands.size)
+  claim every hazard in result { is_real(unfolded, hazard) }
+
+  // At no point in the day does a cancel leave equipment on without a warning, even if a later
+  // command switches it off after all.
   claim every cancel: Cancel {
     every equipment: Name {
-      if has_started(unfolded.runs, cancel)
-          and is_left_on(still_sent(unfolded.runs, unfolded.commands, cancel), equipment)
-          and not is_left_on(unfolded.commands, equipment) {
-        warns(result, cancel, equipment)
+      every sent in 1..=unfolded.commands.size {
+        if is_stranded(unfolded, cancel, equipment, sent) {
+          warns(result, cancel, equipment, unfolded.commands[sent - 1].at)
+        }
       }
     }
   }
@@ -66,44 +128,72 @@ pub fn find_hazards(unfolded: Timeline) -> List<Hazard> {
   // Equipment is only switched on more than once before it's switched off in a plan that clashes.
   var hazards = List<Hazard>(), switched_on = Map<Name, List<Command>>()
   for position, command in unfolded.commands {
-    invariant every equipment, ons in switched_on {
-      is_left_on(unfolded.commands[..position], equipment)
-        and every on in ons { on.equipment == equipment }
-    }
-
-    invariant every cancel: Cancel {
-      every equipment: Name {
-        if has_started(unfolded.runs, cancel)
-            and is_left_on(
-              still_sent(unfolded.runs, unfolded.commands[..position], cancel),
-              equipment,
-            ) {
-          warns(hazards, cancel, equipment)
-            or (switched_on.get(equipment) is some(ons)
-              and any on in ons { not skips(unfolded.runs, cancel, on) })
-        }
+    invariant every equipment: Name {
+      if switched_on.get(equipment) is some(ons) {
+        ons == ons_in_force(unfolded.commands[..position], equipment)
+      } else {
+        ons_in_force(unfolded.commands[..position], equipment).size == 0
       }
     }
+
+    invariant has_every_pair(hazards, unfolded.commands, position)
+    invariant every hazard in hazards { is_real(unfolded, hazard) }
 
     match command.kind {
       :on => switched_on.get_or_insert(command.equipment, []).push(command)
       :use => {}
       :off => if switched_on.swap_remove(command.equipment) is some(ons) {
+        prove ons == undone_at(unfolded.commands, position)
         hazards.append(hazards_of(unfolded.runs, ons, command))
       }
     }
   }
 
+  prove every cancel: Cancel {
+    every equipment: Name {
+      every sent in 1..=unfolded.commands.size {
+        if is_stranded(unfolded, cancel, equipment, sent) {
+          warns(hazards, cancel, equipment, unfolded.commands[sent - 1].at)
+        }
+      }
+    }
+  } by {
+    is_warned_or_in_force(unfolded, hazards, cancel, equipment, sent)
+  }
+
   hazards
 }
 
-fn hazards_of(runs: [Run], ons: [Command], off: Command) -> List<Hazard> {
-  claim every cancel: Cancel {
-    every on in ons {
-      if has_started(runs, cancel) and skips(runs, cancel, off) and not skips(runs, cancel, on) {
-        warns(result, cancel, on.equipment)
+// If equipment is on after a cancel, either a hazard says so or the plan has yet to switch it off.
+proof fn is_warned_or_in_force(
+  unfolded: Timeline,
+  hazards: [Hazard],
+  cancel: Cancel,
+  equipment: Name,
+  sent: Int,
+) {
+  require 0 <= sent <= unfolded.commands.size and has_started(unfolded.runs, cancel)
+  require has_every_pair(hazards, unfolded.commands, unfolded.commands.size)
+  require every hazard in hazards { has_exact_windows(unfolded.runs, hazard) }
+  claim if is_left_on(still_sent(unfolded.runs, unfolded.commands[..sent], cancel), equipment) {
+    (sent > 0 and warns(hazards, cancel, equipment, unfolded.commands[sent - 1].at))
+      or any on in ons_in_force(unfolded.commands[..sent], equipment) {
+        not skips(unfolded.runs, cancel, on)
       }
-    }
+  }
+
+  if sent > 0 {
+    is_warned_or_in_force(unfolded, hazards, cancel, equipment, sent - 1)
+  }
+}
+
+fn hazards_of(runs: [Run], ons: [Command], off: Command) -> List<Hazard> {
+  claim every on in ons {
+    any hazard in result { hazard.on == on and hazard.off == off }
+  }
+
+  claim every hazard in result {
+    ons.has(hazard.on) and hazard.off == off and has_exact_windows(runs, hazard)
   }
 
   ons.map(on => Hazard { on, off, windows: windows_of(runs, on, off) })
@@ -111,10 +201,7 @@ fn hazards_of(runs: [Run], ons: [Command], off: Command) -> List<Hazard> {
 
 // Returns a window for each run whose branch has `off`, from the innermost out.
 fn windows_of(runs: [Run], on: Command, off: Command) -> List<Window> {
-  claim every cancel: Cancel {
-    covers(result, cancel)
-      == (has_started(runs, cancel) and skips(runs, cancel, off) and not skips(runs, cancel, on))
-  }
+  claim every cancel: Cancel { covers(result, cancel) == separates(runs, cancel, on, off) }
 
   above_on = lineage(runs, on.run)
   lineage(runs, off.run).filter_map(run => {

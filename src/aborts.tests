@@ -37,6 +37,15 @@ test "a branch outlasts its routine, for as long as what that started is running
   ]) == ["heater: warm 151 to 200", "heater: top 151 to 200"]
 }
 
+test "a cancel is unsafe even if a later call switches the equipment off" {
+  library = library_of([("survey", [on(0, "camera"), off(30, "camera")])])
+  calls = [Call { at: 3_600, routine: "survey" }, Call { at: 40_000, routine: "survey" }]
+  expect find_hazards(timeline.unfold(library, calls)).map(hazard => copy hazard.windows) == [
+    [Window { run: 0, from: 3_601, until: 3_630 }],
+    [Window { run: 1, from: 40_001, until: 40_030 }],
+  ]
+}
+
 test "equipment that's never switched off has no off command to skip" {
   expect unsafe_cancels([("top", [on(0, "heater"), off(1, "camera")])]) == []
 }
