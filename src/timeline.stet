@@ -55,10 +55,12 @@ pub spec fn is_in_order(commands: [Command]) -> Bool {
 
 // The library has to have each routine that the calls lead to.
 pub fn unfold(library: Library, calls: [Call]) -> Timeline {
+  // It has just the commands that the routines send, each at its exact time and from the right run.
   claim if succeeds {
     is_permutation(result.commands.map(command => sent(command)), sent_by_plan(library, calls))
   }
 
+  // It has just the runs that they start, each with its exact times and the right parent.
   claim if succeeds {
     result.runs.map(run => span(run)) == spans_of_plan(library, calls)
   }
@@ -98,10 +100,18 @@ fn Unfolding.add_run(
   levels: Int,
 ) -> Int {
   decreases max(levels, 0)
+  spec launch = Launch {
+    id: (old @runs).size,
+    routine: name,
+    parent: origin.parent,
+    step: origin.step,
+    start,
+  }
+
   claim terminates
   claim if succeeds {
     @runs.map(each => span(each))
-      == (old @runs).map(each => span(each)) + spans_of_branch(library, name, start, levels)
+      == (old @runs).map(each => span(each)) + spans_of_branch(library, launch, levels)
   }
 
   claim if succeeds {
@@ -111,7 +121,7 @@ fn Unfolding.add_run(
   claim if succeeds {
     @commands.map(command => sent(command))
       == (old @commands).map(command => sent(command))
-        + sent_by(library, steps_of(library, name), start, levels)
+        + sent_by(library, launch, steps_of(library, name), levels)
   }
 
   if levels <= 0 { fail TooLarge.too_deep }
@@ -134,11 +144,11 @@ fn Unfolding.add_run(
   var now = start
   for step, Step { after, action } in routine.steps {
     invariant @runs.map(each => span(each))
-      == so_far + spans_started_by(library, routine.steps[..step], start, levels)
+      == so_far + spans_started_by(library, launch, routine.steps[..step], levels)
     invariant now == start + length(library, routine.steps[..step], levels)
     invariant @commands.map(command => sent(command))
       == (old @commands).map(command => sent(command))
-        + sent_by(library, routine.steps[..step], start, levels)
+        + sent_by(library, launch, routine.steps[..step], levels)
 
     now += after
     here = Origin { parent: run, step }
@@ -170,19 +180,6 @@ fn Unfolding.add_run(
 // These say it as sums, with no clock. `levels` only makes the recursion end, since `unfold` fails
 // for a plan that nests deeper.
 
-// What the probe gets of a command.
-spec data Sent { at: Int, kind: Kind, equipment: Name, name: Name?, seconds: Int }
-
-spec fn sent(command: Command) -> Sent {
-  Sent {
-    at: command.at,
-    kind: command.kind,
-    equipment: command.equipment,
-    name: command.name,
-    seconds: command.seconds,
-  }
-}
-
 spec fn steps_of(library: Library, name: Name) -> [Step] {
   if library.get(name) is some(routine) { routine.steps } else { [] }
 }
@@ -200,61 +197,140 @@ spec fn length(library: Library, list: [Step], levels: Int) -> Int {
   }
 }
 
-spec fn sent_by(library: Library, list: [Step], start: Int, levels: Int) -> [Sent] {
-  decreases (max(levels, 0), list.size)
+// How a run comes to start. Runs are numbered from 0, each followed by the rest of its branch.
+spec data Launch { id: Int, routine: Name, parent: Int?, step: Int, start: Int }
 
-  if levels <= 0 { return [] }
-  last = list.last() else return []
-  earlier = list[..list.size - 1]
-  at = start + length(library, earlier, levels) + last.after
-  sent_by(library, earlier, start, levels) + match last.action.value {
-    :on(switch) => [Sent { at, kind: :on, equipment: switch.equipment, name: none, seconds: 1 }]
-    :off(switch) => [Sent { at, kind: :off, equipment: switch.equipment, name: none, seconds: 1 }]
-    :use(use) => [
-      Sent { at, kind: :use, equipment: use.equipment, name: use.command, seconds: use.seconds },
-    ]
-    :wait(_) => []
-    :call(target) | :start(target) =>
-      sent_by(library, steps_of(library, target.routine), at, levels - 1)
+// The run that a step starts, given the steps before it.
+spec fn launch_by_step(
+  library: Library,
+  parent: Launch,
+  earlier: [Step],
+  after: Int,
+  routine: Name,
+  levels: Int,
+) -> Launch {
+  decreases (max(levels, 0), 0, earlier.size, 1)
+
+  Launch {
+    id: parent.id + 1 + spans_started_by(library, parent, earlier, levels).size,
+    routine,
+    parent: parent.id,
+    step: earlier.size,
+    start: parent.start + length(library, earlier, levels) + after,
   }
 }
 
-spec fn sent_by_plan(library: Library, calls: [Call]) -> [Sent] {
-  last = calls.last() else return []
-  sent_by_plan(library, calls[..calls.size - 1])
-    + sent_by(library, steps_of(library, last.routine), last.at, max_nesting)
+// The run that one of the plan's calls starts, given the calls before it.
+spec fn launch_by_plan(library: Library, earlier: [Call], call: Call) -> Launch {
+  decreases (earlier.size, 1)
+
+  Launch {
+    id: spans_of_plan(library, earlier).size,
+    routine: call.routine,
+    parent: none,
+    step: earlier.size,
+    start: call.at,
+  }
 }
 
-// When a routine runs.
-spec data Span { routine: Name, start: Int, end: Int }
+// A run, as a proof sees it.
+spec data Span { launch: Launch, version: Int?, end: Int }
 
 spec fn span(run: Run) -> Span {
-  Span { routine: run.routine, start: run.start, end: run.end }
+  launch = Launch {
+    id: run.id,
+    routine: run.routine,
+    parent: run.parent,
+    step: run.step,
+    start: run.start,
+  }
+
+  Span { launch, version: run.version, end: run.end }
 }
 
-spec fn spans_of_branch(library: Library, routine: Name, start: Int, levels: Int) -> [Span] {
-  decreases (max(levels, 0), 1, 0)
+spec fn spans_of_branch(library: Library, launch: Launch, levels: Int) -> [Span] {
+  decreases (max(levels, 0), 1, 0, 0)
 
-  list = steps_of(library, routine)
-  [Span { routine, start, end: start + length(library, list, levels) }]
-    + spans_started_by(library, list, start, levels)
+  list = steps_of(library, launch.routine)
+  version = library.get(launch.routine)?.version
+  [Span { launch, version, end: launch.start + length(library, list, levels) }]
+    + spans_started_by(library, launch, list, levels)
 }
 
-spec fn spans_started_by(library: Library, list: [Step], start: Int, levels: Int) -> [Span] {
-  decreases (max(levels, 0), 0, list.size)
+spec fn spans_started_by(library: Library, launch: Launch, list: [Step], levels: Int) -> [Span] {
+  decreases (max(levels, 0), 0, list.size, 0)
 
   if levels <= 0 { return [] }
   last = list.last() else return []
   earlier = list[..list.size - 1]
-  at = start + length(library, earlier, levels) + last.after
-  spans_started_by(library, earlier, start, levels) + match last.action.value {
-    :call(target) | :start(target) => spans_of_branch(library, target.routine, at, levels - 1)
+  spans_started_by(library, launch, earlier, levels) + match last.action.value {
+    :call(target) | :start(target) => {
+      child = launch_by_step(library, launch, earlier, last.after, target.routine, levels)
+      spans_of_branch(library, child, levels - 1)
+    }
     :on(_) | :off(_) | :use(_) | :wait(_) => []
   }
 }
 
 spec fn spans_of_plan(library: Library, calls: [Call]) -> [Span] {
+  decreases (calls.size, 0)
+
   last = calls.last() else return []
-  spans_of_plan(library, calls[..calls.size - 1])
-    + spans_of_branch(library, last.routine, last.at, max_nesting)
+  earlier = calls[..calls.size - 1]
+  spans_of_plan(library, earlier)
+    + spans_of_branch(library, launch_by_plan(library, earlier, last), max_nesting)
+}
+
+// A command, as a proof sees it.
+spec data Sent {
+  at: Int,
+  kind: Kind,
+  equipment: Name,
+  name: Name? = none,
+  seconds: Int = 1,
+  run: Int,
+  step: Int,
+}
+
+spec fn sent(command: Command) -> Sent {
+  Command { at, kind, equipment, name, seconds, run, step } = command
+  Sent { at, kind, equipment, name, seconds, run, step }
+}
+
+spec fn sent_by(library: Library, launch: Launch, list: [Step], levels: Int) -> [Sent] {
+  decreases (max(levels, 0), list.size)
+
+  if levels <= 0 { return [] }
+  last = list.last() else return []
+  earlier = list[..list.size - 1]
+  at = launch.start + length(library, earlier, levels) + last.after
+  (run, step) = (launch.id, earlier.size)
+  sent_by(library, launch, earlier, levels) + match last.action.value {
+    :on(switch) => [Sent { at, kind: :on, equipment: switch.equipment, run, step }]
+    :off(switch) => [Sent { at, kind: :off, equipment: switch.equipment, run, step }]
+    :use(use) => [
+      Sent {
+        at,
+        kind: :use,
+        equipment: use.equipment,
+        name: use.command,
+        seconds: use.seconds,
+        run,
+        step,
+      },
+    ]
+    :wait(_) => []
+    :call(target) | :start(target) => {
+      child = launch_by_step(library, launch, earlier, last.after, target.routine, levels)
+      sent_by(library, child, steps_of(library, target.routine), levels - 1)
+    }
+  }
+}
+
+spec fn sent_by_plan(library: Library, calls: [Call]) -> [Sent] {
+  last = calls.last() else return []
+  earlier = calls[..calls.size - 1]
+  launch = launch_by_plan(library, earlier, last)
+  sent_by_plan(library, earlier)
+    + sent_by(library, launch, steps_of(library, last.routine), max_nesting)
 }
