@@ -55,6 +55,9 @@ pub spec fn is_in_order(commands: [Command]) -> Bool {
 
 // The library has to have each routine that the calls lead to.
 pub fn unfold(library: Library, calls: [Call]) -> Timeline {
+  // A plan is refused just when it's past a limit. It's never cut short to fit.
+  claim succeeds == is_within_limits(library, calls)
+
   // It has just the commands that the routines send, each at its exact time and from the right run.
   claim if succeeds {
     is_permutation(result.commands.map(command => sent(command)), sent_by_plan(library, calls))
@@ -67,6 +70,8 @@ pub fn unfold(library: Library, calls: [Call]) -> Timeline {
 
   var unfolding = Unfolding {}
   for position, call in calls {
+    invariant is_within_limits(library, calls[..position])
+    invariant unfolding.steps_taken == steps_in_plan(library, calls[..position])
     invariant unfolding.runs.map(run => span(run)) == spans_of_plan(library, calls[..position])
 
     // The commands so far are those of the calls so far, not yet in order of time.
@@ -108,7 +113,11 @@ fn Unfolding.add_run(
     start,
   }
 
+  proved require @steps_taken <= max_steps
+  spec steps_after = (old @steps_taken) + steps_in_branch(library, name, levels)
   claim terminates
+  claim succeeds == (is_whole(library, name, levels) and steps_after <= max_steps)
+  claim if succeeds { @steps_taken == steps_after }
   claim if succeeds {
     @runs.map(each => span(each))
       == (old @runs).map(each => span(each)) + spans_of_branch(library, launch, levels)
@@ -145,6 +154,11 @@ fn Unfolding.add_run(
   for step, Step { after, action } in routine.steps {
     invariant @runs.map(each => span(each))
       == so_far + spans_started_by(library, launch, routine.steps[..step], levels)
+    invariant are_whole(library, routine.steps[..step], levels) and @steps_taken <= max_steps
+    invariant @steps_taken
+      == (old @steps_taken)
+        + routine.steps.size
+        + steps_started_by(library, routine.steps[..step], levels)
     invariant now == start + length(library, routine.steps[..step], levels)
     invariant @commands.map(command => sent(command))
       == (old @commands).map(command => sent(command))
@@ -178,7 +192,7 @@ fn Unfolding.add_run(
 
 // ## What the timeline has to be
 // These say it as sums, with no clock. `levels` only makes the recursion end, since `unfold` fails
-// for a plan that nests deeper.
+// for a plan that nests deeper or lacks a routine.
 
 spec fn steps_of(library: Library, name: Name) -> [Step] {
   if library.get(name) is some(routine) { routine.steps } else { [] }
@@ -333,4 +347,52 @@ spec fn sent_by_plan(library: Library, calls: [Call]) -> [Sent] {
   launch = launch_by_plan(library, earlier, last)
   sent_by_plan(library, earlier)
     + sent_by(library, launch, steps_of(library, last.routine), max_nesting)
+}
+
+// ## Which plans get a timeline
+
+spec fn is_within_limits(library: Library, calls: [Call]) -> Bool {
+  (every call in calls { is_whole(library, call.routine, max_nesting) })
+    and steps_in_plan(library, calls) <= max_steps
+}
+
+// The library has this routine and all that it leads to, and they nest at most `levels` deep.
+spec fn is_whole(library: Library, name: Name, levels: Int) -> Bool {
+  decreases (max(levels, 0), 1)
+
+  levels > 0 and library.has(name) and are_whole(library, steps_of(library, name), levels)
+}
+
+spec fn are_whole(library: Library, list: [Step], levels: Int) -> Bool {
+  decreases (max(levels, 0), 0)
+
+  levels > 0 and every step in list {
+    if step.action.value is :call(target) | :start(target) {
+      is_whole(library, target.routine, levels - 1)
+    }
+  }
+}
+
+spec fn steps_in_branch(library: Library, name: Name, levels: Int) -> Int {
+  decreases (max(levels, 0), 1, 0)
+  claim result >= 0
+
+  list = steps_of(library, name)
+  list.size + steps_started_by(library, list, levels)
+}
+
+spec fn steps_started_by(library: Library, list: [Step], levels: Int) -> Int {
+  decreases (max(levels, 0), 0, list.size)
+  claim result >= 0
+
+  if levels <= 0 { return 0 }
+  last = list.last() else return 0
+  steps_started_by(library, list[..list.size - 1], levels) + match last.action.value {
+    :call(target) | :start(target) => steps_in_branch(library, target.routine, levels - 1)
+    :on(_) | :off(_) | :use(_) | :wait(_) => 0
+  }
+}
+
+spec fn steps_in_plan(library: Library, calls: [Call]) -> Int {
+  calls.sum(call => steps_in_branch(library, call.routine, max_nesting))
 }
