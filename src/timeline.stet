@@ -3,6 +3,8 @@ import json { Json }
 import ./names { Name }
 import ./steps { BusySeconds, Library, Step, seconds_in_day }
 
+part proofs/timeline
+
 // A few routines that each start the next twice unfold into billions of steps, so there are limits.
 pub const max_steps = 50_000
 pub const max_nesting = 32
@@ -47,6 +49,22 @@ pub fn Command.end(self) -> Int { @at + @seconds }
 pub type Timeline { pub readonly runs: List<Run> = [], pub readonly commands: List<Command> = [] }
   claim is_in_order(@commands)
 
+  // The runs form trees, so each command is in the branch of every run that led to it.
+  claim every id, run in @runs { run.id == id }
+  claim every run in @runs {
+    if run.parent is some(parent) { parent < run.id and is_during(@runs, parent, run.start) }
+  }
+
+  // A command is sent while its routine is running.
+  claim every command in @commands { is_during(@runs, command.run, command.at) }
+
+  // Switching takes one second.
+  claim every command in @commands { command.kind == :use or command.seconds == 1 }
+
+pub spec fn is_during(runs: [Run], id: Int, second: Int) -> Bool {
+  runs.get(id) is some(run) and run.start <= second <= run.end
+}
+
 pub spec fn is_in_order(commands: [Command]) -> Bool {
   every later in 0..commands.size {
     every earlier in 0..later { commands[earlier].at <= commands[later].at }
@@ -88,6 +106,7 @@ pub fn unfold(library: Library, calls: [Call]) -> Timeline {
   }
 
   Unfolding { runs, commands, .. } = take unfolding
+  proof forms_trees(library, calls, runs, commands)
   Timeline { runs, commands: commands.sorted_by(command => command.at) }
 }
 
@@ -201,6 +220,7 @@ spec fn steps_of(library: Library, name: Name) -> [Step] {
 // The sum of these steps' offsets and waits, including the waits for routines that they call.
 spec fn length(library: Library, list: [Step], levels: Int) -> Int {
   decreases (max(levels, 0), list.size)
+  claim result >= 0
 
   if levels <= 0 { return 0 }
   last = list.last() else return 0

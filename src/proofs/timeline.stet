@@ -1,0 +1,85 @@
+// Shows that the runs and commands which `unfold` claims to give meet the claims on a Timeline.
+part of timeline
+
+spec fn has_run_at(spans: [Span], id: Int, second: Int) -> Bool {
+  any each in spans {
+    each.launch.id == id and each.launch.start <= second <= each.end
+  }
+}
+
+// `spans` has each of these runs' parents, running when it starts them.
+spec fn has_parents(spans: [Span], children: [Span]) -> Bool {
+  every child in children {
+    if child.launch.parent is some(parent) {
+      parent < child.launch.id and has_run_at(spans, parent, child.launch.start)
+    }
+  }
+}
+
+spec fn are_well_formed(spans: [Span], commands: [Sent]) -> Bool {
+  every command in commands {
+    has_run_at(spans, command.run, command.at) and (command.kind == :use or command.seconds == 1)
+  }
+}
+
+spec fn counts_from(spans: [Span], first: Int) -> Bool {
+  every i, each in spans { each.launch.id == first + i }
+}
+
+// `spans` is any list that has the run and all that these steps of it start.
+proof fn steps_form_trees(
+  library: Library,
+  launch: Launch,
+  list: [Step],
+  levels: Int,
+  spans: [Span],
+) {
+  decreases (max(levels, 0), list.size)
+  require any each in spans {
+    each.launch == launch and launch.start + length(library, list, levels) <= each.end
+  }
+
+  require every each in spans_started_by(library, launch, list, levels) { spans.has(each) }
+  claim counts_from(spans_started_by(library, launch, list, levels), launch.id + 1)
+  claim has_parents(spans, spans_started_by(library, launch, list, levels))
+  claim are_well_formed(spans, sent_by(library, launch, list, levels))
+
+  if levels > 0 and list.last() is some(last) {
+    earlier = list[..list.size - 1]
+    steps_form_trees(library, launch, earlier, levels, spans)
+    if last.action.value is :call(target) | :start(target) {
+      child = launch_by_step(library, launch, earlier, last.after, target.routine, levels)
+      prove spans.has(spans_of_branch(library, child, levels - 1)[0])
+      steps_form_trees(library, child, steps_of(library, target.routine), levels - 1, spans)
+    }
+  }
+}
+
+proof fn calls_form_trees(library: Library, calls: [Call], spans: [Span]) {
+  require every each in spans_of_plan(library, calls) { spans.has(each) }
+  claim counts_from(spans_of_plan(library, calls), 0)
+  claim has_parents(spans, spans_of_plan(library, calls))
+  claim are_well_formed(spans, sent_by_plan(library, calls))
+
+  if calls.last() is some(last) {
+    earlier = calls[..calls.size - 1]
+    calls_form_trees(library, earlier, spans)
+    launch = launch_by_plan(library, earlier, last)
+    prove spans.has(spans_of_branch(library, launch, max_nesting)[0])
+    steps_form_trees(library, launch, steps_of(library, last.routine), max_nesting, spans)
+  }
+}
+
+proof fn forms_trees(library: Library, calls: [Call], runs: [Run], commands: [Command]) {
+  require runs.map(run => span(run)) == spans_of_plan(library, calls)
+  require commands.map(command => sent(command)) == sent_by_plan(library, calls)
+  claim every id, run in runs { run.id == id }
+  claim every run in runs {
+    if run.parent is some(parent) { parent < run.id and is_during(runs, parent, run.start) }
+  }
+
+  claim every command in commands { is_during(runs, command.run, command.at) }
+  claim every command in commands { command.kind == :use or command.seconds == 1 }
+
+  calls_form_trees(library, calls, spans_of_plan(library, calls))
+}
