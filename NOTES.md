@@ -13,7 +13,7 @@ SPEC.md is silent on these, so each has the answer that seemed safest.
 2. A routine can never start itself, directly or through others.
 3. A plan with a clash can't be approved.
 4. An approved plan never changes. It keeps the calls, the routine versions and the limit that the flight director saw it checked with.
-5. The flight director is shown every moment at which canceling a branch would leave equipment on.
+5. The flight director is shown every moment at which canceling a branch would leave equipment on. If a draft leaves equipment on even with no cancel, each abort report says that too.
 6. Only its own team changes a routine, only a planner changes a plan, and only a flight director approves one.
 
 ## Other rules

@@ -65,7 +65,7 @@ Send a token as `Authorization: Bearer …`. Anyone who has one may read anythin
 | `GET /equipment`, `/limits`, `/routines`, `/routines/:name`, `/routines/:name/versions/:version`, `/plans?day=`, `/plans/:id` | anyone | What's stored |
 | `GET /plans/:id/timeline` | anyone | Each run of a routine, and each command in order of time |
 | `GET /plans/:id/check` | anyone | The `clashes`, and the versions and limit that it was checked with |
-| `GET /plans/:id/aborts?run=&at=` | anyone | The `hazards`, or just those of canceling one run, or in one second |
+| `GET /plans/:id/aborts?run=&at=` | anyone | The `hazards`, or just those of canceling one run, or in one second, and what's `left_on` |
 
 A draft's reports use the latest routines and limit. An approved plan's use those that it was approved with.
 
@@ -78,6 +78,8 @@ A draft's reports use the latest routines and limit. An approved plan's use thos
 | `past_midnight` | A routine doesn't end before midnight |
 
 A hazard is an `on` command, the `off` that follows it, and `windows`. Canceling a window's `run`, with all that it starts, in any second from `from` to `until` skips that `off` but not that `on`.
+
+**A cancel is only shown to be safe if `hazards` and `left_on` are both empty.** A draft that never switches something off has no `off` to skip, and so no hazard for it. `left_on` has the `on` command for each such piece of equipment, whichever `run` and `at` you ask about. A plan like that can't be approved.
 
 A routine has at most 1,000 steps, and a plan 5,000 calls. A plan may unfold into 50,000 steps, nested 32 routines deep, and past that its reports and its approval get 422.
 

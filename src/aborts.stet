@@ -222,3 +222,28 @@ fn lineage(runs: [Run], run: Int) -> List<Int> {
   if not (0 <= parent < run) { panic("a run comes after the one that started it") }
   [run] + lineage(runs, parent)
 }
+
+// A draft may never switch some equipment off, so it has no off command for a hazard to name.
+// Returns the command that each such piece has been on since.
+pub fn find_left_on(unfolded: Timeline) -> List<Command> {
+  claim every equipment: Name {
+    is_left_on(unfolded.commands, equipment) == any on in result { on.equipment == equipment }
+  }
+
+  claim every on in result { ons_in_force(unfolded.commands, on.equipment).first() == on }
+
+  var powered = Map<Name, Command>()
+  for position, command in unfolded.commands {
+    invariant every equipment: Name {
+      powered.get(equipment) == ons_in_force(unfolded.commands[..position], equipment).first()
+    }
+
+    match command.kind {
+      :on => if not powered.has(command.equipment) { powered[command.equipment] = command }
+      :use => {}
+      :off => _ = powered.swap_remove(command.equipment)
+    }
+  }
+
+  powered.values()
+}

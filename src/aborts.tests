@@ -49,3 +49,11 @@ test "a cancel is unsafe even if a later call switches the equipment off" {
 test "equipment that's never switched off has no off command to skip" {
   expect unsafe_cancels([("top", [on(0, "heater"), off(1, "camera")])]) == []
 }
+
+test "what the plan leaves on is listed once, with the command that it's been on since" {
+  unfolded = samples.side_by_side([
+    [on(1, "heater"), off(1, "heater"), on(1, "heater"), on(1, "heater")],
+    [on(0, "camera"), off(9, "camera")],
+  ])
+  expect find_left_on(unfolded).map(on => "{on.at} {on.equipment}") == ["3 heater"]
+}

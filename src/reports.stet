@@ -52,8 +52,12 @@ fn show_check(_: SignedIn<Text>, request: http.Request, id: Int) -> http.Respons
 // Narrows the report to canceling one run, or canceling in one second, or both.
 data WhatIf is http.Query { run: Size? = none, at: Size? = none }
 
-// `runs` has those that the windows name.
-data AbortReport is Json { fingerprint: Text, hazards: List<Hazard>, runs: List<Run> }
+data AbortReport is Json {
+  fingerprint: Text,
+  hazards: List<Hazard>,
+  left_on: List<Command>,  // What stays on even with no cancel. It's never narrowed.
+  runs: List<Run>,         // Those that the windows name.
+}
 
 fn show_aborts(_: SignedIn<Text>, request: http.Request, id: Int, asked: WhatIf) -> http.Response {
   report(request, id, snapshot => abort_report(snapshot, asked))
@@ -81,6 +85,7 @@ fn abort_report(snapshot: Snapshot, asked: WhatIf) -> AbortReport {
   AbortReport {
     fingerprint: snapshot.fingerprint(),
     hazards,
+    left_on: aborts.find_left_on(unfolded),
     runs: unfolded.runs.filter(run => named.has(run.id)),
   }
 }

@@ -1,6 +1,6 @@
 import keys
 import server/scenarios
-import ./samples { call, off, on, start }
+import ./samples { call, off, on, pause, start }
 import ./scenes { create, draft, mission, revise, with_server }
 
 with scenarios
@@ -67,6 +67,22 @@ test "the director sees every unsafe cancel, or those of one run or one second" 
     expect crew.director.get("{path}?at=150").int_at("hazards.0.windows.size") == 2
     expect crew.director.get("{path}?run=2").text_at("code") == "unknown_run"
     expect crew.director.get("{path}?run=1&at=104").text_at("code") == "not_started"
+  })
+}
+
+test "a draft that never switches equipment off doesn't look safe to cancel" {
+  with_server(() => {
+    crew = mission()
+    _ = create(crew.thermal, "bake", [on(0, "heater"), pause(0, 60)])
+    id = draft(crew.planner, [(0, "bake")]).int_at("id")
+    for query in ["", "?run=0", "?at=5", "?run=0&at=5"] {
+      expect crew.director.get("/plans/{id}/aborts{query}").json_at("left_on")
+        == `[{"at":0,"do":"on","equipment":"heater","seconds":1,"run":0,"step":0}]`
+    }
+
+    _ = revise(crew.thermal, "bake", 1, [on(0, "heater"), off(60, "heater")])
+    mended = crew.director.get("/plans/{id}/aborts?run=0&at=5")
+    expect mended.int_at("left_on.size") == 0 and mended.int_at("hazards.size") == 1
   })
 }
 
