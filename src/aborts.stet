@@ -34,18 +34,18 @@ spec fn still_sent(runs: [Run], commands: [Command], cancel: Cancel) -> [Command
   commands.filter(command => not skips(runs, cancel, command))
 }
 
-spec fn has_started(runs: [Run], cancel: Cancel) -> Bool {
+pub spec fn has_started(runs: [Run], cancel: Cancel) -> Bool {
   runs.get(cancel.run) is some(run) and run.start <= cancel.at
 }
 
-spec fn covers(windows: [Window], cancel: Cancel) -> Bool {
+pub spec fn covers(windows: [Window], cancel: Cancel) -> Bool {
   any window in windows {
     window.run == cancel.run and window.from <= cancel.at <= window.until
   }
 }
 
 // The cancel skips `off`, though `on` is still sent.
-spec fn separates(runs: [Run], cancel: Cancel, on: Command, off: Command) -> Bool {
+pub spec fn separates(runs: [Run], cancel: Cancel, on: Command, off: Command) -> Bool {
   has_started(runs, cancel) and skips(runs, cancel, off) and not skips(runs, cancel, on)
 }
 
@@ -92,6 +92,24 @@ spec fn warns(hazards: [Hazard], cancel: Cancel, equipment: Name, second: Int) -
   }
 }
 
+// At no point in the day does the cancel leave equipment on without a warning, even if a later
+// command switches it off after all.
+pub spec fn warns_of_all(hazards: [Hazard], unfolded: Timeline, cancel: Cancel) -> Bool {
+  every equipment: Name {
+    every sent in 1..=unfolded.commands.size {
+      if is_stranded(unfolded, cancel, equipment, sent) {
+        warns(hazards, cancel, equipment, unfolded.commands[sent - 1].at)
+      }
+    }
+  }
+}
+
+pub spec fn ends_with_all_off(unfolded: Timeline, cancel: Cancel) -> Bool {
+  every equipment: Name {
+    not is_left_on(still_sent(unfolded.runs, unfolded.commands, cancel), equipment)
+  }
+}
+
 spec fn has_every_pair(hazards: [Hazard], commands: [Command], sent: Int) -> Bool {
   every position in 0..min(sent, commands.size) {
     every on in undone_at(commands, position) {
@@ -113,17 +131,7 @@ pub fn find_hazards(unfolded: Timeline) -> List<Hazard> {
   claim has_every_pair(result, unfolded.commands, unfolded.commands.size)
   claim every hazard in result { is_real(unfolded, hazard) }
 
-  // At no point in the day does a cancel leave equipment on without a warning, even if a later
-  // command switches it off after all.
-  claim every cancel: Cancel {
-    every equipment: Name {
-      every sent in 1..=unfolded.commands.size {
-        if is_stranded(unfolded, cancel, equipment, sent) {
-          warns(result, cancel, equipment, unfolded.commands[sent - 1].at)
-        }
-      }
-    }
-  }
+  claim every cancel: Cancel { warns_of_all(result, unfolded, cancel) }
 
   // Equipment is only switched on more than once before it's switched off in a plan that clashes.
   var hazards = List<Hazard>(), switched_on = Map<Name, List<Command>>()

@@ -5,11 +5,11 @@ import json { Json }
 import server/db
 import server/http { SignedIn }
 import server/verbs { Verbs }
-import ./aborts { Hazard }
+import ./aborts { Cancel, Hazard }
 import ./clashes { Clash }
 import ./plans { Basis }
 import ./snapshots { Snapshot }
-import ./timeline { Command, Run }
+import ./timeline { Command, Run, Timeline }
 
 pub fn add_routes(edit router: http.Router<Text>) {
   router.read("GET /plans/:id/timeline", show_timeline)
@@ -60,13 +60,49 @@ data AbortReport is Json {
 }
 
 fn show_aborts(_: SignedIn<Text>, request: http.Request, id: Int, asked: WhatIf) -> http.Response {
-  report(request, id, snapshot => abort_report(snapshot, asked))
+  report(request, id, snapshot => abort_report(snapshot.unfold(), snapshot.fingerprint(), asked))
 }
 
-fn abort_report(snapshot: Snapshot, asked: WhatIf) -> AbortReport {
-  unfolded = snapshot.unfold()
+spec fn asks_about(asked: WhatIf, cancel: Cancel) -> Bool {
+  (asked.run is none or asked.run == cancel.run) and (asked.at is none or asked.at == cancel.at)
+}
 
+fn abort_report(unfolded: Timeline, take fingerprint: Text, asked: WhatIf) -> AbortReport {
   // An empty report reads as "safe to cancel", so a question that has no answer mustn't get one.
+  claim fails
+    == (asked.run is some(id) and not any run in unfolded.runs {
+      run.id == id and (asked.at is none or asked.at is some(at) and run.start <= at)
+    })
+
+  // Narrowing loses no warning about a cancel that was asked about.
+  claim every cancel: Cancel {
+    if succeeds and asks_about(asked, cancel) {
+      aborts.warns_of_all(result.hazards, unfolded, cancel)
+    }
+  }
+
+  // Nor does it make one up.
+  claim every cancel: Cancel {
+    if succeeds {
+      every hazard in result.hazards {
+        if aborts.covers(hazard.windows, cancel) {
+          aborts.separates(unfolded.runs, cancel, hazard.on, hazard.off)
+        }
+      }
+    }
+  }
+
+  // A report with neither a hazard nor anything left on means that the cancel ends with all off.
+  claim every cancel: Cancel {
+    if succeeds
+        and asks_about(asked, cancel)
+        and aborts.has_started(unfolded.runs, cancel)
+        and result.hazards.is_empty()
+        and result.left_on.is_empty() {
+      aborts.ends_with_all_off(unfolded, cancel)
+    }
+  }
+
   if asked.run is some(id) {
     run = unfolded.runs.get(id)
       else fail error.new(422, "The plan has no such run.", code: "unknown_run")
@@ -75,19 +111,42 @@ fn abort_report(snapshot: Snapshot, asked: WhatIf) -> AbortReport {
     }
   }
 
-  var hazards = aborts.find_hazards(unfolded), named = Set<Int>()
-  for edit hazard in hazards {
-    hazard.windows.retain(window => asked.is_about(window))
+  hazards = narrowed(aborts.find_hazards(unfolded), asked)
+  var named = Set<Int>()
+  for hazard in hazards {
     for window in hazard.windows { named.add(window.run) }
   }
 
-  hazards.retain(hazard => not hazard.windows.is_empty())
   AbortReport {
-    fingerprint: snapshot.fingerprint(),
+    fingerprint,
     hazards,
     left_on: aborts.find_left_on(unfolded),
     runs: unfolded.runs.filter(run => named.has(run.id)),
   }
+}
+
+fn narrowed(take hazards: List<Hazard>, asked: WhatIf) -> List<Hazard> {
+  claim every hazard in old hazards {
+    every window in hazard.windows {
+      if asked.is_about(window) {
+        any kept in result {
+          kept.on == hazard.on and kept.off == hazard.off and kept.windows.has(window)
+        }
+      }
+    }
+  }
+
+  claim every kept in result {
+    any hazard in old hazards {
+      kept.on == hazard.on
+        and kept.off == hazard.off
+        and every window in kept.windows { hazard.windows.has(window) }
+    }
+  }
+
+  for edit hazard in hazards { hazard.windows.retain(window => asked.is_about(window)) }
+  hazards.retain(hazard => not hazard.windows.is_empty())
+  hazards
 }
 
 fn WhatIf.is_about(self, window: aborts.Window) -> Bool {
