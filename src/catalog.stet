@@ -63,7 +63,8 @@ fn require_equipment(edit tx: Tx, wanted: [Name]) {
 }
 
 // The routine's own row has to be there already. Only a cycle through this routine can be new, and
-// since transactions are serializable, two teams can't each add half of one at the same time.
+// since transactions are serializable, two teams can't each add half of one at the same time. The
+// database would refuse a cycle too, but only this search can tell the team where it is.
 pub fn add_version(edit tx: Tx, engineer: Engineer, name: Name, routine: Routine) {
   callees = Set.of(routine.steps.filter_map(step => step.target())).keys()
   require_routines(edit tx, callees)

@@ -111,5 +111,36 @@ pub Migrations is db.Schema {
             = (old.id, old.day, old.revision, old.calls, old.basis, old.approved_by, old.approved_at))
         """,
     ),
+    // What a routine leads to is loaded by `callees`, so one that's left out could hide a cycle.
+    db.step(
+      "check_callees",
+      """
+        alter table routine_version add constraint callees_match_steps check (
+          jsonb_path_query_array(steps, '$[*].routine') <@ to_jsonb(callees)
+            and jsonb_path_query_array(steps, '$[*].routine') @> to_jsonb(callees))
+        """,
+    ),
+    // An older version may have been half of a cycle whose other half was saved since.
+    db_rules.always(
+      "routine_is_at_its_latest_version",
+      "routine",
+      "version = (select max(version) from routine_version where routine_version.routine = routine.name)",
+    ),
+    db_rules.on_insert("new_routine_has_no_cycle", "routine", does_not_lead_to_itself),
+    db_rules.on_update("revised_routine_has_no_cycle", "routine", does_not_lead_to_itself),
   ]
 }
+
+// This is part of two steps, so it can't be edited either.
+const does_not_lead_to_itself: Literal = """
+  not exists (
+    with recursive reached (name) as (
+      select unnest(callees) from routine_version
+      where routine_version.routine = new.name and routine_version.version = new.version
+      union
+      select unnest(routine_version.callees) from reached
+      join routine on routine.name = reached.name
+      join routine_version
+        on routine_version.routine = routine.name and routine_version.version = routine.version)
+    select from reached where reached.name = new.name)
+  """
