@@ -6,7 +6,7 @@ import server/http
 import server/verbs { Verbs }
 import ./access { Director }
 import ./clashes
-import ./plans { Status }
+import ./plans { Basis, Status }
 import ./snapshots { Snapshot }
 
 pub fn add_routes(edit router: http.Router<Text>) {
@@ -15,7 +15,7 @@ pub fn add_routes(edit router: http.Router<Text>) {
 }
 
 // The fingerprint is from the report that the director read.
-data Approval is Json { fingerprint: Text }
+pub data Approval is Json { fingerprint: Text }
 data Outcome is Json { id: Int, status: Status }
 
 // The plan is checked again in the transaction that approves it.
@@ -40,17 +40,17 @@ fn approve(director: Director, edit tx: Tx, id: Int, approval: Approval) -> Outc
     fail error.conflict("Plan {other} is approved for that day.", code: "day_taken")
   }
 
-  record_approval(edit tx, director, snapshot)
+  record_approval(edit tx, director, id, snapshot.basis())
   Outcome { id, status: :approved }
 }
 
-// main.stet claims that this is only called for a plan that has no clash.
-pub fn record_approval(edit tx: Tx, director: Director, snapshot: Snapshot) {
+// main.stet claims that this is only called with what was checked and found to have no clash.
+pub fn record_approval(edit tx: Tx, director: Director, id: Int, take basis: Basis) {
   tx.must_change("""
     update {access.plans_to_decide(director)}
-    set status = 'approved', basis = {json.AsText(snapshot.basis())},
+    set status = 'approved', basis = {json.AsText(basis)},
       approved_by = {director.account}, approved_at = now()
-    where id = {snapshot.plan.id}
+    where id = {id}
     """)
 }
 

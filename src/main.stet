@@ -10,7 +10,7 @@ import server/db { Db, Tx }
 import server/http
 import ./access { Role }
 import ./accounts
-import ./approvals
+import ./approvals { Approval }
 import ./clashes
 import ./database
 import ./plans
@@ -20,12 +20,25 @@ import ./routines
 import ./snapshots { Snapshot }
 import ./spacecraft
 
-// Whichever route approves a plan has unfolded it in the same transaction, and it has no clash.
-claim before approvals.record_approval(_, _, snapshot) inside db.change {
-  any Snapshot.unfold(checked) returned unfolded {
-    identical(checked, snapshot) and clashes.is_clear(unfolded, snapshot.max_running)
+// Whichever route approves a plan has loaded it in the same transaction, and found a draft that has
+// the fingerprint in the request and no clash. It records the versions and the limit that it
+// loaded.
+claim before approvals.record_approval(_, _, id, basis) inside db.change {
+  any snapshots.load(_, loaded_id) returned snapshot {
+    loaded_id == id
+      and snapshot.plan.status == :draft
+      and snapshots.pins(basis, snapshot)
+      and (any http.has_read<Approval>(_, _, approval) returned _ {
+        approval.fingerprint == snapshot.fingerprint()
+      })
+      and any Snapshot.unfold(checked) returned unfolded {
+        identical(checked, snapshot) and clashes.is_clear(unfolded, snapshot.max_running)
+      }
   }
 }
+
+// There's no other way to approve one. A planner's rows only take drafts.
+claim never uses access.plans_to_decide except [approvals.record_approval, approvals.withdraw]
 
 fn add_routes(edit router: http.Router<Text>) {
   accounts.add_routes(edit router)

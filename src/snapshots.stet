@@ -28,10 +28,24 @@ pub fn load(edit tx: Tx, id: Int) -> Snapshot {
 }
 
 pub fn Snapshot.unfold(self) -> Timeline {
+  claim succeeds == timeline.is_within_limits(@library, @plan.calls.value)
+  claim if succeeds { result == timeline.unfold(@library, @plan.calls.value) }
+
   timeline.unfold(@library, @plan.calls.value) catch why { fail refusals.too_large(why) }
 }
 
+// The basis has the snapshot's limit and the version of each of its routines, and no other.
+pub spec fn pins(basis: Basis, snapshot: Snapshot) -> Bool {
+  basis.max_running == snapshot.max_running
+    and (every key in basis.versions { snapshot.library.get(key.routine)?.version == key.version })
+    and every name, _ in snapshot.library {
+      any key in basis.versions { key.routine == name }
+    }
+}
+
 pub fn Snapshot.basis(self) -> Basis {
+  claim pins(result, self)
+
   versions = @library.map((name, routine) => VersionKey { routine: name, version: routine.version })
   Basis { max_running: @max_running, versions: versions.sorted_by(key => key.routine[..]) }
 }

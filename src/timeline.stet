@@ -371,7 +371,7 @@ spec fn sent_by_plan(library: Library, calls: [Call]) -> [Sent] {
 
 // ## Which plans get a timeline
 
-spec fn is_within_limits(library: Library, calls: [Call]) -> Bool {
+pub spec fn is_within_limits(library: Library, calls: [Call]) -> Bool {
   (every call in calls { is_whole(library, call.routine, max_nesting) })
     and steps_in_plan(library, calls) <= max_steps
 }
