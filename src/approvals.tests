@@ -65,6 +65,14 @@ test "a plan isn't approved if anything has changed since the director's report"
   })
 }
 
+test "one plan's report doesn't approve another" {
+  with_server(() => {
+    crew = mission()
+    ids = [100, 200].map(at => draft(crew.planner, [(at, "survey")]).int_at("id"))
+    expect approve_as(crew.director, ids[1], fingerprint(crew, ids[0])).text_at("code") == "stale"
+  })
+}
+
 test "an approved plan stays as it was checked, while a draft of the same calls moves on" {
   with_server(() => {
     crew = mission()
@@ -150,5 +158,25 @@ test "the database refuses to change or delete an approved plan" {
       """)
       == "approval_can_only_be_withdrawn"
     expect rule_broken_by("delete from plan") == "approval_is_kept"
+  })
+}
+
+test "the database refuses a change to a plan that its fingerprint wouldn't show" {
+  with_server(() => {
+    _ = draft(mission().planner, [(100, "survey")])
+    expect rule_broken_by("update plan set calls = '[]'") == "edit_is_a_new_revision"
+    expect rule_broken_by("update plan set day = day + 1") == "edit_is_a_new_revision"
+    expect rule_broken_by("update plan set revision = 0") == "edit_is_a_new_revision"
+    expect rule_broken_by("""
+      update plan set calls = '[]', revision = 2,
+        status = 'approved', basis = '[]', approved_by = 1, approved_at = now()
+      """)
+      == "edit_is_a_new_revision"
+    expect rule_broken_by("""
+      insert into plan (day, calls, status, basis, approved_by, approved_at)
+      values ('2027-03-02', '[]', 'approved', '[]', 1, now())
+      """)
+      == "plan_starts_as_a_draft"
+    expect rule_broken_by("update plan set calls = '[]', revision = 2") is none
   })
 }

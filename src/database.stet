@@ -128,6 +128,16 @@ pub Migrations is db.Schema {
     ),
     db_rules.on_insert("new_routine_has_no_cycle", "routine", does_not_lead_to_itself),
     db_rules.on_update("revised_routine_has_no_cycle", "routine", does_not_lead_to_itself),
+    // A fingerprint knows a plan's day and calls by its revision alone.
+    db_rules.on_update(
+      "edit_is_a_new_revision",
+      "plan",
+      """
+        (new.id, new.day, new.revision, new.calls) = (old.id, old.day, old.revision, old.calls)
+          or (new.id = old.id and new.revision > old.revision and new.status = 'draft')
+        """,
+    ),
+    db_rules.on_insert("plan_starts_as_a_draft", "plan", "new.status = 'draft'"),
   ]
 }
 

@@ -17,6 +17,18 @@ pub type Snapshot {
 }
 
 pub fn load(edit tx: Tx, id: Int) -> Snapshot {
+  claim if succeeds {
+    any plans.find(_, found) returned plan { found == id and plan == result.plan }
+  }
+
+  // Once a plan is approved, it's only ever read with the limit and the versions that it recorded.
+  claim if succeeds and result.plan.basis is some(pinned) {
+    result.max_running == pinned.value.max_running
+      and any catalog.library_of(_, keys) returned library {
+        keys == pinned.value.versions and identical(library, result.library)
+      }
+  }
+
   plan = plans.find(edit tx, id)
   if plan.basis is some(pinned) {
     library = catalog.library_of(edit tx, pinned.value.versions)
