@@ -45,8 +45,10 @@ fn set_up_crew(name: Str) -> Customer {
   _ = revise(engineer, name, 1, [on(0, device), off(5, device)])
   _ = director.put("/limits", `{"max_running":2}`)
 
-  day = if name == access_test.names[0] { "2027-03-02" } else { "2027-03-03" }
-  for round in 0..3 {
+  // The withdrawn plan's day stays free, so that the search can replay its approval.
+  month = if name == access_test.names[0] { "2027-03" } else { "2027-04" }
+  for round, date in ["01", "02", "02"] {
+    day = "{month}-{date}"
     id = draft(planner, [], day).int_at("id")
     _ = replan(planner, id, 1, [(10, "{name}-caller")], day)
     seen =
