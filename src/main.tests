@@ -33,6 +33,20 @@ test "an engineer belongs to a team that exists, and nobody else has one" {
   })
 }
 
+// The access test below only limits what the other roles change.
+test "the admin can't change a routine or a plan, or decide on one" {
+  with_server(() => {
+    crew = scenes.mission()
+    id = draft(crew.planner, []).int_at("id")
+    expect create(admin(), "nap", []).status() == 403
+    expect revise(admin(), "warm", 1, []).status() == 403
+    expect draft(admin(), []).status() == 403
+    expect replan(admin(), id, 1, []).status() == 403
+    expect admin().post("/plans/{id}/approve", `{"fingerprint":""}`).status() == 403
+    expect admin().post("/plans/{id}/withdraw", "").status() == 403
+  })
+}
+
 // Takes a team's routine through to an approved plan and a withdrawn one, and leaves a draft.
 fn set_up_crew(name: Str) -> Customer {
   (engineer, device) = (add_team(name), names.Name(name))
