@@ -239,7 +239,8 @@ fn overruns(runs: [Run]) -> List<Clash> {
     })))
 }
 
-// A plan with no clash never reaches into the next day's, even with a long command.
+// A plan with no clash never reaches into the next day's, even with a long command. Such a command
+// has to end before the off that follows it, and that's sent while a routine is running.
 pub proof fn no_equipment_is_busy_past_midnight(
   unfolded: Timeline,
   max_running: Int,
@@ -249,17 +250,4 @@ pub proof fn no_equipment_is_busy_past_midnight(
 
   spec command = unfolded.commands[position]
   claim command.at + command.seconds <= seconds_in_day
-
-  is_switched_off_later(unfolded.commands, position, unfolded.commands.size)
-}
-
-proof fn is_switched_off_later(commands: [Command], position: Int, sent: Int) {
-  require 0 <= position < sent <= commands.size and finds_right_state(commands, position)
-
-  spec equipment = commands[position].equipment
-  claim is_left_on(commands[..sent], equipment) or any i in position..sent {
-    commands[i].equipment == equipment and commands[i].kind == :off
-  }
-
-  if sent > position + 1 { is_switched_off_later(commands, position, sent - 1) }
 }

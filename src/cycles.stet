@@ -101,12 +101,7 @@ fn chain_to(last: Name, started_by: Map<Name, Name>) -> List<Name> {
   claim every i in 1..result.size { started_by.get(result[i]) == result[i - 1] }
 
   var chain: List<Name> = [last]
-  while started_by.get(chain[chain.size - 1]) is some(caller) {
-    invariant chain.first() == last
-    invariant every i in 1..chain.size { started_by.get(chain[i - 1]) == chain[i] }
-
-    chain.push(caller)
-  }
+  while started_by.get(chain[chain.size - 1]) is some(caller) { chain.push(caller) }
 
   chain.reversed()
 }

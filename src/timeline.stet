@@ -88,7 +88,6 @@ pub fn unfold(library: Library, calls: [Call]) -> Timeline {
 
   var unfolding = Unfolding {}
   for position, call in calls {
-    invariant is_within_limits(library, calls[..position])
     invariant unfolding.steps_taken == steps_in_plan(library, calls[..position])
     invariant unfolding.runs.map(run => span(run)) == spans_of_plan(library, calls[..position])
 

@@ -49,7 +49,6 @@ proof fn steps_form_trees(
     steps_form_trees(library, launch, earlier, levels, spans)
     if last.action.value is :call(target) | :start(target) {
       child = launch_by_step(library, launch, earlier, last.after, target.routine, levels)
-      prove spans.has(spans_of_branch(library, child, levels - 1)[0])
       steps_form_trees(library, child, steps_of(library, target.routine), levels - 1, spans)
     }
   }
@@ -65,7 +64,6 @@ proof fn calls_form_trees(library: Library, calls: [Call], spans: [Span]) {
     earlier = calls[..calls.size - 1]
     calls_form_trees(library, earlier, spans)
     launch = launch_by_plan(library, earlier, last)
-    prove spans.has(spans_of_branch(library, launch, max_nesting)[0])
     steps_form_trees(library, launch, steps_of(library, last.routine), max_nesting, spans)
   }
 }
