@@ -7,6 +7,7 @@ import server/http { SignedIn }
 import server/verbs { Verbs }
 import ./aborts { Cancel, Hazard }
 import ./clashes { Clash }
+import ./names { Name }
 import ./plans { Basis }
 import ./snapshots { Snapshot }
 import ./timeline { Command, Run, Timeline }
@@ -89,6 +90,14 @@ fn abort_report(unfolded: Timeline, take fingerprint: Text, asked: WhatIf) -> Ab
           aborts.separates(unfolded.runs, cancel, hazard.on, hazard.off)
         }
       }
+    }
+  }
+
+  // Whatever was asked, it names all that the plan never switches off.
+  claim every equipment: Name {
+    if succeeds {
+      clashes.is_left_on(unfolded.commands, equipment)
+        == any on in result.left_on { on.equipment == equipment }
     }
   }
 
