@@ -85,12 +85,23 @@ A routine has at most 1,000 steps, and a plan 5,000 calls. A plan may unfold int
 
 ## What's proved, and what's only tested
 
-| Proved | Only tested |
-|-|-|
-| A timeline has just the commands that its routines send, each at the exact sum of the offsets and waits that lead to it. Each run's start and end are exact too. | Which run sent a command and which run started which, and that a plan within the limits gets a timeline. These are compared with a model probe that flies random plans a second at a time. |
-| The search for a way from a routine back to itself misses none among the routines that it's given. | That it's given the right ones before each save, even when teams save at once, and that a cycle it reports is real. |
-| The check is empty just when no equipment has two jobs in one second, every command finds its equipment in the right state, everything ends off, no second has too many routines, and all of them end before midnight. | The kind, time and commands that a clash is reported with. |
-| An approval is only recorded for a plan that was unfolded in the same transaction and has no clash. | Loading the plan, its routines and the limit, and the SQL that records the approval. |
-| If canceling a branch that has started would leave equipment on that the plan switches off, a hazard says so. A hazard's windows are just the cancels that skip its `off` and not its `on`. | Narrowing the report by `run` and `at`. |
+The proofs are about the functions that work out a timeline and its reports, and about which calls come before an approval. They can't see what an SQL statement does, or the JSON that's sent.
 
-That an approved plan keeps its versions, and who may change what, are only tested. The database also checks on each write that no saved version changes, that an approved plan can only be withdrawn, and that a day has at most one.
+| Proved | Where that stops, and what's only tested |
+|-|-|
+| A timeline has just the commands that its routines send, each at the exact sum of the offsets and waits that lead to it. Each run's start, end and version are exact too, and so are which run sent a command and which run started which. | Loading the plan and the right versions of its routines. |
+| Unfolding refuses a plan just when it's past the limit on steps or on nesting, and never cuts one short. | That those limits are 50,000 and 32, and the earlier refusal of routines that are too large to load. |
+| The search for a way from a routine back to itself misses none among the routines that it's given, and a cycle that it reports is real. | That it's run on the right ones before each save. That no cycle is ever saved isn't proved, but the database checks it (below). |
+| The check is empty just when no equipment has two jobs in one second, every command finds its equipment in the right state, everything ends off, no second has too many routines, and all of them end before midnight. No equipment is then busy past midnight. | The kind, time and commands that a clash is reported with. |
+| An approval is only recorded for a plan that was loaded in the same transaction, is a draft, has no clash, and has the fingerprint that the request gave. The statement that records it is given the versions and the limit that it was checked with. | That statement, and the one that withdraws a plan. That the fingerprint changes whenever the plan, a version or the limit does. That a plan with no clash can be approved. |
+| A plan that has been approved is loaded with the limit on its record, and asks for the versions on its record. | The SQL that fetches those. |
+| If canceling a branch that has started would leave equipment on at any point in the day when the plan has it off, the abort report has a hazard for it, even if a later command switches it off. Narrowing by `run` and `at` loses no warning about a cancel that fits them. A hazard's windows have only cancels that skip its `off` and not its `on`. | The report's `runs`, and that a narrowed report leaves out the other cancels. |
+| `left_on` has just the equipment that the plan leaves on. If it and `hazards` are both empty, the cancel that was asked about ends the day with everything off. | All of this takes a cancel to work as NOTES.md says (question 3). |
+
+Who may change what is only tested, and so is what happens when people act at once. Random plans are also compared with a model probe that flies them a second at a time, and the server with a plain model of its routines, plans and approvals.
+
+The database checks these on each commit, whoever makes it:
+- No routine's latest version leads back to it. The list of callees that this follows is just what a version's steps start.
+- A saved version never changes, and a routine is always at its latest one.
+- A plan starts as a draft. A change to its day or calls raises its revision, and can't come with its approval.
+- An approved plan can only be withdrawn, and a day has at most one.
