@@ -1,5 +1,6 @@
 import json
 import keys
+import sql
 import tasks
 import server/scenarios { Reply, TestClient, kill, start }
 import ./samples { off, on }
@@ -178,5 +179,18 @@ test "the database refuses a change to a plan that its fingerprint wouldn't show
       """)
       == "plan_starts_as_a_draft"
     expect rule_broken_by("update plan set calls = '[]', revision = 2") is none
+  })
+}
+
+test "the database refuses a second approved plan for a day" {
+  with_server(() => {
+    crew = mission()
+    _ = check_and_approve(crew, draft(crew.planner, []).int_at("id"))
+    _ = draft(crew.planner, [])
+    approval: sql.Statement = """
+      update plan set status = 'approved', basis = '[]', approved_by = 1, approved_at = now()
+      where status = 'draft'
+      """
+    expect rule_broken_by(approval) == "duplicate"
   })
 }
