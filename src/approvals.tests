@@ -3,8 +3,8 @@ import keys
 import sql
 import tasks
 import server/scenarios { Reply, TestClient, kill, start }
-import ./samples { off, on }
-import ./scenes { Crew, draft, mission, replan, revise, rule_broken_by, with_server }
+import ./samples { call, off, on }
+import ./scenes { Crew, create, draft, mission, replan, revise, rule_broken_by, with_server }
 
 with scenarios
 with Keys, keys.KeyChecks = scenes.test_keys()
@@ -46,6 +46,20 @@ test "only a flight director approves a plan, and only once it has no clash" {
     expect check_and_approve(crew, id).status() == 200
     expect crew.planner.get("/plans/{id}").text_at("status") == "approved"
     expect check_and_approve(crew, id).text_at("code") == "not_a_draft"
+  })
+}
+
+test "a routine and the one that it waits for aren't approved for a probe that can only run one" {
+  with_server(() => {
+    crew = mission()
+    _ = create(crew.optics, "stow", [off(0, "camera")])
+    _ = create(crew.optics, "look", [on(0, "camera"), call(30, "stow")])
+    id = draft(crew.planner, [(100, "look")]).int_at("id")
+    _ = crew.director.put("/limits", `{"max_running":1}`)
+    expect check_and_approve(crew, id).text_at("code") == "has_clash"
+
+    _ = crew.director.put("/limits", `{"max_running":2}`)
+    expect check_and_approve(crew, id).status() == 200
   })
 }
 

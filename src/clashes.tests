@@ -72,6 +72,16 @@ test "a routine that takes no time counts for its second" {
   expect crowds_of([start(3, "instant"), start(0, "instant")], 1) == ["3 2 running"]
 }
 
+test "a routine counts in its last second if it starts another then, or is still waiting for one" {
+  expect crowds_of([call(5, "instant")], 1) == ["5 2 running"]
+  expect crowds_of([start(5, "ten")], 1) == ["5 2 running"]
+
+  library = library_of([("a", [call(1, "b")]), ("b", [call(1, "c")]), ("c", [])])
+  nested = timeline.unfold(library, [Call { at: 0, routine: "a" }])
+  expect find_clashes(nested, 2).map(found => describe(found)) == ["2 3 running"]
+  expect find_clashes(nested, 3) == []
+}
+
 test "every routine has to end before midnight" {
   expect clashes_of([[on(0, "heater"), off(86_399, "heater")]]) == []
   expect clashes_of([[on(0, "heater"), off(86_400, "heater")]]) == ["86400 r0 overruns"]
