@@ -150,8 +150,18 @@ fn wrong_states(commands: [Command]) -> List<Clash> {
 // ## Routines at once
 
 // A routine that takes no time still counts for the second that it's in.
-spec fn running_at(runs: [Run], second: Int) -> Int {
-  runs.count(run => run.start == second or run.start < second < run.end)
+spec fn is_running(run: Run, second: Int) -> Bool {
+  run.start == second or run.start < second < run.end
+}
+
+spec fn running_at(runs: [Run], second: Int) -> Int { runs.count(run => is_running(run, second)) }
+
+// The probe needs room for both of them, however soon either ends.
+pub proof fn a_routine_is_counted_with_the_one_that_starts_it(unfolded: Timeline) {
+  claim every run in unfolded.runs {
+    is_running(run, run.start)
+      and if run.parent is some(parent) { is_running(unfolded.runs[parent], run.start) }
+  }
 }
 
 spec fn is_never_crowded(runs: [Run], max_running: Int) -> Bool {

@@ -23,7 +23,13 @@ type Task {
 }
 
 type Signal { trail: Trail, at: Int, kind: Kind, equipment: Name, seconds: Int }
-type Probe { tasks: List<Task> = [], signals: List<Signal> = [], now: Int = 0 }
+
+type Probe {
+  tasks: List<Task> = [],
+  signals: List<Signal> = [],
+  now: Int = 0,
+  loads: List<(Int, Int)> = [],  // Each second in which it starts a task, and how many it then has.
+}
 
 fn Probe.launch(edit self, library: Library, name: Name, trail: Trail) {
   routine = library.get(name) else panic("a generated routine")
@@ -31,7 +37,7 @@ fn Probe.launch(edit self, library: Library, name: Name, trail: Trail) {
 }
 
 // Returns whether the task could do anything in this second.
-fn Probe.advance(edit self, library: Library, id: Int) -> Bool {
+fn Probe.advance(edit self, library: Library, id: Int, may_launch: Bool) -> Bool {
   task = copy @tasks[id]
   if task.end is not none or task.asleep > 0 { return false }
   if task.awaits is some(other) {
@@ -46,6 +52,7 @@ fn Probe.advance(edit self, library: Library, id: Int) -> Bool {
   }
 
   if task.idle < step.after { return false }
+  if step.target() is not none and not may_launch { return false }
   @tasks[id].taken += 1
   @tasks[id].idle = 0
   (trail, at) = (task.trail + [task.taken], @now)
@@ -65,19 +72,30 @@ fn Probe.advance(edit self, library: Library, id: Int) -> Bool {
   true
 }
 
+fn Probe.advance_all(edit self, library: Library, may_launch: Bool) {
+  var is_moving = true
+  while is_moving {
+    is_moving = false
+    for id in 0..@tasks.size {
+      if @advance(library, id, may_launch) { is_moving = true }
+    }
+  }
+}
+
 fn fly(library: Library, calls: [Call]) -> Probe {
   var probe = Probe {}
   while calls.any(call => call.at >= probe.now) or probe.tasks.any(task => task.end is none) {
+    // Tasks that can finish make room first. The rest keep their places for the whole second.
+    probe.advance_all(library, may_launch: false)
+    finished = probe.tasks.count(task => task.end is not none)
+
     for position, call in calls {
       if call.at == probe.now { probe.launch(library, call.routine, [position]) }
     }
 
-    var is_moving = true
-    while is_moving {
-      is_moving = false
-      for id in 0..probe.tasks.size {
-        if probe.advance(library, id) { is_moving = true }
-      }
+    probe.advance_all(library, may_launch: true)
+    if probe.tasks.any(task => task.start == probe.now) {
+      probe.loads.push((probe.now, probe.tasks.size - finished))
     }
 
     probe.now += 1
@@ -90,13 +108,10 @@ fn fly(library: Library, calls: [Call]) -> Probe {
 }
 
 fn Probe.has_clash(self, max_running: Int) -> Bool {
+  if @loads.any(((_, running)) => running > max_running) { return true }
+
   var powered = Set<Name>()
   for second in 0..@now + 5 {
-    running = @tasks.count(
-      task => task.start == second or task.start < second < (task.end else panic("it ended"))
-    )
-    if running > max_running { return true }
-
     busy = @signals.filter(signal => signal.at <= second < signal.at + signal.seconds)
     if Set.of(busy.map(signal => copy signal.equipment)).size < busy.size { return true }
     for signal in busy.filter(signal => signal.at == second) {
@@ -190,6 +205,15 @@ fn expect_same_timeline(unfolded: Timeline, probe: Probe) {
   }
 }
 
+// With a limit of none at all, the check gives its count for each second in which a routine starts.
+fn expect_same_loads(unfolded: Timeline, probe: Probe) {
+  counted = clashes.find_clashes(unfolded, 0).filter_map(clash => {
+    if clash.reason.value is :too_many_routines(crowd) { (clash.at, crowd.running) } else { none }
+  })
+
+  expect counted == probe.loads
+}
+
 fn expect_same_hazards(unfolded: Timeline, probe: Probe) {
   hazards = aborts.find_hazards(unfolded)
   for run in unfolded.runs {
@@ -214,6 +238,7 @@ test "the timeline, the clashes and the unsafe cancels are those of a probe that
     max_running = 1 + rng.below(5)
     (unfolded, probe) = (timeline.unfold(library, calls), fly(library, calls))
     expect_same_timeline(unfolded, probe)
+    expect_same_loads(unfolded, probe)
 
     has_clash = not clashes.find_clashes(unfolded, max_running).is_empty()
     expect has_clash == probe.has_clash(max_running)
