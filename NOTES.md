@@ -17,7 +17,7 @@ SPEC.md is silent on these, so each has the answer that seemed safest.
 6. Only its own team changes a routine, only a planner changes a plan, and only a flight director approves one.
 
 ## Other rules
-- A routine counts as running from its start until its last step ends, including while it waits for another. One that ends in the second that another starts isn't counted with it. One that takes no time counts for its second.
+- A routine counts as running from its start until its last step ends, including while it waits for another. It only counts in the second that it ends if it starts then, starts another then, or is waiting for one that counts then.
 - A cancel skips the commands of its own second too.
 - Asking about a cancel of a run that doesn't exist, or hasn't started by then, gets 422, since an empty report would read as safe. A branch that only switches something off is unsafe to cancel from its start, even before that's been switched on.
 - A day is 86,400 seconds, with no time zone or leap second. A plan may be for a date that has passed.

@@ -74,7 +74,7 @@ A draft's reports use the latest routines and limit. An approved plan's use thos
 | `overlap` | A command reaches equipment that's still busy |
 | `already_on`, `already_off`, `used_while_off` | A command finds its equipment in the wrong state |
 | `left_on` | The plan ends with equipment on |
-| `too_many_routines` | A routine starts, and more than `max_running` are then running |
+| `too_many_routines` | A routine starts, and more than `max_running` are then running. A run counts from its `start` to its `last_second`, including both |
 | `past_midnight` | A routine doesn't end before midnight |
 
 A hazard is an `on` command, the `off` that follows it, and `windows`. Canceling a window's `run`, with all that it starts, in any second from `from` to `until` skips that `off` but not that `on`.

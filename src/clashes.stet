@@ -149,10 +149,7 @@ fn wrong_states(commands: [Command]) -> List<Clash> {
 
 // ## Routines at once
 
-// A routine that takes no time still counts for the second that it's in.
-spec fn is_running(run: Run, second: Int) -> Bool {
-  run.start == second or run.start < second < run.end
-}
+spec fn is_running(run: Run, second: Int) -> Bool { run.start <= second <= run.last_second }
 
 spec fn running_at(runs: [Run], second: Int) -> Int { runs.count(run => is_running(run, second)) }
 
@@ -170,10 +167,11 @@ spec fn is_never_crowded(runs: [Run], max_running: Int) -> Bool {
 
 // The count only rises when a routine starts, so those are the seconds that are reported.
 fn crowds(runs: [Run], max_running: Size) -> List<Clash> {
+  proved require every run in runs { run.start <= run.last_second }
   claim result.is_empty() == is_never_crowded(runs, max_running)
 
   starts = runs.map(run => run.start).sorted()
-  ends = runs.map(run => max(run.end, run.start + 1)).sorted()
+  ends = runs.map(run => run.last_second + 1).sorted()
   var found = List<Clash>()
   for position, second in starts {
     invariant found.is_empty()
@@ -205,9 +203,9 @@ fn count_up_to(times: [Int], second: Int) -> Int {
 }
 
 proof fn started_less_ended(runs: [Run], second: Int) {
+  require every run in runs { run.start <= run.last_second }
   claim running_at(runs, second)
-    == runs.count(run => run.start <= second)
-      - runs.count(run => max(run.end, run.start + 1) <= second)
+    == runs.count(run => run.start <= second) - runs.count(run => run.last_second + 1 <= second)
 }
 
 // Everything that's running in a second was running when the last of them started.

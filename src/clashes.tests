@@ -68,8 +68,8 @@ test "a routine that's waiting counts as running, and one that has just ended do
 }
 
 test "a routine that takes no time counts for its second" {
-  expect crowds_of([start(3, "instant"), start(0, "instant")], 2) == []
-  expect crowds_of([start(3, "instant"), start(0, "instant")], 1) == ["3 2 running"]
+  expect crowds_of([start(3, "instant"), start(0, "instant")], 3) == []
+  expect crowds_of([start(3, "instant"), start(0, "instant")], 2) == ["3 3 running"]
 }
 
 test "a routine counts in its last second if it starts another then, or is still waiting for one" {

@@ -25,6 +25,10 @@ pub data Run is Json {
   step: Int,     // The position of the parent's step, or of the plan's call, that started it.
   start: Int,
   end: Int,  // When its last step ends. What it started alongside may carry on after that.
+
+  // The last second in which it counts as running. That's the one before `end`, unless it starts
+  // then, starts another then, or is waiting for one that still counts.
+  last_second: Int,
 }
 
 pub type Kind = on | off | use
@@ -52,8 +56,14 @@ pub type Timeline { pub readonly runs: List<Run> = [], pub readonly commands: Li
   // The runs form trees, so each command is in the branch of every run that led to it.
   claim every id, run in @runs { run.id == id }
   claim every run in @runs {
-    if run.parent is some(parent) { parent < run.id and is_during(@runs, parent, run.start) }
+    if run.parent is some(parent) {
+      parent < run.id
+        and is_during(@runs, parent, run.start)
+        and run.start <= @runs[parent].last_second
+    }
   }
+
+  claim every run in @runs { max(run.start, run.end - 1) <= run.last_second <= run.end }
 
   // A command is sent while its routine is running.
   claim every command in @commands { is_during(@runs, command.run, command.at) }
@@ -111,6 +121,7 @@ pub fn unfold(library: Library, calls: [Call]) -> Timeline {
 
 type Unfolding { runs: List<Run> = [], commands: List<Command> = [], steps_taken: Int = 0 }
 type Origin { parent: Int?, step: Int }
+type Ending { end: Int, last_second: Int }
 
 // Adds a run and the rest of its branch, and returns when that run ends.
 // allow(deep-input): `levels` starts at max_nesting.
@@ -121,7 +132,7 @@ fn Unfolding.add_run(
   start: Int,
   origin: Origin,
   levels: Int,
-) -> Int {
+) -> Ending {
   decreases max(levels, 0)
   spec launch = Launch {
     id: (old @runs).size,
@@ -142,7 +153,8 @@ fn Unfolding.add_run(
   }
 
   claim if succeeds {
-    result == start + length(library, steps_of(library, name), levels)
+    result.end == start + length(library, steps_of(library, name), levels)
+      and result.last_second == start + last_second_of(library, steps_of(library, name), levels)
   }
 
   claim if succeeds {
@@ -165,10 +177,11 @@ fn Unfolding.add_run(
     step: origin.step,
     start,
     end: start,
+    last_second: start,
   })
 
   spec so_far = @runs.map(each => span(each))
-  var now = start
+  var now = start, last_second = start
   for step, Step { after, action } in routine.steps {
     invariant @runs.map(each => span(each))
       == so_far + spans_started_by(library, launch, routine.steps[..step], levels)
@@ -178,6 +191,7 @@ fn Unfolding.add_run(
         + routine.steps.size
         + steps_started_by(library, routine.steps[..step], levels)
     invariant now == start + length(library, routine.steps[..step], levels)
+    invariant last_second == start + last_second_of(library, routine.steps[..step], levels)
     invariant @commands.map(command => sent(command))
       == (old @commands).map(command => sent(command))
         + sent_by(library, launch, routine.steps[..step], levels)
@@ -199,13 +213,23 @@ fn Unfolding.add_run(
         step,
       })
       :wait(wait) => now += wait.seconds
-      :call(target) => now = @add_run(library, target.routine, now, here, levels - 1)
-      :start(target) => _ = @add_run(library, target.routine, now, here, levels - 1)
+      :call(target) => {
+        called = @add_run(library, target.routine, now, here, levels - 1)
+        now = called.end
+        last_second = called.last_second
+      }
+      :start(target) => {
+        _ = @add_run(library, target.routine, now, here, levels - 1)
+        last_second = now
+      }
     }
+
+    last_second = max(last_second, now - 1)
   }
 
   @runs[run].end = now
-  now
+  @runs[run].last_second = last_second
+  Ending { end: now, last_second }
 }
 
 // ## What the timeline has to be
@@ -227,6 +251,23 @@ spec fn length(library: Library, list: [Step], levels: Int) -> Int {
     :wait(wait) => Int(wait.seconds)
     :call(target) => length(library, steps_of(library, target.routine), levels - 1)
     :on(_) | :off(_) | :use(_) | :start(_) => 0
+  }
+}
+
+// The last second in which a routine of these steps counts as running, if it starts in second 0.
+spec fn last_second_of(library: Library, list: [Step], levels: Int) -> Int {
+  decreases (max(levels, 0), list.size)
+  claim max(0, length(library, list, levels) - 1) <= result <= length(library, list, levels)
+
+  if levels <= 0 { return 0 }
+  last = list.last() else return 0
+  earlier = list[..list.size - 1]
+  taken = length(library, earlier, levels) + last.after
+  match last.action.value {
+    :call(target) => taken + last_second_of(library, steps_of(library, target.routine), levels - 1)
+    :start(_) => taken
+    :on(_) | :off(_) | :use(_) | :wait(_) =>
+      max(last_second_of(library, earlier, levels), length(library, list, levels) - 1)
   }
 }
 
@@ -267,7 +308,7 @@ spec fn launch_by_plan(library: Library, earlier: [Call], call: Call) -> Launch 
 }
 
 // A run, as a proof sees it.
-spec data Span { launch: Launch, version: Int?, end: Int }
+spec data Span { launch: Launch, version: Int?, end: Int, last_second: Int }
 
 spec fn span(run: Run) -> Span {
   launch = Launch {
@@ -278,7 +319,7 @@ spec fn span(run: Run) -> Span {
     start: run.start,
   }
 
-  Span { launch, version: run.version, end: run.end }
+  Span { launch, version: run.version, end: run.end, last_second: run.last_second }
 }
 
 spec fn spans_of_branch(library: Library, launch: Launch, levels: Int) -> [Span] {
@@ -286,8 +327,9 @@ spec fn spans_of_branch(library: Library, launch: Launch, levels: Int) -> [Span]
 
   list = steps_of(library, launch.routine)
   version = library.get(launch.routine)?.version
-  [Span { launch, version, end: launch.start + length(library, list, levels) }]
-    + spans_started_by(library, launch, list, levels)
+  end = launch.start + length(library, list, levels)
+  last_second = launch.start + last_second_of(library, list, levels)
+  [Span { launch, version, end, last_second }] + spans_started_by(library, launch, list, levels)
 }
 
 spec fn spans_started_by(library: Library, launch: Launch, list: [Step], levels: Int) -> [Span] {

@@ -16,9 +16,36 @@ test "a call holds its caller up, and a start doesn't" {
   expect unfolded.commands.map(command => (command.run, command.step))
     == [(0, 0), (1, 0), (2, 0), (0, 3), (1, 1)]
   expect unfolded.runs == [
-    Run { id: 0, routine: "survey", version: 1, parent: none, step: 0, start: 100, end: 152 },
-    Run { id: 1, routine: "warm", version: 1, parent: 0, step: 1, start: 106, end: 706 },
-    Run { id: 2, routine: "scan", version: 1, parent: 0, step: 2, start: 116, end: 150 },
+    Run {
+      id: 0,
+      routine: "survey",
+      version: 1,
+      parent: none,
+      step: 0,
+      start: 100,
+      end: 152,
+      last_second: 151,
+    },
+    Run {
+      id: 1,
+      routine: "warm",
+      version: 1,
+      parent: 0,
+      step: 1,
+      start: 106,
+      end: 706,
+      last_second: 705,
+    },
+    Run {
+      id: 2,
+      routine: "scan",
+      version: 1,
+      parent: 0,
+      step: 2,
+      start: 116,
+      end: 150,
+      last_second: 149,
+    },
   ]
 }
 

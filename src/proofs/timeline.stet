@@ -11,8 +11,16 @@ spec fn has_run_at(spans: [Span], id: Int, second: Int) -> Bool {
 spec fn has_parents(spans: [Span], children: [Span]) -> Bool {
   every child in children {
     if child.launch.parent is some(parent) {
-      parent < child.launch.id and has_run_at(spans, parent, child.launch.start)
+      parent < child.launch.id and any each in spans {
+        each.launch.id == parent and each.launch.start <= child.launch.start <= each.last_second
+      }
     }
+  }
+}
+
+spec fn count_until_they_end(spans: [Span]) -> Bool {
+  every each in spans {
+    max(each.launch.start, each.end - 1) <= each.last_second <= each.end
   }
 }
 
@@ -36,12 +44,15 @@ proof fn steps_form_trees(
 ) {
   decreases (max(levels, 0), list.size)
   require any each in spans {
-    each.launch == launch and launch.start + length(library, list, levels) <= each.end
+    each.launch == launch
+      and launch.start + length(library, list, levels) <= each.end
+      and launch.start + last_second_of(library, list, levels) <= each.last_second
   }
 
   require every each in spans_started_by(library, launch, list, levels) { spans.has(each) }
   claim counts_from(spans_started_by(library, launch, list, levels), launch.id + 1)
   claim has_parents(spans, spans_started_by(library, launch, list, levels))
+  claim count_until_they_end(spans_started_by(library, launch, list, levels))
   claim are_well_formed(spans, sent_by(library, launch, list, levels))
 
   if levels > 0 and list.last() is some(last) {
@@ -58,6 +69,7 @@ proof fn calls_form_trees(library: Library, calls: [Call], spans: [Span]) {
   require every each in spans_of_plan(library, calls) { spans.has(each) }
   claim counts_from(spans_of_plan(library, calls), 0)
   claim has_parents(spans, spans_of_plan(library, calls))
+  claim count_until_they_end(spans_of_plan(library, calls))
   claim are_well_formed(spans, sent_by_plan(library, calls))
 
   if calls.last() is some(last) {
@@ -73,9 +85,14 @@ proof fn forms_trees(library: Library, calls: [Call], runs: [Run], commands: [Co
   require commands.map(command => sent(command)) == sent_by_plan(library, calls)
   claim every id, run in runs { run.id == id }
   claim every run in runs {
-    if run.parent is some(parent) { parent < run.id and is_during(runs, parent, run.start) }
+    if run.parent is some(parent) {
+      parent < run.id
+        and is_during(runs, parent, run.start)
+        and run.start <= runs[parent].last_second
+    }
   }
 
+  claim every run in runs { max(run.start, run.end - 1) <= run.last_second <= run.end }
   claim every command in commands { is_during(runs, command.run, command.at) }
   claim every command in commands { command.kind == :use or command.seconds == 1 }
 
