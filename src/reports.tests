@@ -70,6 +70,22 @@ test "the director sees every unsafe cancel, or those of one run or one second" 
   })
 }
 
+test "canceling a call that has yet to switch equipment off doesn't look safe" {
+  with_server(() => {
+    crew = mission()
+    _ = create(crew.thermal, "heat", [on(0, "heater")])
+    _ = create(crew.thermal, "cool", [off(0, "heater")])
+    path = "/plans/{draft(crew.planner, [(100, "heat"), (500, "cool")]).int_at("id")}/aborts"
+    for query in ["?at=300", "?run=1&at=300", "?run=1", ""] {
+      shown = crew.director.get("{path}{query}")
+      expect shown.int_at("hazards.size") == 1
+      expect shown.json_at("hazards.0.windows") == `[{"run":1,"from":0,"until":500}]`
+    }
+
+    expect crew.director.get("{path}?at=501").int_at("hazards.size") == 0
+  })
+}
+
 test "a draft that never switches equipment off doesn't look safe to cancel" {
   with_server(() => {
     crew = mission()
