@@ -1,7 +1,7 @@
 // Finds when canceling a branch would leave equipment on.
 //
 // Canceling a run in some second skips each command that it, or anything that it starts, would have
-// sent in that second or later. All other commands keep their times.
+// sent in that second or later, even if it has yet to start. All other commands keep their times.
 import json { Json }
 import ./clashes { is_left_on }
 import ./names { Name }
@@ -14,7 +14,7 @@ pub data Hazard is Json { on: Command, off: Command, windows: List<Window> }
 // The seconds in which it's unsafe to cancel a run, including both ends.
 pub data Window is Json { run: Int, from: Int, until: Int }
 
-pub data Cancel { run: Int, at: Int }
+pub data Cancel { run: Int, at: Size }
 
 // Whether `run` is `root`, or was started by it, directly or through others.
 spec fn is_in_branch(runs: [Run], root: Int, run: Int) -> Bool {
@@ -34,10 +34,6 @@ spec fn still_sent(runs: [Run], commands: [Command], cancel: Cancel) -> [Command
   commands.filter(command => not skips(runs, cancel, command))
 }
 
-pub spec fn has_started(runs: [Run], cancel: Cancel) -> Bool {
-  runs.get(cancel.run) is some(run) and run.start <= cancel.at
-}
-
 pub spec fn covers(windows: [Window], cancel: Cancel) -> Bool {
   any window in windows {
     window.run == cancel.run and window.from <= cancel.at <= window.until
@@ -46,7 +42,7 @@ pub spec fn covers(windows: [Window], cancel: Cancel) -> Bool {
 
 // The cancel skips `off`, though `on` is still sent.
 pub spec fn separates(runs: [Run], cancel: Cancel, on: Command, off: Command) -> Bool {
-  has_started(runs, cancel) and skips(runs, cancel, off) and not skips(runs, cancel, on)
+  skips(runs, cancel, off) and not skips(runs, cancel, on)
 }
 
 // The commands that have switched the equipment on since it was last switched off.
@@ -80,7 +76,6 @@ spec fn has_exact_windows(runs: [Run], hazard: Hazard) -> Bool {
 // it on.
 spec fn is_stranded(unfolded: Timeline, cancel: Cancel, equipment: Name, sent: Int) -> Bool {
   0 < sent <= unfolded.commands.size
-    and has_started(unfolded.runs, cancel)
     and is_left_on(still_sent(unfolded.runs, unfolded.commands[..sent], cancel), equipment)
     and not is_left_on(unfolded.commands[..sent], equipment)
 }
@@ -180,7 +175,7 @@ proof fn is_warned_or_in_force(
   equipment: Name,
   sent: Int,
 ) {
-  require 0 <= sent <= unfolded.commands.size and has_started(unfolded.runs, cancel)
+  require 0 <= sent <= unfolded.commands.size
   require has_every_pair(hazards, unfolded.commands, unfolded.commands.size)
   require every hazard in hazards { has_exact_windows(unfolded.runs, hazard) }
   claim if is_left_on(still_sent(unfolded.runs, unfolded.commands[..sent], cancel), equipment) {

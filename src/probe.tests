@@ -217,7 +217,7 @@ fn expect_same_loads(unfolded: Timeline, probe: Probe) {
 fn expect_same_hazards(unfolded: Timeline, probe: Probe) {
   hazards = aborts.find_hazards(unfolded)
   for run in unfolded.runs {
-    for second in run.start..=probe.now {
+    for second in 0..=probe.now {
       warned = hazards.filter(
         hazard => hazard.windows.any(
           window => window.run == run.id and window.from <= second <= window.until

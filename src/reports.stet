@@ -105,7 +105,6 @@ fn abort_report(unfolded: Timeline, take fingerprint: Text, asked: WhatIf) -> Ab
   claim every cancel: Cancel {
     if succeeds
         and asks_about(asked, cancel)
-        and aborts.has_started(unfolded.runs, cancel)
         and result.hazards.is_empty()
         and result.left_on.is_empty() {
       aborts.ends_with_all_off(unfolded, cancel)
