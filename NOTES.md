@@ -7,6 +7,7 @@ SPEC.md is silent on these, so each has the answer that seemed safest.
 2. **What is a conflicting use of equipment?** For now, two commands that keep it busy in the same second, even from one routine, or a command that finds it in the wrong state: on when it's on, or off or in use when it's off. A routine may use or switch off what another switched on.
 3. **What does a caller do when the routine that it's waiting for is canceled?** For now, it and the rest of the plan keep their planned times. If the probe resumes the caller at once, or cancels it too, the abort report needs to change.
 4. **How many routines at once are too many?** More than 8, until the flight director sets another limit.
+5. **Can a branch be canceled before it starts?** For now, yes, and all of it is then skipped. So one that switches off what another switched on is unsafe to cancel from second 0, and shows up when the flight director asks about any second before its off. If the probe can only cancel what's running, those early warnings are needless, and each window should begin at its run's start.
 
 ## Rules that must always hold
 1. Every command's time is the exact sum of the offsets and waits that lead to it, and no command is lost or made up.
@@ -19,7 +20,7 @@ SPEC.md is silent on these, so each has the answer that seemed safest.
 ## Other rules
 - A routine counts as running from its start until its last step ends, including while it waits for another. It only counts in the second that it ends if it starts then, starts another then, or is waiting for one that counts then.
 - A cancel skips the commands of its own second too.
-- Asking about a cancel of a run that doesn't exist, or hasn't started by then, gets 422, since an empty report would read as safe. A branch that only switches something off is unsafe to cancel from its start, even before that's been switched on.
+- Asking about a cancel of a run that doesn't exist gets 422, since an empty report would read as safe.
 - A day is 86,400 seconds, with no time zone or leap second. A plan may be for a date that has passed.
 - A step can only name equipment and routines that exist, so a misspelling can't hide a clash. A name is 1 to 64 of a-z, 0-9, `_` and `-`.
 - A routine may start another team's. Saving one is refused if the routines that it leads to have over 50,000 steps between them.

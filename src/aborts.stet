@@ -209,7 +209,7 @@ fn windows_of(runs: [Run], on: Command, off: Command) -> List<Window> {
   above_on = lineage(runs, on.run)
   lineage(runs, off.run).filter_map(run => {
     // If `on` is in another branch, it's sent however early this one is canceled.
-    from = if above_on.has(run) { max(runs[run].start, on.at + 1) } else { runs[run].start }
+    from = if above_on.has(run) { on.at + 1 } else { 0 }
     if from <= off.at { Window { run, from, until: off.at } } else { none }
   })
 }

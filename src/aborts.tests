@@ -16,11 +16,11 @@ test "a cancel is unsafe from just after the on, up to and including the second 
   ]) == ["heater: top 106 to 115", "heater: top 126 to 126"]
 }
 
-test "a branch that only switches off is unsafe from its start, even before the on" {
+test "a branch that only switches off is unsafe to cancel however early, even before the on" {
   expect unsafe_cancels([
     ("top", [start(1, "timer"), on(9, "heater")]),
     ("timer", [off(60, "heater")]),
-  ]) == ["heater: timer 101 to 161", "heater: top 111 to 161"]
+  ]) == ["heater: timer 0 to 161", "heater: top 111 to 161"]
 }
 
 test "a branch that only switches on is safe to cancel, but its caller isn't" {

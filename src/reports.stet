@@ -70,10 +70,7 @@ spec fn asks_about(asked: WhatIf, cancel: Cancel) -> Bool {
 
 fn abort_report(unfolded: Timeline, take fingerprint: Text, asked: WhatIf) -> AbortReport {
   // An empty report reads as "safe to cancel", so a question that has no answer mustn't get one.
-  claim fails
-    == (asked.run is some(id) and not any run in unfolded.runs {
-      run.id == id and (asked.at is none or asked.at is some(at) and run.start <= at)
-    })
+  claim fails == (asked.run is some(id) and not any run in unfolded.runs { run.id == id })
 
   // Narrowing loses no warning about a cancel that was asked about.
   claim every cancel: Cancel {
@@ -111,12 +108,8 @@ fn abort_report(unfolded: Timeline, take fingerprint: Text, asked: WhatIf) -> Ab
     }
   }
 
-  if asked.run is some(id) {
-    run = unfolded.runs.get(id)
-      else fail error.new(422, "The plan has no such run.", code: "unknown_run")
-    if asked.at is some(at) and at < run.start {
-      fail error.new(422, "That run doesn't start until second {run.start}.", code: "not_started")
-    }
+  if asked.run is some(id) and unfolded.runs.get(id) is none {
+    fail error.new(422, "The plan has no such run.", code: "unknown_run")
   }
 
   hazards = narrowed(aborts.find_hazards(unfolded), asked)

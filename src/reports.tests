@@ -66,7 +66,7 @@ test "the director sees every unsafe cancel, or those of one run or one second" 
     expect warm.int_at("hazards.size") == 1 and warm.text_at("runs.0.routine") == "warm"
     expect crew.director.get("{path}?at=150").int_at("hazards.0.windows.size") == 2
     expect crew.director.get("{path}?run=2").text_at("code") == "unknown_run"
-    expect crew.director.get("{path}?run=1&at=104").text_at("code") == "not_started"
+    expect crew.director.get("{path}?run=1&at=104").int_at("hazards.size") == 0
   })
 }
 
