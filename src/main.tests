@@ -21,6 +21,18 @@ test "only the admin hands out tokens, and a new token ends the last one" {
   })
 }
 
+test "the first admin's token is a setting, so a request can't replace it" {
+  with_server(() => {
+    refusal = admin().post("/accounts/1/token", "")
+    expect refusal.status() == 409 and refusal.text_at("code") == "token_is_a_setting"
+
+    ada = add_account("ada", "admin")
+    expect ada.post("/accounts/1/token", "").status() == 409
+    expect ada.post("/accounts/2/token", "").status() == 201
+    expect ada.get("/limits").status() == 401
+  })
+}
+
 test "an engineer belongs to a team that exists, and nobody else has one" {
   with_server(() => {
     expect scenes.add_team("optics").get("/limits").status() == 200
