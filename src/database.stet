@@ -138,6 +138,15 @@ pub Migrations is db.Schema {
         """,
     ),
     db_rules.on_insert("plan_starts_as_a_draft", "plan", "new.status = 'draft'"),
+    // Its token is ADMIN_TOKEN, and a stored one would outlast a change of that.
+    db.step(
+      "first_admin_has_no_stored_token",
+      """
+        update account set token_hash = null where id = 1;
+        alter table account add constraint first_admin_has_no_stored_token
+          check (id <> 1 or token_hash is null)
+        """,
+    ).ignorable(),
   ]
 }
 

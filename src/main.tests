@@ -1,5 +1,6 @@
 import json
 import sim
+import sql
 import server/access_test { Customer }
 import server/request_search
 import server/scenarios { anonymous }
@@ -30,6 +31,23 @@ test "the first admin's token is a setting, so a request can't replace it" {
     expect ada.post("/accounts/1/token", "").status() == 409
     expect ada.post("/accounts/2/token", "").status() == 201
     expect ada.get("/limits").status() == 401
+  })
+}
+
+test "a token that's stored for the first admin is ended, and the database takes no other" {
+  earlier = database.Migrations.steps[..22]  // Those before first_admin_has_no_stored_token.
+  inserts: [Sql] = [
+    "update account set token_hash = sha256('first') where id = 1",
+    "insert into account (name, role, token_hash) values ('ada', 'admin', sha256('second'))",
+  ]
+  test_db.run(main, earlier, inserts: inserts, () => {
+    for (token, status) in [("first", 401), ("second", 200)] {
+      expect anonymous().with_header("authorization", "Bearer {token}").get("/limits").status()
+        == status
+    }
+
+    expect admin().get("/limits").status() == 200
+    expect scenes.rule_broken_by("update account set token_hash = 'x' where id = 1") == "constraint"
   })
 }
 
