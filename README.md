@@ -54,7 +54,7 @@ Send a token as `Authorization: Bearer …`. Anyone who has one may read anythin
 |-|-|-|
 | `POST /teams`, `POST /equipment` | admin | `name` |
 | `POST /accounts` | admin | `name`, `role` (`engineer`, `planner`, `director` or `admin`), and an engineer's `team` |
-| `POST /accounts/:id/token` | admin | A new token, which ends the last one |
+| `POST /accounts/:id/token` | admin | A new token, which ends the last one. Account 1 gets 409, since its token is `ADMIN_TOKEN` |
 | `PUT /limits` | director | `max_running` |
 | `POST /routines` | engineer | `name`, `steps` |
 | `POST /routines/:name/versions` | its team | `based_on` (the latest version), `steps` |
