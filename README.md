@@ -95,7 +95,7 @@ The proofs are about the functions that work out a timeline and its reports, and
 | The check is empty just when no equipment has two jobs in one second, every command finds its equipment in the right state, everything ends off, no second has too many routines, and all of them end before midnight. No equipment is then busy past midnight. | The kind, time and commands that a clash is reported with. |
 | An approval is only recorded for a plan that was loaded in the same transaction, is a draft, has no clash, and has the fingerprint that the request gave. The statement that records it is given the versions and the limit that it was checked with. | That statement, and the one that withdraws a plan. That the fingerprint changes whenever the plan, a version or the limit does. That a plan with no clash can be approved. |
 | A plan that has been approved is loaded with the limit on its record, and asks for the versions on its record. | The SQL that fetches those. |
-| If canceling a branch, before or after it starts, would leave equipment on at any point in the day when the plan has it off, the abort report has a hazard for it, even if a later command switches it off. Narrowing by `run` and `at` loses no warning about a cancel that fits them. A hazard's windows have only cancels that skip its `off` and not its `on`. | The report's `runs`, and that a narrowed report leaves out the other cancels. |
+| If canceling a branch, before or after it starts, would leave equipment on at any point in the day when the plan has it off, the abort report has a hazard for it, even if a later command switches it off. Narrowing by `run` and `at` loses no warning about a cancel that fits them, and keeps no window that doesn't fit. A hazard's windows have only cancels that skip its `off` and not its `on`. | The report's `runs`. |
 | `left_on` has just the equipment that the plan leaves on. If it and `hazards` are both empty, the cancel that was asked about ends the day with everything off. | All of this takes a cancel to work as NOTES.md says (question 3). |
 
 Who may change what is only tested, and so is what happens when people act at once. Random plans are also compared with a model probe that flies them a second at a time, and the server with a plain model of its routines, plans and approvals.

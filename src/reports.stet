@@ -68,6 +68,13 @@ spec fn asks_about(asked: WhatIf, cancel: Cancel) -> Bool {
   (asked.run is none or asked.run == cancel.run) and (asked.at is none or asked.at == cancel.at)
 }
 
+spec fn answers(hazard: Hazard, asked: WhatIf) -> Bool {
+  hazard.windows.size > 0 and every window in hazard.windows {
+    (if asked.run is some(run) { window.run == run })
+      and if asked.at is some(at) { window.from <= at <= window.until }
+  }
+}
+
 fn abort_report(unfolded: Timeline, take fingerprint: Text, asked: WhatIf) -> AbortReport {
   // An empty report reads as "safe to cancel", so a question that has no answer mustn't get one.
   claim fails == (asked.run is some(id) and not any run in unfolded.runs { run.id == id })
@@ -88,6 +95,11 @@ fn abort_report(unfolded: Timeline, take fingerprint: Text, asked: WhatIf) -> Ab
         }
       }
     }
+  }
+
+  // It has no warning that's only about other cancels, which would make a safe one look unsafe.
+  claim if succeeds {
+    every hazard in result.hazards { answers(hazard, asked) }
   }
 
   // Whatever was asked, it names all that the plan never switches off.
@@ -144,6 +156,8 @@ fn narrowed(take hazards: List<Hazard>, asked: WhatIf) -> List<Hazard> {
         and every window in kept.windows { hazard.windows.has(window) }
     }
   }
+
+  claim every kept in result { answers(kept, asked) }
 
   for edit hazard in hazards { hazard.windows.retain(window => asked.is_about(window)) }
   hazards.retain(hazard => not hazard.windows.is_empty())
