@@ -67,7 +67,7 @@ Send a token as `Authorization: Bearer …`. Anyone who has one may read anythin
 | `GET /plans/:id/check` | anyone | The `clashes`, and the versions and limit that it was checked with |
 | `GET /plans/:id/aborts?run=&at=` | anyone | The `hazards`, or just those of canceling one run, or in one second, and what's `left_on` |
 
-A draft's reports use the latest routines and limit. An approved plan's use those that it was approved with.
+A draft's reports use the latest routines and limit. An approved plan's use those that it was approved with. A change to a draft or its routines can renumber its runs, so a run's `id` only carries over to a report with the same `fingerprint`.
 
 | A clash's `kind` | Means |
 |-|-|
@@ -92,7 +92,7 @@ The proofs are about the functions that work out a timeline and its reports, and
 | A timeline has just the commands that its routines send, each at the exact sum of the offsets and waits that lead to it. Each run's start, end and version are exact too, and so are which run sent a command and which run started which. | Loading the plan and the right versions of its routines. |
 | Unfolding refuses a plan just when it's past the limit on steps or on nesting, and never cuts one short. | That those limits are 50,000 and 32, and the earlier refusal of routines that are too large to load. |
 | The search for a way from a routine back to itself misses none among the routines that it's given, and a cycle that it reports is real. | That it's run on the right ones before each save. That no cycle is ever saved isn't proved, but the database checks it (below). |
-| The check is empty just when no equipment has two jobs in one second, every command finds its equipment in the right state, everything ends off, no second has too many routines, and all of them end before midnight. No equipment is then busy past midnight. | The kind, time and commands that a clash is reported with. |
+| The check is empty just when no equipment has two jobs in one second, every command finds its equipment in the right state, everything ends off, no second has too many routines, and all of them end before midnight. No equipment is then busy past midnight. A routine is counted with the one that starts it, in the second that it starts. | The kind, time and commands that a clash is reported with. That the seconds in which a routine is counted are those in which the probe needs room for it. |
 | An approval is only recorded for a plan that was loaded in the same transaction, is a draft, has no clash, and has the fingerprint that the request gave. The statement that records it is given the versions and the limit that it was checked with. | That statement, and the one that withdraws a plan. That the fingerprint changes whenever the plan, a version or the limit does. That a plan with no clash can be approved. |
 | A plan that has been approved is loaded with the limit on its record, and asks for the versions on its record. | The SQL that fetches those. |
 | If canceling a branch, before or after it starts, would leave equipment on at any point in the day when the plan has it off, the abort report has a hazard for it, even if a later command switches it off. Narrowing by `run` and `at` loses no warning about a cancel that fits them, and keeps no window that doesn't fit. A hazard's windows have only cancels that skip its `off` and not its `on`. | The report's `runs`. |
