@@ -1,6 +1,6 @@
 # Spacecraft sequence unfolding
 
-An HTTP service on Postgres for a probe whose stored routines start other routines. Instrument teams maintain the routines, and a planner arranges a day's calls. The service unfolds those into one timeline, finds its clashes, and shows the flight director when canceling a branch would leave equipment on. NOTES.md has the rules, and the questions that SPEC.md leaves open.
+An HTTP service on Postgres for a probe whose stored routines start other routines. Instrument teams maintain the routines, and a planner arranges a day's calls. The service unfolds those into one timeline, finds its clashes, and shows the flight director when canceling a branch would leave equipment on. NOTES.md has the rules.
 
 ## Running it
 
@@ -50,6 +50,8 @@ A step is taken `after` seconds (0 if that's left out) from the end of the step 
 
 Send a token as `Authorization: Bearer …`. Anyone who has one may read anything. Times in a plan are seconds from the start of its day. A refusal is `{"error": …}`, often with a `code`. A list has `items`, and a `next` to pass as `?after=`. A write may have an `idempotency-key`.
 
+A token is checked when a request begins. So a request that's under way when its token is replaced may outlast it by a few seconds and still be saved, even an approval.
+
 | Route | Who | Body, or what it shows |
 |-|-|-|
 | `POST /teams`, `POST /equipment` | admin | `name` |
@@ -96,7 +98,7 @@ The proofs are about the functions that work out a timeline and its reports, and
 | An approval is only recorded for a plan that was loaded in the same transaction, is a draft, has no clash, and has the fingerprint that the request gave. The statement that records it is given the versions and the limit that it was checked with. | That statement, and the one that withdraws a plan. That the fingerprint changes whenever the plan, a version or the limit does. That a plan with no clash can be approved. |
 | A plan that has been approved is loaded with the limit on its record, and asks for the versions on its record. | The SQL that fetches those. |
 | If canceling a branch, before or after it starts, would leave equipment on at any point in the day when the plan has it off, the abort report has a hazard for it, even if a later command switches it off. Narrowing by `run` and `at` loses no warning about a cancel that fits them, and keeps no window that doesn't fit. A hazard's windows have only cancels that skip its `off` and not its `on`. | The report's `runs`. |
-| `left_on` has just the equipment that the plan leaves on. If it and `hazards` are both empty, the cancel that was asked about ends the day with everything off. | All of this takes a cancel to work as NOTES.md says (question 3). |
+| `left_on` has just the equipment that the plan leaves on. If it and `hazards` are both empty, the cancel that was asked about ends the day with everything off. | All of this takes a cancel to work as NOTES.md says. |
 
 Who may change what is only tested, and so is what happens when people act at once. Random plans are also compared with a model probe that flies them a second at a time, and the server with a plain model of its routines, plans and approvals.
 
