@@ -3,8 +3,10 @@ import keys
 import sql
 import tasks
 import server/scenarios { Reply, TestClient, kill, start }
-import ./samples { call, off, on }
+import ./names { Name }
+import ./samples { call, off, on, pause }
 import ./scenes { Crew, create, draft, mission, replan, revise, rule_broken_by, with_server }
+import ./steps { Step }
 
 with scenarios
 with Keys, keys.KeyChecks = scenes.test_keys()
@@ -60,6 +62,58 @@ test "a routine and the one that it waits for aren't approved for a probe that c
 
     _ = crew.director.put("/limits", `{"max_running":2}`)
     expect check_and_approve(crew, id).status() == 200
+  })
+}
+
+// Adds a routine that launches eight others which each switch one thing on, and 600 seconds later
+// eight which switch them off.
+fn add_power_up(crew: Crew, name: Str, launch: fn(Name) -> Step) {
+  var ons = List<Step>(), offs = List<Step>()
+  for i in 1..=8 {
+    scenes.add_equipment(["g{i}"])
+    _ = create(crew.optics, "g{i}-on", [on(0, "g{i}")])
+    _ = create(crew.optics, "g{i}-off", [off(0, "g{i}")])
+    ons.push(launch("g{i}-on"))
+    offs.push(launch("g{i}-off"))
+  }
+
+  expect create(crew.optics, name, ons + [pause(0, 600)] + offs).status() == 201
+}
+
+fn set_limit(crew: Crew, max_running: Int) {
+  body = json.object().int("max_running", max_running).finish()
+  expect crew.director.put("/limits", body).status() == 200
+}
+
+fn clashes_of(crew: Crew, id: Int) -> Text {
+  crew.director.get("/plans/{id}/check").json_at("clashes")
+}
+
+test "a routine that calls eight in turn is approved for a probe that can run two" {
+  with_server(() => {
+    crew = mission()
+    add_power_up(crew, "power", name => call(0, name))
+    id = draft(crew.planner, [(100, "power")]).int_at("id")
+    set_limit(crew, 1)
+    expect clashes_of(crew, id)
+      == `[{"kind":"too_many_routines","at":100,"running":2},`
+        + `{"kind":"too_many_routines","at":700,"running":2}]`
+
+    set_limit(crew, each(8, 2))
+    expect clashes_of(crew, id) == "[]"
+    expect check_and_approve(crew, id).status() == 200
+  })
+}
+
+test "a routine that starts eight alongside isn't approved for a probe that can run eight" {
+  with_server(() => {
+    crew = mission()
+    add_power_up(crew, "burst", name => samples.start(0, name))
+    id = draft(crew.planner, [(100, "burst")]).int_at("id")
+    expect clashes_of(crew, id)
+      == `[{"kind":"too_many_routines","at":100,"running":9},`
+        + `{"kind":"too_many_routines","at":700,"running":9}]`
+    expect check_and_approve(crew, id).text_at("code") == "has_clash"
   })
 }
 

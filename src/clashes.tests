@@ -82,6 +82,17 @@ test "a routine counts in its last second if it starts another then, or is still
   expect find_clashes(nested, 3) == []
 }
 
+test "a routine needs room for the deepest of the routines that it calls, and not for them all" {
+  library = library_of([
+    ("top", [call(0, "mid"), call(0, "leaf")]),
+    ("mid", [call(0, "leaf")]),
+    ("leaf", []),
+  ])
+  twice = timeline.unfold(library, List.filled(2, Call { at: 0, routine: "top" }))
+  expect find_clashes(twice, 5).map(found => describe(found)) == ["0 6 running"]
+  expect find_clashes(twice, 6) == []
+}
+
 test "every routine has to end before midnight" {
   expect clashes_of([[on(0, "heater"), off(86_399, "heater")]]) == []
   expect clashes_of([[on(0, "heater"), off(86_400, "heater")]]) == ["86400 r0 overruns"]
