@@ -17,7 +17,7 @@ pub Call is Json { is_saved = true }
 
 // One running of a routine. Its branch is itself and all that it starts, directly or through
 // others.
-pub data Run is Json {
+pub data Run {
   id: Int,  // Its position in the timeline's runs.
   routine: Name,
   version: Int,
@@ -29,7 +29,11 @@ pub data Run is Json {
   // The last second in which it counts as running. That's the one before `end`, unless it starts
   // then, starts another then, or is waiting for one that still counts.
   last_second: Int,
+
+  is_awaited: Bool = false,  // Whether a `call` step started it, so that its parent waits for it.
 }
+
+pub Run is Json { skip is_awaited }
 
 pub type Kind = on | off | use
 
@@ -65,6 +69,13 @@ pub type Timeline { pub readonly runs: List<Run> = [], pub readonly commands: Li
 
   claim every run in @runs { max(run.start, run.end - 1) <= run.last_second <= run.end }
 
+  // A run counts for as long as one that it's waiting for does.
+  claim every run in @runs {
+    if run.is_awaited {
+      run.parent is some(parent) and counts_in(@runs, parent, run.last_second)
+    }
+  }
+
   // A command is sent while its routine is running.
   claim every command in @commands { is_during(@runs, command.run, command.at) }
 
@@ -73,6 +84,10 @@ pub type Timeline { pub readonly runs: List<Run> = [], pub readonly commands: Li
 
 pub spec fn is_during(runs: [Run], id: Int, second: Int) -> Bool {
   runs.get(id) is some(run) and run.start <= second <= run.end
+}
+
+pub spec fn counts_in(runs: [Run], id: Int, second: Int) -> Bool {
+  runs.get(id) is some(run) and run.start <= second <= run.last_second
 }
 
 pub spec fn is_in_order(commands: [Command]) -> Bool {
@@ -109,7 +124,7 @@ pub fn unfold(library: Library, calls: [Call]) -> Timeline {
       library,
       call.routine,
       call.at,
-      Origin { parent: none, step: position },
+      Origin { parent: none, step: position, is_awaited: false },
       max_nesting,
     )
   }
@@ -120,7 +135,7 @@ pub fn unfold(library: Library, calls: [Call]) -> Timeline {
 }
 
 type Unfolding { runs: List<Run> = [], commands: List<Command> = [], steps_taken: Int = 0 }
-type Origin { parent: Int?, step: Int }
+type Origin { parent: Int?, step: Int, is_awaited: Bool }
 type Ending { end: Int, last_second: Int }
 
 // Adds a run and the rest of its branch, and returns when that run ends.
@@ -140,6 +155,7 @@ fn Unfolding.add_run(
     parent: origin.parent,
     step: origin.step,
     start,
+    is_awaited: origin.is_awaited,
   }
 
   proved require @steps_taken <= max_steps
@@ -178,6 +194,7 @@ fn Unfolding.add_run(
     start,
     end: start,
     last_second: start,
+    is_awaited: origin.is_awaited,
   })
 
   spec so_far = @runs.map(each => span(each))
@@ -197,7 +214,7 @@ fn Unfolding.add_run(
         + sent_by(library, launch, routine.steps[..step], levels)
 
     now += after
-    here = Origin { parent: run, step }
+    here = Origin { parent: run, step, is_awaited: action.value is :call(_) }
     match action.value {
       :on(switch) =>
         @commands.push(Command { at: now, kind: :on, equipment: switch.equipment, run, step })
@@ -272,14 +289,14 @@ spec fn last_second_of(library: Library, list: [Step], levels: Int) -> Int {
 }
 
 // How a run comes to start. Runs are numbered from 0, each followed by the rest of its branch.
-spec data Launch { id: Int, routine: Name, parent: Int?, step: Int, start: Int }
+spec data Launch { id: Int, routine: Name, parent: Int?, step: Int, start: Int, is_awaited: Bool }
 
 // The run that a step starts, given the steps before it.
 spec fn launch_by_step(
   library: Library,
   parent: Launch,
   earlier: [Step],
-  after: Int,
+  step: Step,
   routine: Name,
   levels: Int,
 ) -> Launch {
@@ -290,7 +307,8 @@ spec fn launch_by_step(
     routine,
     parent: parent.id,
     step: earlier.size,
-    start: parent.start + length(library, earlier, levels) + after,
+    start: parent.start + length(library, earlier, levels) + step.after,
+    is_awaited: step.action.value is :call(_),
   }
 }
 
@@ -304,6 +322,7 @@ spec fn launch_by_plan(library: Library, earlier: [Call], call: Call) -> Launch 
     parent: none,
     step: earlier.size,
     start: call.at,
+    is_awaited: false,
   }
 }
 
@@ -317,6 +336,7 @@ spec fn span(run: Run) -> Span {
     parent: run.parent,
     step: run.step,
     start: run.start,
+    is_awaited: run.is_awaited,
   }
 
   Span { launch, version: run.version, end: run.end, last_second: run.last_second }
@@ -340,7 +360,7 @@ spec fn spans_started_by(library: Library, launch: Launch, list: [Step], levels:
   earlier = list[..list.size - 1]
   spans_started_by(library, launch, earlier, levels) + match last.action.value {
     :call(target) | :start(target) => {
-      child = launch_by_step(library, launch, earlier, last.after, target.routine, levels)
+      child = launch_by_step(library, launch, earlier, last, target.routine, levels)
       spans_of_branch(library, child, levels - 1)
     }
     :on(_) | :off(_) | :use(_) | :wait(_) => []
@@ -396,7 +416,7 @@ spec fn sent_by(library: Library, launch: Launch, list: [Step], levels: Int) -> 
     ]
     :wait(_) => []
     :call(target) | :start(target) => {
-      child = launch_by_step(library, launch, earlier, last.after, target.routine, levels)
+      child = launch_by_step(library, launch, earlier, last, target.routine, levels)
       sent_by(library, child, steps_of(library, target.routine), levels - 1)
     }
   }

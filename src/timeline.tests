@@ -45,6 +45,7 @@ test "a call holds its caller up, and a start doesn't" {
       start: 116,
       end: 150,
       last_second: 149,
+      is_awaited: true,
     },
   ]
 }

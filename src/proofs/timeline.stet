@@ -18,6 +18,17 @@ spec fn has_parents(spans: [Span], children: [Span]) -> Bool {
   }
 }
 
+// `spans` has the caller of each of these runs that's awaited, counting for as long as it does.
+spec fn have_callers(spans: [Span], children: [Span]) -> Bool {
+  every child in children {
+    if child.launch.is_awaited {
+      child.launch.parent is some(parent) and any each in spans {
+        each.launch.id == parent and child.last_second <= each.last_second
+      }
+    }
+  }
+}
+
 spec fn count_until_they_end(spans: [Span]) -> Bool {
   every each in spans {
     max(each.launch.start, each.end - 1) <= each.last_second <= each.end
@@ -52,6 +63,7 @@ proof fn steps_form_trees(
   require every each in spans_started_by(library, launch, list, levels) { spans.has(each) }
   claim counts_from(spans_started_by(library, launch, list, levels), launch.id + 1)
   claim has_parents(spans, spans_started_by(library, launch, list, levels))
+  claim have_callers(spans, spans_started_by(library, launch, list, levels))
   claim count_until_they_end(spans_started_by(library, launch, list, levels))
   claim are_well_formed(spans, sent_by(library, launch, list, levels))
 
@@ -59,7 +71,7 @@ proof fn steps_form_trees(
     earlier = list[..list.size - 1]
     steps_form_trees(library, launch, earlier, levels, spans)
     if last.action.value is :call(target) | :start(target) {
-      child = launch_by_step(library, launch, earlier, last.after, target.routine, levels)
+      child = launch_by_step(library, launch, earlier, last, target.routine, levels)
       steps_form_trees(library, child, steps_of(library, target.routine), levels - 1, spans)
     }
   }
@@ -69,6 +81,7 @@ proof fn calls_form_trees(library: Library, calls: [Call], spans: [Span]) {
   require every each in spans_of_plan(library, calls) { spans.has(each) }
   claim counts_from(spans_of_plan(library, calls), 0)
   claim has_parents(spans, spans_of_plan(library, calls))
+  claim have_callers(spans, spans_of_plan(library, calls))
   claim count_until_they_end(spans_of_plan(library, calls))
   claim are_well_formed(spans, sent_by_plan(library, calls))
 
@@ -93,6 +106,12 @@ proof fn forms_trees(library: Library, calls: [Call], runs: [Run], commands: [Co
   }
 
   claim every run in runs { max(run.start, run.end - 1) <= run.last_second <= run.end }
+  claim every run in runs {
+    if run.is_awaited {
+      run.parent is some(parent) and counts_in(runs, parent, run.last_second)
+    }
+  }
+
   claim every command in commands { is_during(runs, command.run, command.at) }
   claim every command in commands { command.kind == :use or command.seconds == 1 }
 
