@@ -151,7 +151,32 @@ fn wrong_states(commands: [Command]) -> List<Clash> {
 
 spec fn is_running(run: Run, second: Int) -> Bool { run.start <= second <= run.last_second }
 
-spec fn running_at(runs: [Run], second: Int) -> Int { runs.count(run => is_running(run, second)) }
+// The runs that the plan or a `start` step began may all overlap, so what they need adds up.
+spec fn running_at(runs: [Run], second: Int) -> Int {
+  range_list(0, runs.size).sum(id => if runs[id].is_awaited { 0 } else { need(runs, id, second) })
+}
+
+// How many places a run needs, for itself and the routines that it calls. Those come one after
+// another, so only the one that needs the most matters.
+spec fn need(runs: [Run], id: Int, second: Int) -> Int {
+  decreases (max(runs.size - id, 0), 1, 0)
+  claim result >= 0
+
+  run = runs.get(id) else return 0
+  if is_running(run, second) { 1 + most_needed(runs, id, runs.size, second) } else { 0 }
+}
+
+// The most that's needed by any one of the first `among` runs that `caller` calls.
+spec fn most_needed(runs: [Run], caller: Int, among: Int, second: Int) -> Int {
+  decreases (max(runs.size - caller, 0), 0, max(among, 0))
+  claim result >= 0
+
+  last = among - 1
+  if not (0 <= caller < last < runs.size) { return 0 }
+  earlier = most_needed(runs, caller, last, second)
+  is_callee = runs[last].is_awaited and runs[last].parent == caller
+  if is_callee { max(earlier, need(runs, last, second)) } else { earlier }
+}
 
 // The probe needs room for both of them, however soon either ends.
 pub proof fn a_routine_is_counted_with_the_one_that_starts_it(unfolded: Timeline) {

@@ -1,6 +1,7 @@
 // Compares the timeline and its reports with a model of the probe, which runs routines a second at
 // a time by counting down, and adds up no times.
 import random
+import sim
 import ./aborts
 import ./clashes
 import ./names { Name }
@@ -14,6 +15,7 @@ type Trail = List<Int>
 type Task {
   trail: Trail,
   left: List<Step>,
+  thread: Int,  // A called task runs on its caller's thread, and any other gets a new one.
   start: Int,
   end: Int? = none,
   taken: Int = 0,
@@ -28,12 +30,29 @@ type Probe {
   tasks: List<Task> = [],
   signals: List<Signal> = [],
   now: Int = 0,
-  loads: List<(Int, Int)> = [],  // Each second in which it starts a task, and how many it then has.
+  peaks: List<Int> = [],  // For each thread, the most tasks that it has had at once in this second.
+
+  // Each second in which it starts a task, and how many it would have with every thread at its
+  // peak.
+  loads: List<(Int, Int)> = [],
 }
 
-fn Probe.launch(edit self, library: Library, name: Name, trail: Trail) {
+fn Probe.tasks_on(self, thread: Int) -> Int {
+  @tasks.count(task => task.thread == thread and task.end is none)
+}
+
+fn Probe.launch(
+  edit self,
+  library: Library,
+  name: Name,
+  trail: Trail,
+  callers_thread: Int? = none,
+) {
   routine = library.get(name) else panic("a generated routine")
-  @tasks.push(Task { trail, left: routine.steps, start: @now })
+  thread = callers_thread else @peaks.size
+  @tasks.push(Task { trail, left: routine.steps, thread, start: @now })
+  @peaks.grow_to(thread + 1, 0)
+  @peaks[thread] = max(@peaks[thread], @tasks_on(thread))
 }
 
 // Returns whether the task could do anything in this second.
@@ -65,7 +84,7 @@ fn Probe.advance(edit self, library: Library, id: Int, may_launch: Bool) -> Bool
     :start(it) => @launch(library, it.routine, trail)
     :call(it) => {
       @tasks[id].awaits = @tasks.size
-      @launch(library, it.routine, trail)
+      @launch(library, it.routine, trail, task.thread)
     }
   }
 
@@ -85,9 +104,9 @@ fn Probe.advance_all(edit self, library: Library, may_launch: Bool) {
 fn fly(library: Library, calls: [Call]) -> Probe {
   var probe = Probe {}
   while calls.any(call => call.at >= probe.now) or probe.tasks.any(task => task.end is none) {
-    // Tasks that can finish make room first. The rest keep their places for the whole second.
+    // Tasks that can finish make room first. After that, threads may run in any order.
     probe.advance_all(library, may_launch: false)
-    finished = probe.tasks.count(task => task.end is not none)
+    probe.peaks = List.filled_by(probe.peaks.size, thread => probe.tasks_on(thread))
 
     for position, call in calls {
       if call.at == probe.now { probe.launch(library, call.routine, [position]) }
@@ -95,7 +114,7 @@ fn fly(library: Library, calls: [Call]) -> Probe {
 
     probe.advance_all(library, may_launch: true)
     if probe.tasks.any(task => task.start == probe.now) {
-      probe.loads.push((probe.now, probe.tasks.size - finished))
+      probe.loads.push((probe.now, probe.peaks.sum()))
     }
 
     probe.now += 1
@@ -171,6 +190,26 @@ fn random_library(edit rng: random.Rng) -> Library {
           samples.off(1 + rng.below(4), device),
         ])
       }
+    }
+  }
+
+  samples.library_of(List.filled_by(4, i => (Name("r{i}"), copy routines[i])))
+}
+
+// Four routines whose steps mostly fall in the same second, so that the order within it matters.
+fn hurried_library(edit rng: random.Rng) -> Library {
+  var routines = List.filled(4, List<Step>())
+  for owner in 0..4 {
+    for _ in 0..rng.below(4) {
+      (after, later) = (rng.below(3) / 2, owner + 1 + rng.below(2))
+      routines[owner].push(match rng.below(8) {
+        0..=2 if later < 4 => samples.call(after, "r{later}")
+        3 if later < 4 => samples.start(after, "r{later}")
+        4 => samples.on(after, "camera")
+        5 => samples.off(after, "camera")
+        6 => samples.use(after, "camera", 1 + rng.below(3))
+        else => samples.pause(after, rng.below(3))
+      })
     }
   }
 
@@ -254,4 +293,16 @@ test "the timeline, the clashes and the unsafe cancels are those of a probe that
   }
 
   expect clear_with_branches >= 200 and clashing >= 200
+}
+
+test "routines that crowd into a few seconds are counted as the probe runs them" (seed: sim.Seed) {
+  var rng = random.new(seed)
+  for _ in 0..20 {
+    library = hurried_library(edit rng)
+    calls =
+      List.filled_by(1 + rng.below(3), _ => Call { at: rng.below(4), routine: "r{rng.below(3)}" })
+    (unfolded, probe) = (timeline.unfold(library, calls), fly(library, calls))
+    expect_same_timeline(unfolded, probe)
+    expect_same_loads(unfolded, probe)
+  }
 }
