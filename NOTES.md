@@ -1,7 +1,7 @@
 # Notes
 
 ## Open questions
-1. **How many routines at once are too many?** More than 8, until the flight director sets another limit. They're counted by whole seconds, which may not be how the probe does it. A routine that sends its last command in the second that another starts is taken to make room first. But one that calls eight in turn within a second counts as nine, and can't be approved.
+1. **How many routines at once are too many?** More than 8, until the flight director sets another limit. They're counted by whole seconds, which may not be how the probe does it. A routine that sends its last command in the second that another starts is taken to make room first.
 
 ## Rules that must always hold
 1. Every command's time is the exact sum of the offsets and waits that lead to it, and no command is lost or made up.
@@ -10,6 +10,7 @@
 4. An approved plan never changes. It keeps the calls, the routine versions and the limit that the flight director saw it checked with.
 5. The flight director is shown every moment at which canceling a branch would leave equipment on. If a draft leaves equipment on even with no cancel, each abort report says that too.
 6. Only its own team changes a routine, only a planner changes a plan, and only a flight director approves one.
+7. Routines that are called one after another are never counted as running together.
 
 ## Other rules
 - A routine counts as running from its start until its last step ends, including while it waits for another. It only counts in the second that it ends if it starts then, starts another then, or is waiting for one that counts then.

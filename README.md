@@ -76,8 +76,10 @@ A draft's reports use the latest routines and limit. An approved plan's use thos
 | `overlap` | A command reaches equipment that's still busy |
 | `already_on`, `already_off`, `used_while_off` | A command finds its equipment in the wrong state |
 | `left_on` | The plan ends with equipment on |
-| `too_many_routines` | A routine starts, and more than `max_running` are then running. A run counts from its `start` to its `last_second`, including both |
+| `too_many_routines` | A routine starts, and more than `max_running` are then running. It's reported once for that second, with the count as `running` |
 | `past_midnight` | A routine doesn't end before midnight |
+
+A run counts from its `start` to its `last_second`, including both. In each of those seconds it needs one place, plus the most that any one of the runs that it calls needs then, since those come one after another. A run that the plan or a `start` step began may overlap any other, so a second's count is the sum of what those runs need.
 
 A hazard is an `on` command, the `off` that follows it, and `windows`. Canceling a window's `run`, with all that it starts, in any second from `from` to `until` skips that `off` but not that `on`. If the `on` is in another branch, the window is from second 0, since canceling the run before it starts skips the `off` too.
 

@@ -5,6 +5,8 @@ import ./names { Name }
 import ./steps { seconds_in_day }
 import ./timeline { Command, Run, Timeline }
 
+part proofs/clashes
+
 pub data Clash is Json { at: Int, reason: format.Flat<Reason> }
 
 pub type Reason =
@@ -31,7 +33,7 @@ pub fn find_clashes(unfolded: Timeline, max_running: Size) -> List<Clash> {
 
   found = overlaps(unfolded.commands)
     + wrong_states(unfolded.commands)
-    + crowds(unfolded.runs, max_running)
+    + crowds(unfolded, max_running)
     + overruns(unfolded.runs)
   found.sorted_by(each => each.at)
 }
@@ -191,20 +193,25 @@ spec fn is_never_crowded(runs: [Run], max_running: Int) -> Bool {
 }
 
 // The count only rises when a routine starts, so those are the seconds that are reported.
-fn crowds(runs: [Run], max_running: Size) -> List<Clash> {
-  proved require every run in runs { run.start <= run.last_second }
+fn crowds(unfolded: Timeline, max_running: Size) -> List<Clash> {
+  spec runs = unfolded.runs
   claim result.is_empty() == is_never_crowded(runs, max_running)
 
-  starts = runs.map(run => run.start).sorted()
-  ends = runs.map(run => run.last_second + 1).sorted()
+  holds = holds_of(unfolded)
+  starts = unfolded.runs.map(run => run.start).sorted()
+  taken = holds.map(hold => hold.from).sorted()
+  freed = holds.map(hold => hold.until + 1).sorted()
   var found = List<Clash>()
   for position, second in starts {
     invariant found.is_empty()
       == every i in 0..position { running_at(runs, starts[i]) <= max_running }
 
     if position > 0 and starts[position - 1] == second { continue }
-    running = count_up_to(starts, second) - count_up_to(ends, second)
-    proof started_less_ended(runs, second)
+    running = count_up_to(taken, second) - count_up_to(freed, second)
+    prove count_up_to(taken, second) == holds.count(hold => hold.from <= second)
+    prove count_up_to(freed, second) == holds.count(hold => hold.until + 1 <= second)
+    proof taken_less_freed(holds, second)
+    proof one_hold_for_each_place(unfolded, holds, second)
     prove running == running_at(runs, second)
     if running > max_running {
       found.push(clash(second, :too_many_routines(Crowd { running })))
@@ -227,35 +234,81 @@ fn count_up_to(times: [Int], second: Int) -> Int {
   times.partition_point(time => time <= second)
 }
 
-proof fn started_less_ended(runs: [Run], second: Int) {
-  require every run in runs { run.start <= run.last_second }
-  claim running_at(runs, second)
-    == runs.count(run => run.start <= second) - runs.count(run => run.last_second + 1 <= second)
+// Room for one routine. The runs that are `depth` calls below the same `top` take turns in it,
+// where `top` is a run that the plan or a `start` step began.
+type Place { top: Int, depth: Int }
+
+// Some seconds in which a place is in use, including both ends.
+type Hold { place: Place, from: Int, until: Int }
+
+// Returns when each place is in use. A second in which it changes hands is only in one hold.
+fn holds_of(unfolded: Timeline) -> List<Hold> {
+  claim are_holds_of(unfolded.runs, result)
+
+  places = places_of(unfolded)
+  stays = unfolded.runs
+    .map(run => Hold { place: places[run.id], from: run.start, until: run.last_second })
+    .sorted_by(stay => stay.from)
+  without_overlaps(stays)
 }
 
-// Everything that's running in a second was running when the last of them started.
-proof fn peaks_at_a_start(runs: [Run], max_running: Size, second: Int) {
-  claim if (every run in runs { running_at(runs, run.start) <= max_running }) {
-    running_at(runs, second) <= max_running
+fn places_of(unfolded: Timeline) -> List<Place> {
+  claim result.size == unfolded.runs.size
+  claim every id, place in result { is_place_of(unfolded.runs, id, place) }
+
+  var places = List<Place>()
+  for run in unfolded.runs {
+    places.push(match run.parent {
+      some(caller) if run.is_awaited => Place { ..places[caller], depth: places[caller].depth + 1 }
+      else => Place { top: run.id, depth: 0 }
+    })
   }
 
-  if latest_start(runs, second) is some(latest) {
-    prove running_at(runs, second) <= running_at(runs, latest)
-  }
+  places
 }
 
-spec fn latest_start(runs: [Run], second: Int) -> Int? {
-  claim if result is some(latest) {
-    latest <= second and any run in runs { run.start == latest }
+fn without_overlaps(stays: [Hold]) -> List<Hold> {
+  proved require every later in 0..stays.size {
+    every earlier in 0..later { stays[earlier].from <= stays[later].from }
   }
 
-  claim every run in runs {
-    if run.start <= second { result is some(latest) and run.start <= latest }
+  claim are_apart(result)
+  claim every place: Place {
+    every second: Int {
+      is_held(result, place, second) == is_held(stays, place, second)
+    }
   }
 
-  last = try runs.last()
-  earlier = latest_start(runs[..runs.size - 1], second)
-  if last.start > second { earlier } else { max(last.start, earlier else last.start) }
+  var holds = List<Hold>(), held_until = Map<Place, Int>()
+  for position, stay in stays {
+    invariant are_apart(holds)
+    invariant every hold in holds {
+      held_until.get(hold.place) is some(until) and hold.until <= until
+    }
+
+    invariant every place, until in held_until {
+      any earlier in stays[..position] { earlier.place == place and earlier.until == until }
+    }
+
+    invariant every place: Place {
+      every second: Int {
+        is_held(holds, place, second) == is_held(stays[..position], place, second)
+      }
+    }
+
+    from = if held_until.get(stay.place) is some(until) {
+      max(stay.from, until + 1)
+    } else {
+      stay.from
+    }
+
+    if from <= stay.until {
+      holds.push(Hold { ..stay, from })
+      held_until[stay.place] = stay.until
+    }
+  }
+
+  holds
 }
 
 // ## Within the day
