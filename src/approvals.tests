@@ -117,6 +117,53 @@ test "a routine that starts eight alongside isn't approved for a probe that can 
   })
 }
 
+fn add_short_jobs(crew: Crew) {
+  _ = create(crew.thermal, "heat", [on(0, "heater"), off(30, "heater")])
+  _ = create(crew.optics, "look", [on(0, "camera"), off(30, "camera")])
+  _ = create(crew.optics, "nap", [pause(0, 30)])
+}
+
+fn last_seconds(crew: Crew, id: Int) -> List<Int> {
+  shown = crew.director.get("/plans/{id}/timeline")
+  List.filled_by(shown.int_at("runs.size"), run => shown.int_at("runs.{run}.last_second"))
+}
+
+test "a routine can't start in the second of another's last command, if the probe only runs one" {
+  with_server(() => {
+    crew = mission()
+    add_short_jobs(crew)
+    set_limit(crew, 1)
+    id = draft(crew.planner, [(0, "heat"), (30, "look")]).int_at("id")
+    expect clashes_of(crew, id) == `[{"kind":"too_many_routines","at":30,"running":2}]`
+    refusal = check_and_approve(crew, id)
+    expect refusal.status() == 409 and refusal.text_at("code") == "has_clash"
+    expect last_seconds(crew, id) == [30, 60]
+
+    _ = replan(crew.planner, id, 1, [(0, "heat"), (31, "look")])
+    expect clashes_of(crew, id) == "[]"
+
+    // One that only finishes a wait makes room first.
+    _ = replan(crew.planner, id, 2, [(0, "nap"), (30, "look")])
+    expect clashes_of(crew, id) == "[]" and last_seconds(crew, id) == [29, 60]
+  })
+}
+
+test "a caller counts in the second of its callee's last command, and the next callee adds nothing" {
+  with_server(() => {
+    crew = mission()
+    add_short_jobs(crew)
+    _ = create(crew.optics, "both", [call(0, "heat"), call(0, "look")])
+    id = draft(crew.planner, [(0, "both")]).int_at("id")
+    expect last_seconds(crew, id) == [60, 30, 60]
+    set_limit(crew, 2)
+    expect clashes_of(crew, id) == "[]"
+    set_limit(crew, 1)
+    expect clashes_of(crew, id)
+      == `[{"kind":"too_many_routines","at":0,"running":2},`
+        + `{"kind":"too_many_routines","at":30,"running":2}]`
+  })
+}
+
 test "a plan isn't approved if anything has changed since the director's report" {
   with_server(() => {
     crew = mission()
