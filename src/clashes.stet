@@ -192,6 +192,78 @@ spec fn is_never_crowded(runs: [Run], max_running: Int) -> Bool {
   every second: Int { running_at(runs, second) <= max_running }
 }
 
+spec fn caller_of(runs: [Run], id: Int) -> Int? {
+  run = try runs.get(id)
+  parent = try run.parent
+  if run.is_awaited and 0 <= parent < id { parent } else { none }
+}
+
+// The run that the plan or a `start` step began, and that leads to this one by calls alone.
+spec fn top_of(runs: [Run], id: Int) -> Int {
+  decreases max(id, 0)
+  claim if id >= 0 { 0 <= result <= id }
+  claim caller_of(runs, result) is none
+
+  if caller_of(runs, id) is some(caller) { top_of(runs, caller) } else { id }
+}
+
+// Whether `id` is `caller`, or `caller` waits for it, directly or through others.
+spec fn waits_for(runs: [Run], caller: Int, id: Int) -> Bool {
+  decreases max(id, 0)
+
+  id == caller or (caller_of(runs, id) is some(nearest) and waits_for(runs, caller, nearest))
+}
+
+// Neither is called after the other has returned, so some order within a second has both running.
+spec fn can_overlap(runs: [Run], a: Int, b: Int) -> Bool {
+  top_of(runs, a) != top_of(runs, b) or waits_for(runs, a, b) or waits_for(runs, b, a)
+}
+
+// This goes by what the run does in that second, and not by its `last_second`.
+spec fn is_at_work(unfolded: Timeline, run: Run, second: Int) -> Bool {
+  run.start == second
+    or run.start < second < run.end
+    or (any command in unfolded.commands { command.run == run.id and command.at == second })
+    or any child in unfolded.runs { child.parent == run.id and child.start == second }
+}
+
+// Take any runs that are at work in one second, or waiting for one that is, and that could all be
+// running at once. If the plan has no clash, the probe has room for them.
+pub proof fn no_order_within_a_second_is_too_crowded(
+  unfolded: Timeline,
+  max_running: Int,
+  second: Int,
+  group: [Int],
+) {
+  spec runs = unfolded.runs
+
+  require is_clear(unfolded, max_running) and group.all_distinct(id => id)
+  require every id in group {
+    any run in runs {
+      waits_for(runs, id, run.id) and is_at_work(unfolded, run, second)
+    }
+  }
+
+  require every a in group {
+    every b in group { can_overlap(runs, a, b) }
+  }
+
+  claim group.size <= max_running
+
+  prove every id in group { timeline.counts_in(runs, id, second) } by {
+    prove every run in runs {
+      if waits_for(runs, id, run.id) and is_at_work(unfolded, run, second) {
+        timeline.counts_in(runs, id, second)
+      }
+    } by {
+      prove timeline.counts_in(runs, run.id, second)
+      callers_count(unfolded, id, run.id, second)
+    }
+  }
+
+  overlapping_runs_are_counted(unfolded, second, group)
+}
+
 // The count only rises when a routine starts, so those are the seconds that are reported.
 fn crowds(unfolded: Timeline, max_running: Size) -> List<Clash> {
   spec runs = unfolded.runs

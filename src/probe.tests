@@ -18,6 +18,7 @@ type Task {
   thread: Int,  // A called task runs on its caller's thread, and any other gets a new one.
   start: Int,
   end: Int? = none,
+  last_second: Int,  // The last in which it had a place on the probe.
   taken: Int = 0,
   idle: Int = 0,    // Seconds since its last step ended.
   asleep: Int = 0,  // Seconds left of a wait.
@@ -27,6 +28,7 @@ type Task {
 type Signal { trail: Trail, at: Int, kind: Kind, equipment: Name, seconds: Int }
 
 type Probe {
+  order: random.Rng,  // Chooses which task goes next within a second.
   tasks: List<Task> = [],
   signals: List<Signal> = [],
   now: Int = 0,
@@ -35,6 +37,7 @@ type Probe {
   // Each second in which it starts a task, and how many it would have with every thread at its
   // peak.
   loads: List<(Int, Int)> = [],
+  most_at_once: Int = 0,  // In the order that it really took.
 }
 
 fn Probe.tasks_on(self, thread: Int) -> Int {
@@ -50,13 +53,14 @@ fn Probe.launch(
 ) {
   routine = library.get(name) else panic("a generated routine")
   thread = callers_thread else @peaks.size
-  @tasks.push(Task { trail, left: routine.steps, thread, start: @now })
+  @tasks.push(Task { trail, left: routine.steps, thread, start: @now, last_second: @now })
   @peaks.grow_to(thread + 1, 0)
   @peaks[thread] = max(@peaks[thread], @tasks_on(thread))
+  @most_at_once = max(@most_at_once, @tasks.count(task => task.end is none))
 }
 
 // Returns whether the task could do anything in this second.
-fn Probe.advance(edit self, library: Library, id: Int, may_launch: Bool) -> Bool {
+fn Probe.advance(edit self, library: Library, id: Int, may_work: Bool) -> Bool {
   task = copy @tasks[id]
   if task.end is not none or task.asleep > 0 { return false }
   if task.awaits is some(other) {
@@ -71,7 +75,7 @@ fn Probe.advance(edit self, library: Library, id: Int, may_launch: Bool) -> Bool
   }
 
   if task.idle < step.after { return false }
-  if step.target() is not none and not may_launch { return false }
+  if step.action.value is not :wait(_) and not may_work { return false }
   @tasks[id].taken += 1
   @tasks[id].idle = 0
   (trail, at) = (task.trail + [task.taken], @now)
@@ -91,28 +95,32 @@ fn Probe.advance(edit self, library: Library, id: Int, may_launch: Bool) -> Bool
   true
 }
 
-fn Probe.advance_all(edit self, library: Library, may_launch: Bool) {
+fn Probe.advance_all(edit self, library: Library, may_work: Bool) {
   var is_moving = true
   while is_moving {
-    is_moving = false
-    for id in 0..@tasks.size {
-      if @advance(library, id, may_launch) { is_moving = true }
-    }
+    var ids = List.filled_by(@tasks.size, id => id)
+    @order.shuffle(edit ids)
+    is_moving = ids.any(id => @advance(library, id, may_work))
   }
 }
 
-fn fly(library: Library, calls: [Call]) -> Probe {
-  var probe = Probe {}
+fn fly(library: Library, calls: [Call], order: Int) -> Probe {
+  var probe = Probe { order: random.new(order) }
   while calls.any(call => call.at >= probe.now) or probe.tasks.any(task => task.end is none) {
-    // Tasks that can finish make room first. After that, threads may run in any order.
-    probe.advance_all(library, may_launch: false)
+    // Tasks that only have to finish a wait make room first. After that, threads may run in any
+    // order.
+    probe.advance_all(library, may_work: false)
+    for edit task in probe.tasks {
+      if task.end is none { task.last_second = probe.now }
+    }
+
     probe.peaks = List.filled_by(probe.peaks.size, thread => probe.tasks_on(thread))
 
     for position, call in calls {
       if call.at == probe.now { probe.launch(library, call.routine, [position]) }
     }
 
-    probe.advance_all(library, may_launch: true)
+    probe.advance_all(library, may_work: true)
     if probe.tasks.any(task => task.start == probe.now) {
       probe.loads.push((probe.now, probe.peaks.sum()))
     }
@@ -228,7 +236,10 @@ fn expect_same_timeline(unfolded: Timeline, probe: Probe) {
     expect run.id == id
     trail = trail_of(unfolded, id)
     expect probe.tasks.any(
-      task => task.trail == trail and task.start == run.start and task.end == run.end
+      task => task.trail == trail
+        and task.start == run.start
+        and task.end == run.end
+        and task.last_second == run.last_second
     )
   }
 
@@ -251,6 +262,9 @@ fn expect_same_loads(unfolded: Timeline, probe: Probe) {
   })
 
   expect counted == probe.loads
+
+  // The plan isn't clear for a limit that this flight went over.
+  expect counted.any(((_, running)) => running >= probe.most_at_once)
 }
 
 fn expect_same_hazards(unfolded: Timeline, probe: Probe) {
@@ -270,12 +284,12 @@ fn expect_same_hazards(unfolded: Timeline, probe: Probe) {
 
 test "the timeline, the clashes and the unsafe cancels are those of a probe that flies the plan" {
   var rng = random.new(1), clear_with_branches = 0, clashing = 0
-  for _ in 0..3_000 {
+  for order in 0..3_000 {
     library = random_library(edit rng)
     calls =
       List.filled_by(1 + rng.below(2), _ => Call { at: rng.below(30), routine: "r{rng.below(2)}" })
     max_running = 1 + rng.below(5)
-    (unfolded, probe) = (timeline.unfold(library, calls), fly(library, calls))
+    (unfolded, probe) = (timeline.unfold(library, calls), fly(library, calls, order))
     expect_same_timeline(unfolded, probe)
     expect_same_loads(unfolded, probe)
 
@@ -297,11 +311,11 @@ test "the timeline, the clashes and the unsafe cancels are those of a probe that
 
 test "routines that crowd into a few seconds are counted as the probe runs them" (seed: sim.Seed) {
   var rng = random.new(seed)
-  for _ in 0..20 {
+  for order in 0..20 {
     library = hurried_library(edit rng)
     calls =
       List.filled_by(1 + rng.below(3), _ => Call { at: rng.below(4), routine: "r{rng.below(3)}" })
-    (unfolded, probe) = (timeline.unfold(library, calls), fly(library, calls))
+    (unfolded, probe) = (timeline.unfold(library, calls), fly(library, calls, order))
     expect_same_timeline(unfolded, probe)
     expect_same_loads(unfolded, probe)
   }

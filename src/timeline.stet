@@ -76,8 +76,8 @@ pub type Timeline { pub readonly runs: List<Run> = [], pub readonly commands: Li
     }
   }
 
-  // A command is sent while its routine is running.
-  claim every command in @commands { is_during(@runs, command.run, command.at) }
+  // A command is sent while its routine is running, and in a second in which that counts.
+  claim every command in @commands { counts_in(@runs, command.run, command.at) }
 
   // Switching takes one second.
   claim every command in @commands { command.kind == :use or command.seconds == 1 }

@@ -1,20 +1,6 @@
 // Shows that counting the places which are held gives the sum of what the runs need.
 part of clashes
 
-spec fn caller_of(runs: [Run], id: Int) -> Int? {
-  run = try runs.get(id)
-  parent = try run.parent
-  if run.is_awaited and 0 <= parent < id { parent } else { none }
-}
-
-spec fn top_of(runs: [Run], id: Int) -> Int {
-  decreases max(id, 0)
-  claim if id >= 0 { 0 <= result <= id }
-  claim caller_of(runs, result) is none
-
-  if caller_of(runs, id) is some(caller) { top_of(runs, caller) } else { id }
-}
-
 spec fn depth_of(runs: [Run], id: Int) -> Int {
   decreases max(id, 0)
   claim 0 <= result <= max(id, 0)
@@ -235,4 +221,56 @@ spec fn latest_start(runs: [Run], second: Int) -> Int? {
   last = try runs.last()
   earlier = latest_start(runs[..runs.size - 1], second)
   if last.start > second { earlier } else { max(last.start, earlier else last.start) }
+}
+
+proof fn callers_count(unfolded: Timeline, caller: Int, id: Int, second: Int) {
+  decreases max(id, 0)
+  require waits_for(unfolded.runs, caller, id) and timeline.counts_in(unfolded.runs, id, second)
+  claim timeline.counts_in(unfolded.runs, caller, second)
+
+  if id != caller and caller_of(unfolded.runs, id) is some(nearest) {
+    callers_count(unfolded, caller, nearest, second)
+  }
+}
+
+proof fn callees_are_deeper(runs: [Run], caller: Int, id: Int) {
+  decreases max(id, 0)
+  claim if waits_for(runs, caller, id) and id != caller {
+    depth_of(runs, caller) < depth_of(runs, id)
+  }
+
+  if caller_of(runs, id) is some(nearest) { callees_are_deeper(runs, caller, nearest) }
+}
+
+// Runs that can overlap are in different places.
+proof fn overlapping_runs_are_counted(unfolded: Timeline, second: Int, group: [Int]) {
+  spec runs = unfolded.runs
+
+  require group.all_distinct(id => id)
+  require every id in group { timeline.counts_in(runs, id, second) }
+  require every a in group {
+    every b in group { can_overlap(runs, a, b) }
+  }
+
+  claim group.size <= running_at(runs, second)
+
+  needed = places_needed(runs, runs.size, second)
+  prove every a in group {
+    every b in group {
+      if a != b { slot_for(runs, a) != slot_for(runs, b) }
+    }
+  } by {
+    callees_are_deeper(runs, a, b)
+    callees_are_deeper(runs, b, a)
+  }
+
+  prove every id in group { needed.has(slot_for(runs, id)) } by {
+    in_use_if_needed(unfolded, top_of(runs, id), depth_of(runs, id), second)
+  }
+
+  pigeonhole(group, id => slot_for(runs, id), needed)
+}
+
+spec fn slot_for(runs: [Run], id: Int) -> Slot {
+  Slot { top: top_of(runs, id), depth: depth_of(runs, id) }
 }

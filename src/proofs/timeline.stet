@@ -3,7 +3,7 @@ part of timeline
 
 spec fn has_run_at(spans: [Span], id: Int, second: Int) -> Bool {
   any each in spans {
-    each.launch.id == id and each.launch.start <= second <= each.end
+    each.launch.id == id and each.launch.start <= second <= each.last_second
   }
 }
 
@@ -112,7 +112,7 @@ proof fn forms_trees(library: Library, calls: [Call], runs: [Run], commands: [Co
     }
   }
 
-  claim every command in commands { is_during(runs, command.run, command.at) }
+  claim every command in commands { counts_in(runs, command.run, command.at) }
   claim every command in commands { command.kind == :use or command.seconds == 1 }
 
   calls_form_trees(library, calls, spans_of_plan(library, calls))
