@@ -1,7 +1,7 @@
 # Notes
 
 ## Open questions
-1. **How many routines at once are too many?** More than 8, until the flight director sets another limit. They're counted by whole seconds, which may not be how the probe does it. A routine that sends its last command in the second that another starts is taken to make room first.
+None.
 
 ## Rules that must always hold
 1. Every command's time is the exact sum of the offsets and waits that lead to it, and no command is lost or made up.
@@ -11,9 +11,11 @@
 5. The flight director is shown every moment at which canceling a branch would leave equipment on. If a draft leaves equipment on even with no cancel, each abort report says that too.
 6. Only its own team changes a routine, only a planner changes a plan, and only a flight director approves one.
 7. Routines that are called one after another are never counted as running together.
+8. A plan can't be approved if more routines than the limit could be running at once, in whatever order separate branches send commands and start routines within a second.
 
 ## Other rules
-- A routine counts as running from its start until its last step ends, including while it waits for another. It only counts in the second that it ends if it starts then, starts another then, or is waiting for one that counts then.
+- A routine counts as running from its start until its last step ends, including while it waits for another. It only counts in the second that it ends if it starts then, sends a command or starts another then, or is waiting for one that counts then. One that only finishes a wait makes room first.
+- The limit on routines at once is 8, until the flight director sets another.
 - Nothing carries over from one day to the next. A plan starts with all equipment off, and it's a clash to leave something on or to run past midnight. A day has at most one approved plan.
 - A conflicting use of equipment is two commands that keep it busy in the same second, even from one routine, or a command that finds it in the wrong state: on when it's on, or off or in use when it's off. A routine may use or switch off what another switched on.
 - After a cancel, the caller and the rest of the plan keep their planned times.

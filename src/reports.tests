@@ -19,7 +19,7 @@ test "a draft's timeline follows the latest versions of all that it leads to" {
         + `{"at":130,"do":"off","equipment":"camera","seconds":1,"run":0,"step":3},`
         + `{"at":165,"do":"off","equipment":"heater","seconds":1,"run":1,"step":1}]`
     expect before.json_at("runs.1")
-      == `{"id":1,"routine":"warm","version":1,"parent":0,"step":1,"start":105,"end":165,"last_second":164}`
+      == `{"id":1,"routine":"warm","version":1,"parent":0,"step":1,"start":105,"end":165,"last_second":165}`
 
     _ = create(crew.thermal, "cool", [off(7, "heater")])
     _ = revise(crew.thermal, "warm", 1, [on(0, "heater"), call(70, "cool")])

@@ -27,7 +27,7 @@ pub data Run {
   end: Int,  // When its last step ends. What it started alongside may carry on after that.
 
   // The last second in which it counts as running. That's the one before `end`, unless it starts
-  // then, starts another then, or is waiting for one that still counts.
+  // then, sends a command or starts another then, or is waiting for one that still counts.
   last_second: Int,
 
   is_awaited: Bool = false,  // Whether a `call` step started it, so that its parent waits for it.
@@ -214,6 +214,7 @@ fn Unfolding.add_run(
         + sent_by(library, launch, routine.steps[..step], levels)
 
     now += after
+    if action.value is not :wait(_) { last_second = now }
     here = Origin { parent: run, step, is_awaited: action.value is :call(_) }
     match action.value {
       :on(switch) =>
@@ -235,10 +236,7 @@ fn Unfolding.add_run(
         now = called.end
         last_second = called.last_second
       }
-      :start(target) => {
-        _ = @add_run(library, target.routine, now, here, levels - 1)
-        last_second = now
-      }
+      :start(target) => _ = @add_run(library, target.routine, now, here, levels - 1)
     }
 
     last_second = max(last_second, now - 1)
@@ -282,9 +280,8 @@ spec fn last_second_of(library: Library, list: [Step], levels: Int) -> Int {
   taken = length(library, earlier, levels) + last.after
   match last.action.value {
     :call(target) => taken + last_second_of(library, steps_of(library, target.routine), levels - 1)
-    :start(_) => taken
-    :on(_) | :off(_) | :use(_) | :wait(_) =>
-      max(last_second_of(library, earlier, levels), length(library, list, levels) - 1)
+    :on(_) | :off(_) | :use(_) | :start(_) => taken
+    :wait(_) => max(last_second_of(library, earlier, levels), length(library, list, levels) - 1)
   }
 }
 

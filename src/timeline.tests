@@ -24,7 +24,7 @@ test "a call holds its caller up, and a start doesn't" {
       step: 0,
       start: 100,
       end: 152,
-      last_second: 151,
+      last_second: 152,
     },
     Run {
       id: 1,
@@ -34,7 +34,7 @@ test "a call holds its caller up, and a start doesn't" {
       step: 1,
       start: 106,
       end: 706,
-      last_second: 705,
+      last_second: 706,
     },
     Run {
       id: 2,
