@@ -209,6 +209,26 @@ test "an approved plan stays as it was checked, while a draft of the same calls 
   })
 }
 
+test "a plan that was approved with too low a count stays approved, and its check shows the clash" {
+  with_server(() => {
+    crew = mission()
+    add_short_jobs(crew)
+    set_limit(crew, 1)
+    id = draft(crew.planner, [(0, "heat"), (30, "look")]).int_at("id")
+    check = crew.director.get("/plans/{id}/check")
+    expect rule_broken_by("""
+      update plan set status = 'approved', approved_by = 1, approved_at = now(),
+        basis = {check.json_at("basis")}
+      """)
+      is none
+
+    set_limit(crew, 8)
+    expect crew.director.get("/plans/{id}").text_at("status") == "approved"
+    expect fingerprint(crew, id) == check.text_at("fingerprint")
+    expect clashes_of(crew, id) == `[{"kind":"too_many_routines","at":30,"running":2}]`
+  })
+}
+
 test "an approval that races with a clashing edit gets what was checked, or nothing" {
   with_server(() => {
     crew = mission()
