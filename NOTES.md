@@ -12,6 +12,7 @@ None.
 6. Only its own team changes a routine, only a planner changes a plan, and only a flight director approves one.
 7. Routines that are called one after another are never counted as running together.
 8. A plan can't be approved if more routines than the limit could be running at once, in whatever order separate branches send commands and start routines within a second.
+9. Each clash and hazard names the commands and runs that really cause it.
 
 ## Other rules
 - A routine counts as running from its start until its last step ends, including while it waits for another. It only counts in the second that it ends if it starts then, sends a command or starts another then, or is waiting for one that counts then. One that only finishes a wait makes room first.

@@ -67,7 +67,7 @@ spec fn undone_at(commands: [Command], position: Int) -> [Command] {
 }
 
 spec fn has_exact_windows(runs: [Run], hazard: Hazard) -> Bool {
-  every cancel: Cancel {
+  (every window in hazard.windows { 0 <= window.run < runs.size }) and every cancel: Cancel {
     covers(hazard.windows, cancel) == separates(runs, cancel, hazard.on, hazard.off)
   }
 }
@@ -113,11 +113,14 @@ spec fn has_every_pair(hazards: [Hazard], commands: [Command], sent: Int) -> Boo
   }
 }
 
-spec fn is_real(unfolded: Timeline, hazard: Hazard) -> Bool {
-  has_exact_windows(unfolded.runs, hazard) and any position in 0..unfolded.commands.size {
-    hazard.off == unfolded.commands[position]
-      and undone_at(unfolded.commands, position).has(hazard.on)
+pub spec fn undoes(commands: [Command], off: Command, on: Command) -> Bool {
+  any position in 0..commands.size {
+    off == commands[position] and undone_at(commands, position).has(on)
   }
+}
+
+spec fn is_real(unfolded: Timeline, hazard: Hazard) -> Bool {
+  has_exact_windows(unfolded.runs, hazard) and undoes(unfolded.commands, hazard.off, hazard.on)
 }
 
 // Returns the hazards in the order of their off commands.
@@ -205,6 +208,7 @@ fn hazards_of(runs: [Run], ons: [Command], off: Command) -> List<Hazard> {
 // Returns a window for each run whose branch has `off`, from the innermost out.
 fn windows_of(runs: [Run], on: Command, off: Command) -> List<Window> {
   claim every cancel: Cancel { covers(result, cancel) == separates(runs, cancel, on, off) }
+  claim every window in result { 0 <= window.run < runs.size }
 
   above_on = lineage(runs, on.run)
   lineage(runs, off.run).filter_map(run => {
@@ -220,6 +224,7 @@ fn lineage(runs: [Run], run: Int) -> List<Int> {
   decreases max(run, 0)
   claim terminates
   claim every root: Int { result.has(root) == is_in_branch(runs, root, run) }
+  claim every id in result { 0 <= id < runs.size }
 
   parent = runs[run].parent else return [run]
   if not (0 <= parent < run) { panic("a run comes after the one that started it") }

@@ -75,6 +75,12 @@ spec fn answers(hazard: Hazard, asked: WhatIf) -> Bool {
   }
 }
 
+spec fn is_named(hazards: [Hazard], run: Int) -> Bool {
+  any hazard in hazards {
+    any window in hazard.windows { window.run == run }
+  }
+}
+
 fn abort_report(unfolded: Timeline, take fingerprint: Text, asked: WhatIf) -> AbortReport {
   // An empty report reads as "safe to cancel", so a question that has no answer mustn't get one.
   claim fails == (asked.run is some(id) and not any run in unfolded.runs { run.id == id })
@@ -102,6 +108,22 @@ fn abort_report(unfolded: Timeline, take fingerprint: Text, asked: WhatIf) -> Ab
     every hazard in result.hazards { answers(hazard, asked) }
   }
 
+  // Each hazard names an off command of the plan, and an on command that it undoes.
+  claim if succeeds {
+    every hazard in result.hazards { aborts.undoes(unfolded.commands, hazard.off, hazard.on) }
+  }
+
+  // It has just the runs that its windows name, and each window names a run of the plan.
+  claim if succeeds {
+    result.runs == unfolded.runs.filter(run => is_named(result.hazards, run.id))
+  }
+
+  claim if succeeds {
+    every hazard in result.hazards {
+      every window in hazard.windows { 0 <= window.run < unfolded.runs.size }
+    }
+  }
+
   // Whatever was asked, it names all that the plan never switches off.
   claim every equipment: Name {
     if succeeds {
@@ -126,7 +148,9 @@ fn abort_report(unfolded: Timeline, take fingerprint: Text, asked: WhatIf) -> Ab
 
   hazards = narrowed(aborts.find_hazards(unfolded), asked)
   var named = Set<Int>()
-  for hazard in hazards {
+  for position, hazard in hazards {
+    invariant every run: Int { named.has(run) == is_named(hazards[..position], run) }
+
     for window in hazard.windows { named.add(window.run) }
   }
 

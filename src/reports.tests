@@ -70,6 +70,25 @@ test "the director sees every unsafe cancel, or those of one run or one second" 
   })
 }
 
+test "an abort report has the run of each of its windows, and no other" {
+  with_server(() => {
+    crew = mission()
+    _ = create(crew.thermal, "heat", [on(0, "heater"), off(30, "heater")])
+    _ = create(crew.thermal, "outer", [call(0, "heat")])
+    path = "/plans/{draft(crew.planner, [(100, "outer")]).int_at("id")}/aborts"
+    outer =
+      `{"id":0,"routine":"outer","version":1,"step":0,"start":100,"end":130,"last_second":130}`
+    heat = `{"id":1,"routine":"heat","version":1,"parent":0,"step":0,"start":100,"end":130,"last_second":130}`
+    whole = crew.director.get(path)
+    expect whole.int_at("hazards.size") == 1
+    expect whole.json_at("hazards.0.windows")
+      == `[{"run":1,"from":101,"until":130},{"run":0,"from":101,"until":130}]`
+    expect whole.json_at("runs") == "[{outer},{heat}]"
+    expect crew.director.get("{path}?run=0").json_at("runs") == "[{outer}]"
+    expect crew.director.get("{path}?at=131").json_at("runs") == "[]"
+  })
+}
+
 test "canceling a call that has yet to switch equipment off doesn't look safe" {
   with_server(() => {
     crew = mission()
