@@ -1,6 +1,6 @@
 import keys
 import server/scenarios
-import ./samples { call, off, on, pause, start }
+import ./samples { call, off, on, pause, start, use }
 import ./scenes { create, draft, mission, revise, with_server }
 
 with scenarios
@@ -45,6 +45,30 @@ test "the check names the commands that clash, and what the plan was checked wit
     _ = crew.director.put("/limits", `{"max_running":1}`)
     expect crew.optics.get("/plans/{id}/check").json_at("clashes.0")
       == `{"kind":"too_many_routines","at":105,"running":2}`
+  })
+}
+
+test "an overlap names the command that finds its equipment busy, and the one that keeps it so" {
+  with_server(() => {
+    crew = mission()
+    _ = create(crew.optics, "long", [on(0, "camera"), use(1, "camera", 100), off(100, "camera")])
+    _ = create(crew.optics, "poke", [use(0, "camera", 1)])
+    id = draft(crew.planner, [(0, "long"), (10, "poke")]).int_at("id")
+    expect crew.director.get("/plans/{id}/check").json_at("clashes")
+      == `[{"kind":"overlap","at":10,"command":`
+        + `{"at":10,"do":"use","equipment":"camera","command":"work","seconds":1,"run":1,"step":0},`
+        + `"earlier":`
+        + `{"at":1,"do":"use","equipment":"camera","command":"work","seconds":100,"run":0,"step":1}}]`
+  })
+}
+
+test "the check names the run that goes past midnight" {
+  with_server(() => {
+    crew = mission()
+    _ = create(crew.optics, "nap", [pause(0, 30)])
+    id = draft(crew.planner, [(0, "nap"), (86_380, "nap")]).int_at("id")
+    expect crew.director.get("/plans/{id}/check").json_at("clashes")
+      == `[{"kind":"past_midnight","at":86400,"run":1,"routine":"nap"}]`
   })
 }
 
