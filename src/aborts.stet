@@ -3,7 +3,7 @@
 // Canceling a run in some second skips each command that it, or anything that it starts, would have
 // sent in that second or later, even if it has yet to start. All other commands keep their times.
 import json { Json }
-import ./clashes { is_left_on }
+import ./clashes { is_left_on, ons_in_force }
 import ./names { Name }
 import ./timeline { Command, Run, Timeline }
 
@@ -43,21 +43,6 @@ pub spec fn covers(windows: [Window], cancel: Cancel) -> Bool {
 // The cancel skips `off`, though `on` is still sent.
 pub spec fn separates(runs: [Run], cancel: Cancel, on: Command, off: Command) -> Bool {
   skips(runs, cancel, off) and not skips(runs, cancel, on)
-}
-
-// The commands that have switched the equipment on since it was last switched off.
-spec fn ons_in_force(commands: [Command], equipment: Name) -> [Command] {
-  claim every on in result { on.equipment == equipment and on.kind == :on }
-  claim (result.size > 0) == is_left_on(commands, equipment)
-
-  last = commands.last() else return []
-  earlier = ons_in_force(commands[..commands.size - 1], equipment)
-  if last.equipment != equipment { return earlier }
-  match last.kind {
-    :on => earlier + [last]
-    :use => earlier
-    :off => []
-  }
 }
 
 // The on commands that the command at this position undoes.

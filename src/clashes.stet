@@ -31,6 +31,14 @@ fn clash(at: Int, take reason: Reason) -> Clash { Clash { at, reason: format.Fla
 pub fn find_clashes(unfolded: Timeline, max_running: Size) -> List<Clash> {
   claim result.is_empty() == is_clear(unfolded, max_running)
 
+  // Each clash is of the right kind, at the right time, and names what really causes it.
+  claim every each in result {
+    is_overlap(unfolded.commands, each)
+      or is_wrong_state(unfolded.commands, each)
+      or is_crowd(unfolded.runs, max_running, each)
+      or is_overrun(unfolded.runs, each)
+  }
+
   found = overlaps(unfolded.commands)
     + wrong_states(unfolded.commands)
     + crowds(unfolded, max_running)
@@ -75,8 +83,20 @@ pub proof fn no_equipment_has_two_jobs(
     and is_busy_with(unfolded.commands[b], equipment, second))
 }
 
+// The clash names two of the commands, and the later one is sent while the other is still at work.
+spec fn is_overlap(commands: [Command], found: Clash) -> Bool {
+  :overlap(pair) = found.reason.value else return false
+  found.at == pair.command.at
+    and is_busy_with(pair.earlier, pair.command.equipment, found.at)
+    and any position, command in commands {
+      command == pair.command and commands[..position].has(pair.earlier)
+    }
+}
+
 fn overlaps(commands: [Command]) -> List<Clash> {
+  proved require timeline.is_in_order(commands)
   claim result.is_empty() == takes_turns(commands)
+  claim every each in result { is_overlap(commands, each) }
 
   // For each piece of equipment, the position of the command that keeps it busy until latest.
   var found = List<Clash>(), busiest = Map<Name, Int>()
@@ -89,6 +109,8 @@ fn overlaps(commands: [Command]) -> List<Clash> {
       busiest.get(commands[i].equipment) is some(last)
         and commands[i].at + commands[i].seconds <= commands[last].at + commands[last].seconds
     }
+
+    invariant every each in found { is_overlap(commands, each) }
 
     if busiest.get(command.equipment) is some(last) {
       earlier = commands[last]
@@ -114,6 +136,21 @@ pub spec fn is_left_on(commands: [Command], equipment: Name) -> Bool {
   is_left_on(commands[..commands.size - 1], equipment)
 }
 
+// The commands that have switched the equipment on since it was last switched off.
+pub spec fn ons_in_force(commands: [Command], equipment: Name) -> [Command] {
+  claim every on in result { on.equipment == equipment and on.kind == :on }
+  claim (result.size > 0) == is_left_on(commands, equipment)
+
+  last = commands.last() else return []
+  earlier = ons_in_force(commands[..commands.size - 1], equipment)
+  if last.equipment != equipment { return earlier }
+  match last.kind {
+    :on => earlier + [last]
+    :use => earlier
+    :off => []
+  }
+}
+
 spec fn finds_right_state(commands: [Command], position: Int) -> Bool {
   0 <= position < commands.size
     and is_left_on(commands[..position], commands[position].equipment)
@@ -125,16 +162,45 @@ spec fn is_switched_properly(commands: [Command]) -> Bool {
     and every equipment: Name { not is_left_on(commands, equipment) }
 }
 
+// The command that the equipment has been on since, or none if these commands leave it off.
+spec fn on_since(commands: [Command], equipment: Name) -> Command? {
+  ons_in_force(commands, equipment).first()
+}
+
+// The command is one of these, and finds its equipment on since `since`, or off if that's none.
+spec fn finds(commands: [Command], command: Command, since: Command?) -> Bool {
+  any position, each in commands {
+    each == command and on_since(commands[..position], command.equipment) == since
+  }
+}
+
+spec fn is_wrong_state(commands: [Command], found: Clash) -> Bool {
+  match found.reason.value {
+    :already_on(Pair { command, earlier }) =>
+      found.at == command.at and command.kind == :on and finds(commands, command, earlier)
+    :already_off(Single { command }) =>
+      found.at == command.at and command.kind == :off and finds(commands, command, none)
+    :used_while_off(Single { command }) =>
+      found.at == command.at and command.kind == :use and finds(commands, command, none)
+    :left_on(Single { command }) =>
+      found.at == command.at and on_since(commands, command.equipment) == command
+    :overlap(_) | :too_many_routines(_) | :past_midnight(_) => false
+  }
+}
+
 fn wrong_states(commands: [Command]) -> List<Clash> {
   claim result.is_empty() == is_switched_properly(commands)
+  claim every each in result { is_wrong_state(commands, each) }
 
   // For each piece of equipment that's on, the command that switched it on.
   var found = List<Clash>(), powered = Map<Name, Command>()
   for position, command in commands {
     invariant found.is_empty() == every i in 0..position { finds_right_state(commands, i) }
     invariant every equipment: Name {
-      powered.has(equipment) == is_left_on(commands[..position], equipment)
+      powered.get(equipment) == on_since(commands[..position], equipment)
     }
+
+    invariant every each in found { is_wrong_state(commands, each) }
 
     match (command.kind, powered.get(command.equipment)) {
       (:on, none) => powered[command.equipment] = command
@@ -264,10 +330,18 @@ pub proof fn no_order_within_a_second_is_too_crowded(
   overlapping_runs_are_counted(unfolded, second, group)
 }
 
+spec fn is_crowd(runs: [Run], max_running: Int, found: Clash) -> Bool {
+  :too_many_routines(crowd) = found.reason.value else return false
+  crowd.running == running_at(runs, found.at)
+    and crowd.running > max_running
+    and any run in runs { run.start == found.at }
+}
+
 // The count only rises when a routine starts, so those are the seconds that are reported.
 fn crowds(unfolded: Timeline, max_running: Size) -> List<Clash> {
   spec runs = unfolded.runs
   claim result.is_empty() == is_never_crowded(runs, max_running)
+  claim every each in result { is_crowd(runs, max_running, each) }
 
   holds = holds_of(unfolded)
   starts = unfolded.runs.map(run => run.start).sorted()
@@ -277,6 +351,7 @@ fn crowds(unfolded: Timeline, max_running: Size) -> List<Clash> {
   for position, second in starts {
     invariant found.is_empty()
       == every i in 0..position { running_at(runs, starts[i]) <= max_running }
+    invariant every each in found { is_crowd(runs, max_running, each) }
 
     if position > 0 and starts[position - 1] == second { continue }
     running = count_up_to(taken, second) - count_up_to(freed, second)
@@ -385,9 +460,17 @@ fn without_overlaps(stays: [Hold]) -> List<Hold> {
 
 // ## Within the day
 
+spec fn is_overrun(runs: [Run], found: Clash) -> Bool {
+  :past_midnight(overrun) = found.reason.value else return false
+  found.at == seconds_in_day and any run in runs {
+    run.id == overrun.run and run.routine == overrun.routine and run.end >= seconds_in_day
+  }
+}
+
 // The next day's plan is checked by itself, so nothing of this one may still be running then.
 fn overruns(runs: [Run]) -> List<Clash> {
   claim result.is_empty() == every run in runs { run.end < seconds_in_day }
+  claim every each in result { is_overrun(runs, each) }
 
   runs
     .filter(run => run.end >= seconds_in_day)
