@@ -39,10 +39,29 @@ pub fn find_clashes(unfolded: Timeline, max_running: Size) -> List<Clash> {
       or is_overrun(unfolded.runs, each)
   }
 
+  // Each crowded second in which a run starts is reported once, and each late run is named.
+  claim every run in unfolded.runs {
+    crowds_at(result, run.start) == Int(running_at(unfolded.runs, run.start) > max_running)
+  }
+
+  claim every run in unfolded.runs {
+    if run.end >= seconds_in_day {
+      any each in result { blames(each, run) }
+    }
+  }
+
   found = overlaps(unfolded.commands)
     + wrong_states(unfolded.commands)
     + crowds(unfolded, max_running)
     + overruns(unfolded.runs)
+  prove every second: Int {
+    crowds_at(found, second) == crowds_at(crowds(unfolded, max_running), second)
+  } by {
+    prove crowds_at(overlaps(unfolded.commands), second) == 0
+    prove crowds_at(wrong_states(unfolded.commands), second) == 0
+    prove crowds_at(overruns(unfolded.runs), second) == 0
+  }
+
   found.sorted_by(each => each.at)
 }
 
@@ -337,11 +356,18 @@ spec fn is_crowd(runs: [Run], max_running: Int, found: Clash) -> Bool {
     and any run in runs { run.start == found.at }
 }
 
+spec fn crowds_at(found: [Clash], second: Int) -> Int {
+  found.count(each => each.at == second and each.reason.value is :too_many_routines(_))
+}
+
 // The count only rises when a routine starts, so those are the seconds that are reported.
 fn crowds(unfolded: Timeline, max_running: Size) -> List<Clash> {
   spec runs = unfolded.runs
   claim result.is_empty() == is_never_crowded(runs, max_running)
   claim every each in result { is_crowd(runs, max_running, each) }
+  claim every run in runs {
+    crowds_at(result, run.start) == Int(running_at(runs, run.start) > max_running)
+  }
 
   holds = holds_of(unfolded)
   starts = unfolded.runs.map(run => run.start).sorted()
@@ -352,6 +378,9 @@ fn crowds(unfolded: Timeline, max_running: Size) -> List<Clash> {
     invariant found.is_empty()
       == every i in 0..position { running_at(runs, starts[i]) <= max_running }
     invariant every each in found { is_crowd(runs, max_running, each) }
+    invariant every at: Int {
+      crowds_at(found, at) == Int(starts[..position].has(at) and running_at(runs, at) > max_running)
+    }
 
     if position > 0 and starts[position - 1] == second { continue }
     running = count_up_to(taken, second) - count_up_to(freed, second)
@@ -467,10 +496,19 @@ spec fn is_overrun(runs: [Run], found: Clash) -> Bool {
   }
 }
 
+spec fn blames(found: Clash, run: Run) -> Bool {
+  found.reason.value is :past_midnight(overrun) and overrun.run == run.id
+}
+
 // The next day's plan is checked by itself, so nothing of this one may still be running then.
 fn overruns(runs: [Run]) -> List<Clash> {
   claim result.is_empty() == every run in runs { run.end < seconds_in_day }
   claim every each in result { is_overrun(runs, each) }
+  claim every run in runs {
+    if run.end >= seconds_in_day {
+      any each in result { blames(each, run) }
+    }
+  }
 
   runs
     .filter(run => run.end >= seconds_in_day)
