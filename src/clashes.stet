@@ -304,6 +304,12 @@ spec fn can_overlap(runs: [Run], a: Int, b: Int) -> Bool {
   top_of(runs, a) != top_of(runs, b) or waits_for(runs, a, b) or waits_for(runs, b, a)
 }
 
+spec fn can_all_overlap(runs: [Run], group: [Int]) -> Bool {
+  every a in group {
+    every b in group { can_overlap(runs, a, b) }
+  }
+}
+
 // This goes by what the run does in that second, and not by its `last_second`.
 spec fn is_at_work(unfolded: Timeline, run: Run, second: Int) -> Bool {
   run.start == second
@@ -329,9 +335,7 @@ pub proof fn no_order_within_a_second_is_too_crowded(
     }
   }
 
-  require every a in group {
-    every b in group { can_overlap(runs, a, b) }
-  }
+  require can_all_overlap(runs, group)
 
   claim group.size <= max_running
 
@@ -347,6 +351,16 @@ pub proof fn no_order_within_a_second_is_too_crowded(
   }
 
   overlapping_runs_are_counted(unfolded, second, group)
+}
+
+// Nor is the count too high. There are that many runs which count in that second, and none of them
+// is called after another has returned.
+pub proof fn routines_called_in_turn_are_not_counted_together(unfolded: Timeline, second: Int) {
+  spec runs = unfolded.runs
+  spec group = fullest_group(runs, runs.size, second)
+  claim group.size == running_at(runs, second) and group.all_distinct(id => id)
+  claim every id in group { timeline.counts_in(runs, id, second) }
+  claim can_all_overlap(runs, group)
 }
 
 spec fn is_crowd(runs: [Run], max_running: Int, found: Clash) -> Bool {

@@ -248,9 +248,7 @@ proof fn overlapping_runs_are_counted(unfolded: Timeline, second: Int, group: [I
 
   require group.all_distinct(id => id)
   require every id in group { timeline.counts_in(runs, id, second) }
-  require every a in group {
-    every b in group { can_overlap(runs, a, b) }
-  }
+  require can_all_overlap(runs, group)
 
   claim group.size <= running_at(runs, second)
 
@@ -273,4 +271,55 @@ proof fn overlapping_runs_are_counted(unfolded: Timeline, second: Int, group: [I
 
 spec fn slot_for(runs: [Run], id: Int) -> Slot {
   Slot { top: top_of(runs, id), depth: depth_of(runs, id) }
+}
+
+// A run, the callee of it that needs the most, and so on down.
+spec fn longest_chain(runs: [Run], id: Int, second: Int) -> [Int] {
+  decreases need(runs, id, second)
+  claim result.size == need(runs, id, second) and result.all_distinct(each => each)
+  claim every each in result {
+    timeline.counts_in(runs, each, second)
+      and each >= id
+      and top_of(runs, each) == top_of(runs, id)
+      and waits_for(runs, id, each)
+  }
+
+  claim can_all_overlap(runs, result)
+
+  if need(runs, id, second) == 0 { return [] }
+  if need(runs, id, second) == 1 { return [id] }
+  callee = neediest(runs, id, runs.size, second)
+  below = longest_chain(runs, callee, second)
+  prove every each in below { waits_for(runs, id, each) } by {
+    waits_through(runs, id, callee, each)
+  }
+
+  [id] + below
+}
+
+proof fn waits_through(runs: [Run], caller: Int, callee: Int, id: Int) {
+  decreases max(id, 0)
+  require caller_of(runs, callee) == caller and waits_for(runs, callee, id)
+  claim waits_for(runs, caller, id)
+
+  if id != callee and caller_of(runs, id) is some(nearest) {
+    waits_through(runs, caller, callee, nearest)
+  }
+}
+
+// The longest chain under each top run that's among the first `among`.
+spec fn fullest_group(runs: [Run], among: Int, second: Int) -> [Int] {
+  decreases max(among, 0)
+  claim result.size == places_needed(runs, among, second).size and result.all_distinct(id => id)
+  claim every id in result {
+    timeline.counts_in(runs, id, second) and top_of(runs, id) < among
+  }
+
+  claim can_all_overlap(runs, result)
+
+  if among <= 0 { return [] }
+  top = among - 1
+  earlier = fullest_group(runs, top, second)
+  if top >= runs.size or runs[top].is_awaited { return earlier }
+  earlier + longest_chain(runs, top, second)
 }
