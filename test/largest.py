@@ -118,6 +118,17 @@ def plan_of_the_most_calls_and_runs(mission):
     mission.approve(plan, check, 200)
 
 
+def plan_of_the_most_routines_called_in_turn(mission):
+    top = mission.nest("in-turn", [mission.routine("instant", [])] * 1000)  # 1,030 steps, 32 deep
+    _, check, _ = mission.reports(mission.plan("2027-03-04", [(0, top)] * 48))
+    assert check["clashes"] == [{"kind": "too_many_routines", "at": 0, "running": 48 * 32}]
+
+    plan = mission.plan("2027-03-04", [(at, top) for at in range(48)])
+    timeline, check, _ = mission.reports(plan)
+    assert len(timeline["runs"]) == 48 * 1031 and check["clashes"] == []
+    mission.approve(plan, check, 200)
+
+
 server = subprocess.Popen([os.environ["PROGRAM"]], env={**os.environ, "ADMIN_TOKEN": ADMIN})
 try:
     wait_until_up()
@@ -125,6 +136,7 @@ try:
     deepest_plan_with_no_clash(mission)
     plan_in_which_everything_clashes(mission)
     plan_of_the_most_calls_and_runs(mission)
+    plan_of_the_most_routines_called_in_turn(mission)
 finally:
     server.terminate()
     server.wait()
