@@ -299,7 +299,7 @@ spec fn waits_for(runs: [Run], caller: Int, id: Int) -> Bool {
   id == caller or (caller_of(runs, id) is some(nearest) and waits_for(runs, caller, nearest))
 }
 
-// Neither is called after the other has returned, so some order within a second has both running.
+// Under one top run, two runs come one after another, unless one of them waits for the other.
 spec fn can_overlap(runs: [Run], a: Int, b: Int) -> Bool {
   top_of(runs, a) != top_of(runs, b) or waits_for(runs, a, b) or waits_for(runs, b, a)
 }
@@ -353,8 +353,8 @@ pub proof fn no_order_within_a_second_is_too_crowded(
   overlapping_runs_are_counted(unfolded, second, group)
 }
 
-// Nor is the count too high. There are that many runs which count in that second, and none of them
-// is called after another has returned.
+// Nor is the count too high. There are that many runs which count in that second, and no two of
+// them are called in turn.
 pub proof fn routines_called_in_turn_are_not_counted_together(unfolded: Timeline, second: Int) {
   spec runs = unfolded.runs
   spec group = fullest_group(runs, runs.size, second)
@@ -442,6 +442,7 @@ fn holds_of(unfolded: Timeline) -> List<Hold> {
   without_overlaps(stays)
 }
 
+// Returns each run's place, by its id.
 fn places_of(unfolded: Timeline) -> List<Place> {
   claim result.size == unfolded.runs.size
   claim every id, place in result { is_place_of(unfolded.runs, id, place) }
@@ -457,6 +458,7 @@ fn places_of(unfolded: Timeline) -> List<Place> {
   places
 }
 
+// Cuts from each stay the seconds in which an earlier one has the same place.
 fn without_overlaps(stays: [Hold]) -> List<Hold> {
   proved require every later in 0..stays.size {
     every earlier in 0..later { stays[earlier].from <= stays[later].from }

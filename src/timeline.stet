@@ -60,11 +60,7 @@ pub type Timeline { pub readonly runs: List<Run> = [], pub readonly commands: Li
   // The runs form trees, so each command is in the branch of every run that led to it.
   claim every id, run in @runs { run.id == id }
   claim every run in @runs {
-    if run.parent is some(parent) {
-      parent < run.id
-        and is_during(@runs, parent, run.start)
-        and run.start <= @runs[parent].last_second
-    }
+    if run.parent is some(parent) { parent < run.id and counts_in(@runs, parent, run.start) }
   }
 
   claim every run in @runs { max(run.start, run.end - 1) <= run.last_second <= run.end }
@@ -81,10 +77,6 @@ pub type Timeline { pub readonly runs: List<Run> = [], pub readonly commands: Li
 
   // Switching takes one second.
   claim every command in @commands { command.kind == :use or command.seconds == 1 }
-
-pub spec fn is_during(runs: [Run], id: Int, second: Int) -> Bool {
-  runs.get(id) is some(run) and run.start <= second <= run.end
-}
 
 pub spec fn counts_in(runs: [Run], id: Int, second: Int) -> Bool {
   runs.get(id) is some(run) and run.start <= second <= run.last_second

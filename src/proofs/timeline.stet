@@ -98,11 +98,7 @@ proof fn forms_trees(library: Library, calls: [Call], runs: [Run], commands: [Co
   require commands.map(command => sent(command)) == sent_by_plan(library, calls)
   claim every id, run in runs { run.id == id }
   claim every run in runs {
-    if run.parent is some(parent) {
-      parent < run.id
-        and is_during(runs, parent, run.start)
-        and run.start <= runs[parent].last_second
-    }
+    if run.parent is some(parent) { parent < run.id and counts_in(runs, parent, run.start) }
   }
 
   claim every run in runs { max(run.start, run.end - 1) <= run.last_second <= run.end }
