@@ -16,6 +16,7 @@ None.
 
 ## Other rules
 - A routine counts as running from its start until its last step ends, including while it waits for another. It only counts in the second that it ends if it starts then, sends a command or starts another then, or is waiting for one that counts then. One that only finishes a wait makes room first.
+- A run that a `start` step began is counted with all that its parent calls in that second, even a routine that had returned before that step.
 - The limit on routines at once is 8, until the flight director sets another.
 - Nothing carries over from one day to the next. A plan starts with all equipment off, and it's a clash to leave something on or to run past midnight. A day has at most one approved plan.
 - A conflicting use of equipment is two commands that keep it busy in the same second, even from one routine, or a command that finds it in the wrong state: on when it's on, or off or in use when it's off. A routine may use or switch off what another switched on.

@@ -69,7 +69,7 @@ A token is checked when a request begins. So a request that's under way when its
 | `GET /plans/:id/check` | anyone | The `clashes`, and the versions and limit that it was checked with |
 | `GET /plans/:id/aborts?run=&at=` | anyone | The `hazards`, or just those of canceling one run, or in one second, and what's `left_on` |
 
-A draft's reports use the latest routines and limit. An approved plan's use those that it was approved with. A change to a draft or its routines can renumber its runs, so a run's `id` only carries over to a report with the same `fingerprint`.
+A draft's reports use the latest routines and limit. An approved plan's use those that it was approved with. Its check is still worked out afresh, so one that was approved under an earlier count of routines may show a clash, and stays approved. A change to a draft or its routines can renumber its runs, so a run's `id` only carries over to a report with the same `fingerprint`.
 
 | A clash's `kind` | Means |
 |-|-|
@@ -79,7 +79,7 @@ A draft's reports use the latest routines and limit. An approved plan's use thos
 | `too_many_routines` | A routine starts, and more than `max_running` are then running. It's reported once for that second, with the count as `running` |
 | `past_midnight` | A routine doesn't end before midnight |
 
-A run counts from its `start` to its `last_second`, including both. In each of those seconds it needs one place, plus the most that any one of the runs that it calls needs then, since those come one after another. A run that the plan or a `start` step began may overlap any other, so a second's count is the sum of what those runs need.
+A run counts from its `start` to its `last_second`, including both. That's its `end` if it sends a command then, but the second before if it only finishes a wait. In each second that it counts, it needs one place, plus the most that any one of the runs that it calls needs then, since those come one after another. A run that the plan or a `start` step began may overlap any other, so a second's count is the sum of what those runs need.
 
 A hazard is an `on` command, the `off` that follows it, and `windows`. Canceling a window's `run`, with all that it starts, in any second from `from` to `until` skips that `off` but not that `on`. If the `on` is in another branch, the window is from second 0, since canceling the run before it starts skips the `off` too.
 
@@ -93,16 +93,18 @@ The proofs are about the functions that work out a timeline and its reports, and
 
 | Proved | Where that stops, and what's only tested |
 |-|-|
-| A timeline has just the commands that its routines send, each at the exact sum of the offsets and waits that lead to it. Each run's start, end and version are exact too, and so are which run sent a command and which run started which. | Loading the plan and the right versions of its routines. |
+| A timeline has just the commands that its routines send, each at the exact sum of the offsets and waits that lead to it. Each run's start, end and version are exact too, and so are which run sent a command, which run started which, and whether it waits for it. | Loading the plan and the right versions of its routines. |
 | Unfolding refuses a plan just when it's past the limit on steps or on nesting, and never cuts one short. | That those limits are 50,000 and 32, and the earlier refusal of routines that are too large to load. |
 | The search for a way from a routine back to itself misses none among the routines that it's given, and a cycle that it reports is real. | That it's run on the right ones before each save. That no cycle is ever saved isn't proved, but the database checks it (below). |
-| The check is empty just when no equipment has two jobs in one second, every command finds its equipment in the right state, everything ends off, no second has too many routines, and all of them end before midnight. No equipment is then busy past midnight. A routine is counted with the one that starts it, in the second that it starts. | The kind, time and commands that a clash is reported with. That the seconds in which a routine is counted are those in which the probe needs room for it. |
+| The check is empty just when no equipment has two jobs in one second, every command finds its equipment in the right state, everything ends off, no second has too many routines, and all of them end before midnight. No equipment is then busy past midnight. | It takes the probe to work as NOTES.md says. |
+| Each clash has the right kind and time, and names commands or a run that really cause it. Each late run is named. `too_many_routines` is reported once for each crowded second in which a run starts, with the count that's described above. | That every command which clashes is listed, when there are several. That the clashes are in order of time. |
+| A plan with no clash has room for all that could be running at once, in any order within a second. That covers a run that starts, sends a command or starts another in that second, one that carries on past it, and those that wait for them. Routines that one run calls in turn are never counted together. | It takes a run that only finishes a wait to make room first. |
 | An approval is only recorded for a plan that was loaded in the same transaction, is a draft, has no clash, and has the fingerprint that the request gave. The statement that records it is given the versions and the limit that it was checked with. | That statement, and the one that withdraws a plan. That the fingerprint changes whenever the plan, a version or the limit does. That a plan with no clash can be approved. |
 | A plan that has been approved is loaded with the limit on its record, and asks for the versions on its record. | The SQL that fetches those. |
-| If canceling a branch, before or after it starts, would leave equipment on at any point in the day when the plan has it off, the abort report has a hazard for it, even if a later command switches it off. Narrowing by `run` and `at` loses no warning about a cancel that fits them, and keeps no window that doesn't fit. A hazard's windows have only cancels that skip its `off` and not its `on`. | The report's `runs`. |
+| If canceling a branch, before or after it starts, would leave equipment on at any point in the day when the plan has it off, the abort report has a hazard for it, even if a later command switches it off. Narrowing by `run` and `at` loses no warning about a cancel that fits them, and keeps no window that doesn't fit. A hazard's windows have only cancels that skip its `off` and not its `on`, and those are an `off` of the plan and an `on` that it undoes. The report's `runs` are just those that its windows name. | The order of the hazards, and of their windows. |
 | `left_on` has just the equipment that the plan leaves on. If it and `hazards` are both empty, the cancel that was asked about ends the day with everything off. | All of this takes a cancel to work as NOTES.md says. |
 
-Who may change what is only tested, and so is what happens when people act at once. Random plans are also compared with a model probe that flies them a second at a time, and the server with a plain model of its routines, plans and approvals.
+Who may change what is only tested, and so is what happens when people act at once. Random plans are also compared with a model probe that flies them a second at a time, in a random order within each, and the server with a plain model of its routines, plans and approvals.
 
 The database checks these on each commit, whoever makes it:
 - No routine's latest version leads back to it. The list of callees that this follows is just what a version's steps start.
