@@ -129,8 +129,6 @@ fn overlaps(commands: [Command]) -> List<Clash> {
         and commands[i].at + commands[i].seconds <= commands[last].at + commands[last].seconds
     }
 
-    invariant every each in found { is_overlap(commands, each) }
-
     if busiest.get(command.equipment) is some(last) {
       earlier = commands[last]
       if command.at < earlier.end() {
@@ -345,7 +343,6 @@ pub proof fn no_order_within_a_second_is_too_crowded(
         timeline.counts_in(runs, id, second)
       }
     } by {
-      prove timeline.counts_in(runs, run.id, second)
       callers_count(unfolded, id, run.id, second)
     }
   }
@@ -473,19 +470,12 @@ fn without_overlaps(stays: [Hold]) -> List<Hold> {
 
   var holds = List<Hold>(), held_until = Map<Place, Int>()
   for position, stay in stays {
-    invariant are_apart(holds)
     invariant every hold in holds {
       held_until.get(hold.place) is some(until) and hold.until <= until
     }
 
     invariant every place, until in held_until {
       any earlier in stays[..position] { earlier.place == place and earlier.until == until }
-    }
-
-    invariant every place: Place {
-      every second: Int {
-        is_held(holds, place, second) == is_held(stays[..position], place, second)
-      }
     }
 
     from = if held_until.get(stay.place) is some(until) {

@@ -46,6 +46,7 @@ proof fn taken_less_freed(holds: [Hold], second: Int) {
     == holds.count(hold => hold.from <= second) - holds.count(hold => hold.until + 1 <= second)
 }
 
+// The places that are held and those that are needed are the same, and neither list repeats one.
 proof fn one_hold_for_each_place(unfolded: Timeline, holds: [Hold], second: Int) {
   require are_holds_of(unfolded.runs, holds)
   claim holds.count(hold => covers(hold, second)) == running_at(unfolded.runs, second)
@@ -60,9 +61,6 @@ proof fn one_hold_for_each_place(unfolded: Timeline, holds: [Hold], second: Int)
   }
 
   slots = held.map(hold => slot_of(hold.place))
-  prove held.all_distinct(hold => hold.place)
-  prove slots.all_distinct(slot => slot)
-  prove every slot in slots { needed.has(slot) }
   pigeonhole(slots, slot => slot, needed)
   prove every slot in needed { slots.has(slot) } by {
     prove is_in_use(runs, slot.top, slot.depth, second)
@@ -116,6 +114,7 @@ spec fn places_under(top: Int, count: Int) -> [Slot] {
   }
 }
 
+// A top run that needs n places has runs that count at just the depths from 0 to n - 1.
 proof fn in_use_if_needed(unfolded: Timeline, top: Int, depth: Int, second: Int) {
   spec runs = unfolded.runs
   claim is_in_use(runs, top, depth, second) == is_needed(runs, top, depth, second)
@@ -190,8 +189,6 @@ proof fn peaks_at_a_start(runs: [Run], max_running: Size, second: Int) {
     prove every id in 0..runs.size { need(runs, id, second) <= need(runs, id, latest) } by {
       fewer_need_less(runs, id, runs.size, second, latest)
     }
-
-    prove running_at(runs, second) <= running_at(runs, latest)
   }
 }
 
@@ -259,7 +256,6 @@ proof fn overlapping_runs_are_counted(unfolded: Timeline, second: Int, group: [I
     }
   } by {
     callees_are_deeper(runs, a, b)
-    callees_are_deeper(runs, b, a)
   }
 
   prove every id in group { needed.has(slot_for(runs, id)) } by {
