@@ -3,10 +3,10 @@ import ./steps { Step }
 import ./timeline { Call }
 
 // The plan calls "top" at second 100.
-fn unsafe_cancels(routines: [(Name, List<Step>)]) -> List<Text> {
+fn unsafe_cancels(routines: [(Name, List<Step>)], carry: Carryover = Carryover {}) -> List<Text> {
   unfolded = timeline.unfold(library_of(routines), [Call { at: 100, routine: "top" }])
-  find_hazards(unfolded).flat_map(hazard => hazard.windows.map(window => {
-    "{hazard.on.equipment}: {unfolded.runs[window.run].routine} {window.from} to {window.until}"
+  find_hazards(unfolded, carry).flat_map(hazard => hazard.windows.map(window => {
+    "{hazard.on.equipment()}: {unfolded.runs[window.run].routine} {window.from} to {window.until}"
   }))
 }
 
@@ -40,10 +40,12 @@ test "a branch outlasts its routine, for as long as what that started is running
 test "a cancel is unsafe even if a later call switches the equipment off" {
   library = library_of([("survey", [on(0, "camera"), off(30, "camera")])])
   calls = [Call { at: 3_600, routine: "survey" }, Call { at: 40_000, routine: "survey" }]
-  expect find_hazards(timeline.unfold(library, calls)).map(hazard => copy hazard.windows) == [
-    [Window { run: 0, from: 3_601, until: 3_630 }],
-    [Window { run: 1, from: 40_001, until: 40_030 }],
-  ]
+  expect find_hazards(timeline.unfold(library, calls), Carryover {})
+      .map(hazard => copy hazard.windows)
+    == [
+      [Window { run: 0, from: 3_601, until: 3_630 }],
+      [Window { run: 1, from: 40_001, until: 40_030 }],
+    ]
 }
 
 test "equipment that's never switched off has no off command to skip" {
@@ -55,5 +57,22 @@ test "what the plan leaves on is listed once, with the command that it's been on
     [on(1, "heater"), off(1, "heater"), on(1, "heater"), on(1, "heater")],
     [on(0, "camera"), off(9, "camera")],
   ])
-  expect find_left_on(unfolded).map(on => "{on.at} {on.equipment}") == ["3 heater"]
+  expect find_left_on(unfolded, Carryover {}).map(on => "{on.at()} {on.equipment()}")
+    == ["3 heater"]
+}
+
+test "the first off of equipment that started the day on is unsafe to skip from second 0" {
+  carry = Carryover { starts_on: ["heater"] }
+  expect unsafe_cancels([("top", [off(5, "heater"), on(5, "heater"), off(5, "heater")])], carry)
+    == ["heater: top 0 to 105", "heater: top 111 to 115"]
+
+  // Switching it on again is a clash, and doesn't make an earlier cancel safe.
+  expect unsafe_cancels([("top", [on(5, "heater"), off(5, "heater")])], carry)
+    == ["heater: top 0 to 110", "heater: top 106 to 110"]
+}
+
+test "what starts the day on and is never switched off is left on" {
+  unfolded = samples.side_by_side([[on(1, "heater"), off(1, "camera")]])
+  expect find_left_on(unfolded, Carryover { starts_on: ["camera", "heater"] })
+    == [carryover.carried("heater")]
 }

@@ -1,6 +1,7 @@
 // Finds what's wrong with a timeline.
 import format
 import json { Json }
+import ./carryover { Carryover, On }
 import ./names { Name }
 import ./steps { seconds_in_day }
 import ./timeline { Command, Run, Timeline }
@@ -11,10 +12,10 @@ pub data Clash is Json { at: Int, reason: format.Flat<Reason> }
 
 pub type Reason =
   | overlap(Pair)  // The equipment is still busy with the earlier command.
-  | already_on(Pair)
+  | already_on(Repeat)
   | already_off(Single)
   | used_while_off(Single)
-  | left_on(Single)  // Nothing switches it off again.
+  | left_on(Leftover)  // Nothing switches it off again.
   | too_many_routines(Crowd)
   | past_midnight(Overrun)
 
@@ -22,19 +23,21 @@ pub Reason is Json { tag = :member("kind") }
 
 pub data Pair { command: Command, earlier: Command }
 pub data Single { command: Command }
+pub data Repeat { command: Command, earlier: On }
+pub data Leftover { command: On }
 pub data Crowd { running: Int }
 pub data Overrun { run: Int, routine: Name }
 
 fn clash(at: Int, take reason: Reason) -> Clash { Clash { at, reason: format.Flat(reason) } }
 
 // Returns the clashes in order of time.
-pub fn find_clashes(unfolded: Timeline, max_running: Size) -> List<Clash> {
-  claim result.is_empty() == is_clear(unfolded, max_running)
+pub fn find_clashes(unfolded: Timeline, carry: Carryover, max_running: Size) -> List<Clash> {
+  claim result.is_empty() == is_clear(unfolded, carry, max_running)
 
   // Each clash is of the right kind, at the right time, and names what really causes it.
   claim every each in result {
     is_overlap(unfolded.commands, each)
-      or is_wrong_state(unfolded.commands, each)
+      or is_wrong_state(carry, unfolded.commands, each)
       or is_crowd(unfolded.runs, max_running, each)
       or is_overrun(unfolded.runs, each)
   }
@@ -51,23 +54,23 @@ pub fn find_clashes(unfolded: Timeline, max_running: Size) -> List<Clash> {
   }
 
   found = overlaps(unfolded.commands)
-    + wrong_states(unfolded.commands)
+    + wrong_states(carry, unfolded.commands)
     + crowds(unfolded, max_running)
     + overruns(unfolded.runs)
   prove every second: Int {
     crowds_at(found, second) == crowds_at(crowds(unfolded, max_running), second)
   } by {
     prove crowds_at(overlaps(unfolded.commands), second) == 0
-    prove crowds_at(wrong_states(unfolded.commands), second) == 0
+    prove crowds_at(wrong_states(carry, unfolded.commands), second) == 0
     prove crowds_at(overruns(unfolded.runs), second) == 0
   }
 
   found.sorted_by(each => each.at)
 }
 
-pub spec fn is_clear(unfolded: Timeline, max_running: Int) -> Bool {
+pub spec fn is_clear(unfolded: Timeline, carry: Carryover, max_running: Int) -> Bool {
   takes_turns(unfolded.commands)
-    and is_switched_properly(unfolded.commands)
+    and is_switched_properly(carry, unfolded.commands)
     and is_never_crowded(unfolded.runs, max_running)
     and every run in unfolded.runs { run.end < seconds_in_day }
 }
@@ -90,13 +93,14 @@ spec fn is_busy_with(command: Command, equipment: Name, second: Int) -> Bool {
 
 pub proof fn no_equipment_has_two_jobs(
   unfolded: Timeline,
+  carry: Carryover,
   max_running: Int,
   equipment: Name,
   second: Int,
   a: Int,
   b: Int,
 ) {
-  require is_clear(unfolded, max_running)
+  require is_clear(unfolded, carry, max_running)
   require 0 <= a < unfolded.commands.size and 0 <= b < unfolded.commands.size and a != b
   claim not (is_busy_with(unfolded.commands[a], equipment, second)
     and is_busy_with(unfolded.commands[b], equipment, second))
@@ -146,82 +150,92 @@ fn overlaps(commands: [Command]) -> List<Clash> {
 
 // ## On, then used, then off
 
-// Whether these commands leave the equipment on, if it starts off.
-pub spec fn is_left_on(commands: [Command], equipment: Name) -> Bool {
-  last = commands.last() else return false
+// Whether these commands leave the equipment on, if they're the first of the day.
+pub spec fn is_left_on(carry: Carryover, commands: [Command], equipment: Name) -> Bool {
+  last = commands.last() else return carry.starts_on.has(equipment)
   if last.equipment == equipment and last.kind != :use { return last.kind == :on }
-  is_left_on(commands[..commands.size - 1], equipment)
+  is_left_on(carry, commands[..commands.size - 1], equipment)
 }
 
-// The commands that have switched the equipment on since it was last switched off.
-pub spec fn ons_in_force(commands: [Command], equipment: Name) -> [Command] {
-  claim every on in result { on.equipment == equipment and on.kind == :on }
-  claim (result.size > 0) == is_left_on(commands, equipment)
+// All that has put the equipment on since it was last switched off, which may include the day
+// before.
+pub spec fn ons_in_force(carry: Carryover, commands: [Command], equipment: Name) -> [On] {
+  claim every on in result { on.equipment() == equipment }
+  claim every on in result {
+    if on is :sent(command) { command.kind == :on }
+  }
 
-  last = commands.last() else return []
-  earlier = ons_in_force(commands[..commands.size - 1], equipment)
+  claim (result.size > 0) == is_left_on(carry, commands, equipment)
+
+  last = commands.last() else {
+    return if carry.starts_on.has(equipment) { [carryover.carried(equipment)] } else { [] }
+  }
+
+  earlier = ons_in_force(carry, commands[..commands.size - 1], equipment)
   if last.equipment != equipment { return earlier }
   match last.kind {
-    :on => earlier + [last]
+    :on => earlier + [On.sent(last)]
     :use => earlier
     :off => []
   }
 }
 
-spec fn finds_right_state(commands: [Command], position: Int) -> Bool {
+spec fn finds_right_state(carry: Carryover, commands: [Command], position: Int) -> Bool {
   0 <= position < commands.size
-    and is_left_on(commands[..position], commands[position].equipment)
+    and is_left_on(carry, commands[..position], commands[position].equipment)
       == (commands[position].kind != :on)
 }
 
-spec fn is_switched_properly(commands: [Command]) -> Bool {
-  (every position in 0..commands.size { finds_right_state(commands, position) })
-    and every equipment: Name { not is_left_on(commands, equipment) }
+spec fn is_switched_properly(carry: Carryover, commands: [Command]) -> Bool {
+  (every position in 0..commands.size { finds_right_state(carry, commands, position) })
+    and every equipment: Name { not is_left_on(carry, commands, equipment) }
 }
 
-// The command that the equipment has been on since, or none if these commands leave it off.
-spec fn on_since(commands: [Command], equipment: Name) -> Command? {
-  ons_in_force(commands, equipment).first()
+// What the equipment has been on since, or none if these commands leave it off.
+spec fn on_since(carry: Carryover, commands: [Command], equipment: Name) -> On? {
+  ons_in_force(carry, commands, equipment).first()
 }
 
 // The command is one of these, and finds its equipment on since `since`, or off if that's none.
-spec fn finds(commands: [Command], command: Command, since: Command?) -> Bool {
+spec fn finds(carry: Carryover, commands: [Command], command: Command, since: On?) -> Bool {
   any position, each in commands {
-    each == command and on_since(commands[..position], command.equipment) == since
+    each == command and on_since(carry, commands[..position], command.equipment) == since
   }
 }
 
-spec fn is_wrong_state(commands: [Command], found: Clash) -> Bool {
+spec fn is_wrong_state(carry: Carryover, commands: [Command], found: Clash) -> Bool {
   match found.reason.value {
-    :already_on(Pair { command, earlier }) =>
-      found.at == command.at and command.kind == :on and finds(commands, command, earlier)
+    :already_on(Repeat { command, earlier }) =>
+      found.at == command.at and command.kind == :on and finds(carry, commands, command, earlier)
     :already_off(Single { command }) =>
-      found.at == command.at and command.kind == :off and finds(commands, command, none)
+      found.at == command.at and command.kind == :off and finds(carry, commands, command, none)
     :used_while_off(Single { command }) =>
-      found.at == command.at and command.kind == :use and finds(commands, command, none)
-    :left_on(Single { command }) =>
-      found.at == command.at and on_since(commands, command.equipment) == command
+      found.at == command.at and command.kind == :use and finds(carry, commands, command, none)
+    :left_on(Leftover { command: on }) => found.at
+        == (if on is :sent(command) { command.at } else { 0 })
+      and on_since(carry, commands, on.equipment()) == on
     :overlap(_) | :too_many_routines(_) | :past_midnight(_) => false
   }
 }
 
-fn wrong_states(commands: [Command]) -> List<Clash> {
-  claim result.is_empty() == is_switched_properly(commands)
-  claim every each in result { is_wrong_state(commands, each) }
+fn wrong_states(carry: Carryover, commands: [Command]) -> List<Clash> {
+  claim result.is_empty() == is_switched_properly(carry, commands)
+  claim every each in result { is_wrong_state(carry, commands, each) }
 
-  // For each piece of equipment that's on, the command that switched it on.
-  var found = List<Clash>(), powered = Map<Name, Command>()
+  // For each piece of equipment that's on, what it has been on since.
+  var found = List<Clash>(), powered = carryover.powered_at_start(carry.starts_on)
   for position, command in commands {
-    invariant found.is_empty() == every i in 0..position { finds_right_state(commands, i) }
+    invariant found.is_empty() == every i in 0..position { finds_right_state(carry, commands, i) }
     invariant every equipment: Name {
-      powered.get(equipment) == on_since(commands[..position], equipment)
+      powered.get(equipment) == on_since(carry, commands[..position], equipment)
     }
 
-    invariant every each in found { is_wrong_state(commands, each) }
+    invariant every each in found { is_wrong_state(carry, commands, each) }
 
     match (command.kind, powered.get(command.equipment)) {
-      (:on, none) => powered[command.equipment] = command
-      (:on, some(earlier)) => found.push(clash(command.at, :already_on(Pair { command, earlier })))
+      (:on, none) => powered[command.equipment] = :sent(command)
+      (:on, some(earlier)) =>
+        found.push(clash(command.at, :already_on(Repeat { command, earlier })))
       (:use, none) => found.push(clash(command.at, :used_while_off(Single { command })))
       (:use, some(_)) => {}
       (:off, none) => found.push(clash(command.at, :already_off(Single { command })))
@@ -229,7 +243,7 @@ fn wrong_states(commands: [Command]) -> List<Clash> {
     }
   }
 
-  found + powered.values().map(command => clash(command.at, :left_on(Single { command })))
+  found + powered.values().map(on => clash(on.at(), :left_on(Leftover { command: on })))
 }
 
 // ## Routines at once
@@ -320,13 +334,14 @@ spec fn is_at_work(unfolded: Timeline, run: Run, second: Int) -> Bool {
 // running at once. If the plan has no clash, the probe has room for them.
 pub proof fn no_order_within_a_second_is_too_crowded(
   unfolded: Timeline,
+  carry: Carryover,
   max_running: Int,
   second: Int,
   group: [Int],
 ) {
   spec runs = unfolded.runs
 
-  require is_clear(unfolded, max_running) and group.all_distinct(id => id)
+  require is_clear(unfolded, carry, max_running) and group.all_distinct(id => id)
   require every id in group {
     any run in runs {
       waits_for(runs, id, run.id) and is_at_work(unfolded, run, second)
@@ -528,10 +543,11 @@ fn overruns(runs: [Run]) -> List<Clash> {
 // has to end before the off that follows it, and that's sent while a routine is running.
 pub proof fn no_equipment_is_busy_past_midnight(
   unfolded: Timeline,
+  carry: Carryover,
   max_running: Int,
   position: Int,
 ) {
-  require is_clear(unfolded, max_running) and 0 <= position < unfolded.commands.size
+  require is_clear(unfolded, carry, max_running) and 0 <= position < unfolded.commands.size
 
   spec command = unfolded.commands[position]
   claim command.at + command.seconds <= seconds_in_day

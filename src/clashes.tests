@@ -5,7 +5,7 @@ import ./timeline { Call }
 fn describe(found: Clash) -> Text {
   what = match found.reason.value {
     :overlap(pair) => "overlaps {pair.earlier.at}"
-    :already_on(pair) => "on since {pair.earlier.at}"
+    :already_on(repeat) => "on since {repeat.earlier.at()}"
     :already_off(_) => "already off"
     :used_while_off(_) => "used while off"
     :left_on(_) => "left on"
@@ -16,8 +16,8 @@ fn describe(found: Clash) -> Text {
   "{found.at} {what}"
 }
 
-fn clashes_of(routines: [List<Step>]) -> List<Text> {
-  find_clashes(side_by_side(routines), 8).map(found => describe(found))
+fn clashes_of(routines: [List<Step>], carry: Carryover = Carryover {}) -> List<Text> {
+  find_clashes(side_by_side(routines), carry, 8).map(found => describe(found))
 }
 
 fn session(after: steps.Seconds, equipment: Name) -> List<Step> {
@@ -53,11 +53,24 @@ test "equipment has to be off when the plan ends" {
   expect clashes_of([[on(7, "heater")], [off(900, "heater")]]) == []
 }
 
+test "equipment that starts the day on isn't busy, and has to be switched off" {
+  carry = Carryover { starts_on: ["heater"] }
+  expect clashes_of([[off(0, "heater")]], carry) == []
+  expect clashes_of([[use(0, "heater", 5), off(5, "heater")], session(6, "heater")], carry) == []
+  expect clashes_of([], carry) == ["0 left on"]
+  expect clashes_of([[on(100, "heater")]], carry) == ["0 left on", "100 on since 0"]
+  expect clashes_of([[off(3, "heater"), on(4, "heater")]], carry) == ["7 left on"]
+  expect clashes_of([[off(0, "heater"), off(1, "camera")]], carry) == ["1 already off"]
+}
+
 // The plan calls a routine of these steps, which may start one that takes 10 seconds.
 fn crowds_of(list: List<Step>, max_running: Size) -> List<Text> {
   library = library_of([("top", list), ("ten", [pause(0, 10)]), ("instant", [])])
-  find_clashes(timeline.unfold(library, [Call { at: 0, routine: "top" }]), max_running)
-    .map(found => describe(found))
+  find_clashes(
+    timeline.unfold(library, [Call { at: 0, routine: "top" }]),
+    Carryover {},
+    max_running,
+  ).map(found => describe(found))
 }
 
 test "a routine that's waiting counts as running, and one that has just ended doesn't" {
@@ -78,8 +91,8 @@ test "a routine counts in its last second if it starts another then, or is still
 
   library = library_of([("a", [call(1, "b")]), ("b", [call(1, "c")]), ("c", [])])
   nested = timeline.unfold(library, [Call { at: 0, routine: "a" }])
-  expect find_clashes(nested, 2).map(found => describe(found)) == ["2 3 running"]
-  expect find_clashes(nested, 3) == []
+  expect find_clashes(nested, Carryover {}, 2).map(found => describe(found)) == ["2 3 running"]
+  expect find_clashes(nested, Carryover {}, 3) == []
 }
 
 test "a routine needs room for the deepest of the routines that it calls, and not for them all" {
@@ -89,8 +102,8 @@ test "a routine needs room for the deepest of the routines that it calls, and no
     ("leaf", []),
   ])
   twice = timeline.unfold(library, List.filled(2, Call { at: 0, routine: "top" }))
-  expect find_clashes(twice, 5).map(found => describe(found)) == ["0 6 running"]
-  expect find_clashes(twice, 6) == []
+  expect find_clashes(twice, Carryover {}, 5).map(found => describe(found)) == ["0 6 running"]
+  expect find_clashes(twice, Carryover {}, 6) == []
 }
 
 test "every routine has to end before midnight" {

@@ -11,6 +11,7 @@ import server/http
 import ./access { Role }
 import ./accounts
 import ./approvals { Approval }
+import ./carryover { Carryover }
 import ./clashes
 import ./database
 import ./plans
@@ -32,7 +33,8 @@ claim before approvals.record_approval(_, _, id, basis) inside db.change {
         approval.fingerprint == snapshot.fingerprint()
       })
       and any Snapshot.unfold(checked) returned unfolded {
-        identical(checked, snapshot) and clashes.is_clear(unfolded, snapshot.max_running)
+        identical(checked, snapshot)
+          and clashes.is_clear(unfolded, Carryover {}, snapshot.max_running)
       }
   }
 }

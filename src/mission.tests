@@ -6,6 +6,7 @@ import random
 import sim
 import server/scenarios { Reply }
 import ./aborts
+import ./carryover { Carryover }
 import ./clashes
 import ./names { Name }
 import ./samples { call, off, on, start }
@@ -51,7 +52,10 @@ fn Model.view(self, plan: ModelPlan) -> View {
 }
 
 fn View.unfold(self) -> Timeline { timeline.unfold(@library, @calls) }
-fn View.clashes(self) -> List<clashes.Clash> { clashes.find_clashes(@unfold(), @max_running) }
+
+fn View.clashes(self) -> List<clashes.Clash> {
+  clashes.find_clashes(@unfold(), Carryover {}, @max_running)
+}
 
 fn code_of(reply: Reply) -> Text {
   if reply.status() < 300 { "ok" } else { reply.text_at("code") }
@@ -106,8 +110,8 @@ fn Model.read_reports(edit self, crew: Crew, which: Int) {
   expect check.json_at("clashes") == json.encode(view.clashes())
   expect check.int_at("basis.max_running") == view.max_running
   expect check.int_at("basis.versions.size") == view.library.size
-  expect unsafe.json_at("hazards") == json.encode(aborts.find_hazards(view.unfold()))
-  expect unsafe.json_at("left_on") == json.encode(aborts.find_left_on(view.unfold()))
+  expect unsafe.json_at("hazards") == json.encode(aborts.find_hazards(view.unfold(), Carryover {}))
+  expect unsafe.json_at("left_on") == json.encode(aborts.find_left_on(view.unfold(), Carryover {}))
 
   fingerprint = check.text_at("fingerprint")
   expect [shown, unsafe].all(reply => reply.text_at("fingerprint") == fingerprint)

@@ -3,6 +3,7 @@
 import random
 import sim
 import ./aborts
+import ./carryover { Carryover }
 import ./clashes
 import ./names { Name }
 import ./samples
@@ -257,7 +258,7 @@ fn expect_same_timeline(unfolded: Timeline, probe: Probe) {
 
 // With a limit of none at all, the check gives its count for each second in which a routine starts.
 fn expect_same_loads(unfolded: Timeline, probe: Probe) {
-  counted = clashes.find_clashes(unfolded, 0).filter_map(clash => {
+  counted = clashes.find_clashes(unfolded, Carryover {}, 0).filter_map(clash => {
     if clash.reason.value is :too_many_routines(crowd) { (clash.at, crowd.running) } else { none }
   })
 
@@ -268,7 +269,7 @@ fn expect_same_loads(unfolded: Timeline, probe: Probe) {
 }
 
 fn expect_same_hazards(unfolded: Timeline, probe: Probe) {
-  hazards = aborts.find_hazards(unfolded)
+  hazards = aborts.find_hazards(unfolded, Carryover {})
   for run in unfolded.runs {
     for second in 0..=probe.now {
       warned = hazards.filter(
@@ -276,7 +277,7 @@ fn expect_same_hazards(unfolded: Timeline, probe: Probe) {
           window => window.run == run.id and window.from <= second <= window.until
         )
       )
-      expect Set.of(warned.map(hazard => copy hazard.on.equipment))
+      expect Set.of(warned.map(hazard => hazard.on.equipment()))
         == probe.stranded_by(trail_of(unfolded, run.id), second)
     }
   }
@@ -293,7 +294,7 @@ test "the timeline, the clashes and the unsafe cancels are those of a probe that
     expect_same_timeline(unfolded, probe)
     expect_same_loads(unfolded, probe)
 
-    has_clash = not clashes.find_clashes(unfolded, max_running).is_empty()
+    has_clash = not clashes.find_clashes(unfolded, Carryover {}, max_running).is_empty()
     expect has_clash == probe.has_clash(max_running)
     if has_clash {
       clashing += 1

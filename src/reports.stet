@@ -6,6 +6,7 @@ import server/db
 import server/http { SignedIn }
 import server/verbs { Verbs }
 import ./aborts { Cancel, Hazard }
+import ./carryover { Carryover, On }
 import ./clashes { Clash }
 import ./names { Name }
 import ./plans { Basis }
@@ -46,7 +47,7 @@ fn show_check(_: SignedIn<Text>, request: http.Request, id: Int) -> http.Respons
   report(request, id, snapshot => CheckReport {
     fingerprint: snapshot.fingerprint(),
     basis: snapshot.basis(),
-    clashes: clashes.find_clashes(snapshot.unfold(), snapshot.max_running),
+    clashes: clashes.find_clashes(snapshot.unfold(), Carryover {}, snapshot.max_running),
   })
 }
 
@@ -56,12 +57,16 @@ data WhatIf is http.Query { run: Size? = none, at: Size? = none }
 data AbortReport is Json {
   fingerprint: Text,
   hazards: List<Hazard>,
-  left_on: List<Command>,  // What stays on even with no cancel. It's never narrowed.
-  runs: List<Run>,         // Those that the windows name.
+  left_on: List<On>,  // What stays on even with no cancel. It's never narrowed.
+  runs: List<Run>,    // Those that the windows name.
 }
 
 fn show_aborts(_: SignedIn<Text>, request: http.Request, id: Int, asked: WhatIf) -> http.Response {
-  report(request, id, snapshot => abort_report(snapshot.unfold(), snapshot.fingerprint(), asked))
+  report(
+    request,
+    id,
+    snapshot => abort_report(snapshot.unfold(), Carryover {}, snapshot.fingerprint(), asked),
+  )
 }
 
 spec fn asks_about(asked: WhatIf, cancel: Cancel) -> Bool {
@@ -81,14 +86,19 @@ spec fn is_named(hazards: [Hazard], run: Int) -> Bool {
   }
 }
 
-fn abort_report(unfolded: Timeline, take fingerprint: Text, asked: WhatIf) -> AbortReport {
+fn abort_report(
+  unfolded: Timeline,
+  carry: Carryover,
+  take fingerprint: Text,
+  asked: WhatIf,
+) -> AbortReport {
   // An empty report reads as "safe to cancel", so a question that has no answer mustn't get one.
   claim fails == (asked.run is some(id) and not any run in unfolded.runs { run.id == id })
 
   // Narrowing loses no warning about a cancel that was asked about.
   claim every cancel: Cancel {
     if succeeds and asks_about(asked, cancel) {
-      aborts.warns_of_all(result.hazards, unfolded, cancel)
+      aborts.warns_of_all(result.hazards, unfolded, carry, cancel)
     }
   }
 
@@ -108,9 +118,11 @@ fn abort_report(unfolded: Timeline, take fingerprint: Text, asked: WhatIf) -> Ab
     every hazard in result.hazards { answers(hazard, asked) }
   }
 
-  // Each hazard names an off command of the plan, and an on command that it undoes.
+  // Each hazard names an off command of the plan, and an on that it undoes.
   claim if succeeds {
-    every hazard in result.hazards { aborts.undoes(unfolded.commands, hazard.off, hazard.on) }
+    every hazard in result.hazards {
+      aborts.undoes(carry, unfolded.commands, hazard.off, hazard.on)
+    }
   }
 
   // It has just the runs that its windows name, and each window names a run of the plan.
@@ -127,8 +139,8 @@ fn abort_report(unfolded: Timeline, take fingerprint: Text, asked: WhatIf) -> Ab
   // Whatever was asked, it names all that the plan never switches off.
   claim every equipment: Name {
     if succeeds {
-      clashes.is_left_on(unfolded.commands, equipment)
-        == any on in result.left_on { on.equipment == equipment }
+      clashes.is_left_on(carry, unfolded.commands, equipment)
+        == any on in result.left_on { on.equipment() == equipment }
     }
   }
 
@@ -138,7 +150,7 @@ fn abort_report(unfolded: Timeline, take fingerprint: Text, asked: WhatIf) -> Ab
         and asks_about(asked, cancel)
         and result.hazards.is_empty()
         and result.left_on.is_empty() {
-      aborts.ends_with_all_off(unfolded, cancel)
+      aborts.ends_with_all_off(unfolded, carry, cancel)
     }
   }
 
@@ -146,7 +158,7 @@ fn abort_report(unfolded: Timeline, take fingerprint: Text, asked: WhatIf) -> Ab
     fail error.new(422, "The plan has no such run.", code: "unknown_run")
   }
 
-  hazards = narrowed(aborts.find_hazards(unfolded), asked)
+  hazards = narrowed(aborts.find_hazards(unfolded, carry), asked)
   var named = Set<Int>()
   for position, hazard in hazards {
     invariant every run: Int { named.has(run) == is_named(hazards[..position], run) }
@@ -157,7 +169,7 @@ fn abort_report(unfolded: Timeline, take fingerprint: Text, asked: WhatIf) -> Ab
   AbortReport {
     fingerprint,
     hazards,
-    left_on: aborts.find_left_on(unfolded),
+    left_on: aborts.find_left_on(unfolded, carry),
     runs: unfolded.runs.filter(run => named.has(run.id)),
   }
 }
