@@ -107,9 +107,11 @@ pub spec fn warns_of_all(
   }
 }
 
-pub spec fn ends_with_all_off(unfolded: Timeline, carry: Carryover, cancel: Cancel) -> Bool {
+pub spec fn leaves_only_ends_on(unfolded: Timeline, carry: Carryover, cancel: Cancel) -> Bool {
   every equipment: Name {
-    not is_left_on(carry, still_sent(unfolded.runs, unfolded.commands, cancel), equipment)
+    if is_left_on(carry, still_sent(unfolded.runs, unfolded.commands, cancel), equipment) {
+      carry.ends_on.has(equipment)
+    }
   }
 }
 
@@ -253,10 +255,10 @@ fn lineage(runs: [Run], run: Int) -> List<Int> {
 }
 
 // A draft may never switch some equipment off, so it has no off command for a hazard to name.
-// Returns what each such piece has been on since.
+// Returns what each such piece has been on since, unless the plan is meant to end with it on.
 pub fn find_left_on(unfolded: Timeline, carry: Carryover) -> List<On> {
   claim every equipment: Name {
-    is_left_on(carry, unfolded.commands, equipment)
+    (is_left_on(carry, unfolded.commands, equipment) and not carry.ends_on.has(equipment))
       == any on in result { on.equipment() == equipment }
   }
 
@@ -278,5 +280,5 @@ pub fn find_left_on(unfolded: Timeline, carry: Carryover) -> List<On> {
     }
   }
 
-  powered.values()
+  carry.not_handed_over(powered.values())
 }

@@ -76,3 +76,10 @@ test "what starts the day on and is never switched off is left on" {
   expect find_left_on(unfolded, Carryover { starts_on: ["camera", "heater"] })
     == [carryover.carried("heater")]
 }
+
+test "what's handed over isn't left on, though skipping an off of it is still a hazard" {
+  carry = Carryover { starts_on: ["heater"], ends_on: ["heater"] }
+  list: List<Step> = [off(5, "heater"), on(5, "heater"), on(1, "camera")]
+  expect find_left_on(samples.side_by_side([list]), carry).map(on => on.equipment()) == ["camera"]
+  expect unsafe_cancels([("top", list)], carry) == ["heater: top 0 to 105"]
+}

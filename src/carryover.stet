@@ -1,10 +1,10 @@
-// What a plan takes over from the day before.
+// What a plan takes over from the day before, and hands over to the next.
 import format
 import json { Json }
 import ./names { Name }
 import ./timeline { Command }
 
-pub data Carryover { starts_on: List<Name> = [] }
+pub data Carryover { starts_on: List<Name> = [], ends_on: List<Name> = [] }
 
 // Why equipment is on. Either a command was sent, or it started the day that way.
 pub type On = sent(Command) | carried(Carried)
@@ -47,6 +47,14 @@ pub fn powered_at_start(starts_on: [Name]) -> Map<Name, On> {
   }
 
   Map.of(starts_on, equipment => (copy equipment, carried(equipment)))
+}
+
+// Returns those of these whose equipment isn't in `ends_on`.
+pub fn Carryover.not_handed_over(self, ons: [On]) -> List<On> {
+  claim result == ons.filter(on => not @ends_on.has(on.equipment()))
+
+  ends_on = Set.of(@ends_on)
+  ons.filter(on => not ends_on.has(on.equipment()))
 }
 
 expect json.encode(carried("heater")) == `{"equipment":"heater","carried":true}`

@@ -15,9 +15,11 @@ pub type Reason =
   | already_on(Repeat)
   | already_off(Single)
   | used_while_off(Single)
-  | left_on(Leftover)  // Nothing switches it off again.
+  | left_on(Leftover)     // Nothing switches it off again, and it isn't in `ends_on`.
+  | not_left_on(Missing)  // It's in `ends_on`, and ends the day off.
   | too_many_routines(Crowd)
   | past_midnight(Overrun)
+  | busy_past_midnight(Single)
 
 pub Reason is Json { tag = :member("kind") }
 
@@ -25,6 +27,7 @@ pub data Pair { command: Command, earlier: Command }
 pub data Single { command: Command }
 pub data Repeat { command: Command, earlier: On }
 pub data Leftover { command: On }
+pub data Missing { equipment: Name }
 pub data Crowd { running: Int }
 pub data Overrun { run: Int, routine: Name }
 
@@ -40,6 +43,7 @@ pub fn find_clashes(unfolded: Timeline, carry: Carryover, max_running: Size) -> 
       or is_wrong_state(carry, unfolded.commands, each)
       or is_crowd(unfolded.runs, max_running, each)
       or is_overrun(unfolded.runs, each)
+      or is_late_command(carry, unfolded.commands, each)
   }
 
   // Each crowded second in which a run starts is reported once, and each late run is named.
@@ -53,16 +57,31 @@ pub fn find_clashes(unfolded: Timeline, carry: Carryover, max_running: Size) -> 
     }
   }
 
+  // So is each piece of equipment that isn't handed over as `ends_on` says, and each late command.
+  claim every equipment in carry.ends_on {
+    if not is_left_on(carry, unfolded.commands, equipment) {
+      any each in result { misses(each, equipment) }
+    }
+  }
+
+  claim every command in unfolded.commands {
+    if is_late(carry, command) {
+      any each in result { calls_late(each, command) }
+    }
+  }
+
   found = overlaps(unfolded.commands)
     + wrong_states(carry, unfolded.commands)
     + crowds(unfolded, max_running)
     + overruns(unfolded.runs)
+    + late_commands(carry, unfolded.commands)
   prove every second: Int {
     crowds_at(found, second) == crowds_at(crowds(unfolded, max_running), second)
   } by {
     prove crowds_at(overlaps(unfolded.commands), second) == 0
     prove crowds_at(wrong_states(carry, unfolded.commands), second) == 0
     prove crowds_at(overruns(unfolded.runs), second) == 0
+    prove crowds_at(late_commands(carry, unfolded.commands), second) == 0
   }
 
   found.sorted_by(each => each.at)
@@ -72,7 +91,8 @@ pub spec fn is_clear(unfolded: Timeline, carry: Carryover, max_running: Int) -> 
   takes_turns(unfolded.commands)
     and is_switched_properly(carry, unfolded.commands)
     and is_never_crowded(unfolded.runs, max_running)
-    and every run in unfolded.runs { run.end < seconds_in_day }
+    and (every run in unfolded.runs { run.end < seconds_in_day })
+    and every command in unfolded.commands { not is_late(carry, command) }
 }
 
 // ## One command at a time
@@ -188,7 +208,9 @@ spec fn finds_right_state(carry: Carryover, commands: [Command], position: Int) 
 
 spec fn is_switched_properly(carry: Carryover, commands: [Command]) -> Bool {
   (every position in 0..commands.size { finds_right_state(carry, commands, position) })
-    and every equipment: Name { not is_left_on(carry, commands, equipment) }
+    and every equipment: Name {
+      is_left_on(carry, commands, equipment) == carry.ends_on.has(equipment)
+    }
 }
 
 // What the equipment has been on since, or none if these commands leave it off.
@@ -211,16 +233,28 @@ spec fn is_wrong_state(carry: Carryover, commands: [Command], found: Clash) -> B
       found.at == command.at and command.kind == :off and finds(carry, commands, command, none)
     :used_while_off(Single { command }) =>
       found.at == command.at and command.kind == :use and finds(carry, commands, command, none)
-    :left_on(Leftover { command: on }) => found.at
-        == (if on is :sent(command) { command.at } else { 0 })
-      and on_since(carry, commands, on.equipment()) == on
-    :overlap(_) | :too_many_routines(_) | :past_midnight(_) => false
+    :left_on(Leftover { command: on }) => on_since(carry, commands, on.equipment()) == on
+      and not carry.ends_on.has(on.equipment())
+      and found.at == if on is :sent(command) { command.at } else { 0 }
+    :not_left_on(Missing { equipment }) => found.at == seconds_in_day
+      and carry.ends_on.has(equipment)
+      and not is_left_on(carry, commands, equipment)
+    :overlap(_) | :too_many_routines(_) | :past_midnight(_) | :busy_past_midnight(_) => false
   }
+}
+
+spec fn misses(found: Clash, equipment: Name) -> Bool {
+  found.reason.value is :not_left_on(missing) and missing.equipment == equipment
 }
 
 fn wrong_states(carry: Carryover, commands: [Command]) -> List<Clash> {
   claim result.is_empty() == is_switched_properly(carry, commands)
   claim every each in result { is_wrong_state(carry, commands, each) }
+  claim every equipment in carry.ends_on {
+    if not is_left_on(carry, commands, equipment) {
+      any each in result { misses(each, equipment) }
+    }
+  }
 
   // For each piece of equipment that's on, what it has been on since.
   var found = List<Clash>(), powered = carryover.powered_at_start(carry.starts_on)
@@ -243,7 +277,11 @@ fn wrong_states(carry: Carryover, commands: [Command]) -> List<Clash> {
     }
   }
 
-  found + powered.values().map(on => clash(on.at(), :left_on(Leftover { command: on })))
+  unwanted = carry.not_handed_over(powered.values())
+  missing = carry.ends_on.filter(equipment => not powered.has(equipment))
+  found
+    + unwanted.map(on => clash(on.at(), :left_on(Leftover { command: on })))
+    + missing.map(equipment => clash(seconds_in_day, :not_left_on(Missing { equipment })))
 }
 
 // ## Routines at once
@@ -539,8 +577,38 @@ fn overruns(runs: [Run]) -> List<Clash> {
     })))
 }
 
-// A plan with no clash never reaches into the next day's, even with a long command. Such a command
-// has to end before the off that follows it, and that's sent while a routine is running.
+spec fn is_late(carry: Carryover, command: Command) -> Bool {
+  carry.ends_on.has(command.equipment) and command.at + command.seconds > seconds_in_day
+}
+
+spec fn is_late_command(carry: Carryover, commands: [Command], found: Clash) -> Bool {
+  :busy_past_midnight(Single { command }) = found.reason.value else return false
+  found.at == seconds_in_day and commands.has(command) and is_late(carry, command)
+}
+
+spec fn calls_late(found: Clash, command: Command) -> Bool {
+  found.reason.value is :busy_past_midnight(late) and late.command == command
+}
+
+// The next day's plan takes it that what it's handed isn't busy.
+fn late_commands(carry: Carryover, commands: [Command]) -> List<Clash> {
+  claim result.is_empty() == every command in commands { not is_late(carry, command) }
+  claim every each in result { is_late_command(carry, commands, each) }
+  claim every command in commands {
+    if is_late(carry, command) {
+      any each in result { calls_late(each, command) }
+    }
+  }
+
+  ends_on = Set.of(carry.ends_on)
+  commands
+    .filter(command => command.end() > seconds_in_day and ends_on.has(command.equipment))
+    .map(command => clash(seconds_in_day, :busy_past_midnight(Single { command })))
+}
+
+// A plan with no clash never reaches into the next day's, even with a long command. If its
+// equipment isn't handed over, it has to end before the off that follows it, and that's sent while
+// a routine is running.
 pub proof fn no_equipment_is_busy_past_midnight(
   unfolded: Timeline,
   carry: Carryover,

@@ -9,6 +9,8 @@ fn describe(found: Clash) -> Text {
     :already_off(_) => "already off"
     :used_while_off(_) => "used while off"
     :left_on(_) => "left on"
+    :not_left_on(missing) => "{missing.equipment} not left on"
+    :busy_past_midnight(late) => "busy since {late.command.at}"
     :too_many_routines(crowd) => "{crowd.running} running"
     :past_midnight(overrun) => "{overrun.routine} overruns"
   }
@@ -109,4 +111,27 @@ test "a routine needs room for the deepest of the routines that it calls, and no
 test "every routine has to end before midnight" {
   expect clashes_of([[on(0, "heater"), off(86_399, "heater")]]) == []
   expect clashes_of([[on(0, "heater"), off(86_400, "heater")]]) == ["86400 r0 overruns"]
+}
+
+test "a plan has to end with just its ends_on on" {
+  carry = Carryover { ends_on: ["heater"] }
+  expect clashes_of([[on(79_200, "heater")]], carry) == []
+  expect clashes_of([], carry) == ["86400 heater not left on"]
+  expect clashes_of([session(0, "heater")], carry) == ["86400 heater not left on"]
+  expect clashes_of([[on(7, "camera")]], carry) == ["7 left on", "86400 heater not left on"]
+}
+
+test "equipment that's handed over may be busy until midnight, and no later" {
+  carry = Carryover { starts_on: ["heater"], ends_on: ["heater"] }
+  expect clashes_of([], carry) == []
+  expect clashes_of([[off(0, "heater"), on(each(1, 86_399), "heater")]], carry) == []
+  expect clashes_of([[use(86_340, "heater", 60)]], carry) == []
+  expect clashes_of([[use(86_341, "heater", 60)]], carry) == ["86400 busy since 86341"]
+  expect clashes_of([[use(1, "heater", 86_400), use(9, "heater", 86_400)]], carry)
+    == ["10 overlaps 1", "86400 busy since 1", "86400 busy since 10"]
+  expect clashes_of([[off(0, "heater"), on(86_400, "heater")]], carry)
+    == ["86400 r0 overruns", "86400 busy since 86400"]
+
+  // Other equipment already clashes, by being left on.
+  expect clashes_of([[on(0, "camera"), use(1, "camera", 86_400)]], carry) == ["0 left on"]
 }

@@ -135,10 +135,10 @@ fn fly(library: Library, calls: [Call], order: Int) -> Probe {
   probe
 }
 
-fn Probe.has_clash(self, max_running: Int) -> Bool {
+fn Probe.has_clash(self, carry: Carryover, max_running: Int) -> Bool {
   if @loads.any(((_, running)) => running > max_running) { return true }
 
-  var powered = Set<Name>()
+  var powered = Set.of(carry.starts_on)
   for second in 0..@now + 5 {
     busy = @signals.filter(signal => signal.at <= second < signal.at + signal.seconds)
     if Set.of(busy.map(signal => copy signal.equipment)).size < busy.size { return true }
@@ -149,7 +149,7 @@ fn Probe.has_clash(self, max_running: Int) -> Bool {
     }
   }
 
-  powered.size > 0
+  powered != Set.of(carry.ends_on)
 }
 
 fn is_skipped(signal: Signal, branch: Trail, second: Int) -> Bool {
@@ -159,8 +159,8 @@ fn is_skipped(signal: Signal, branch: Trail, second: Int) -> Bool {
 }
 
 // The equipment whose off command is skipped while it's on.
-fn Probe.stranded_by(self, branch: Trail, second: Int) -> Set<Name> {
-  var powered = Set<Name>(), stranded = Set<Name>()
+fn Probe.stranded_by(self, carry: Carryover, branch: Trail, second: Int) -> Set<Name> {
+  var powered = Set.of(carry.starts_on), stranded = Set<Name>()
   for signal in @signals {
     is_sent = not is_skipped(signal, branch, second)
     if signal.kind == :on and is_sent { powered.add(signal.equipment) }
@@ -268,8 +268,8 @@ fn expect_same_loads(unfolded: Timeline, probe: Probe) {
   expect counted.any(((_, running)) => running >= probe.most_at_once)
 }
 
-fn expect_same_hazards(unfolded: Timeline, probe: Probe) {
-  hazards = aborts.find_hazards(unfolded, Carryover {})
+fn expect_same_hazards(unfolded: Timeline, carry: Carryover, probe: Probe) {
+  hazards = aborts.find_hazards(unfolded, carry)
   for run in unfolded.runs {
     for second in 0..=probe.now {
       warned = hazards.filter(
@@ -278,7 +278,7 @@ fn expect_same_hazards(unfolded: Timeline, probe: Probe) {
         )
       )
       expect Set.of(warned.map(hazard => hazard.on.equipment()))
-        == probe.stranded_by(trail_of(unfolded, run.id), second)
+        == probe.stranded_by(carry, trail_of(unfolded, run.id), second)
     }
   }
 }
@@ -295,12 +295,12 @@ test "the timeline, the clashes and the unsafe cancels are those of a probe that
     expect_same_loads(unfolded, probe)
 
     has_clash = not clashes.find_clashes(unfolded, Carryover {}, max_running).is_empty()
-    expect has_clash == probe.has_clash(max_running)
+    expect has_clash == probe.has_clash(Carryover {}, max_running)
     if has_clash {
       clashing += 1
     } else {
       // With a clash, the order of the commands in a second may be open, and so may their effect.
-      expect_same_hazards(unfolded, probe)
+      expect_same_hazards(unfolded, Carryover {}, probe)
       if unfolded.runs.size > calls.size and not unfolded.commands.is_empty() {
         clear_with_branches += 1
       }
@@ -308,6 +308,33 @@ test "the timeline, the clashes and the unsafe cancels are those of a probe that
   }
 
   expect clear_with_branches >= 200 and clashing >= 200
+}
+
+test "a plan that takes over or hands over equipment is judged as the probe flies it" {
+  var rng = random.new(2), clear_with_carried_off = 0, clear_with_on_handed_over = 0
+  for order in 0..1_500 {
+    library = hurried_library(edit rng)
+    calls =
+      List.filled_by(1 + rng.below(2), _ => Call { at: rng.below(8), routine: "r{rng.below(3)}" })
+    (unfolded, probe) = (timeline.unfold(library, calls), fly(library, calls, order))
+
+    // These routines only send commands to the camera.
+    lists: List<List<Name>> = [[], ["camera"], ["camera", "heater"]]
+    for starts_on in lists {
+      for ends_on in lists {
+        carry = Carryover { starts_on, ends_on }
+        has_clash = not clashes.find_clashes(unfolded, carry, 8).is_empty()
+        expect has_clash == probe.has_clash(carry, 8)
+        if has_clash { continue }
+        expect_same_hazards(unfolded, carry, probe)
+        expect aborts.find_left_on(unfolded, carry).is_empty()
+        if starts_on.size > ends_on.size { clear_with_carried_off += 1 }
+        if starts_on.size < ends_on.size { clear_with_on_handed_over += 1 }
+      }
+    }
+  }
+
+  expect clear_with_carried_off >= 100 and clear_with_on_handed_over >= 100
 }
 
 test "routines that crowd into a few seconds are counted as the probe runs them" (seed: sim.Seed) {

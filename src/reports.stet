@@ -57,7 +57,7 @@ data WhatIf is http.Query { run: Size? = none, at: Size? = none }
 data AbortReport is Json {
   fingerprint: Text,
   hazards: List<Hazard>,
-  left_on: List<On>,  // What stays on even with no cancel. It's never narrowed.
+  left_on: List<On>,  // What stays on with no cancel, and shouldn't. It's never narrowed.
   runs: List<Run>,    // Those that the windows name.
 }
 
@@ -136,21 +136,22 @@ fn abort_report(
     }
   }
 
-  // Whatever was asked, it names all that the plan never switches off.
+  // Whatever was asked, it names all that the plan never switches off and doesn't hand over.
   claim every equipment: Name {
     if succeeds {
-      clashes.is_left_on(carry, unfolded.commands, equipment)
+      (clashes.is_left_on(carry, unfolded.commands, equipment) and not carry.ends_on.has(equipment))
         == any on in result.left_on { on.equipment() == equipment }
     }
   }
 
-  // A report with neither a hazard nor anything left on means that the cancel ends with all off.
+  // A report with neither a hazard nor anything left on means that the cancel ends with all off,
+  // apart from what's in `ends_on`.
   claim every cancel: Cancel {
     if succeeds
         and asks_about(asked, cancel)
         and result.hazards.is_empty()
         and result.left_on.is_empty() {
-      aborts.ends_with_all_off(unfolded, carry, cancel)
+      aborts.leaves_only_ends_on(unfolded, carry, cancel)
     }
   }
 
