@@ -5,7 +5,6 @@ import server/db { Tx }
 import server/http
 import server/verbs { Verbs }
 import ./access { Director }
-import ./carryover { Carryover }
 import ./clashes
 import ./plans { Basis, Status }
 import ./snapshots { Snapshot }
@@ -30,7 +29,8 @@ fn approve(director: Director, edit tx: Tx, id: Int, approval: Approval) -> Outc
     )
   }
 
-  if not clashes.find_clashes(snapshot.unfold(), Carryover {}, snapshot.max_running).is_empty() {
+  if not clashes.find_clashes(snapshot.unfold(), snapshot.plan.carryover(), snapshot.max_running)
+      .is_empty() {
     fail error.conflict("The plan has a clash.", code: "has_clash")
   }
 

@@ -181,6 +181,23 @@ test "a plan isn't approved if anything has changed since the director's report"
   })
 }
 
+test "a plan is approved by its own lists, as the director saw them" {
+  with_server(() => {
+    crew = scenes.night_mission()
+    id = draft(crew.planner, [(79_200, "warm")]).int_at("id")
+    seen = fingerprint(crew, id)
+    expect approve_as(crew.director, id, seen).text_at("code") == "has_clash"
+
+    _ = replan(crew.planner, id, 1, [(79_200, "warm")], carry: scenes.ends_warm)
+    expect approve_as(crew.director, id, seen).text_at("code") == "stale"
+    expect check_and_approve(crew, id).status() == 200
+    expect replan(crew.planner, id, 2, [(79_200, "warm")]).text_at("code") == "not_a_draft"
+
+    cold = draft(crew.planner, [], "2027-03-01", scenes.ends_warm).int_at("id")
+    expect check_and_approve(crew, cold).text_at("code") == "has_clash"
+  })
+}
+
 test "one plan's report doesn't approve another" {
   with_server(() => {
     crew = mission()
@@ -314,6 +331,25 @@ test "the database refuses a change to a plan that its fingerprint wouldn't show
       """)
       == "plan_starts_as_a_draft"
     expect rule_broken_by("update plan set calls = '[]', revision = 2") is none
+  })
+}
+
+test "the database only lets a plan's lists change in a new revision of a draft" {
+  with_server(() => {
+    crew = mission()
+    id = draft(crew.planner, []).int_at("id")
+    rule = "only_an_edit_changes_the_lists"
+    expect rule_broken_by("update plan set starts_on = array['heater']") == rule
+    expect rule_broken_by("update plan set ends_on = array['heater']") == rule
+
+    _ = check_and_approve(crew, id)
+    expect rule_broken_by("""
+      update plan set status = 'withdrawn', withdrawn_by = 1, withdrawn_at = now(),
+        ends_on = array['heater']
+      """)
+      == rule
+    expect rule_broken_by("update plan set ends_on = array['heater'], revision = 2")
+      == "approval_can_only_be_withdrawn"
   })
 }
 

@@ -55,7 +55,7 @@ pub fn require_routines(edit tx: Tx, wanted: [Name]) {
   }
 }
 
-fn require_equipment(edit tx: Tx, wanted: [Name]) {
+pub fn require_equipment(edit tx: Tx, wanted: [Name]) {
   known = Set.of(tx.all<Name>("select name from {access.equipment()} where name = any({wanted})"))
   if wanted.first_where(name => not known.has(name)) is some(name) {
     fail refusals.unknown_equipment(name)

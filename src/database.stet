@@ -147,6 +147,24 @@ pub Migrations is db.Schema {
           check (id <> 1 or token_hash is null)
         """,
     ).ignorable(),
+    // Each list is sorted by name. An older build would approve a plan without reading them.
+    db.step(
+      "add_carryover",
+      """
+        alter table plan
+          add starts_on text[] not null default '\{}',
+          add ends_on text[] not null default '\{}'
+        """,
+    ).block_rollback(),
+    // A fingerprint knows these by the revision too.
+    db_rules.on_update(
+      "only_an_edit_changes_the_lists",
+      "plan",
+      """
+        (new.starts_on, new.ends_on) = (old.starts_on, old.ends_on)
+          or (old.status = 'draft' and new.status = 'draft' and new.revision > old.revision)
+        """,
+    ),
   ]
 }
 

@@ -11,7 +11,6 @@ import server/http
 import ./access { Role }
 import ./accounts
 import ./approvals { Approval }
-import ./carryover { Carryover }
 import ./clashes
 import ./database
 import ./plans
@@ -34,7 +33,7 @@ claim before approvals.record_approval(_, _, id, basis) inside db.change {
       })
       and any Snapshot.unfold(checked) returned unfolded {
         identical(checked, snapshot)
-          and clashes.is_clear(unfolded, Carryover {}, snapshot.max_running)
+          and clashes.is_clear(unfolded, snapshot.plan.carryover(), snapshot.max_running)
       }
   }
 }

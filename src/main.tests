@@ -51,6 +51,29 @@ test "a token that's stored for the first admin is ended, and the database takes
   })
 }
 
+test "plans from before there were lists have them empty, and keep their status and fingerprint" {
+  earlier = database.Migrations.steps[..23]  // Those before add_carryover.
+  inserts: [Sql] = [
+    "insert into plan (day, calls) values ('2027-03-01', '[]'), ('2027-03-02', '[]')",
+    """
+      update plan set status = 'approved', approved_by = 1, approved_at = now(),
+        basis = '\{"max_running":8,"versions":[]}' where id = 1
+      """,
+  ]
+
+  test_db.run(main, earlier, inserts: inserts, () => {
+    for (id, status, fingerprint) in [
+      (1, "approved", "c12e1154fc243675cff9729fdfe1d2a38b8c0599c03a291c6b333e48b54c8023"),
+      (2, "draft", "e7866a1592af7e21d3cc505543318b27884a77b1f8b80e751bf941093c01a76d"),
+    ] {
+      (plan, check) = (admin().get("/plans/{id}"), admin().get("/plans/{id}/check"))
+      expect plan.text_at("status") == status
+      expect plan.json_at("starts_on") == "[]" and plan.json_at("ends_on") == "[]"
+      expect check.text_at("fingerprint") == fingerprint and check.json_at("clashes") == "[]"
+    }
+  })
+}
+
 test "an engineer belongs to a team that exists, and nobody else has one" {
   with_server(() => {
     expect scenes.add_team("optics").get("/limits").status() == 200
@@ -114,7 +137,7 @@ fn set_up_crew(name: Str) -> Customer {
       ([director, planner], "select * from routine_version"),
       ([engineer], "select * from routine where team <> {name}"),
       ([engineer], "select * from plan"),
-      ([director], "select id, day, revision, calls from plan"),
+      ([director], "select id, day, revision, calls, starts_on, ends_on from plan"),
       ([planner], "select * from plan where status <> 'draft'"),
       ([engineer, planner], "select * from spacecraft"),
       ([director, planner, engineer], "select * from equipment"),

@@ -9,7 +9,9 @@ import server/owned
 import server/row
 import server/verbs { Verbs }
 import ./access { Planner }
+import ./carryover { Carryover }
 import ./catalog { VersionKey }
+import ./names { Name }
 import ./spacecraft { MaxRunning }
 import ./timeline { Call }
 
@@ -24,7 +26,7 @@ pub type Status = draft | approved | withdrawn
 pub Status is Json
 pub Status is Row
 
-// What a plan is checked with, apart from its own calls.
+// What a plan is checked with, apart from its own calls and lists.
 pub data Basis { max_running: MaxRunning, versions: List<VersionKey> }
 pub Basis is Json { is_saved = true }
 
@@ -34,6 +36,8 @@ pub data Plan is Json, Row {
   revision: Int,
   status: Status,
   calls: json.AsText<List<Call>>,
+  starts_on: List<Name>,
+  ends_on: List<Name>,
   basis: json.AsText<Basis>?,  // A draft has none, and is checked with whatever is latest.
   approved_by: Int?,
   approved_at: Moment?,
@@ -45,6 +49,12 @@ pub fn Plan.require_draft(self) {
   if @status != :draft {
     fail error.conflict("The plan is no longer a draft.", code: "not_a_draft")
   }
+}
+
+pub fn Plan.carryover(self) -> Carryover {
+  claim result.starts_on == @starts_on and result.ends_on == @ends_on
+
+  Carryover { starts_on: @starts_on, ends_on: @ends_on }
 }
 
 pub fn find(edit tx: Tx, id: Int) -> Plan { error.found(tx.find<Plan>(access.plans(), id)) }
@@ -61,21 +71,31 @@ fn list_plans(_: SignedIn<Text>, filter: Filter, paging: owned.Wanted<100>) -> P
 }
 
 type Calls = List<Call> where it.size <= 5_000
+type Equipment = List<Name> where Set.of(it).size == it.size, "can't have a name twice"
 
-data NewPlan is Json { day: Date, calls: Calls }
+data NewPlan is Json { day: Date, calls: Calls, starts_on: Equipment = [], ends_on: Equipment = [] }
 data Saved is Json, Row { id: Int, revision: Int }
 
 // A draft may have clashes, since finding them is what it's for.
 fn add_plan(planner: Planner, edit tx: Tx, new: NewPlan) -> Created<Saved> {
   catalog.require_routines(edit tx, new.calls.map(call => copy call.routine))
+  catalog.require_equipment(edit tx, new.starts_on + new.ends_on)
   Created(row.required(tx.execute_one<Saved>("""
-    insert into {access.drafts(planner)} (day, calls)
-    values ({new.day}, {json.AsText<List<Call>>(new.calls)}) returning id, revision
+    insert into {access.drafts(planner)} (day, calls, starts_on, ends_on)
+    values ({new.day}, {json.AsText<List<Call>>(new.calls)},
+      {new.starts_on.sorted()}::text[], {new.ends_on.sorted()}::text[])
+    returning id, revision
     """)))
 }
 
 // `based_on` is the revision that was edited.
-data Revision is Json { based_on: Int, day: Date, calls: Calls }
+data Revision is Json {
+  based_on: Int,
+  day: Date,
+  calls: Calls,
+  starts_on: Equipment = [],
+  ends_on: Equipment = [],
+}
 
 fn revise_plan(planner: Planner, edit tx: Tx, id: Int, new: Revision) -> Saved {
   plan = find(edit tx, id)
@@ -85,10 +105,12 @@ fn revise_plan(planner: Planner, edit tx: Tx, id: Int, new: Revision) -> Saved {
   }
 
   catalog.require_routines(edit tx, new.calls.map(call => copy call.routine))
+  catalog.require_equipment(edit tx, new.starts_on + new.ends_on)
   revision = plan.revision + 1
   tx.must_change("""
     update {access.drafts(planner)}
-    set day = {new.day}, calls = {json.AsText<List<Call>>(new.calls)}, revision = {revision}
+    set day = {new.day}, calls = {json.AsText<List<Call>>(new.calls)}, revision = {revision},
+      starts_on = {new.starts_on.sorted()}::text[], ends_on = {new.ends_on.sorted()}::text[]
     where id = {id}
     """)
   Saved { id, revision }

@@ -1,6 +1,8 @@
 import keys
 import tasks
 import server/scenarios
+import ./carryover { Carryover }
+import ./names
 import ./scenes { add_account, draft, add_team, create, replan, with_server }
 
 with scenarios
@@ -28,6 +30,39 @@ test "a planner arranges calls of routines that exist, within the day" {
     expect replan(pat, id, 1, [(60, "npa")]).text_at("code") == "unknown_routine"
     expect replan(pat, id, 1, [(90, "nap")]).int_at("revision") == 2
     expect optics.get("/plans/{id}").int_at("calls.0.at") == 90
+  })
+}
+
+test "a plan lists equipment that exists, once in each list, and shows it sorted" {
+  with_server(() => {
+    pat = add_account("pat", "planner")
+    scenes.add_equipment(["heater", "camera", "null", "a_b", "a-b", "a1"])
+    lists = Carryover {
+      starts_on: ["null", "heater", "a_b", "a1", "a-b"],
+      ends_on: ["heater", "camera"],
+    }
+
+    id = draft(pat, [], carry: lists).int_at("id")
+    expect pat.get("/plans/{id}").json_at("starts_on") == `["a-b","a1","a_b","heater","null"]`
+    expect pat.get("/plans/{id}").json_at("ends_on") == `["camera","heater"]`
+
+    bad: List<(List<names.Name>, Int)> = [(["heatre"], 422), (["heater", "camera", "heater"], 400)]
+    for (list, status) in bad {
+      for carry in [Carryover { starts_on: list }, Carryover { ends_on: list }] {
+        for refusal in [draft(pat, [], carry: carry), replan(pat, id, 1, [], carry: carry)] {
+          expect refusal.status() == status
+          if status == 422 { expect refusal.text_at("code") == "unknown_equipment" }
+        }
+      }
+    }
+
+    // A list that an edit leaves out is emptied.
+    _ = replan(pat, id, 1, [], carry: Carryover { starts_on: ["heater", "camera"] })
+    expect pat.get("/plans/{id}").json_at("starts_on") == `["camera","heater"]`
+    expect pat.get("/plans/{id}").json_at("ends_on") == "[]"
+    _ = replan(pat, id, 2, [], carry: Carryover { ends_on: ["heater", "camera"] })
+    expect pat.get("/plans/{id}").json_at("starts_on") == "[]"
+    expect pat.get("/plans/{id}").json_at("ends_on") == `["camera","heater"]`
   })
 }
 

@@ -47,7 +47,11 @@ fn show_check(_: SignedIn<Text>, request: http.Request, id: Int) -> http.Respons
   report(request, id, snapshot => CheckReport {
     fingerprint: snapshot.fingerprint(),
     basis: snapshot.basis(),
-    clashes: clashes.find_clashes(snapshot.unfold(), Carryover {}, snapshot.max_running),
+    clashes: clashes.find_clashes(
+      snapshot.unfold(),
+      snapshot.plan.carryover(),
+      snapshot.max_running,
+    ),
   })
 }
 
@@ -65,7 +69,12 @@ fn show_aborts(_: SignedIn<Text>, request: http.Request, id: Int, asked: WhatIf)
   report(
     request,
     id,
-    snapshot => abort_report(snapshot.unfold(), Carryover {}, snapshot.fingerprint(), asked),
+    snapshot => abort_report(
+      snapshot.unfold(),
+      snapshot.plan.carryover(),
+      snapshot.fingerprint(),
+      asked,
+    ),
   )
 }
 

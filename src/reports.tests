@@ -1,7 +1,7 @@
 import keys
 import server/scenarios
 import ./samples { call, off, on, pause, start, use }
-import ./scenes { create, draft, mission, revise, with_server }
+import ./scenes { create, draft, draft_night, mission, night_mission, revise, with_server }
 
 with scenarios
 with Keys, keys.KeyChecks = scenes.test_keys()
@@ -154,5 +154,78 @@ test "a plan that unfolds too far gets no report" {
     for name in ["timeline", "check", "aborts"] {
       expect crew.planner.get("/plans/{id}/{name}").text_at("code") == "too_many_steps"
     }
+  })
+}
+
+const carried: Str = `{"equipment":"heater","carried":true}`
+
+test "each day of a night has no clash by itself, and the timeline gains no command" {
+  with_server(() => {
+    crew = night_mission()
+    (evening, morning) = draft_night(crew)
+    for id in [evening, morning] {
+      expect crew.director.get("/plans/{id}/check").json_at("clashes") == "[]"
+      expect crew.director.get("/plans/{id}/aborts").json_at("left_on") == "[]"
+    }
+
+    expect crew.director.get("/plans/{evening}/aborts").json_at("hazards") == "[]"
+    expect crew.director.get("/plans/{morning}/timeline").json_at("commands")
+      == `[{"at":21600,"do":"off","equipment":"heater","seconds":1,"run":1,"step":0}]`
+  })
+}
+
+test "canceling the morning's off is a hazard from second 0" {
+  with_server(() => {
+    crew = night_mission()
+    path = "/plans/{draft_night(crew).1}/aborts"
+    whole = crew.director.get(path)
+    expect whole.int_at("hazards.size") == 1 and whole.json_at("hazards.0.on") == carried
+    expect whole.int_at("hazards.0.off.at") == 21_600
+    expect whole.json_at("hazards.0.windows")
+      == `[{"run":1,"from":0,"until":21600},{"run":0,"from":0,"until":21600}]`
+    for (at, count) in [(0, 1), (21_600, 1), (21_601, 0)] {
+      expect crew.director.get("{path}?run=0&at={at}").int_at("hazards.size") == count
+    }
+  })
+}
+
+test "the reports say that equipment was carried, where they'd give its on" {
+  with_server(() => {
+    crew = night_mission()
+    id = draft(crew.planner, [(100, "warm")], carry: scenes.starts_warm).int_at("id")
+    expect crew.director.get("/plans/{id}/check").json_at("clashes")
+      == `[{"kind":"left_on","at":0,"command":`
+        + carried
+        + `},{"kind":"already_on","at":100,`
+        + `"command":{"at":100,"do":"on","equipment":"heater","seconds":1,"run":0,"step":0},`
+        + `"earlier":`
+        + carried
+        + `}]`
+    expect crew.director.get("/plans/{id}/aborts").json_at("left_on") == "[{carried}]"
+  })
+}
+
+test "the check names equipment that should be handed over and is off" {
+  with_server(() => {
+    crew = night_mission()
+    id = draft(crew.planner, [], carry: scenes.ends_warm).int_at("id")
+    expect crew.director.get("/plans/{id}/check").json_at("clashes")
+      == `[{"kind":"not_left_on","at":86400,"equipment":"heater"}]`
+  })
+}
+
+test "a plan that keeps the heater on only clashes if that's busy past midnight" {
+  with_server(() => {
+    crew = night_mission()
+    ids = [
+      draft(crew.planner, [], carry: scenes.stays_warm),
+      draft(crew.planner, [(0, "cool"), (1, "warm")], carry: scenes.stays_warm),
+      draft(crew.planner, [(86_340, "soak")], carry: scenes.stays_warm),
+      draft(crew.planner, [(86_341, "soak")], carry: scenes.stays_warm),
+    ].map(reply => reply.int_at("id"))
+    late = `[{"kind":"busy_past_midnight","at":86400,"command":`
+      + `{"at":86341,"do":"use","equipment":"heater","command":"work","seconds":60,"run":0,"step":0}}]`
+    expect ids.map(id => crew.director.get("/plans/{id}/check").json_at("clashes"))
+      == ["[]", "[]", "[]", late]
   })
 }

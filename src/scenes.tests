@@ -5,10 +5,11 @@ import sql
 import server/db { Schema }
 import server/scenarios { Reply, TestClient, as_user }
 import server/test_db
+import ./carryover { Carryover }
 import ./database
 import ./main
 import ./names { Name }
-import ./samples { off, on, start, use }
+import ./samples { call, off, on, start, use }
 import ./steps { Step }
 import ./timeline { Call, SecondOfDay }
 
@@ -62,12 +63,29 @@ pub fn revise(engineer: TestClient, name: Str, based_on: Int, list: List<Step>) 
   )
 }
 
-fn calls_of(list: [(SecondOfDay, Name)]) -> List<Call> {
-  list.map(((at, routine)) => Call { at, routine })
+// A list that's empty is left out.
+data PlanBody {
+  based_on: Int? = none,
+  day: Text,
+  calls: List<Call>,
+  starts_on: List<Name> = [],
+  ends_on: List<Name> = [],
 }
 
-pub fn draft(planner: TestClient, list: [(SecondOfDay, Name)], day: Str = "2027-03-02") -> Reply {
-  planner.post("/plans", json.object().text("day", day).put("calls", calls_of(list)).finish())
+PlanBody is json.Json { omits_defaults = true }
+
+fn plan_body(based_on: Int?, list: [(SecondOfDay, Name)], day: Str, carry: Carryover) -> Text {
+  calls = list.map(((at, routine)) => Call { at, routine })
+  json.encode(PlanBody { based_on, day, calls, starts_on: carry.starts_on, ends_on: carry.ends_on })
+}
+
+pub fn draft(
+  planner: TestClient,
+  list: [(SecondOfDay, Name)],
+  day: Str = "2027-03-02",
+  carry: Carryover = Carryover {},
+) -> Reply {
+  planner.post("/plans", plan_body(none, list, day, carry))
 }
 
 pub fn replan(
@@ -76,9 +94,9 @@ pub fn replan(
   based_on: Int,
   list: [(SecondOfDay, Name)],
   day: Str = "2027-03-02",
+  carry: Carryover = Carryover {},
 ) -> Reply {
-  body = json.object().int("based_on", based_on).text("day", day).put("calls", calls_of(list))
-  planner.put("/plans/{id}", body.finish())
+  planner.put("/plans/{id}", plan_body(based_on, list, day, carry))
 }
 
 pub data Crew { optics: TestClient, thermal: TestClient, planner: TestClient, director: TestClient }
@@ -97,6 +115,28 @@ pub fn mission() -> Crew {
     planner: add_account("pat", "planner"),
     director: add_account("flo", "director"),
   }
+}
+
+// "warm" switches the heater on, and "cool" switches it off. "morning" calls "cool" after 60, and
+// "soak" uses the heater for 60 seconds.
+pub fn night_mission() -> Crew {
+  crew = mission()
+  expect revise(crew.thermal, "warm", 1, [on(0, "heater")]).status() == 201
+  expect create(crew.thermal, "cool", [off(0, "heater")]).status() == 201
+  expect create(crew.thermal, "morning", [call(60, "cool")]).status() == 201
+  expect create(crew.thermal, "soak", [use(0, "heater", 60)]).status() == 201
+  crew
+}
+
+pub const starts_warm = Carryover { starts_on: ["heater"] }
+pub const ends_warm = Carryover { ends_on: ["heater"] }
+pub const stays_warm = Carryover { starts_on: ["heater"], ends_on: ["heater"] }
+
+// Drafts two plans that keep the heater on from 22:00 on the 1st to 06:00 on the 2nd.
+pub fn draft_night(crew: Crew) -> (Int, Int) {
+  evening = draft(crew.planner, [(79_200, "warm")], "2027-03-01", ends_warm)
+  morning = draft(crew.planner, [(21_540, "morning")], "2027-03-02", starts_warm)
+  (evening.int_at("id"), morning.int_at("id"))
 }
 
 // Sends the database a statement that no route does, and returns the rule that refuses it.

@@ -62,7 +62,7 @@ pub fn Snapshot.basis(self) -> Basis {
   Basis { max_running: @max_running, versions: versions.sorted_by(key => key.routine[..]) }
 }
 
-// Two reports with the same fingerprint are about the same calls, versions and limit.
+// Two reports with the same fingerprint are about the same calls, lists, versions and limit.
 pub fn Snapshot.fingerprint(self) -> Text {
   codec.hex(sha256.sha256("{@plan.id} {@plan.revision} {json.encode(@basis())}"))
 }
