@@ -6,6 +6,7 @@ import server/http
 import server/verbs { Verbs }
 import ./access { Director }
 import ./clashes
+import ./handovers
 import ./plans { Basis, Status }
 import ./snapshots { Snapshot }
 
@@ -42,6 +43,7 @@ fn approve(director: Director, edit tx: Tx, id: Int, approval: Approval) -> Outc
   }
 
   record_approval(edit tx, director, id, snapshot.basis())
+  handovers.require_unbroken(edit tx, [snapshot.plan.day])
   Outcome { id, status: :approved }
 }
 
@@ -57,7 +59,8 @@ pub fn record_approval(edit tx: Tx, director: Director, id: Int, take basis: Bas
 
 // This frees the day for another plan. The withdrawn one stays on record, with its versions.
 fn withdraw(director: Director, edit tx: Tx, id: Int) -> Outcome {
-  if plans.find(edit tx, id).status != :approved {
+  plan = plans.find(edit tx, id)
+  if plan.status != :approved {
     fail error.conflict("The plan isn't approved.", code: "not_approved")
   }
 
@@ -66,5 +69,6 @@ fn withdraw(director: Director, edit tx: Tx, id: Int) -> Outcome {
     set status = 'withdrawn', withdrawn_by = {director.account}, withdrawn_at = now()
     where id = {id}
     """)
+  handovers.require_unbroken(edit tx, [plan.day])
   Outcome { id, status: :withdrawn }
 }

@@ -5,23 +5,14 @@ import tasks
 import server/scenarios { Reply, TestClient, kill, start }
 import ./names { Name }
 import ./samples { call, off, on, pause }
-import ./scenes { Crew, create, draft, mission, replan, revise, rule_broken_by, with_server }
+import ./scenes {
+  Crew, approve_as, check_and_approve, create, draft, fingerprint, mission, replan, revise,
+  rule_broken_by, with_server,
+}
 import ./steps { Step }
 
 with scenarios
 with Keys, keys.KeyChecks = scenes.test_keys()
-
-fn fingerprint(crew: Crew, id: Int) -> Text {
-  crew.director.get("/plans/{id}/check").text_at("fingerprint")
-}
-
-fn approve_as(client: TestClient, id: Int, seen: Str) -> Reply {
-  client.post("/plans/{id}/approve", json.object().text("fingerprint", seen).finish())
-}
-
-fn check_and_approve(crew: Crew, id: Int) -> Reply {
-  approve_as(crew.director, id, fingerprint(crew, id))
-}
 
 fn reports(crew: Crew, id: Int) -> List<Text> {
   ["", "/timeline", "/check", "/aborts"].map(

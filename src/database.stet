@@ -165,6 +165,22 @@ pub Migrations is db.Schema {
           or (old.status = 'draft' and new.status = 'draft' and new.revision > old.revision)
         """,
     ),
+    // A decision can only make a plan start wrongly if that's on its day, or is the next after it.
+    db_rules.on_update(
+      "approved_plans_hand_over",
+      "plan",
+      """
+        new.status = 'draft' or not exists (
+          select from (
+            select day, starts_on from plan
+            where status = 'approved' and day >= new.day order by day limit 2) later
+          where later.starts_on <> coalesce(
+            (select earlier.ends_on from plan earlier
+              where earlier.status = 'approved' and earlier.day < later.day
+              order by earlier.day desc limit 1),
+            '\{}'))
+        """,
+    ),
   ]
 }
 

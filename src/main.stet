@@ -13,6 +13,7 @@ import ./accounts
 import ./approvals { Approval }
 import ./clashes
 import ./database
+import ./handovers
 import ./plans
 import ./refusals
 import ./reports
@@ -45,6 +46,7 @@ fn add_routes(edit router: http.Router<Text>) {
   accounts.add_routes(edit router)
   spacecraft.add_routes(edit router)
   plans.add_routes(edit router)
+  handovers.add_routes(edit router)
 
   // These load or unfold up to timeline.max_steps steps, which can take half a second.
   router.with(http.Options { cpu: 3s }, group => {

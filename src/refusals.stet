@@ -29,6 +29,14 @@ pub fn cycle(chain: [Name]) -> error.Error {
   ])
 }
 
+pub fn handover(plan: Int, equipment: [Name]) -> error.Error {
+  error.with_sentence(
+    error.conflict(code: "handover"),
+    `Plan {plan} would start wrongly. What's left on before it differs from its starts_on in: {names}.`,
+    [("plan", "{plan}"), ("names", equipment.join(", "))],
+  )
+}
+
 pub fn too_large(why: TooLarge) -> error.Error {
   match why {
     :too_many_steps =>

@@ -139,6 +139,20 @@ pub fn draft_night(crew: Crew) -> (Int, Int) {
   (evening.int_at("id"), morning.int_at("id"))
 }
 
+pub fn fingerprint(crew: Crew, id: Int) -> Text {
+  crew.director.get("/plans/{id}/check").text_at("fingerprint")
+}
+
+pub fn approve_as(client: TestClient, id: Int, seen: Str) -> Reply {
+  client.post("/plans/{id}/approve", json.object().text("fingerprint", seen).finish())
+}
+
+pub fn check_and_approve(crew: Crew, id: Int) -> Reply {
+  approve_as(crew.director, id, fingerprint(crew, id))
+}
+
+pub fn status_of(crew: Crew, id: Int) -> Text { crew.director.get("/plans/{id}").text_at("status") }
+
 // Sends the database a statement that no route does, and returns the rule that refuses it.
 pub fn rule_broken_by(statement: sql.Statement) -> Text? {
   with db.Pool = db.new_pool(), db.Db = test_db.of_scene() {
