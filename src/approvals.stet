@@ -1,6 +1,7 @@
 // The flight director approves a plan that has no clash, after which it can only be withdrawn.
 import error
 import json { Json }
+import time { Date }
 import server/db { Tx }
 import server/http
 import server/verbs { Verbs }
@@ -8,22 +9,70 @@ import ./access { Director }
 import ./clashes
 import ./handovers
 import ./plans { Basis, Status }
+import ./refusals
 import ./snapshots { Snapshot }
 
 pub fn add_routes(edit router: http.Router<Text>) {
   router.change("POST /plans/:id/approve", approve)
   router.change("POST /plans/:id/withdraw", withdraw)
+  router.change("POST /approvals", decide_together)
 }
 
 // The fingerprint is from the report that the director read.
 pub data Approval is Json { fingerprint: Text }
 data Outcome is Json { id: Int, status: Status }
 
-// The plan is checked again in the transaction that approves it.
 fn approve(director: Director, edit tx: Tx, id: Int, approval: Approval) -> Outcome {
+  day = approve_one(edit tx, director, id, approval.fingerprint)
+  handovers.require_unbroken(edit tx, [day])
+  Outcome { id, status: :approved }
+}
+
+fn withdraw(director: Director, edit tx: Tx, id: Int) -> Outcome {
+  day = withdraw_one(edit tx, director, id)
+  handovers.require_unbroken(edit tx, [day])
+  Outcome { id, status: :withdrawn }
+}
+
+const max_plans = 62
+
+pub data Seen { id: Int, fingerprint: Text }
+pub data Decisions is Json { withdraw: List<Int> = [], approve: List<Seen> = [] }
+data Outcomes is Json { plans: List<Outcome> }
+
+// A refusal rolls back all that came before it.
+fn decide_together(director: Director, edit tx: Tx, asked: Decisions) -> Outcomes {
+  ids = asked.withdraw + asked.approve.map(seen => seen.id)
+  if not (1 <= ids.size <= max_plans) or Set.of(ids).size < ids.size {
+    fail error.bad_request("It takes 1 to {max_plans} plans, with none twice.")
+  }
+
+  var days = List<Date>(), outcomes = List<Outcome>()
+  for id in asked.withdraw {
+    day = withdraw_one(edit tx, director, id) catch e { fail refusals.about_plan(id, e) }
+    days.push(day)
+    outcomes.push(Outcome { id, status: :withdrawn })
+  }
+
+  for Seen { id, fingerprint } in asked.approve {
+    day = approve_one(edit tx, director, id, fingerprint) catch e {
+      fail refusals.about_plan(id, e)
+    }
+
+    days.push(day)
+    outcomes.push(Outcome { id, status: :approved })
+  }
+
+  handovers.require_unbroken(edit tx, days)
+  Outcomes { plans: outcomes }
+}
+
+// The plan is checked again in the transaction that approves it. Returns its day, whose handovers
+// the caller has yet to check.
+fn approve_one(edit tx: Tx, director: Director, id: Int, fingerprint: Str) -> Date {
   snapshot = snapshots.load(edit tx, id)
   snapshot.plan.require_draft()
-  if approval.fingerprint != snapshot.fingerprint() {
+  if fingerprint != snapshot.fingerprint() {
     fail error.conflict(
       "The plan, a routine or the limit has changed since that report.",
       code: "stale",
@@ -43,8 +92,7 @@ fn approve(director: Director, edit tx: Tx, id: Int, approval: Approval) -> Outc
   }
 
   record_approval(edit tx, director, id, snapshot.basis())
-  handovers.require_unbroken(edit tx, [snapshot.plan.day])
-  Outcome { id, status: :approved }
+  snapshot.plan.day
 }
 
 // main.stet claims that this is only called with what was checked and found to have no clash.
@@ -58,7 +106,8 @@ pub fn record_approval(edit tx: Tx, director: Director, id: Int, take basis: Bas
 }
 
 // This frees the day for another plan. The withdrawn one stays on record, with its versions.
-fn withdraw(director: Director, edit tx: Tx, id: Int) -> Outcome {
+// Returns that day, whose handovers the caller has yet to check.
+fn withdraw_one(edit tx: Tx, director: Director, id: Int) -> Date {
   plan = plans.find(edit tx, id)
   if plan.status != :approved {
     fail error.conflict("The plan isn't approved.", code: "not_approved")
@@ -69,6 +118,5 @@ fn withdraw(director: Director, edit tx: Tx, id: Int) -> Outcome {
     set status = 'withdrawn', withdrawn_by = {director.account}, withdrawn_at = now()
     where id = {id}
     """)
-  handovers.require_unbroken(edit tx, [plan.day])
-  Outcome { id, status: :withdrawn }
+  plan.day
 }

@@ -2,12 +2,14 @@ import json
 import keys
 import sql
 import tasks
+import time
 import server/scenarios { Reply, TestClient, kill, start }
+import ./carryover
 import ./names { Name }
 import ./samples { call, off, on, pause }
 import ./scenes {
-  Crew, approve_as, check_and_approve, create, draft, fingerprint, mission, replan, revise,
-  rule_broken_by, with_server,
+  Crew, approve_as, check_and_approve, create, decisions, draft, fingerprint, mission, replan,
+  revise, rule_broken_by, with_server,
 }
 import ./steps { Step }
 
@@ -354,5 +356,137 @@ test "the database refuses a second approved plan for a day" {
       where status = 'draft'
       """
     expect rule_broken_by(approval) == "duplicate"
+  })
+}
+
+// ## Several plans at once
+
+// Approves plans with no calls for the 1st, 2nd and 3rd.
+fn approve_quiet_days(crew: Crew) -> (Int, Int, Int) {
+  ids = [1, 2, 3].map(date => draft(crew.planner, [], "2027-03-0{date}").int_at("id"))
+  for id in ids { expect check_and_approve(crew, id).status() == 200 }
+  (ids[0], ids[1], ids[2])
+}
+
+fn decide(crew: Crew, withdraw: List<Int>, approve: [Int]) -> Reply {
+  crew.director.post("/approvals", decisions(crew, withdraw, approve))
+}
+
+fn statuses_of(crew: Crew, ids: [Int]) -> List<Text> { ids.map(id => scenes.status_of(crew, id)) }
+
+fn expect_refusal(reply: Reply, status: Int, code: Str, id: Int) {
+  expect reply.status() == status and reply.text_at("code") == code
+  expect reply.text_at("error").replace(":", "").starts_with("Plan {id} ")
+}
+
+test "a night is added to an approved week by changing both of its days together" {
+  with_server(() => {
+    crew = scenes.night_mission()
+    (p, q, r) = approve_quiet_days(crew)
+    (a, b) = scenes.draft_night(crew)
+    expect check_and_approve(crew, a).text_at("code") == "day_taken"
+    expect_refusal(decide(crew, [p], [a]), 409, "handover", q)
+    expect statuses_of(crew, [p, a]) == ["approved", "draft"]
+
+    reply = decide(crew, [p, q], [b, a])
+    expect reply.status() == 200
+    expect reply.json_at("plans") == json.encode([
+      Outcome { id: p, status: :withdrawn },
+      Outcome { id: q, status: :withdrawn },
+      Outcome { id: b, status: :approved },
+      Outcome { id: a, status: :approved },
+    ])
+    expect statuses_of(crew, [p, q, r, a, b])
+      == ["withdrawn", "withdrawn", "approved", "approved", "approved"]
+    expect decide(crew, [a, b], []).status() == 200
+  })
+}
+
+test "if one of several plans is stale, nothing is saved" {
+  with_server(() => {
+    crew = scenes.night_mission()
+    (p, q, _) = approve_quiet_days(crew)
+    (a, b) = scenes.draft_night(crew)
+    body = decisions(crew, [p, q], if each(true, false) { [b, a] } else { [a, b] })
+    _ = revise(crew.thermal, "cool", 1, [off(1, "heater")])
+    expect_refusal(crew.director.post("/approvals", body), 409, "stale", b)
+    expect statuses_of(crew, [p, q, a, b]) == ["approved", "approved", "draft", "draft"]
+    expect crew.planner.post("/approvals", body).status() == 403
+  })
+}
+
+test "a request takes 1 to 62 plans, with none twice" {
+  with_server(() => {
+    crew = mission()
+    first = time.Date.of(2027, 3, 1) else panic("a date")
+    ids = List.filled_by(
+      63,
+      i => draft(crew.planner, [], "{first.plus_days(i) else first}").int_at("id"),
+    )
+    for body in [`{}`, `{"withdraw":[],"approve":[]}`, `{"approve":[{"id":1}]}`] {
+      expect crew.director.post("/approvals", body).status() == 400
+    }
+
+    expect decide(crew, [], [ids[0], ids[0]]).status() == 400
+    expect decide(crew, [], ids).status() == 400
+    expect decide(crew, [], ids[..62]).int_at("plans.size") == 62
+    expect decide(crew, [ids[0], ids[0]], []).status() == 400
+    expect decide(crew, [ids[0]], [ids[0]]).status() == 400
+    expect decide(crew, ids[..62], [ids[62]]).status() == 400
+    expect crew.director.post("/approvals", `{"withdraw":[1]}`).int_at("plans.size") == 1
+    expect decide(crew, ids[1..62], [ids[62]]).int_at("plans.size") == 62
+  })
+}
+
+test "each of several plans is held to the single routes' rules, and the first refusal names it" {
+  with_server(() => {
+    crew = scenes.night_mission()
+    (p, q, _) = approve_quiet_days(crew)
+    (a, b) = scenes.draft_night(crew)
+    clashing = draft(crew.planner, [(0, "warm")], "2027-03-09").int_at("id")
+    twin = draft(crew.planner, [], "2027-03-01").int_at("id")
+    expect_refusal(decide(crew, [p, a, b], [clashing]), 409, "not_approved", a)
+    expect_refusal(decide(crew, [p], [q, clashing]), 409, "not_a_draft", q)
+    expect_refusal(decide(crew, [p], [a, clashing, q]), 409, "has_clash", clashing)
+    expect_refusal(decide(crew, [p], [a, b]), 409, "day_taken", b)
+    expect_refusal(decide(crew, [p], [a, twin]), 409, "day_taken", twin)
+
+    for body in [`{"withdraw":[1,99]}`, `{"approve":[{"id":99,"fingerprint":""}]}`] {
+      missing = crew.director.post("/approvals", body)
+      expect missing.status() == 404 and missing.body == `{"error":"Plan 99: it wasn't found"}`
+    }
+
+    expect statuses_of(crew, [p, q, a, b]) == ["approved", "approved", "draft", "draft"]
+  })
+}
+
+test "of several plans that would start wrongly, the earliest is named, whatever the order given" {
+  with_server(() => {
+    crew = scenes.night_mission()
+    ids = ["20", "10", "15"].map(date => {
+      carry = if date == "15" { carryover.Carryover {} } else { scenes.stays_warm }
+      draft(crew.planner, [], "2027-03-{date}", carry).int_at("id")
+    })
+
+    expect_refusal(decide(crew, [], ids), 409, "handover", ids[1])
+  })
+}
+
+test "of two directors who replace the same days at once, one saves all and the other nothing" {
+  with_server(() => {
+    crew = scenes.night_mission()
+    directors = [crew.director, scenes.add_account("fay", "director")]
+    (p, q, _) = approve_quiet_days(crew)
+    ((a, b), (c, d)) = (scenes.draft_night(crew), scenes.draft_night(crew))
+    bodies = [decisions(crew, [p, q], [a, b]), decisions(crew, [q, p], [d, c])]
+    replies =
+      simulate(only: [], () => tasks.map_index(2, i => directors[i].post("/approvals", bodies[i])))
+    if replies[0].status() == 200 {
+      expect_refusal(replies[1], 409, "not_approved", q)
+      expect statuses_of(crew, [a, b, c, d]) == ["approved", "approved", "draft", "draft"]
+    } else {
+      expect_refusal(replies[0], 409, "not_approved", p)
+      expect statuses_of(crew, [a, b, c, d]) == ["draft", "draft", "approved", "approved"]
+    }
   })
 }

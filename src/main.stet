@@ -10,7 +10,7 @@ import server/db { Db, Tx }
 import server/http
 import ./access { Role }
 import ./accounts
-import ./approvals { Approval }
+import ./approvals { Approval, Decisions }
 import ./clashes
 import ./database
 import ./handovers
@@ -29,9 +29,12 @@ claim before approvals.record_approval(_, _, id, basis) inside db.change {
     loaded_id == id
       and snapshot.plan.status == :draft
       and snapshots.pins(basis, snapshot)
-      and (any http.has_read<Approval>(_, _, approval) returned _ {
+      and ((any http.has_read<Approval>(_, _, approval) returned _ {
         approval.fingerprint == snapshot.fingerprint()
       })
+        or (any http.has_read<Decisions>(_, _, asked) returned _ {
+          any seen in asked.approve { seen.id == id and seen.fingerprint == snapshot.fingerprint() }
+        }))
       and any Snapshot.unfold(checked) returned unfolded {
         identical(checked, snapshot)
           and clashes.is_clear(unfolded, snapshot.plan.carryover(), snapshot.max_running)
@@ -40,7 +43,7 @@ claim before approvals.record_approval(_, _, id, basis) inside db.change {
 }
 
 // There's no other way to approve one. A planner's rows only take drafts.
-claim never uses access.plans_to_decide except [approvals.record_approval, approvals.withdraw]
+claim never uses access.plans_to_decide except [approvals.record_approval, approvals.withdraw_one]
 
 fn add_routes(edit router: http.Router<Text>) {
   accounts.add_routes(edit router)

@@ -5,6 +5,7 @@ import server/access_test { Customer }
 import server/request_search
 import server/scenarios { anonymous }
 import server/test_db
+import ./carryover { Carryover }
 import ./samples { call, off, on }
 import ./scenes { add_account, add_team, admin, create, draft, replan, revise, with_server }
 import ./names
@@ -97,6 +98,7 @@ test "the admin can't change a routine or a plan, or decide on one" {
     expect replan(admin(), id, 1, []).status() == 403
     expect admin().post("/plans/{id}/approve", `{"fingerprint":""}`).status() == 403
     expect admin().post("/plans/{id}/withdraw", "").status() == 403
+    expect admin().post("/approvals", scenes.decisions(crew, [], [id])).status() == 403
   })
 }
 
@@ -128,6 +130,19 @@ fn set_up_crew(name: Str) -> Customer {
       expect director.post("/plans/{id}/withdraw", "").status() == 200
     }
   }
+
+  // A night is approved at once and then withdrawn, which leaves its days free too.
+  _ = create(engineer, "{name}-on", [on(0, device)])
+  _ = create(engineer, "{name}-off", [off(0, device)])
+  crew = scenes.Crew { optics: engineer, thermal: engineer, planner, director }
+  night: List<Int> = [
+    draft(planner, [(10, "{name}-on")], "{month}-10", Carryover { ends_on: [device] }).int_at("id"),
+    draft(planner, [(10, "{name}-off")], "{month}-11", Carryover { starts_on: [device] })
+      .int_at("id"),
+  ]
+  expect director.post("/approvals", scenes.decisions(crew, [], night)).status() == 200
+  expect director.get("/handover?day={month}-11").int_at("from") == night[0]
+  expect director.post("/approvals", scenes.decisions(crew, night, [])).status() == 200
 
   Customer {
     people: [director, planner, engineer],

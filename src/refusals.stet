@@ -45,12 +45,18 @@ pub fn too_large(why: TooLarge) -> error.Error {
   }
 }
 
+// Says which of a request's plans was refused. A failure of the database is left as it is.
+pub fn about_plan(id: Int, take failure: error.Error) -> error.Error {
+  if failure.source is not :app or failure.status >= 500 { return failure }
+  why = failure.public_message()
+  error.with_sentence(failure, `Plan {plan}: {why}`, [("plan", "{id}"), ("why", why)])
+}
+
 pub fn respond(request: http.Request, failure: error.Error) -> http.Response {
   (sentence, values) = failure.sentence() else return http.json_errors(request, failure)
   var message = sentence
   for (name, value) in values { message = message.replace("\{{name}\}", value) }
-  http.json(
-    failure.status,
-    json.object().text("error", message).text("code", failure.client_code()).finish(),
-  )
+  var body = json.object().text("error", message)
+  if not failure.client_code().is_empty() { body = body.text("code", failure.client_code()) }
+  http.json(failure.status, body.finish())
 }

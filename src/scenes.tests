@@ -5,6 +5,7 @@ import sql
 import server/db { Schema }
 import server/scenarios { Reply, TestClient, as_user }
 import server/test_db
+import ./approvals { Decisions, Seen }
 import ./carryover { Carryover }
 import ./database
 import ./main
@@ -149,6 +150,14 @@ pub fn approve_as(client: TestClient, id: Int, seen: Str) -> Reply {
 
 pub fn check_and_approve(crew: Crew, id: Int) -> Reply {
   approve_as(crew.director, id, fingerprint(crew, id))
+}
+
+// Reads each draft's fingerprint, and returns a body for POST /approvals.
+pub fn decisions(crew: Crew, withdraw: List<Int>, approve: [Int]) -> Text {
+  json.encode(Decisions {
+    withdraw,
+    approve: approve.map(id => Seen { id, fingerprint: fingerprint(crew, id) }),
+  })
 }
 
 pub fn status_of(crew: Crew, id: Int) -> Text { crew.director.get("/plans/{id}").text_at("status") }
