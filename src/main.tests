@@ -132,13 +132,14 @@ fn set_up_crew(name: Str) -> Customer {
   }
 
   // A night is approved at once and then withdrawn, which leaves its days free too.
-  _ = create(engineer, "{name}-on", [on(0, device)])
-  _ = create(engineer, "{name}-off", [off(0, device)])
+  pair: List<names.Name> = [device, "{name}-spare"]
+  scenes.add_equipment([pair[1]])
+  _ = create(engineer, "{name}-on", pair.map(it => on(0, it)))
+  _ = create(engineer, "{name}-off", pair.map(it => off(0, it)))
   crew = scenes.Crew { optics: engineer, thermal: engineer, planner, director }
   night: List<Int> = [
-    draft(planner, [(10, "{name}-on")], "{month}-10", Carryover { ends_on: [device] }).int_at("id"),
-    draft(planner, [(10, "{name}-off")], "{month}-11", Carryover { starts_on: [device] })
-      .int_at("id"),
+    draft(planner, [(10, "{name}-on")], "{month}-10", Carryover { ends_on: pair }).int_at("id"),
+    draft(planner, [(10, "{name}-off")], "{month}-11", Carryover { starts_on: pair }).int_at("id"),
   ]
   expect director.post("/approvals", scenes.decisions(crew, [], night)).status() == 200
   expect director.get("/handover?day={month}-11").int_at("from") == night[0]

@@ -6,6 +6,7 @@ import random
 import sim
 import server/scenarios { Reply }
 import ./aborts
+import ./approvals { Decisions, Seen }
 import ./carryover { Carryover }
 import ./clashes
 import ./names { Name }
@@ -18,22 +19,34 @@ with scenarios
 with Keys, keys.KeyChecks = scenes.test_keys()
 
 const routine_names: List<Name> = ["a", "b", "c"]
-const days: List<Text> = ["2027-03-02", "2027-03-03"]
+const days: List<Text> = ["2027-03-02", "2027-03-03", "2027-03-09", "2027-04-01", "2028-01-01"]
+
+// Each has a routine that switches it on, and one that switches it off.
+const carried_names: List<Name> = ["camera", "radar"]
 
 // All that a plan's reports depend on.
-type View { revision: Int, calls: List<Call>, library: Map<Name, Routine>, max_running: Size }
+type View {
+  revision: Int,
+  calls: List<Call>,
+  carry: Carryover,
+  library: Map<Name, Routine>,
+  max_running: Size,
+}
 
 type ModelPlan {
   id: Int,
   day: Text,
   revision: Int = 1,
   calls: List<Call> = [],
+  carry: Carryover = Carryover {},
   approved: View? = none,
   is_withdrawn: Bool = false,
   read: (Text, View)? = none,  // The fingerprint that the director last read, and what it was of.
 }
 
 type Model {
+  day_count: Int,       // How many of `days` its plans are for.
+  carries_one_in: Int,  // How rarely a list has the camera.
   latest: Map<Name, Routine> = Map(),
   max_running: Size = 8,
   plans: List<ModelPlan> = [],
@@ -48,13 +61,19 @@ fn Model.view(self, plan: ModelPlan) -> View {
   if plan.approved is some(pinned) { return pinned }
   var library = copy @latest
   library.retain((name, _) => plan.calls.any(each => @leads_to(each.routine, name)))
-  View { revision: plan.revision, calls: plan.calls, library, max_running: @max_running }
+  View {
+    revision: plan.revision,
+    calls: plan.calls,
+    carry: plan.carry,
+    library,
+    max_running: @max_running,
+  }
 }
 
 fn View.unfold(self) -> Timeline { timeline.unfold(@library, @calls) }
 
 fn View.clashes(self) -> List<clashes.Clash> {
-  clashes.find_clashes(@unfold(), Carryover {}, @max_running)
+  clashes.find_clashes(@unfold(), @carry, @max_running)
 }
 
 fn code_of(reply: Reply) -> Text {
@@ -82,14 +101,32 @@ fn Model.revise_routine(edit self, crew: Crew, edit rng: random.Rng) {
   }
 }
 
+// Returns lists, and calls that usually take the equipment from one to the other.
+fn random_carryover(edit rng: random.Rng, one_in: Int) -> (Carryover, List<(SecondOfDay, Name)>) {
+  var carry = Carryover {}, calls = List<(SecondOfDay, Name)>()
+  for position, name in carried_names {
+    odds = one_in * (1 + 3 * position)
+    (starts_on, ends_on) = (rng.below(odds) == 0, rng.below(odds) == 0)
+    if starts_on { carry.starts_on.push(name) }
+    if ends_on { carry.ends_on.push(name) }
+    if starts_on != ends_on and rng.below(10) > 0 {
+      calls.push((SecondOfDay(1_000 + position), if ends_on { "{name}-on" } else { "{name}-off" }))
+    }
+  }
+
+  (carry, calls)
+}
+
 fn Model.revise_plan(edit self, crew: Crew, edit rng: random.Rng, which: Int) {
-  day = days[rng.below(2)]
-  calls: List<(SecondOfDay, Name)> = List.filled_by(
+  day = days[rng.below(@day_count)]
+  var calls: List<(SecondOfDay, Name)> = List.filled_by(
     1 + rng.below(2),
     _ => (SecondOfDay(rng.below(40)), copy routine_names[rng.below(3)]),
   )
+  (carry, switches) = random_carryover(edit rng, @carries_one_in)
+  calls.extend(switches)
   edit plan = @plans[which]
-  code = code_of(replan(crew.planner, plan.id, plan.revision, calls, day))
+  code = code_of(replan(crew.planner, plan.id, plan.revision, calls, day, carry))
   if plan.approved is not none {
     expect code == "not_a_draft"
   } else {
@@ -97,6 +134,7 @@ fn Model.revise_plan(edit self, crew: Crew, edit rng: random.Rng, which: Int) {
     plan.day = day
     plan.revision += 1
     plan.calls = calls.map(((at, routine)) => Call { at, routine })
+    plan.carry = carry
   }
 }
 
@@ -110,44 +148,126 @@ fn Model.read_reports(edit self, crew: Crew, which: Int) {
   expect check.json_at("clashes") == json.encode(view.clashes())
   expect check.int_at("basis.max_running") == view.max_running
   expect check.int_at("basis.versions.size") == view.library.size
-  expect unsafe.json_at("hazards") == json.encode(aborts.find_hazards(view.unfold(), Carryover {}))
-  expect unsafe.json_at("left_on") == json.encode(aborts.find_left_on(view.unfold(), Carryover {}))
+  expect unsafe.json_at("hazards") == json.encode(aborts.find_hazards(view.unfold(), view.carry))
+  expect unsafe.json_at("left_on") == json.encode(aborts.find_left_on(view.unfold(), view.carry))
 
   fingerprint = check.text_at("fingerprint")
   expect [shown, unsafe].all(reply => reply.text_at("fingerprint") == fingerprint)
   @plans[which].read = (fingerprint, view)
 }
 
-fn Model.approve(edit self, crew: Crew, which: Int) {
-  plan = copy @plans[which]
-  (fingerprint, seen) = plan.read else return
-  body = json.object().text("fingerprint", fingerprint).finish()
-  code = code_of(crew.director.post("/plans/{plan.id}/approve", body))
-  if plan.approved is not none {
-    expect code == "not_a_draft"
-  } else if seen != @view(plan) {
-    expect code == "stale"
-  } else if not seen.clashes().is_empty() {
-    expect code == "has_clash"
-  } else if @plans.any(
-    other => other.day == plan.day and other.approved is not none and not other.is_withdrawn
-  ) {
-    expect code == "day_taken"
-  } else {
-    expect code == "ok"
+fn ModelPlan.is_approved(self) -> Bool { @approved is not none and not @is_withdrawn }
+
+fn Model.in_order(self) -> List<ModelPlan> {
+  @plans.filter(plan => plan.is_approved()).sorted_by(plan => plan.day[..])
+}
+
+// Returns the first refusal's code, and the id of the plan that it's about.
+fn Model.carry_out(edit self, withdraw: [Int], approve: [Int]) -> (Text, Int)? {
+  for which in withdraw {
+    if not @plans[which].is_approved() { return ("not_approved", @plans[which].id) }
+    @plans[which].is_withdrawn = true
+  }
+
+  for which in approve {
+    plan = copy @plans[which]
+    (_, seen) = plan.read else panic("a plan is read when it's added")
+    if plan.approved is not none { return ("not_a_draft", plan.id) }
+    if seen != @view(plan) { return ("stale", plan.id) }
+    if not seen.clashes().is_empty() { return ("has_clash", plan.id) }
+    if @in_order().any(other => other.day == plan.day) { return ("day_taken", plan.id) }
     @plans[which].approved = seen
+  }
+
+  var left_on = List<Name>()
+  for plan in @in_order() {
+    if plan.carry.starts_on != left_on { return ("handover", plan.id) }
+    left_on = plan.carry.ends_on
+  }
+
+  none
+}
+
+fn Model.expect_reply(
+  edit self,
+  reply: Reply,
+  withdraw: [Int],
+  approve: [Int],
+  always_names: Bool = false,
+) {
+  var after = copy self
+  (code, id) = after.carry_out(withdraw, approve) else {
+    expect reply.status() == 200
+    self = after
+    return
+  }
+
+  expect code_of(reply) == code
+  if always_names or code == "handover" {
+    expect reply.text_at("error").replace(":", "").starts_with("Plan {id} ")
   }
 }
 
+fn Model.seen(self, which: Int) -> Seen {
+  (fingerprint, _) = @plans[which].read else panic("a plan is read when it's added")
+  Seen { id: @plans[which].id, fingerprint }
+}
+
+fn Model.approve(edit self, crew: Crew, which: Int) {
+  Seen { id, fingerprint } = @seen(which)
+  @expect_reply(scenes.approve_as(crew.director, id, fingerprint), [], [which])
+}
+
 fn Model.withdraw(edit self, crew: Crew, which: Int) {
-  edit plan = @plans[which]
-  code = code_of(crew.director.post("/plans/{plan.id}/withdraw", ""))
-  if plan.approved is none or plan.is_withdrawn {
-    expect code == "not_approved"
-  } else {
-    expect code == "ok"
-    plan.is_withdrawn = true
+  @expect_reply(crew.director.post("/plans/{@plans[which].id}/withdraw", ""), [which], [])
+}
+
+// Asks for up to three plans, and usually for what their status allows.
+fn Model.decide_together(edit self, crew: Crew, edit rng: random.Rng) {
+  var chosen = List.filled_by(@plans.size, which => which)
+  var withdraw = List<Int>()
+  var approve = List<Int>()
+  chosen.retain(which => not @plans[which].is_withdrawn or which == @plans.size - 1)
+  rng.shuffle(edit chosen)
+  for which in chosen.first_items(1 + rng.below(3)) {
+    if @plans[which].is_approved() == (rng.below(20) > 0) {
+      withdraw.push(which)
+    } else {
+      approve.push(which)
+    }
   }
+
+  body = Decisions {
+    withdraw: withdraw.map(which => @plans[which].id),
+    approve: approve.map(which => @seen(which)),
+  }
+
+  @expect_reply(
+    crew.director.post("/approvals", json.encode(body)),
+    withdraw,
+    approve,
+    always_names: true,
+  )
+}
+
+fn Model.read_handover(self, crew: Crew, day: Text) {
+  var expected = json.object().put("starts_on", List<Name>())
+  if @in_order().last_where(plan => plan.day < day) is some(plan) {
+    expected = json.object().put("starts_on", plan.carry.ends_on).int("from", plan.id)
+  }
+
+  expect crew.director.get("/handover?day={day}").body == expected.finish()
+}
+
+fn Model.add_routines(edit self, crew: Crew) {
+  scenes.add_equipment(["radar"])
+  for name in routine_names { @latest[name] = Routine { version: 1, steps: [] } }
+  for name in carried_names {
+    @latest["{name}-on"] = Routine { version: 1, steps: [on(0, name)] }
+    @latest["{name}-off"] = Routine { version: 1, steps: [off(0, name)] }
+  }
+
+  for name, routine in @latest { _ = create(crew.thermal, name, routine.steps) }
 }
 
 fn Model.add_plan(edit self, crew: Crew, edit rng: random.Rng) {
@@ -160,11 +280,8 @@ test "the server agrees with a plain model of its routines, plans and approvals"
   set_time_limit(5m)
   with_server(() => {
     crew = scenes.mission()
-    var model = Model {}, rng = random.new(seed)
-    for name in routine_names {
-      _ = create(crew.thermal, name, [])
-      model.latest[name] = Routine { version: 1, steps: [] }
-    }
+    var model = Model { day_count: 2, carries_one_in: 6 }, rng = random.new(seed)
+    model.add_routines(crew)
 
     for turn in 0..100 {
       if turn % 15 == 0 { model.add_plan(crew, edit rng) }
@@ -188,5 +305,29 @@ test "the server agrees with a plain model of its routines, plans and approvals"
     }
 
     for which in 0..model.plans.size { model.read_reports(crew, which) }
+  })
+}
+
+// No routine changes here, so most refusals are about days and handovers.
+test "the server agrees with the model on what each day hands over" (seed: sim.Seed) {
+  set_time_limit(5m)
+  with_server(() => {
+    crew = scenes.mission()
+    var model = Model { day_count: days.size, carries_one_in: 2 }, rng = random.new(seed)
+    model.add_routines(crew)
+    for turn in 0..80 {
+      if turn % 5 == 0 { model.add_plan(crew, edit rng) }
+      which = rng.below(model.plans.size)
+      match rng.below(8) {
+        0..=2 => model.approve(crew, which)
+        3 => model.withdraw(crew, which)
+        4..=6 => model.decide_together(crew, edit rng)
+        else => model.read_handover(crew, days[rng.below(days.size)])
+      }
+    }
+
+    for plan in model.plans {
+      expect (scenes.status_of(crew, plan.id) == "approved") == plan.is_approved()
+    }
   })
 }
