@@ -15,7 +15,11 @@ import ./snapshots { Snapshot }
 pub fn add_routes(edit router: http.Router<Text>) {
   router.change("POST /plans/:id/approve", approve)
   router.change("POST /plans/:id/withdraw", withdraw)
-  router.change("POST /approvals", decide_together)
+
+  // Loading and checking max_plans of the largest plans takes about half a minute.
+  router.with(http.Options { cpu: 60s, time_limit: 5m }, group => {
+    group.change("POST /approvals", decide_together)
+  })
 }
 
 // The fingerprint is from the report that the director read.

@@ -1,6 +1,6 @@
 #!/usr/bin/env python3
 """Sends the built server the largest routines and plans that its limits allow."""
-import json, os, secrets, subprocess, time, urllib.error, urllib.request
+import datetime, json, os, secrets, subprocess, time, urllib.error, urllib.request
 from concurrent.futures import ThreadPoolExecutor
 
 URL = os.environ["URL"]
@@ -9,7 +9,7 @@ opener = urllib.request.build_opener(urllib.request.ProxyHandler({}))
 
 
 def send(token, method, path, body=None, status=200):
-    data = None if body is None else json.dumps(body).encode()
+    data = None if body is None else json.dumps(body, separators=(",", ":")).encode()
     headers = {"authorization": f"Bearer {token}", "content-type": "application/json"}
     began = time.monotonic()
     try:
@@ -58,9 +58,9 @@ class Mission:
         send(self.engineer, "POST", "/routines", {"name": longest(name), "steps": steps}, status)
         return longest(name)
 
-    def plan(self, day, routines):
+    def plan(self, day, routines, **lists):
         calls = [{"at": at, "routine": name} for at, name in routines]
-        return "/plans/%d" % send(self.planner, "POST", "/plans", {"day": day, "calls": calls}, 201)["id"]
+        return "/plans/%d" % send(self.planner, "POST", "/plans", {"day": day, "calls": calls, **lists}, 201)["id"]
 
     def nest(self, name, leaves):
         """Returns a routine that calls each of these in turn, 32 levels down."""
@@ -74,6 +74,13 @@ class Mission:
 
     def approve(self, plan, check, status):
         send(self.director, "POST", f"{plan}/approve", {"fingerprint": check["fingerprint"]}, status)
+
+    def seen(self, plan, fingerprint=None):
+        fingerprint = fingerprint or send(self.director, "GET", f"{plan}/check")["fingerprint"]
+        return {"id": int(plan.split("/")[-1]), "fingerprint": fingerprint}
+
+    def decide(self, status, **body):
+        return send(self.director, "POST", "/approvals", body, status)
 
 
 def deepest_plan_with_no_clash(mission):
@@ -93,6 +100,8 @@ def deepest_plan_with_no_clash(mission):
 
     one_more = mission.plan("2027-03-01", [(0, top), (0, mission.routine("one", pair[:1]))])
     assert send(mission.director, "GET", f"{one_more}/check", status=422)["code"] == "too_many_steps"
+    refusal = mission.decide(422, approve=[mission.seen(one_more, "none")])
+    assert refusal["code"] == "too_many_steps" and refusal["error"].startswith(f"Plan {one_more[7:]}:")
     too_much = [step(0, "call", routine=top), step(0, "call", routine=longest("one"))]
     mission.routine("too-much", too_much, 422)
 
@@ -129,6 +138,36 @@ def plan_of_the_most_routines_called_in_turn(mission):
     mission.approve(plan, check, 200)
 
 
+def the_most_plans_at_once(mission):
+    days = [str(datetime.date(2027, 4, 1) + datetime.timedelta(i)) for i in range(62)]
+    seen = [mission.seen(mission.plan(day, [(0, longest("clear-30"))])) for day in days]
+    assert len(mission.decide(200, approve=seen)["plans"]) == 62
+    assert len(mission.decide(200, withdraw=[each["id"] for each in seen])["plans"]) == 62
+
+
+def night_of_the_most_equipment(mission):
+    names = [longest(f"heater-{i}") for i in range(15_600)]  # One list of these nearly fills a request.
+    with ThreadPoolExecutor(4) as admins:
+        list(admins.map(lambda name: send(ADMIN, "POST", "/equipment", {"name": name}, 201), names))
+
+    def switch_all(do):
+        parts = [[step(0, do, equipment=name) for name in names[i : i + 1000]] for i in range(0, len(names), 1000)]
+        return mission.nest(f"all-{do}", [mission.routine(f"{do}-{i}", part) for i, part in enumerate(parts)])
+
+    evening = mission.plan("2028-01-01", [(79_200, switch_all("on"))], ends_on=names)
+    morning = mission.plan("2028-01-02", [(21_600, switch_all("off"))], starts_on=names)
+    assert len(mission.reports(morning)[2]["hazards"]) == len(names)
+    assert mission.reports(evening)[2]["left_on"] == []
+
+    refusal = mission.decide(409, approve=[mission.seen(morning)])
+    assert refusal["code"] == "handover" and ", ".join(sorted(names)) in refusal["error"]
+    mission.decide(200, approve=[mission.seen(morning), mission.seen(evening)])
+    assert send(mission.planner, "GET", "/handover?day=2028-01-02")["starts_on"] == sorted(names)
+
+    wrong = mission.plan("2028-01-03", [], starts_on=names[::2], ends_on=names[1::2])
+    assert len(mission.reports(wrong)[1]["clashes"]) == len(names)
+
+
 server = subprocess.Popen([os.environ["PROGRAM"]], env={**os.environ, "ADMIN_TOKEN": ADMIN})
 try:
     wait_until_up()
@@ -137,6 +176,8 @@ try:
     plan_in_which_everything_clashes(mission)
     plan_of_the_most_calls_and_runs(mission)
     plan_of_the_most_routines_called_in_turn(mission)
+    the_most_plans_at_once(mission)
+    night_of_the_most_equipment(mission)
 finally:
     server.terminate()
     server.wait()
