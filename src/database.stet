@@ -166,19 +166,30 @@ pub Migrations is db.Schema {
         """,
     ),
     // A decision can only make a plan start wrongly if that's on its day, or is the next after it.
-    db_rules.on_update(
+    // As one of db_rules, this would make every edit of a draft conflict with every other write to
+    // a plan. As it is, overlapping transactions only keep it if they're serializable, as ours are.
+    db.step(
       "approved_plans_hand_over",
-      "plan",
       """
-        new.status = 'draft' or not exists (
-          select from (
-            select day, starts_on from plan
-            where status = 'approved' and day >= new.day order by day limit 2) later
-          where later.starts_on <> coalesce(
-            (select earlier.ends_on from plan earlier
-              where earlier.status = 'approved' and earlier.day < later.day
-              order by earlier.day desc limit 1),
-            '\{}'))
+        create function check_handovers() returns trigger language plpgsql as $$
+        begin
+          if exists (
+            select from (
+              select day, starts_on from plan
+              where status = 'approved' and day >= new.day order by day limit 2) later
+            where later.starts_on <> coalesce(
+              (select earlier.ends_on from plan earlier
+                where earlier.status = 'approved' and earlier.day < later.day
+                order by earlier.day desc limit 1),
+              '\{}'))
+          then
+            raise check_violation using constraint = 'approved_plans_hand_over';
+          end if;
+          return null;
+        end $$;
+        create constraint trigger approved_plans_hand_over after update on plan
+          deferrable initially deferred for each row when (new.status <> old.status)
+          execute function check_handovers()
         """,
     ),
   ]

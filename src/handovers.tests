@@ -138,14 +138,18 @@ test "the database refuses an approval or a withdrawal that breaks a handover" {
       update plan set status = 'approved', basis = '[]', approved_by = 1, approved_at = now()
       where id = {morning}
       """)
-      == "approved_plans_hand_over"
+      == "constraint"
 
-    for id in [evening, morning] { _ = check_and_approve(crew, id) }
+    // Together they're fine.
+    expect scenes.rule_broken_by("""
+      update plan set status = 'approved', basis = '[]', approved_by = 1, approved_at = now()
+      """)
+      is none
     expect scenes.rule_broken_by("""
       update plan set status = 'withdrawn', withdrawn_by = 1, withdrawn_at = now()
       where id = {evening}
       """)
-      == "approved_plans_hand_over"
+      == "constraint"
 
     // It would start rightly itself, but the evening after it wouldn't.
     early = draft(crew.planner, [], "2027-02-01", scenes.ends_warm).int_at("id")
@@ -153,6 +157,6 @@ test "the database refuses an approval or a withdrawal that breaks a handover" {
       update plan set status = 'approved', basis = '[]', approved_by = 1, approved_at = now()
       where id = {early}
       """)
-      == "approved_plans_hand_over"
+      == "constraint"
   })
 }
