@@ -27,12 +27,24 @@ pub data Approval is Json { fingerprint: Text }
 data Outcome is Json { id: Int, status: Status }
 
 fn approve(director: Director, edit tx: Tx, id: Int, approval: Approval) -> Outcome {
+  claim if succeeds {
+    after approve_one(_, _, _, _) returned day {
+      any handovers.require_unbroken(_, checked) returned _ { checked.has(day) }
+    }
+  }
+
   day = approve_one(edit tx, director, id, approval.fingerprint)
   handovers.require_unbroken(edit tx, [day])
   Outcome { id, status: :approved }
 }
 
 fn withdraw(director: Director, edit tx: Tx, id: Int) -> Outcome {
+  claim if succeeds {
+    after withdraw_one(_, _, _) returned day {
+      any handovers.require_unbroken(_, checked) returned _ { checked.has(day) }
+    }
+  }
+
   day = withdraw_one(edit tx, director, id)
   handovers.require_unbroken(edit tx, [day])
   Outcome { id, status: :withdrawn }
@@ -46,6 +58,19 @@ data Outcomes is Json { plans: List<Outcome> }
 
 // A refusal rolls back all that came before it.
 fn decide_together(director: Director, edit tx: Tx, asked: Decisions) -> Outcomes {
+  // The handovers of each day that changes are checked once all the changes are made.
+  claim if succeeds {
+    after withdraw_one(_, _, _) returned day {
+      any handovers.require_unbroken(_, checked) returned _ { checked.has(day) }
+    }
+  }
+
+  claim if succeeds {
+    after approve_one(_, _, _, _) returned day {
+      any handovers.require_unbroken(_, checked) returned _ { checked.has(day) }
+    }
+  }
+
   ids = asked.withdraw + asked.approve.map(seen => seen.id)
   if not (1 <= ids.size <= max_plans) or Set.of(ids).size < ids.size {
     fail error.bad_request("It takes 1 to {max_plans} plans, with none twice.")
@@ -53,12 +78,17 @@ fn decide_together(director: Director, edit tx: Tx, asked: Decisions) -> Outcome
 
   var days = List<Date>(), outcomes = List<Outcome>()
   for id in asked.withdraw {
+    invariant every withdraw_one(_, _, _) returned changed { days.has(changed) }
+
     day = withdraw_one(edit tx, director, id) catch e { fail refusals.about_plan(id, e) }
     days.push(day)
     outcomes.push(Outcome { id, status: :withdrawn })
   }
 
   for Seen { id, fingerprint } in asked.approve {
+    invariant every withdraw_one(_, _, _) returned changed { days.has(changed) }
+    invariant every approve_one(_, _, _, _) returned changed { days.has(changed) }
+
     day = approve_one(edit tx, director, id, fingerprint) catch e {
       fail refusals.about_plan(id, e)
     }
@@ -74,6 +104,10 @@ fn decide_together(director: Director, edit tx: Tx, asked: Decisions) -> Outcome
 // The plan is checked again in the transaction that approves it. Returns its day, whose handovers
 // the caller has yet to check.
 fn approve_one(edit tx: Tx, director: Director, id: Int, fingerprint: Str) -> Date {
+  claim if succeeds {
+    any snapshots.load(_, loaded) returned snapshot { loaded == id and result == snapshot.plan.day }
+  }
+
   snapshot = snapshots.load(edit tx, id)
   snapshot.plan.require_draft()
   if fingerprint != snapshot.fingerprint() {
@@ -112,6 +146,10 @@ pub fn record_approval(edit tx: Tx, director: Director, id: Int, take basis: Bas
 // This frees the day for another plan. The withdrawn one stays on record, with its versions.
 // Returns that day, whose handovers the caller has yet to check.
 fn withdraw_one(edit tx: Tx, director: Director, id: Int) -> Date {
+  claim if succeeds {
+    any plans.find(_, found) returned plan { found == id and result == plan.day }
+  }
+
   plan = plans.find(edit tx, id)
   if plan.status != :approved {
     fail error.conflict("The plan isn't approved.", code: "not_approved")

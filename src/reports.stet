@@ -169,19 +169,34 @@ fn abort_report(
   }
 
   hazards = narrowed(aborts.find_hazards(unfolded, carry), asked)
-  var named = Set<Int>()
-  for position, hazard in hazards {
-    invariant every run: Int { named.has(run) == is_named(hazards[..position], run) }
-
-    for window in hazard.windows { named.add(window.run) }
-  }
-
+  named = runs_named_by(hazards)
   AbortReport {
     fingerprint,
     hazards,
     left_on: aborts.find_left_on(unfolded, carry),
     runs: unfolded.runs.filter(run => named.has(run.id)),
   }
+}
+
+fn runs_named_by(hazards: [Hazard]) -> Set<Int> {
+  claim every run: Int { result.has(run) == is_named(hazards, run) }
+
+  var named = Set<Int>()
+  for position, hazard in hazards {
+    invariant every run: Int { named.has(run) == is_named(hazards[..position], run) }
+
+    for done, window in hazard.windows {
+      invariant every run: Int {
+        named.has(run)
+          == (is_named(hazards[..position], run)
+            or any each in hazard.windows[..done] { each.run == run })
+      }
+
+      named.add(window.run)
+    }
+  }
+
+  named
 }
 
 fn narrowed(take hazards: List<Hazard>, asked: WhatIf) -> List<Hazard> {
