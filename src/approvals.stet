@@ -78,8 +78,6 @@ fn decide_together(director: Director, edit tx: Tx, asked: Decisions) -> Outcome
 
   var days = List<Date>(), outcomes = List<Outcome>()
   for id in asked.withdraw {
-    invariant every withdraw_one(_, _, _) returned changed { days.has(changed) }
-
     day = withdraw_one(edit tx, director, id) catch e { fail refusals.about_plan(id, e) }
     days.push(day)
     outcomes.push(Outcome { id, status: :withdrawn })

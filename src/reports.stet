@@ -183,6 +183,7 @@ fn runs_named_by(hazards: [Hazard]) -> Set<Int> {
 
   var named = Set<Int>()
   for position, hazard in hazards {
+    // The set has the runs of the hazards so far, and below of this one's windows so far.
     invariant every run: Int { named.has(run) == is_named(hazards[..position], run) }
 
     for done, window in hazard.windows {
