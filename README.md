@@ -34,6 +34,23 @@ Once it's up, this takes a plan from nothing to approved:
     seen=$(api $director /plans/1/check | field fingerprint)
     api $director /plans/1/approve "{\"fingerprint\":\"$seen\"}"
 
+And this keeps a heater on from 22:00 on the 2nd to 06:00 on the 3rd, in place of that plan:
+
+    api $ADMIN_TOKEN /equipment '{"name":"heater"}'
+    api $engineer /routines '{"name":"warm","steps":[{"do":"on","equipment":"heater"}]}'
+    api $engineer /routines '{"name":"cool","steps":[{"do":"off","equipment":"heater"}]}'
+    api $planner /plans '{"day":"2027-03-02","ends_on":["heater"],
+      "calls":[{"at":3600,"routine":"survey"}, {"at":79200,"routine":"warm"}]}'
+    api $planner /plans '{"day":"2027-03-03","starts_on":["heater"],
+      "calls":[{"at":21600,"routine":"cool"}]}'
+
+    api $director /plans/3/aborts    # canceling run 0 from 0 to 21600 leaves the heater on
+    evening=$(api $director /plans/2/check | field fingerprint)
+    morning=$(api $director /plans/3/check | field fingerprint)
+    api $director /approvals "{\"withdraw\":[1],\"approve\":[
+      {\"id\":2,\"fingerprint\":\"$evening\"}, {\"id\":3,\"fingerprint\":\"$morning\"}]}"
+    api $planner '/handover?day=2027-03-03'  # the heater, from plan 2
+
 ## Routines
 
 A step is taken `after` seconds (0 if that's left out) from the end of the step before it, or from the routine's start. Only `wait` and `call` take any of the routine's time.
@@ -60,10 +77,12 @@ A token is checked when a request begins. So a request that's under way when its
 | `PUT /limits` | director | `max_running` |
 | `POST /routines` | engineer | `name`, `steps` |
 | `POST /routines/:name/versions` | its team | `based_on` (the latest version), `steps` |
-| `POST /plans` | planner | `day`, and `calls`, each with `at` and `routine` |
-| `PUT /plans/:id` | planner | `based_on` (the latest revision), `day`, `calls` |
+| `POST /plans` | planner | `day`, and `calls`, each with `at` and `routine`. `starts_on` and `ends_on` list equipment, and are empty if they're left out |
+| `PUT /plans/:id` | planner | `based_on` (the latest revision), `day`, `calls`, `starts_on`, `ends_on`. A list that's left out is emptied |
 | `POST /plans/:id/approve` | director | `fingerprint`, from a report that's still current |
 | `POST /plans/:id/withdraw` | director | Frees an approved plan's day for another |
+| `POST /approvals` | director | `withdraw`, a list of ids, and `approve`, a list of `id` and `fingerprint`. It shows `plans`, with each `id` and new `status` |
+| `GET /handover?day=` | anyone | `starts_on`, which is the `ends_on` of the nearest approved plan before that day, and `from`, which is that plan's id if there is one |
 | `GET /equipment`, `/limits`, `/routines`, `/routines/:name`, `/routines/:name/versions/:version`, `/plans?day=`, `/plans/:id` | anyone | What's stored |
 | `GET /plans/:id/timeline` | anyone | Each run of a routine, and each command in order of time |
 | `GET /plans/:id/check` | anyone | The `clashes`, and the versions and limit that it was checked with |
@@ -75,7 +94,9 @@ A draft's reports use the latest routines and limit. An approved plan's use thos
 |-|-|
 | `overlap` | A command reaches equipment that's still busy |
 | `already_on`, `already_off`, `used_while_off` | A command finds its equipment in the wrong state |
-| `left_on` | The plan ends with equipment on |
+| `left_on` | The plan ends with equipment on that isn't in `ends_on` |
+| `not_left_on` | The plan ends with `equipment` off that's in `ends_on` |
+| `busy_past_midnight` | A `command` keeps equipment that's in `ends_on` busy past midnight |
 | `too_many_routines` | A routine starts, and more than `max_running` are then running. It's reported once for that second, with the count as `running` |
 | `past_midnight` | A routine doesn't end before midnight |
 
@@ -83,9 +104,17 @@ A run counts from its `start` to its `last_second`, including both. That's its `
 
 A hazard is an `on` command, the `off` that follows it, and `windows`. Canceling a window's `run`, with all that it starts, in any second from `from` to `until` skips that `off` but not that `on`. If the `on` is in another branch, the window is from second 0, since canceling the run before it starts skips the `off` too.
 
-**A cancel is only shown to be safe if `hazards` and `left_on` are both empty.** A draft that never switches something off has no `off` to skip, and so no hazard for it. `left_on` has the `on` command for each such piece of equipment, whichever `run` and `at` you ask about. A plan like that can't be approved.
+**A cancel is only shown to be safe if `hazards` and `left_on` are both empty.** A draft that never switches something off has no `off` to skip, and so no hazard for it. `left_on` has the `on` for each such piece of equipment that isn't in `ends_on`, whichever `run` and `at` you ask about. A plan like that can't be approved. Safe only means that nothing is on when it shouldn't be. A cancel that skips an `on`, and so leaves equipment in `ends_on` off, isn't reported.
 
 A routine has at most 1,000 steps, and a plan 5,000 calls. A plan may unfold into 50,000 steps, nested 32 routines deep, and past that its reports and its approval get 422.
+
+## From one day to the next
+
+A plan's reports go by its own `starts_on` and `ends_on`, and never by other plans, so a week can be drafted in any order. Equipment in `starts_on` is on, and not busy, as the day starts. Where a report would give its `on` command, it gives `{"equipment": NAME, "carried": true}`. Its first `off` is a hazard, with each window from second 0.
+
+In order of day, each approved plan's `starts_on` has to equal the `ends_on` of the one before, however many days lie between. The first starts with everything off, and the last may end with anything on. An approval or a withdrawal that would break this gets 409 `handover`, unless another refusal applies. Its message names the earliest plan that would start wrongly, and the equipment that differs.
+
+To change several days together, use `POST /approvals`, which takes 1 to 62 plans with none twice. It makes the withdrawals and then the approvals, in the order given and under the single routes' rules, and only judges the handovers at the end. The first refusal is the answer and names its plan, and nothing is then saved.
 
 ## What's proved, and what's only tested
 
@@ -96,18 +125,20 @@ The proofs are about the functions that work out a timeline and its reports, and
 | A timeline has just the commands that its routines send, each at the exact sum of the offsets and waits that lead to it. Each run's start, end and version are exact too, and so are which run sent a command, which run started which, and whether it waits for it. | Loading the plan and the right versions of its routines. |
 | Unfolding refuses a plan just when it's past the limit on steps or on nesting, and never cuts one short. | That those limits are 50,000 and 32, and the earlier refusal of routines that are too large to load. |
 | The search for a way from a routine back to itself misses none among the routines that it's given, and a cycle that it reports is real. | That it's run on the right ones before each save. That no cycle is ever saved isn't proved, but the database checks it (below). |
-| The check is empty just when no equipment has two jobs in one second, every command finds its equipment in the right state, everything ends off, no second has too many routines, and all of them end before midnight. No equipment is then busy past midnight. | It takes the probe to work as NOTES.md says. |
-| Each clash has the right kind and time, and names commands or a run that really cause it. Each late run is named. `too_many_routines` is reported once for each crowded second in which a run starts, with the count that's described above. | That every command which clashes is listed, when there are several. That the clashes are in order of time. |
+| The check is empty just when no equipment has two jobs in one second, every command finds its equipment in the right state, just what's in `ends_on` ends on and none of that is busy past midnight, no second has too many routines, and all of them end before midnight. No equipment at all is then busy past midnight. The day starts with just `starts_on` on. | It takes the probe to work as NOTES.md says. That a report is given the plan's own lists. |
+| Each clash has the right kind and time, and names commands, equipment or a run that really cause it. Each late run is named, and so is all that's `not_left_on` or `busy_past_midnight`. `too_many_routines` is reported once for each crowded second in which a run starts, with the count that's described above. | That every other command which clashes is listed, when there are several. That the clashes are in order of time. |
 | A plan with no clash has room for all that could be running at once, in any order within a second. That covers a run that starts, sends a command or starts another in that second, one that carries on past it, and those that wait for them. Routines that one run calls in turn are never counted together. | It takes a run that only finishes a wait to make room first. |
-| An approval is only recorded for a plan that was loaded in the same transaction, is a draft, has no clash, and has the fingerprint that the request gave. The statement that records it is given the versions and the limit that it was checked with. | That statement, and the one that withdraws a plan. That the fingerprint changes whenever the plan, a version or the limit does. That a plan with no clash can be approved. |
+| An approval is only recorded for a plan that was loaded in the same transaction, is a draft, has no clash with its own lists, and has the fingerprint that the request gave for it. The statement that records it is given the versions and the limit that it was checked with. | That statement, and the one that withdraws a plan. That the fingerprint changes whenever the plan, a version or the limit does. That a plan with no clash can be approved. |
+| Each of the three routes that approve or withdraw only succeeds if it has then checked the handovers for each day that it changed. Among the plans that it's given, that check finds the earliest which starts wrongly, and just the equipment that differs. | Fetching the right plans, and refusing what's found. So the rule for the whole chain isn't proved, but the database checks it (below). That several plans are saved together or not at all. |
 | A plan that has been approved is loaded with the limit on its record, and asks for the versions on its record. | The SQL that fetches those. |
-| If canceling a branch, before or after it starts, would leave equipment on at any point in the day when the plan has it off, the abort report has a hazard for it, even if a later command switches it off. Narrowing by `run` and `at` loses no warning about a cancel that fits them, and keeps no window that doesn't fit. A hazard's windows have only cancels that skip its `off` and not its `on`. Both commands are the plan's, and the `off` undoes the `on`. The report's `runs` are just those that its windows name. | The order of the hazards, and of their windows. |
-| `left_on` has just the equipment that the plan leaves on. If it and `hazards` are both empty, the cancel that was asked about ends the day with everything off. | All of this takes a cancel to work as NOTES.md says. |
+| If canceling a branch, before or after it starts, would leave equipment on at any point in the day when the plan has it off, the abort report has a hazard for it, even if a later command switches it off. That includes equipment that started the day on. Narrowing by `run` and `at` loses no warning about a cancel that fits them, and keeps no window that doesn't fit. A hazard's windows have only cancels that skip its `off` and not its `on`. Its `off` is the plan's, and undoes its `on`, which is the plan's too or was carried. The report's `runs` are just those that its windows name. | The order of the hazards, and of their windows. |
+| `left_on` has just the equipment that the plan leaves on and doesn't have in `ends_on`. If it and `hazards` are both empty, the cancel that was asked about ends the day with nothing else on than what's in `ends_on`. | All of this takes a cancel to work as NOTES.md says. |
 
-Who may change what is only tested, and so is what happens when people act at once. Random plans are also compared with a model probe that flies them a second at a time, in a random order within each, and the server with a plain model of its routines, plans and approvals.
+Who may change what is only tested, and so is what happens when people act at once. Random plans are also compared with a model probe that flies them a second at a time, in a random order within each, and the server with a plain model of its routines, plans, approvals and handovers.
 
 The database checks these on each commit, whoever makes it:
 - No routine's latest version leads back to it. The list of callees that this follows is just what a version's steps start.
 - A saved version never changes, and a routine is always at its latest one.
-- A plan starts as a draft. A change to its day or calls raises its revision, and can't come with its approval.
+- A plan starts as a draft. A change to its day, calls or lists raises its revision, and can't come with its approval.
 - An approved plan can only be withdrawn, and a day has at most one.
+- Each approved plan starts with what the one before it leaves on. Transactions that overlap only keep this rule if they're serializable, as the server's are.
