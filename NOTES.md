@@ -1,20 +1,21 @@
 # Notes
 
 ## Open questions
-- Should the abort report warn of a cancel that leaves equipment in `ends_on` *off*? Canceling the run that switches the heater on for the night shows no hazard, as the ticket's first case asks, though the next plan then starts without it.
+None.
 
 ## Rules that must always hold
 1. Every command's time is the exact sum of the offsets and waits that lead to it, and no command is lost or made up.
 2. A routine can never start itself, directly or through others.
 3. A plan with a clash can't be approved, by any route.
-4. An approved plan never changes. It keeps the calls, `starts_on`, `ends_on`, the routine versions and the limit that the flight director saw it checked with.
+4. An approved plan never changes. It keeps the calls, `starts_on`, `ends_on`, the routine versions and the limit that the flight director saw it checked with, even once one of those routines is deleted, or its name is another's.
 5. The flight director is shown every moment at which canceling a branch would leave equipment on when the plan has it off, including equipment that started the day on. If a draft leaves equipment on even with no cancel, and it isn't in `ends_on`, each abort report says that too.
-6. Only its own team changes a routine, only a planner changes a plan, and only a flight director approves one.
+6. Only its own team changes or deletes a routine, only a planner changes a plan, and only a flight director approves one.
 7. Routines that are called one after another are never counted as running together.
 8. A plan can't be approved if more routines than the limit could be running at once, in whatever order separate branches send commands and start routines within a second.
 9. Each clash and hazard names the commands and runs that really cause it.
 10. Each approved plan starts with just the equipment on that the approved plan before it leaves on, even when directors act at the same moment. The first starts with everything off.
 11. A request that decides on several plans saves all of it, or none.
+12. No draft, and no routine's latest version, ever names a routine that doesn't exist, even when people act at the same moment.
 
 ## Other rules
 - A routine counts as running from its start until its last step ends, including while it waits for another. It only counts in the second that it ends if it starts then, sends a command or starts another then, or is waiting for one that counts then. One that only finishes a wait makes room first.
@@ -33,6 +34,8 @@
 - A routine may start another team's. Saving one is refused if the routines that it leads to have over 50,000 steps between them.
 - A draft may have clashes. Any planner may edit any draft.
 - A withdrawn plan can't be edited or approved again.
-- Nothing is ever deleted or renamed, and an account keeps its role and team. To shut someone out, replace their token.
+- An approved or withdrawn plan is no reason to refuse to delete a routine. Its reports stay as they were.
+- A routine is only known by its name. So once that's reused, an older version of another routine, or an approved plan's `basis`, can't be followed to the routine that it meant, and `based_on` is a version of the new one.
+- Nothing but a routine is ever deleted, nothing is renamed, and an account keeps its role and team. To shut someone out, replace their token.
 - A request that's under way may outlast its token by a few seconds.
 - The admin can't edit routines or plans, or approve one.
