@@ -143,6 +143,12 @@ pub fn versions_to_add(engineer: Engineer, routine: Name) -> sql.Writable<Versio
     .under_parent(routine)
 }
 
+// Only the database adds these, as a routine is deleted.
+pub type KeptVersions {}
+KeptVersions is tables.Shared { name = "kept_version" }
+
+pub fn kept_versions() -> sql.Rows<KeptVersions> { KeptVersions.rows().read_only() }
+
 pub type Plans {}
 Plans is tables.Shared { name = "plan" }
 

@@ -219,6 +219,58 @@ test "an approved plan stays as it was checked, while a draft of the same calls 
   })
 }
 
+// Deletes the mission's two routines.
+fn force_deletions() {
+  expect rule_broken_by("delete from routine where name = 'survey'") is none
+  expect rule_broken_by("delete from routine where name = 'warm'") is none
+}
+
+test "a plan that was approved keeps its routines, however often their names are reused" {
+  with_server(() => {
+    crew = mission()
+    var approved = Map<Int, List<Text>>()
+    for round in 1..=3 {
+      // One plan has version 1 of "warm" and is withdrawn, and the other has version 2.
+      for version in 1..=2 {
+        id = draft(crew.planner, [(100, "survey")], "2027-03-0{round}").int_at("id")
+        expect check_and_approve(crew, id).status() == 200
+        if version == 1 {
+          expect crew.director.post("/plans/{id}/withdraw", "").status() == 200
+        }
+
+        approved[id] = reports(crew, id)
+        list: List<Step> = [on(0, "heater"), off(10 * round + version, "heater")]
+        expect revise(crew.thermal, "warm", version, list).status() == 201
+      }
+
+      for id, seen in approved { expect reports(crew, id) == seen }
+      force_deletions()
+      for id, seen in approved { expect reports(crew, id) == seen }
+      expect create(crew.thermal, "warm", [pause(0, round)]).status() == 201
+      expect create(crew.optics, "survey", [call(round, "warm")]).status() == 201
+    }
+  })
+}
+
+test "the database refuses a change to the copies that a plan keeps of deleted routines" {
+  with_server(() => {
+    crew = mission()
+    _ = check_and_approve(crew, draft(crew.planner, [(100, "survey")]).int_at("id"))
+    expect rule_broken_by("insert into kept_version values (1, 'warm', 1, '[]')")
+      == "copy_is_of_a_deleted_routine"
+
+    // With its versions gone first, there would be nothing to copy.
+    expect rule_broken_by("""
+      do $$ begin delete from routine_version; delete from routine; end $$
+      """)
+      == "constraint"
+
+    force_deletions()
+    expect rule_broken_by("update kept_version set steps = '[]'") == "copy_is_final"
+    expect rule_broken_by("delete from kept_version") == "copy_is_kept"
+  })
+}
+
 test "a plan that was approved with too low a count stays approved, and its check shows the clash" {
   with_server(() => {
     crew = mission()

@@ -36,12 +36,31 @@ pub fn latest_library(edit tx: Tx, roots: [Name]) -> Library {
   library_of(edit tx, reached.map(each => copy each.key))
 }
 
-pub fn library_of(edit tx: Tx, keys: [VersionKey]) -> Library {
+// Returns the versions that this plan was approved with. It has its own copy of each whose routine
+// has been deleted, so a new routine of the same name is never taken for it.
+pub fn pinned_library(edit tx: Tx, plan_id: Int, keys: [VersionKey]) -> Library {
+  kept = as_library(
+    tx.all<Stored>(
+      "select routine, version, steps from {access.kept_versions()} where plan_id = {plan_id}"
+    )
+  )
+  var library = library_of(edit tx, keys.filter(key => not kept.has(key.routine)))
+  for key in keys {
+    if kept.get(key.routine) is some(routine) { library[key.routine] = routine }
+  }
+
+  library
+}
+
+fn library_of(edit tx: Tx, keys: [VersionKey]) -> Library {
   (routines, versions) = (keys.map(key => copy key.routine), keys.map(key => key.version))
-  stored = tx.all<Stored>("""
+  as_library(tx.all<Stored>("""
     select routine, version, steps from {access.versions()}
     where (routine, version) in (select * from unnest({routines}::text[], {versions}::bigint[]))
-    """)
+    """))
+}
+
+fn as_library(stored: [Stored]) -> Library {
   Map.of(
     stored,
     each => (copy each.routine, Routine { version: each.version, steps: each.steps.value }),

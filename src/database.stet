@@ -192,6 +192,49 @@ pub Migrations is db.Schema {
           execute function check_handovers()
         """,
     ),
+    // A basis only has names and numbers, and a new routine may reuse both. So as a routine is
+    // deleted, each plan that was approved with it gets a copy of its version. A plan that already
+    // has one was approved with an earlier routine of that name. An older build wouldn't read them.
+    db.step(
+      "keep_deleted_versions_for_plans",
+      """
+        create table kept_version (
+          plan_id bigint not null references plan,
+          routine text not null,
+          version bigint not null,
+          steps jsonb not null,
+          primary key (plan_id, routine));
+        create function keep_versions() returns trigger language plpgsql as $$
+        begin
+          insert into kept_version (plan_id, routine, version, steps)
+          select plan.id, old.name, pinned::bigint,
+            (select steps from routine_version where routine = old.name and version = pinned::bigint)
+          from plan, jsonb_path_query(
+            plan.basis, '$.versions[*] ? (@.routine == $name).version',
+            jsonb_build_object('name', old.name)) pinned
+          where not exists (select from kept_version where plan_id = plan.id and routine = old.name);
+          return old;
+        end $$;
+        create trigger keep_versions before delete on routine
+          for each row execute function keep_versions();
+        alter table routine_version drop constraint routine_version_routine_fkey,
+          add constraint routine_version_routine_fkey
+            foreign key (routine) references routine on delete cascade
+        """,
+    ).block_rollback(),
+    db_rules.on_insert(
+      "copy_is_of_a_deleted_routine",
+      "kept_version",
+      "not exists (select from routine where routine.name = new.routine)",
+    ),
+    db_rules.on_update("copy_is_final", "kept_version", "false"),
+    db_rules.on_delete("copy_is_kept", "kept_version", "false"),
+    db_rules.on_delete(
+      "version_only_goes_with_its_routine",
+      "routine_version",
+      "not exists (select from routine where routine.name = old.routine)",
+    ),
+    db_rules.drop("version_is_kept"),
   ]
 }
 

@@ -94,7 +94,7 @@ test "a retry doesn't add a version twice, even if a reply is lost" {
   })
 }
 
-test "the database refuses to change or delete a version" {
+test "the database refuses to change a version, or to delete one without its routine" {
   with_server(() => {
     optics = add_team("optics")
     _ = create(optics, "a", [])
@@ -104,7 +104,8 @@ test "the database refuses to change or delete a version" {
       set steps = '[\{"do":"call","routine":"a"}]', step_count = 1, callees = array['a']
       """)
       == "version_is_final"
-    expect rule_broken_by("delete from routine_version where version = 1") == "version_is_kept"
+    expect rule_broken_by("delete from routine_version where version = 1")
+      == "version_only_goes_with_its_routine"
   })
 }
 

@@ -24,14 +24,14 @@ pub fn load(edit tx: Tx, id: Int) -> Snapshot {
   // Once a plan is approved, it's only ever read with the limit and the versions that it recorded.
   claim if succeeds and result.plan.basis is some(pinned) {
     result.max_running == pinned.value.max_running
-      and any catalog.library_of(_, keys) returned library {
-        keys == pinned.value.versions and identical(library, result.library)
+      and any catalog.pinned_library(_, plan_id, keys) returned library {
+        plan_id == id and keys == pinned.value.versions and identical(library, result.library)
       }
   }
 
   plan = plans.find(edit tx, id)
   if plan.basis is some(pinned) {
-    library = catalog.library_of(edit tx, pinned.value.versions)
+    library = catalog.pinned_library(edit tx, id, pinned.value.versions)
     return Snapshot { plan, library, max_running: pinned.value.max_running }
   }
 
