@@ -77,6 +77,7 @@ A token is checked when a request begins. So a request that's under way when its
 | `PUT /limits` | director | `max_running` |
 | `POST /routines` | engineer | `name`, `steps` |
 | `POST /routines/:name/versions` | its team | `based_on` (the latest version), `steps` |
+| `DELETE /routines/:name` | its team | Answers 204, and frees its name for any team. It gets 409 `in_use` if a draft or another routine's latest version names it, and the message says which |
 | `POST /plans` | planner | `day`, and `calls`, each with `at` and `routine`. `starts_on` and `ends_on` list equipment, and are empty if they're left out |
 | `PUT /plans/:id` | planner | `based_on` (the latest revision), `day`, `calls`, `starts_on`, `ends_on`. A list that's left out is emptied |
 | `POST /plans/:id/approve` | director | `fingerprint`, from a report that's still current |
@@ -88,7 +89,7 @@ A token is checked when a request begins. So a request that's under way when its
 | `GET /plans/:id/check` | anyone | The `clashes`, and the versions and limit that it was checked with |
 | `GET /plans/:id/aborts?run=&at=` | anyone | The `hazards`, or just those of canceling one run, or in one second, and what's `left_on` |
 
-A draft's reports use the latest routines and limit. An approved plan's use those that it was approved with. Its check is still worked out afresh, so one that was approved under an earlier count of routines may show a clash, and stays approved. A change to a draft or its routines can renumber its runs, so a run's `id` only carries over to a report with the same `fingerprint`.
+A draft's reports use the latest routines and limit. An approved plan's use those that it was approved with, even if one of its routines has since been deleted, or a new one has taken the name. Its check is still worked out afresh, so one that was approved under an earlier count of routines may show a clash, and stays approved. A change to a draft or its routines can renumber its runs, so a run's `id` only carries over to a report with the same `fingerprint`.
 
 | A clash's `kind` | Means |
 |-|-|

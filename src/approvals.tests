@@ -219,10 +219,9 @@ test "an approved plan stays as it was checked, while a draft of the same calls 
   })
 }
 
-// Deletes the mission's two routines.
-fn force_deletions() {
-  expect rule_broken_by("delete from routine where name = 'survey'") is none
-  expect rule_broken_by("delete from routine where name = 'warm'") is none
+fn delete_routines(crew: Crew) {
+  expect crew.optics.delete("/routines/survey").status() == 204
+  expect crew.thermal.delete("/routines/warm").status() == 204
 }
 
 test "a plan that was approved keeps its routines, however often their names are reused" {
@@ -244,11 +243,39 @@ test "a plan that was approved keeps its routines, however often their names are
       }
 
       for id, seen in approved { expect reports(crew, id) == seen }
-      force_deletions()
+      delete_routines(crew)
       for id, seen in approved { expect reports(crew, id) == seen }
       expect create(crew.thermal, "warm", [pause(0, round)]).status() == 201
       expect create(crew.optics, "survey", [call(round, "warm")]).status() == 201
     }
+  })
+}
+
+test "a report on a deleted routine doesn't approve a new one of the same name and version" {
+  with_server(() => {
+    crew = mission()
+    id = draft(crew.planner, [(100, "survey")]).int_at("id")
+    seen = fingerprint(crew, id)
+
+    // To free "warm", either the draft or "survey" has to let go of it for a while.
+    is_replanned = each(true, false)
+    if is_replanned {
+      _ = replan(crew.planner, id, 1, [])
+      expect crew.optics.delete("/routines/survey").status() == 204
+    } else {
+      _ = revise(crew.optics, "survey", 1, [])
+    }
+
+    expect crew.thermal.delete("/routines/warm").status() == 204
+    _ = create(crew.thermal, "warm", [pause(0, 5)])
+    if is_replanned {
+      _ = create(crew.optics, "survey", [call(0, "warm")])
+      expect replan(crew.planner, id, 2, [(100, "survey")]).status() == 200
+    } else {
+      expect revise(crew.optics, "survey", 2, [call(0, "warm")]).status() == 201
+    }
+
+    expect approve_as(crew.director, id, seen).text_at("code") == "stale"
   })
 }
 
@@ -265,7 +292,7 @@ test "the database refuses a change to the copies that a plan keeps of deleted r
       """)
       == "constraint"
 
-    force_deletions()
+    delete_routines(crew)
     expect rule_broken_by("update kept_version set steps = '[]'") == "copy_is_final"
     expect rule_broken_by("delete from kept_version") == "copy_is_kept"
   })

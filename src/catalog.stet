@@ -74,6 +74,26 @@ pub fn require_routines(edit tx: Tx, wanted: [Name]) {
   }
 }
 
+// Whatever names a routine calls require_routines first, and transactions are serializable, so of
+// that and a deletion at the same time only one is saved. Postgres wouldn't see the conflict if
+// these were read through a GIN index.
+pub fn require_unused(edit tx: Tx, name: Name) {
+  caller = tx.one<Name>("""
+    select name from {access.routines()} join {access.versions()}
+      on routine_version.routine = routine.name and routine_version.version = routine.version
+    where {name} = any(callees) order by name limit 1
+    """)
+  if caller is some(other) { fail refusals.used_by_routine(other) }
+
+  draft = tx.one<Int>("""
+    select id from {access.plans()}
+    where status = 'draft'
+      and calls @> jsonb_build_array(jsonb_build_object('routine', {name}::text))
+    order by id limit 1
+    """)
+  if draft is some(id) { fail refusals.used_by_draft(id) }
+}
+
 pub fn require_equipment(edit tx: Tx, wanted: [Name]) {
   known = Set.of(tx.all<Name>("select name from {access.equipment()} where name = any({wanted})"))
   if wanted.first_where(name => not known.has(name)) is some(name) {

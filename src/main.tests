@@ -94,6 +94,7 @@ test "the admin can't change a routine or a plan, or decide on one" {
     id = draft(crew.planner, []).int_at("id")
     expect create(admin(), "nap", []).status() == 403
     expect revise(admin(), "warm", 1, []).status() == 403
+    expect admin().delete("/routines/survey").status() == 403
     expect draft(admin(), []).status() == 403
     expect replan(admin(), id, 1, []).status() == 403
     expect admin().post("/plans/{id}/approve", `{"fingerprint":""}`).status() == 403
@@ -112,6 +113,8 @@ fn set_up_crew(name: Str) -> Customer {
   _ = create(engineer, name, [])
   _ = create(engineer, "{name}-caller", [call(1, device)])
   _ = revise(engineer, name, 1, [on(0, device), off(5, device)])
+  _ = create(engineer, "{name}-trial", [call(1, device)])
+  expect engineer.delete("/routines/{name}-trial").status() == 204
   _ = director.put("/limits", `{"max_running":2}`)
 
   // The withdrawn plan's day stays free, so that the search can replay its approval.

@@ -23,6 +23,16 @@ pub fn unknown_routine(name: Name) -> error.Error {
   )
 }
 
+pub fn used_by_routine(caller: Name) -> error.Error {
+  error.with_sentence(error.conflict(code: "in_use"), `The routine {name} calls or starts it.`, [
+    ("name", caller),
+  ])
+}
+
+pub fn used_by_draft(plan: Int) -> error.Error {
+  error.conflict("Plan {plan} is a draft that calls it.", code: "in_use")
+}
+
 pub fn cycle(chain: [Name]) -> error.Error {
   error.with_sentence(error.new(422, code: "cycle"), `A routine can't start itself: {chain}.`, [
     ("chain", chain.join(" -> ")),

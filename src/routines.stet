@@ -16,6 +16,7 @@ pub fn add_routes(edit router: http.Router<Text>) {
   router.read("GET /routines", list_routines)
   router.read("GET /routines/:name", show_latest)
   router.change("POST /routines", add_routine)
+  router.change("DELETE /routines/:name", delete_routine)
   router.read("GET /routines/:name/versions/:version", show_version)
   router.change("POST /routines/:name/versions", revise_routine)
 }
@@ -67,12 +68,17 @@ fn add_routine(engineer: Engineer, edit tx: Tx, new: NewRoutine) -> Created<Save
   Created(Saved { version: 1 })
 }
 
+fn find_own(edit tx: Tx, engineer: Engineer, name: Name) -> Listed {
+  current = error.found(tx.one<Listed>("select * from {access.routines()} where name = {name}"))
+  if current.team != engineer.team { fail error.forbidden("That routine is another team's.") }
+  current
+}
+
 // `based_on` is the version that was edited, so that nobody undoes a teammate's work unawares.
 data Revision is Json { based_on: Int, steps: Steps }
 
 fn revise_routine(engineer: Engineer, edit tx: Tx, name: Name, new: Revision) -> Created<Saved> {
-  current = error.found(tx.one<Listed>("select * from {access.routines()} where name = {name}"))
-  if current.team != engineer.team { fail error.forbidden("That routine is another team's.") }
+  current = find_own(edit tx, engineer, name)
   if current.version != new.based_on {
     fail error.conflict("The routine has changed since that version.", code: "stale")
   }
@@ -83,4 +89,11 @@ fn revise_routine(engineer: Engineer, edit tx: Tx, name: Name, new: Revision) ->
   )
   catalog.add_version(edit tx, engineer, name, Routine { version, steps: new.steps })
   Created(Saved { version })
+}
+
+// The database deletes its versions too, once it has copied those that approved plans still need.
+fn delete_routine(engineer: Engineer, edit tx: Tx, name: Name) {
+  _ = find_own(edit tx, engineer, name)
+  catalog.require_unused(edit tx, name)
+  tx.must_change("delete from {access.own_routines(engineer)} where name = {name}")
 }

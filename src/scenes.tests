@@ -29,7 +29,7 @@ fn with_token(name: Str, token: Str) -> TestClient {
 
 pub fn admin() -> TestClient { with_token("admin", admin_token) }
 
-fn sign_up(name: Str, account: Str) -> TestClient {
+pub fn sign_up(name: Str, account: Str) -> TestClient {
   id = admin().post("/accounts", account).int_at("id")
   with_token(name, admin().post("/accounts/{id}/token", "").text_at("token"))
 }

@@ -1,0 +1,171 @@
+// A team deletes its routines. What approved plans keep of them is in approvals.tests.
+import json
+import keys
+import tasks
+import server/scenarios { Reply, TestClient, anonymous }
+import ./samples { call, off, on, pause, start }
+import ./scenes { add_account, add_team, create, draft, replan, revise, with_server }
+import ./steps { Step }
+
+with scenarios
+with Keys, keys.KeyChecks = scenes.test_keys()
+
+data People { optics: TestClient, radio: TestClient, planner: TestClient }
+
+// "snap" has the camera on for 10 seconds, and "survey" calls it after 5.
+fn set_up() -> People {
+  scenes.add_equipment(["camera"])
+  optics = add_team("optics")
+  expect create(optics, "snap", [on(0, "camera"), off(10, "camera")]).status() == 201
+  expect create(optics, "survey", [call(5, "snap")]).status() == 201
+  People { optics, radio: add_team("radio"), planner: add_account("pat", "planner") }
+}
+
+fn expect_in_use(reply: Reply, message: Str) {
+  expect reply.status() == 409 and reply.text_at("code") == "in_use"
+  expect reply.text_at("error") == message
+}
+
+fn expect_unknown(reply: Reply) {
+  expect reply.status() == 422 and reply.text_at("code") == "unknown_routine"
+}
+
+fn commands_of(client: TestClient, id: Int) -> List<Text> {
+  shown = client.get("/plans/{id}/timeline")
+  List.filled_by(shown.int_at("commands.size"), i => {
+    "{shown.text_at("commands.{i}.do")} at {shown.int_at("commands.{i}.at")}"
+  })
+}
+
+test "a routine that's deleted can't be read, revised or named" {
+  with_server(() => {
+    People { optics, planner, .. } = set_up()
+    deletion = optics.delete("/routines/survey")
+    expect deletion.status() == 204 and deletion.body == ""
+    expect optics.get("/routines").json_at("items")
+      == `[{"name":"snap","team":"optics","version":1}]`
+
+    expect optics.get("/routines/survey").status() == 404
+    expect optics.get("/routines/survey/versions/1").status() == 404
+    expect revise(optics, "survey", 1, []).status() == 404
+    expect optics.delete("/routines/survey").status() == 404
+    expect_unknown(draft(planner, [(100, "survey")]))
+    expect_unknown(replan(planner, draft(planner, []).int_at("id"), 1, [(100, "survey")]))
+    expect_unknown(create(optics, "sweep", [start(0, "survey")]))
+    expect optics.delete("/routines/snap").status() == 204
+  })
+}
+
+test "only its team deletes a routine, whichever of them wrote it" {
+  with_server(() => {
+    People { optics, radio, planner } = set_up()
+    for other in [planner, add_account("flo", "director"), scenes.admin()] {
+      for name in ["survey", "snap", "other", "No-Name"] {
+        expect other.delete("/routines/{name}").status() == 403
+      }
+    }
+
+    for name in ["survey", "snap"] { expect radio.delete("/routines/{name}").status() == 403 }
+    for name in ["other", "No-Name"] { expect radio.delete("/routines/{name}").status() == 404 }
+    expect anonymous().delete("/routines/survey").status() == 401
+    expect optics.get("/routines").json_at("items.1")
+      == `{"name":"survey","team":"optics","version":1}`
+
+    teammate = scenes.sign_up("oli", `{"name":"oli","role":"engineer","team":"optics"}`)
+    expect teammate.delete("/routines/survey").status() == 204
+  })
+}
+
+test "another routine's latest version stops a deletion, and an older one doesn't" {
+  with_server(() => {
+    optics = set_up().optics
+    expect_in_use(optics.delete("/routines/snap"), "The routine survey calls or starts it.")
+    _ = revise(optics, "survey", 1, [start(5, "snap")])
+    expect_in_use(optics.delete("/routines/snap"), "The routine survey calls or starts it.")
+    _ = revise(optics, "survey", 2, [pause(0, 5)])
+    expect optics.delete("/routines/snap").status() == 204
+
+    first: List<Step> = [call(5, "snap")]
+    expect optics.get("/routines/survey/versions/1").json_at("steps") == json.encode(first)
+    expect_unknown(revise(optics, "survey", 3, first))
+  })
+}
+
+test "another team's routine stops a deletion too" {
+  with_server(() => {
+    People { optics, radio, .. } = set_up()
+    _ = create(radio, "relay", [call(0, "snap"), start(0, "survey")])
+    expect_in_use(optics.delete("/routines/survey"), "The routine relay calls or starts it.")
+  })
+}
+
+test "a draft stops the deletion of a routine for as long as it calls it" {
+  with_server(() => {
+    People { optics, planner, .. } = set_up()
+    _ = create(optics, "survey-2", [])
+    _ = draft(planner, [(100, "survey-2")])
+    id = draft(planner, [(100, "survey")], "2027-03-01").int_at("id")
+    expect_in_use(optics.delete("/routines/survey"), "Plan {id} is a draft that calls it.")
+    expect commands_of(planner, id) == ["on at 105", "off at 115"]
+
+    _ = replan(planner, id, 1, [(0, "snap"), (100, "survey")], "2027-03-01")
+    expect_in_use(optics.delete("/routines/survey"), "Plan {id} is a draft that calls it.")
+    _ = replan(planner, id, 2, [], "2027-03-01")
+    expect optics.delete("/routines/survey").status() == 204
+  })
+}
+
+test "any team may reuse a deleted routine's name, and starts afresh" {
+  with_server(() => {
+    People { optics, radio, planner } = set_up()
+    expect revise(optics, "survey", 1, [call(7, "snap")]).status() == 201
+    expect optics.delete("/routines/survey").status() == 204
+
+    saved = create(radio, "survey", [call(30, "snap")])
+    expect saved.status() == 201 and saved.int_at("version") == 1
+    expect optics.get("/routines/survey").text_at("team") == "radio"
+    expect optics.get("/routines/survey/versions/2").status() == 404
+    expect revise(optics, "survey", 1, []).status() == 403
+    expect optics.delete("/routines/survey").status() == 403
+
+    id = draft(planner, [(100, "survey")]).int_at("id")
+    expect commands_of(planner, id) == ["on at 130", "off at 140"]
+    expect revise(radio, "survey", 1, []).int_at("version") == 2
+  })
+}
+
+test "a deletion that's retried under its key leaves a new routine of that name alone" {
+  with_server(() => {
+    optics = set_up().optics
+    retrying = optics.with_header("idempotency-key", "k")
+    expect retrying.delete("/routines/survey").status() == 204
+    _ = create(optics, "survey", [])
+    expect retrying.delete("/routines/survey").status() == 204
+    expect optics.get("/routines/survey").status() == 200
+  })
+}
+
+test "of a deletion and a save that names the routine at the same moment, just one succeeds" {
+  with_server(() => {
+    People { optics, radio, planner } = set_up()
+    _ = create(radio, "relay", [])
+    id = draft(planner, []).int_at("id")
+    way = each(0..4)
+    replies = simulate(only: [], () => tasks.map_index(2, i => match (i, way) {
+      (0, _) => optics.delete("/routines/survey")
+      (_, 0) => draft(planner, [(100, "survey")])
+      (_, 1) => replan(planner, id, 1, [(100, "survey")])
+      (_, 2) => create(radio, "sweep", [start(0, "survey")])
+      else => revise(radio, "relay", 1, [call(0, "survey")])
+    }))
+
+    if replies[0].status() == 204 {
+      expect_unknown(replies[1])
+      expect optics.get("/routines/survey").status() == 404
+    } else {
+      expect replies[0].status() == 409 and replies[0].text_at("code") == "in_use"
+      expect replies[1].status() == if way == 1 { 200 } else { 201 }
+      expect optics.get("/routines/survey").status() == 200
+    }
+  })
+}
