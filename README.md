@@ -139,7 +139,11 @@ Who may change what is only tested, and so is what happens when people act at on
 
 The database checks these on each commit, whoever makes it:
 - No routine's latest version leads back to it. The list of callees that this follows is just what a version's steps start.
-- A saved version never changes, and a routine is always at its latest one.
+- A saved version never changes, and is only deleted with its routine. A routine is always at its latest one.
+- As a routine is deleted, each approved or withdrawn plan that used it gets a copy of its version, which never changes.
 - A plan starts as a draft. A change to its day, calls or lists raises its revision, and can't come with its approval.
 - An approved plan can only be withdrawn, and a day has at most one.
-- Each approved plan starts with what the one before it leaves on. Transactions that overlap only keep this rule if they're serializable, as the server's are.
+- Each approved plan starts with what the one before it leaves on.
+- No draft, and no routine's latest version, names a routine that doesn't exist.
+
+Transactions that overlap only make those copies and keep the last two rules if they're serializable, as the server's are.

@@ -235,6 +235,55 @@ pub Migrations is db.Schema {
       "not exists (select from routine where routine.name = old.routine)",
     ),
     db_rules.drop("version_is_kept"),
+    // These are plain triggers for the same reason as approved_plans_hand_over, and like it they
+    // need overlapping transactions to be serializable.
+    db.step(
+      "named_routines_exist",
+      """
+        create function check_calls() returns trigger language plpgsql as $$
+        begin
+          if exists (
+            select from jsonb_to_recordset(new.calls) as called (routine text)
+            where not exists (select from routine where name = called.routine))
+          then
+            raise check_violation using constraint = 'named_routines_exist';
+          end if;
+          return null;
+        end $$;
+        create constraint trigger calls_exist after insert or update of calls on plan
+          deferrable initially deferred for each row execute function check_calls();
+
+        create function check_callees() returns trigger language plpgsql as $$
+        begin
+          if exists (
+            select from unnest(new.callees) callee
+            where not exists (select from routine where name = callee))
+          then
+            raise check_violation using constraint = 'named_routines_exist';
+          end if;
+          return null;
+        end $$;
+        create constraint trigger callees_exist after insert on routine_version
+          deferrable initially deferred for each row execute function check_callees();
+
+        create function check_unused() returns trigger language plpgsql as $$
+        begin
+          if exists (
+              select from routine join routine_version
+                on routine_version.routine = routine.name and routine_version.version = routine.version
+              where old.name = any(callees))
+            or exists (
+              select from plan where status = 'draft'
+                and calls @> jsonb_build_array(jsonb_build_object('routine', old.name)))
+          then
+            raise check_violation using constraint = 'named_routines_exist';
+          end if;
+          return null;
+        end $$;
+        create constraint trigger is_unused after delete on routine
+          deferrable initially deferred for each row execute function check_unused()
+        """,
+    ),
   ]
 }
 

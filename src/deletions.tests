@@ -4,7 +4,9 @@ import keys
 import tasks
 import server/scenarios { Reply, TestClient, anonymous }
 import ./samples { call, off, on, pause, start }
-import ./scenes { add_account, add_team, create, draft, replan, revise, with_server }
+import ./scenes {
+  add_account, add_team, create, draft, replan, revise, rule_broken_by, with_server,
+}
 import ./steps { Step }
 
 with scenarios
@@ -167,5 +169,31 @@ test "of a deletion and a save that names the routine at the same moment, just o
       expect replies[1].status() == if way == 1 { 200 } else { 201 }
       expect optics.get("/routines/survey").status() == 200
     }
+  })
+}
+
+test "the database refuses to delete a routine that a draft or a latest version names" {
+  with_server(() => {
+    People { optics, planner, .. } = set_up()
+    id = draft(planner, [(100, "survey")]).int_at("id")
+    expect rule_broken_by("delete from routine where name = 'snap'") == "constraint"
+    expect rule_broken_by("delete from routine where name = 'survey'") == "constraint"
+
+    _ = revise(optics, "survey", 1, [])
+    expect rule_broken_by("delete from routine where name = 'snap'") is none
+    _ = replan(planner, id, 1, [])
+    expect rule_broken_by("delete from routine where name = 'survey'") is none
+  })
+}
+
+test "the database refuses a draft that calls a deleted routine" {
+  with_server(() => {
+    expect set_up().optics.delete("/routines/survey").status() == 204
+    good: Text = `[{"at":0,"routine":"snap"}]`
+    bad: Text = `[{"at":0,"routine":"snap"},{"at":60,"routine":"survey"}]`
+    expect rule_broken_by("insert into plan (day, calls) values ('2027-03-01', {bad})")
+      == "constraint"
+    expect rule_broken_by("insert into plan (day, calls) values ('2027-03-01', {good})") is none
+    expect rule_broken_by("update plan set calls = {bad}, revision = 2") == "constraint"
   })
 }

@@ -149,3 +149,12 @@ test "the database refuses a cycle, however it's saved" {
       == "routine_is_at_its_latest_version"
   })
 }
+
+test "the database refuses a version that names a routine that doesn't exist" {
+  with_server(() => {
+    _ = create(add_team("optics"), "a", [])
+    expect force_version("b", 1, [call(0, "a"), start(0, "c")], ["a", "c"]) == "constraint"
+    expect force_version("a", 2, [call(0, "c")], ["c"]) == "constraint"
+    expect force_version("b", 1, [call(0, "a")], ["a"]) is none
+  })
+}
