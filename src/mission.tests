@@ -53,8 +53,9 @@ type Model {
 }
 
 fn Model.leads_to(self, from: Name, to: Name) -> Bool {
-  routine = @latest.get(from) else panic("one of routine_names")
-  from == to or routine.steps.filter_map(step => step.target()).any(next => @leads_to(next, to))
+  if from == to { return true }
+  routine = @latest.get(from) else panic("a draft or a routine names one that doesn't exist")
+  routine.steps.filter_map(step => step.target()).any(next => @leads_to(next, to))
 }
 
 fn Model.view(self, plan: ModelPlan) -> View {
@@ -80,6 +81,7 @@ fn code_of(reply: Reply) -> Text {
   if reply.status() < 300 { "ok" } else { reply.text_at("code") }
 }
 
+// Saves it as a new routine if it has been deleted.
 fn Model.revise_routine(edit self, crew: Crew, edit rng: random.Rng) {
   (name, callee) = (routine_names[rng.below(3)], routine_names[rng.below(3)])
   var list = List<Step>()
@@ -91,13 +93,52 @@ fn Model.revise_routine(edit self, crew: Crew, edit rng: random.Rng) {
     else => {}
   }
 
-  version = (@latest.get(name) else panic("one of routine_names")).version
-  code = code_of(revise(crew.thermal, name, version, list))
-  if list.any(step => step.target() is not none) and @leads_to(callee, name) {
+  version = @latest.get(name)?.version else 0
+  code = code_of(
+    if version == 0 {
+      create(crew.thermal, name, list)
+    } else {
+      revise(crew.thermal, name, version, list)
+    }
+  )
+  has_callee = list.any(step => step.target() is not none)
+  if has_callee and callee != name and not @latest.has(callee) {
+    expect code == "unknown_routine"
+  } else if has_callee and @leads_to(callee, name) {
     expect code == "cycle"
   } else {
     expect code == "ok"
     @latest[name] = Routine { version: version + 1, steps: list }
+  }
+}
+
+// Returns a refusal for each routine and draft that's a reason to keep this one.
+fn Model.reasons_to_keep(self, name: Name) -> List<Text> {
+  var reasons = List<Text>()
+  for other, routine in @latest {
+    if routine.steps.any(step => step.target() == name) {
+      reasons.push("The routine {other} calls or starts it.")
+    }
+  }
+
+  for plan in @plans {
+    if plan.approved is none and plan.calls.any(each => each.routine == name) {
+      reasons.push("Plan {plan.id} is a draft that calls it.")
+    }
+  }
+
+  reasons
+}
+
+fn Model.delete_routine(edit self, crew: Crew, name: Name) {
+  (reply, reasons) = (crew.thermal.delete("/routines/{name}"), @reasons_to_keep(name))
+  if not @latest.has(name) {
+    expect reply.status() == 404
+  } else if reasons.is_empty() {
+    expect reply.status() == 204
+    _ = @latest.swap_remove(name)
+  } else {
+    expect code_of(reply) == "in_use" and reasons.has(reply.text_at("error"))
   }
 }
 
@@ -125,10 +166,24 @@ fn Model.revise_plan(edit self, crew: Crew, edit rng: random.Rng, which: Int) {
   )
   (carry, switches) = random_carryover(edit rng, @carries_one_in)
   calls.extend(switches)
+  @save_plan(crew, which, calls, day, carry)
+}
+
+fn Model.save_plan(
+  edit self,
+  crew: Crew,
+  which: Int,
+  calls: [(SecondOfDay, Name)],
+  day: Text,
+  carry: Carryover,
+) {
+  are_known = calls.all(((_, routine)) => @latest.has(routine))
   edit plan = @plans[which]
   code = code_of(replan(crew.planner, plan.id, plan.revision, calls, day, carry))
   if plan.approved is not none {
     expect code == "not_a_draft"
+  } else if not are_known {
+    expect code == "unknown_routine"
   } else {
     expect code == "ok"
     plan.day = day
@@ -329,5 +384,36 @@ test "the server agrees with the model on what each day hands over" (seed: sim.S
     for plan in model.plans {
       expect (scenes.status_of(crew, plan.id) == "approved") == plan.is_approved()
     }
+  })
+}
+
+// Most plans are soon approved or emptied here, since a draft keeps what it calls from being
+// deleted.
+test "the server agrees with the model as routines are deleted and their names reused" (
+  seed: sim.Seed,
+) {
+  set_time_limit(5m)
+  with_server(() => {
+    crew = scenes.mission()
+    var model = Model { day_count: days.size, carries_one_in: 1_000 }, rng = random.new(seed)
+    model.add_routines(crew)
+    for _ in 0..10 {
+      model.add_plan(crew, edit rng)
+      newest = model.plans.size - 1
+      if rng.below(3) > 0 { model.approve(crew, newest) }
+      for _ in 0..8 {
+        match rng.below(8) {
+          0..=3 => model.revise_routine(crew, edit rng)
+          4..=6 => model.delete_routine(crew, routine_names[rng.below(3)])
+          else => model.withdraw(crew, rng.below(model.plans.size))
+        }
+      }
+
+      model.approve(crew, newest)
+      model.save_plan(crew, newest, [], days[0], Carryover {})
+      model.read_reports(crew, rng.below(model.plans.size))
+    }
+
+    for which in 0..model.plans.size { model.read_reports(crew, which) }
   })
 }
