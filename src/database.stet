@@ -209,10 +209,11 @@ pub Migrations is db.Schema {
           insert into kept_version (plan_id, routine, version, steps)
           select plan.id, old.name, pinned::bigint,
             (select steps from routine_version where routine = old.name and version = pinned::bigint)
-          from plan, jsonb_path_query(
+          from plan, jsonb_path_query_first(
             plan.basis, '$.versions[*] ? (@.routine == $name).version',
             jsonb_build_object('name', old.name)) pinned
-          where not exists (select from kept_version where plan_id = plan.id and routine = old.name);
+          where pinned is not null
+            and not exists (select from kept_version where plan_id = plan.id and routine = old.name);
           return old;
         end $$;
         create trigger keep_versions before delete on routine
