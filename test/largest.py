@@ -8,7 +8,7 @@ ADMIN = secrets.token_hex(16)
 opener = urllib.request.build_opener(urllib.request.ProxyHandler({}))
 
 
-def send(token, method, path, body=None, status=200):
+def ask(token, method, path, body=None):
     data = None if body is None else json.dumps(body, separators=(",", ":")).encode()
     headers = {"authorization": f"Bearer {token}", "content-type": "application/json"}
     began = time.monotonic()
@@ -20,7 +20,12 @@ def send(token, method, path, body=None, status=200):
     took = time.monotonic() - began
     if took > 0.25:
         print(f"{method} {path[:40]}: {took:.2f} s, {len(text)} bytes")
-    assert reply.status == status, (method, path, reply.status, text[:300])
+    return reply.status, text
+
+
+def send(token, method, path, body=None, status=200):
+    got, text = ask(token, method, path, body)
+    assert got == status, (method, path, got, text[:300])
     return json.loads(text) if text else None
 
 
@@ -57,6 +62,9 @@ class Mission:
     def routine(self, name, steps, status=201):
         send(self.engineer, "POST", "/routines", {"name": longest(name), "steps": steps}, status)
         return longest(name)
+
+    def delete(self, name, status=204):
+        return send(self.engineer, "DELETE", f"/routines/{longest(name)}", status=status)
 
     def plan(self, day, routines, **lists):
         calls = [{"at": at, "routine": name} for at, name in routines]
@@ -104,6 +112,7 @@ def deepest_plan_with_no_clash(mission):
     assert refusal["code"] == "too_many_steps" and refusal["error"].startswith(f"Plan {one_more[7:]}:")
     too_much = [step(0, "call", routine=top), step(0, "call", routine=longest("one"))]
     mission.routine("too-much", too_much, 422)
+    return plan, one_more
 
 
 def plan_in_which_everything_clashes(mission):
@@ -145,6 +154,30 @@ def the_most_plans_at_once(mission):
     assert len(mission.decide(200, withdraw=[each["id"] for each in seen])["plans"]) == 62
 
 
+def deleting_all_that_the_largest_plans_call(mission, plan, draft):
+    """By now, 63 plans have been approved with each of these routines."""
+    before = mission.reports(plan)
+    assert mission.delete("clear-30", 409)["error"].startswith(f"Plan {draft[7:]} ")
+    send(mission.planner, "PUT", draft, {"based_on": 1, "day": "2027-03-01", "calls": []})
+    assert longest("clear-0") in mission.delete("leaf-49", 409)["error"]
+    for name in [f"clear-{level}" for level in range(30, -1, -1)] + [f"leaf-{i}" for i in range(50)]:
+        mission.delete(name)
+        mission.routine(name, [])
+    assert mission.reports(plan) == before
+
+
+def deleting_while_the_longest_draft_is_saved(mission):
+    calls = [{"at": i, "routine": longest(f"wide-{i % 1000}")} for i in range(4999)]
+    for turn in range(20):
+        name = mission.routine(f"raced-{turn}", [])
+        body = {"day": "2027-03-05", "calls": calls + [{"at": 0, "routine": name}]}
+        with ThreadPoolExecutor(1) as planner:
+            saving = planner.submit(ask, mission.planner, "POST", "/plans", body)
+            time.sleep(turn * 0.003)  # so that the deletion meets each stage of the save
+            deleted, _ = ask(mission.engineer, "DELETE", f"/routines/{name}")
+            assert (deleted, saving.result()[0]) in [(204, 422), (409, 201)], (deleted, saving.result())
+
+
 def night_of_the_most_equipment(mission):
     names = [longest(f"heater-{i}") for i in range(15_600)]  # One list of these nearly fills a request.
     with ThreadPoolExecutor(4) as admins:
@@ -172,11 +205,13 @@ server = subprocess.Popen([os.environ["PROGRAM"]], env={**os.environ, "ADMIN_TOK
 try:
     wait_until_up()
     mission = Mission()
-    deepest_plan_with_no_clash(mission)
+    deepest, draft = deepest_plan_with_no_clash(mission)
     plan_in_which_everything_clashes(mission)
     plan_of_the_most_calls_and_runs(mission)
     plan_of_the_most_routines_called_in_turn(mission)
     the_most_plans_at_once(mission)
+    deleting_all_that_the_largest_plans_call(mission, deepest, draft)
+    deleting_while_the_longest_draft_is_saved(mission)
     night_of_the_most_equipment(mission)
 finally:
     server.terminate()
