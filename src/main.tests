@@ -75,6 +75,35 @@ test "plans from before there were lists have them empty, and keep their status 
   })
 }
 
+test "a plan that was approved before routines could be deleted keeps its version of one" {
+  earlier = database.Migrations.steps[..26]  // Those before keep_deleted_versions_for_plans.
+  inserts: [Sql] = [
+    "insert into team values ('radio')",
+    """
+      with added as (insert into routine values ('nap', 'radio', 1))
+      insert into routine_version (routine, version, steps, step_count, callees, author_id)
+      values ('nap', 1, '[\{"after":0,"do":"wait","seconds":10}]', 1, '\{}', 1)
+      """,
+    """
+      insert into plan (day, calls) values ('2027-03-01', '[\{"at":100,"routine":"nap"}]')
+      """,
+    """
+      update plan set status = 'approved', approved_by = 1, approved_at = now(),
+        basis = '\{"max_running":8,"versions":[\{"routine":"nap","version":1}]}'
+      """,
+  ]
+
+  test_db.run(main, earlier, inserts: inserts, () => {
+    shown = admin().get("/plans/1/timeline")
+    expect shown.int_at("runs.0.end") == 110
+
+    radio = scenes.sign_up("ray", `{"name":"ray","role":"engineer","team":"radio"}`)
+    expect radio.delete("/routines/nap").status() == 204
+    expect create(radio, "nap", []).status() == 201
+    expect admin().get("/plans/1/timeline").body == shown.body
+  })
+}
+
 test "an engineer belongs to a team that exists, and nobody else has one" {
   with_server(() => {
     expect scenes.add_team("optics").get("/limits").status() == 200
