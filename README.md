@@ -131,11 +131,11 @@ The proofs are about the functions that work out a timeline and its reports, and
 | A plan with no clash has room for all that could be running at once, in any order within a second. That covers a run that starts, sends a command or starts another in that second, one that carries on past it, and those that wait for them. Routines that one run calls in turn are never counted together. | It takes a run that only finishes a wait to make room first. |
 | An approval is only recorded for a plan that was loaded in the same transaction, is a draft, has no clash with its own lists, and has the fingerprint that the request gave for it. The statement that records it is given the versions and the limit that it was checked with. | That statement, and the one that withdraws a plan. That the fingerprint changes whenever the plan, a version or the limit does. That a plan with no clash can be approved. |
 | Each of the three routes that approve or withdraw only succeeds if it has then checked the handovers for each day that it changed. Among the plans that it's given, that check finds the earliest which starts wrongly, and just the equipment that differs. | Fetching the right plans, and refusing what's found. So the rule for the whole chain isn't proved, but the database checks it (below). That several plans are saved together or not at all. |
-| A plan that has been approved is loaded with the limit on its record, and asks for the versions on its record. | The SQL that fetches those. |
+| A plan that has been approved is loaded with the limit on its record, and asks for the versions on its record. | Fetching those, and using the plan's own copy of one whose routine has been deleted. |
 | If canceling a branch, before or after it starts, would leave equipment on at any point in the day when the plan has it off, the abort report has a hazard for it, even if a later command switches it off. That includes equipment that started the day on. Narrowing by `run` and `at` loses no warning about a cancel that fits them, and keeps no window that doesn't fit. A hazard's windows have only cancels that skip its `off` and not its `on`. Its `off` is the plan's, and undoes its `on`, which is the plan's too or was carried. The report's `runs` are just those that its windows name. | The order of the hazards, and of their windows. |
 | `left_on` has just the equipment that the plan leaves on and doesn't have in `ends_on`. If it and `hazards` are both empty, the cancel that was asked about ends the day with nothing else on than what's in `ends_on`. | All of this takes a cancel to work as NOTES.md says. |
 
-Who may change what is only tested, and so is what happens when people act at once. Random plans are also compared with a model probe that flies them a second at a time, in a random order within each, and the server with a plain model of its routines, plans, approvals and handovers.
+Who may change or delete what is only tested, and so are when a routine is `in_use` and what happens when people act at once. Random plans are also compared with a model probe that flies them a second at a time, in a random order within each, and the server with a plain model of its routines, deletions, plans, approvals and handovers.
 
 The database checks these on each commit, whoever makes it:
 - No routine's latest version leads back to it. The list of callees that this follows is just what a version's steps start.
