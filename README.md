@@ -119,21 +119,25 @@ To change several days together, use `POST /approvals`, which takes 1 to 62 plan
 
 ## What's proved, and what's only tested
 
-The proofs are about the functions that work out a timeline and its reports, and about which calls come before an approval. They can't see what an SQL statement does, or the JSON that's sent.
+The proofs are about the functions that work out a timeline and its reports, and about the checks that an approval has to pass. Three gaps apply to all of them:
+- **What goes in and comes out is only tested.** That's every SQL statement and the JSON that's sent. It's also that a draft is loaded with the latest routines and the director's current limit, and that each report is given the plan's own lists and limit.
+- **They take the probe to work as NOTES.md says.** For example, all that a cancel doesn't skip keeps its planned time, and a run that only finishes a wait makes room before another starts.
+- **Two commands to the same equipment in one second are taken in the order that the timeline lists them,** though the probe may send them either way. That's always an `overlap`, so it can't be approved. Clear it before you rely on a draft's abort report.
 
-| Proved | Where that stops, and what's only tested |
+| Proved | Only tested |
 |-|-|
-| A timeline has just the commands that its routines send, each at the exact sum of the offsets and waits that lead to it. Each run's start, end and version are exact too, and so are which run sent a command, which run started which, and whether it waits for it. | Loading the plan and the right versions of its routines. |
-| Unfolding refuses a plan just when it's past the limit on steps or on nesting, and never cuts one short. | That those limits are 50,000 and 32, and the earlier refusal of routines that are too large to load. |
-| The search for a way from a routine back to itself misses none among the routines that it's given, and a cycle that it reports is real. | That it's run on the right ones before each save. That no cycle is ever saved isn't proved, but the database checks it (below). |
-| The check is empty just when no equipment has two jobs in one second, every command finds its equipment in the right state, just what's in `ends_on` ends on and none of that is busy past midnight, no second has too many routines, and all of them end before midnight. No equipment at all is then busy past midnight. The day starts with just `starts_on` on. | It takes the probe to work as NOTES.md says. That a report is given the plan's own lists. |
-| Each clash has the right kind and time, and names commands, equipment or a run that really cause it. Each late run is named, and so is all that's `not_left_on` or `busy_past_midnight`. `too_many_routines` is reported once for each crowded second in which a run starts, with the count that's described above. | That every other command which clashes is listed, when there are several. That the clashes are in order of time. |
-| A plan with no clash has room for all that could be running at once, in any order within a second. That covers a run that starts, sends a command or starts another in that second, one that carries on past it, and those that wait for them. Routines that one run calls in turn are never counted together. | It takes a run that only finishes a wait to make room first. |
-| An approval is only recorded for a plan that was loaded in the same transaction, is a draft, has no clash with its own lists, and has the fingerprint that the request gave for it. The statement that records it is given the versions and the limit that it was checked with. | That statement, and the one that withdraws a plan. That the fingerprint changes whenever the plan, a version or the limit does. That a plan with no clash can be approved. |
-| Each of the three routes that approve or withdraw only succeeds if it has then checked the handovers for each day that it changed. Among the plans that it's given, that check finds the earliest which starts wrongly, and just the equipment that differs. | Fetching the right plans, and refusing what's found. So the rule for the whole chain isn't proved, but the database checks it (below). That several plans are saved together or not at all. |
-| A plan that has been approved is loaded with the limit on its record, and asks for the versions on its record. | Fetching those, and using the plan's own copy of one whose routine has been deleted. |
-| If canceling a branch, before or after it starts, would leave equipment on at any point in the day when the plan has it off, the abort report has a hazard for it, even if a later command switches it off. That includes equipment that started the day on. Narrowing by `run` and `at` loses no warning about a cancel that fits them, and keeps no window that doesn't fit. A hazard's windows have only cancels that skip its `off` and not its `on`. Its `off` is the plan's, and undoes its `on`, which is the plan's too or was carried. The report's `runs` are just those that its windows name. | The order of the hazards, and of their windows. |
-| `left_on` has just the equipment that the plan leaves on and doesn't have in `ends_on`. If it and `hazards` are both empty, the cancel that was asked about ends the day with nothing else on than what's in `ends_on`. | All of this takes a cancel to work as NOTES.md says. |
+| **Times are exact.** A timeline has just the commands that its routines send, each from the right run, at the sum of the offsets and waits that lead to it. Each run has the right start, end, version and parent, and is waited for just if it was called. | |
+| **A plan is never cut short.** Unfolding refuses it just when it's past the limit on steps or on nesting. | That those limits are 50,000 and 32, and the earlier refusal of routines that are too large to load. |
+| **The search for a routine that starts itself is right.** It misses no cycle through that routine among those that it's given, and reports none that isn't there. | That it's run on the right routines before each save, and so that no cycle is ever saved. The database checks that too (below). |
+| **The check is empty just when the plan has no clash** of any kind in the table above, starting the day with just `starts_on` on. No equipment at all is then busy past midnight. | |
+| **Each clash is real.** It has the right kind and time, and names what causes it. Every `past_midnight`, `not_left_on` and `busy_past_midnight` is listed. `too_many_routines` is listed once for each crowded second in which a run starts, with the count that's described above. | That all clashes of the other kinds are listed, when there are several. That clashes are in order of time. |
+| **A plan with no clash never runs more routines than the limit,** in whatever order separate branches act within a second. Routines that one run calls in turn are never counted together. | |
+| **Only a draft with no clash is approved,** and only if it has the fingerprint that the director sent. It's loaded and checked in the transaction that approves it, and the versions and limit that it was checked with are the ones passed on to be saved. | That the fingerprint changes whenever the plan, a version or the limit does. That a plan with no clash can be approved. |
+| **An approval or a withdrawal only succeeds once it has asked for a handover check** of each day that it changed. Given plans in order of day, the comparison finds the first that starts wrongly, and just the equipment that differs. | That the check compares the right plans for every one of those days, and refuses what it finds. So it's only tested that each approved plan starts with what the one before leaves on, though the database checks that too (below). That several plans are saved together or not at all. |
+| **An approved or withdrawn plan is loaded with the limit that it was approved with,** and asks the database for the versions that it was approved with. | That it gets those versions, even once a routine has been deleted or its name reused. |
+| **No cancel leaves equipment on without a warning.** If a cancel would leave something on at any point when the plan has it off, the abort report has a hazard for it. That includes a branch that has yet to start, equipment that started the day on, and equipment that a later command switches off. | |
+| **Each hazard is real.** Its `off` is the plan's and undoes its `on`, and its windows have only cancels that skip the `off` and not the `on`. The report's `runs` are just those that the windows name. Narrowing by `run` and `at` keeps every warning about the cancels that fit, and no window that doesn't fit. | The order of the hazards, and of their windows. |
+| **An empty abort report means that nothing extra ends the day on.** `left_on` has just the equipment that the plan leaves on and doesn't have in `ends_on`. If it and `hazards` are both empty, the cancel that you asked about ends the day with nothing on outside `ends_on`. | |
 
 Who may change or delete what is only tested, and so are when a routine is `in_use` and what happens when people act at once. Random plans are also compared with a model probe that flies them a second at a time, in a random order within each, and the server with a plain model of its routines, deletions, plans, approvals and handovers.
 
