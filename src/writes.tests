@@ -1,0 +1,138 @@
+// Stops each kind of write partway, and looks at what happens to other requests meanwhile.
+import json
+import keys
+import sql
+import tasks
+import server/db
+import server/scenarios { Reply, TestClient, wait }
+import server/test_db
+import ./scenes { admin, check_and_approve, create, draft, mission, with_server }
+
+with scenarios
+with Keys, keys.KeyChecks = scenes.test_keys()
+
+// A request that would succeed, from the account with that id.
+data Write { route: Text, account: Int, client: TestClient, path: Text, body: Text }
+
+fn Write.send(self) -> Reply { @client.call(@route.cut(' ').0, @path, @body) }
+
+const write_count = 13
+
+// Returns a request to each route that saves something.
+fn every_write() -> List<Write> {
+  crew = mission()
+  engineer = (2, crew.optics)
+  planner = (4, crew.planner)
+  director = (5, crew.director)
+  ada = (6, scenes.add_account("ada", "admin"))
+  expect create(crew.optics, "unused", []).status() == 201
+  for day in ["2027-03-01", "2027-03-02"] { _ = draft(crew.planner, [(100, "survey")], day) }
+  expect check_and_approve(crew, 1).status() == 200
+  seen = json.object().text("fingerprint", scenes.fingerprint(crew, 2)).finish()
+
+  requests: List<(Text, (Int, TestClient), Text, Text)> = [
+    ("POST /teams", ada, "/teams", `{"name":"radio"}`),
+    ("POST /accounts", ada, "/accounts", `{"name":"spare","role":"admin"}`),
+    ("POST /accounts/:id/token", ada, "/accounts/3/token", ""),
+    ("POST /equipment", ada, "/equipment", `{"name":"radar"}`),
+    ("POST /routines", engineer, "/routines", `{"name":"nap","steps":[]}`),
+    (
+      "POST /routines/:name/versions",
+      engineer,
+      "/routines/unused/versions",
+      `{"based_on":1,"steps":[]}`,
+    ),
+    ("DELETE /routines/:name", engineer, "/routines/unused", ""),
+    ("POST /plans", planner, "/plans", `{"day":"2027-03-03","calls":[]}`),
+    ("PUT /plans/:id", planner, "/plans/2", `{"based_on":1,"day":"2027-03-03","calls":[]}`),
+    ("PUT /limits", director, "/limits", `{"max_running":8}`),
+    ("POST /plans/:id/approve", director, "/plans/2/approve", seen),
+    ("POST /plans/:id/withdraw", director, "/plans/1/withdraw", ""),
+    ("POST /approvals", director, "/approvals", scenes.decisions(crew, [1], [2])),
+  ]
+  requests.map(((route, (account, client), path, body)) => Write {
+    route,
+    account,
+    client,
+    path,
+    body,
+  })
+}
+
+test "these tests cover each route that writes" {
+  with_server(() => {
+    served = scenarios.served_routes().filter(((method, _)) => method != "GET")
+    writes = every_write()
+    expect Set.of(writes.map(write => copy write.route))
+      == Set.of(served.map(((method, path)) => "{method} {path}"))
+    expect writes.size == write_count
+  })
+}
+
+fn add_stalls() {
+  expect scenes.rule_broken_by("""
+    do $do$ declare name text; begin
+      create function stall() returns trigger language plpgsql as $$
+      begin
+        perform pg_advisory_xact_lock_shared(-1);
+        return null;
+      end $$;
+      create trigger stall after insert on account for each row execute function stall();
+      foreach name in array array['team', 'equipment', 'spacecraft', 'routine', 'plan'] loop
+        execute format('create trigger stall after insert or update or delete on %I
+          for each row execute function stall()', name);
+      end loop;
+    end $do$
+    """)
+    is none
+}
+
+// Runs `f` while a transaction of the test's own holds the locks that this statement takes.
+fn holding(locks: sql.Statement, f: fn()) {
+  var database = test_db.of_scene()
+  database.idle_transaction_timeout = none
+  with db.Pool = db.new_pool(), db.Db = database {
+    db.transaction_no_retry(tx => {
+      _ = tx.execute_and_count(locks)
+      f()
+    })
+  }
+}
+
+// Sends these at once, and calls `meanwhile` a second later. Until that returns, each of them stops
+// once it has changed a row, or as it comes to account 3's token.
+fn stalled(requests: [Write], meanwhile: fn()) -> List<Int> {
+  add_stalls()
+  (_, statuses) = tasks.all(
+    () => holding("select pg_advisory_xact_lock(-1) from account where id = 3 for update", () => {
+      wait(2s)
+      meanwhile()
+    }),
+    () => {
+      wait(1s)
+      tasks.map(requests, write => write.send().status())
+    },
+  )
+  statuses
+}
+
+fn replace_token(account: Int) {
+  expect admin().with_timeout(5s).post("/accounts/{account}/token", "").end is :status(201)
+}
+
+test "a token is replaced within 5 seconds, whichever of its writes is under way" {
+  with_server(() => {
+    write = every_write()[each(0..write_count)]
+    _ = stalled([write], () => replace_token(write.account))
+  })
+}
+
+test "a token is replaced within 5 seconds, though it has more writes than there are connections" {
+  with_server(() => {
+    write = every_write()[each(0..write_count)]
+
+    // Replacements don't pile up, since one only ever waits for a commit.
+    count = if write.route == "POST /accounts/:id/token" { 1 } else { 20 }
+    _ = stalled(List.filled(count, write), () => replace_token(write.account))
+  })
+}
