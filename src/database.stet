@@ -285,6 +285,16 @@ pub Migrations is db.Schema {
           deferrable initially deferred for each row execute function check_unused()
         """,
     ),
+    // Postgres takes a column with a whole unique index for a key, and a change to a key waits for
+    // each transaction that refers to the row, as an approval does to its director's.
+    db.step(
+      "token_is_not_a_key",
+      """
+        alter table account drop constraint account_token_hash_key;
+        create unique index account_token_hash_key on account (token_hash)
+          where token_hash is not null
+        """,
+    ).ignorable(),
   ]
 }
 
