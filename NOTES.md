@@ -16,6 +16,7 @@ None.
 10. Each approved plan starts with just the equipment on that the approved plan before it leaves on, even when directors act at the same moment. The first starts with everything off.
 11. A request that decides on several plans saves all of it, or none.
 12. No draft, and no routine's latest version, ever names a routine that doesn't exist, even when people act at the same moment.
+13. Replacing a token is answered within 5 seconds, whatever its account is doing.
 
 ## Other rules
 - A routine counts as running from its start until its last step ends, including while it waits for another. It only counts in the second that it ends if it starts then, sends a command or starts another then, or is waiting for one that counts then. One that only finishes a wait makes room first.

@@ -8,7 +8,7 @@ An HTTP service on Postgres for a probe whose stored routines start other routin
     export ADMIN_TOKEN=$(openssl rand -hex 16)
     kit/bin/with-database tmp/main &
 
-That serves http://127.0.0.1:8080 on a development database, and needs Postgres 14 or later installed. To use your own database, set `DATABASE_URL` and run the program by itself. `HOST` and `PORT` say where it listens, and `HOSTS` lists the names that it answers to.
+That serves http://127.0.0.1:8080 on a development database, and needs Postgres 14 or later installed. To use your own database, set `DATABASE_URL` and run the program by itself. `HOST` and `PORT` say where it listens, and `HOSTS` lists the names that it answers to. A copy has 16 connections to the database unless you set `SQL_POOL`. With fewer than 7, other writes can take all that a token's replacement could use.
 
 Once it's up, this takes a plan from nothing to approved:
 

@@ -10,3 +10,7 @@ limits src/main.stet
   only src/catalog may use src/access.versions_to_add
   only src/approvals may use src/access.plans_to_decide
   nobody may use db.unchecked
+
+  // Every write goes through writes.add, apart from the replacement of a token.
+  only src/accounts may use verbs.Verbs.change
+  nobody may use verbs.Verbs.write, verbs.Verbs.change_after, verbs.Verbs.change_then

@@ -10,10 +10,11 @@ import server/verbs { Verbs }
 import ./access { Role }
 import ./names { Name }
 import ./refusals
+import ./writes
 
 pub fn add_routes(edit router: http.Router<Text>) {
-  router.change("POST /teams", add_team)
-  router.change("POST /accounts", add_account)
+  writes.add(edit router, "POST /teams", add_team)
+  writes.add(edit router, "POST /accounts", add_account)
 
   // A token is never stored, so a retry can't be sent the same one. It gets a new one.
   router.change("POST /accounts/:id/token", replace_token, key: :ignored)

@@ -4,21 +4,21 @@ import json { Json }
 import time { Date }
 import server/db { Tx }
 import server/http
-import server/verbs { Verbs }
 import ./access { Director }
 import ./clashes
 import ./handovers
 import ./plans { Basis, Status }
 import ./refusals
 import ./snapshots { Snapshot }
+import ./writes
 
 pub fn add_routes(edit router: http.Router<Text>) {
-  router.change("POST /plans/:id/approve", approve)
-  router.change("POST /plans/:id/withdraw", withdraw)
+  writes.add(edit router, "POST /plans/:id/approve", approve)
+  writes.add(edit router, "POST /plans/:id/withdraw", withdraw)
 
   // Loading and checking max_plans of the largest plans takes about half a minute.
-  router.with(http.Options { cpu: 60s, time_limit: 5m }, group => {
-    group.change("POST /approvals", decide_together)
+  router.with(http.Options { cpu: 60s }, group => {
+    writes.add(edit group, "POST /approvals", decide_together)
   })
 }
 

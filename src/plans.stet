@@ -14,12 +14,13 @@ import ./catalog { VersionKey }
 import ./names { Name }
 import ./spacecraft { MaxRunning }
 import ./timeline { Call }
+import ./writes
 
 pub fn add_routes(edit router: http.Router<Text>) {
   router.read("GET /plans", list_plans)
   router.query("GET /plans/:id", show_plan)
-  router.change("POST /plans", add_plan)
-  router.change("PUT /plans/:id", revise_plan)
+  writes.add(edit router, "POST /plans", add_plan)
+  writes.add(edit router, "PUT /plans/:id", revise_plan)
 }
 
 pub type Status = draft | approved | withdrawn

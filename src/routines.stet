@@ -11,14 +11,15 @@ import ./catalog
 import ./names { Name }
 import ./refusals
 import ./steps { Routine, Step }
+import ./writes
 
 pub fn add_routes(edit router: http.Router<Text>) {
   router.read("GET /routines", list_routines)
   router.read("GET /routines/:name", show_latest)
-  router.change("POST /routines", add_routine)
-  router.change("DELETE /routines/:name", delete_routine)
+  writes.add(edit router, "POST /routines", add_routine)
+  writes.add(edit router, "DELETE /routines/:name", delete_routine)
   router.read("GET /routines/:name/versions/:version", show_version)
-  router.change("POST /routines/:name/versions", revise_routine)
+  writes.add(edit router, "POST /routines/:name/versions", revise_routine)
 }
 
 data Listed is Json, Row { name: Name, team: Name, version: Int }

@@ -9,12 +9,13 @@ import server/verbs { Verbs }
 import ./access { Director }
 import ./names { Name }
 import ./refusals
+import ./writes
 
 pub fn add_routes(edit router: http.Router<Text>) {
   router.read("GET /equipment", list_equipment)
-  router.change("POST /equipment", add_equipment)
+  writes.add(edit router, "POST /equipment", add_equipment)
   router.query("GET /limits", show_limits)
-  router.change("PUT /limits", set_limits)
+  writes.add(edit router, "PUT /limits", set_limits)
 }
 
 data Equipment is Json, Row { name: Name }

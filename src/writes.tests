@@ -120,6 +120,14 @@ fn replace_token(account: Int) {
   expect admin().with_timeout(5s).post("/accounts/{account}/token", "").end is :status(201)
 }
 
+test "the wrong role gets 403 before a body that's too large gets 413" {
+  with_server(() => {
+    (crew, body) = (mission(), " ".repeat(2 << 20))
+    expect crew.director.post("/routines", body).status() == 403
+    expect crew.optics.post("/routines", body).status() == 413
+  })
+}
+
 test "a token is replaced within 5 seconds, whichever of its writes is under way" {
   with_server(() => {
     write = every_write()[each(0..write_count)]
