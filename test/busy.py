@@ -3,14 +3,18 @@
 import contextlib, datetime, itertools, threading, time
 from concurrent.futures import ThreadPoolExecutor
 
-from client import ADMIN, Mission, ask, longest, send, serving, step
+from client import ADMIN, Mission, ask, longest, send, serving, sign_up, step
 
 DAYS = (str(datetime.date(2030, 1, 1) + datetime.timedelta(i)) for i in itertools.count())
+NUMBERS = itertools.count()
 
 
 def add_routines(mission):
     camera = {"equipment": mission.camera}
     mission.routine("snap", [step(0, "on", **camera), step(10, "off", **camera)])
+    uses = [step(1, "use", command=longest("expose"), **camera)] * 998
+    parts = [mission.routine(f"part-{i}", [step(1, "on", **camera), *uses, step(1, "off", **camera)]) for i in range(49)]
+    mission.routine("big", [step(0, "call", routine=part) for part in parts])
 
 
 def drafts(mission, routine):
@@ -28,6 +32,14 @@ def refused_at_the_last(plans):
     return {"approve": plans[:-1] + [{**plans[-1], "fingerprint": "wrong"}]}
 
 
+def deleter(radio):
+    """Returns a function that deletes another of radio's unused routines at each call."""
+    names = [f"unused-{next(NUMBERS)}" for _ in range(60)]
+    for name in names:
+        send(radio, "POST", "/routines", {"name": name, "steps": []}, 201)
+    return lambda _: ask(radio, "DELETE", f"/routines/{names.pop()}")[0]
+
+
 def new_director():
     account = send(ADMIN, "POST", "/accounts", {"name": "someone", "role": "director"}, 201)["id"]
     return account, replace_token(account)
@@ -41,12 +53,12 @@ def replace_token(account):
 
 
 @contextlib.contextmanager
-def repeating(clients, request, pause=0):
+def repeating(clients, request, pause=0, times=float("inf")):
     """Has each client call `request` with its number, again and again. Yields all that they get."""
     answers, done = [], threading.Event()
 
     def repeat(client):
-        while not done.wait(pause):
+        while not done.wait(pause) and len(answers) < times:
             answers.append(request(client))
 
     with ThreadPoolExecutor(clients) as pool:
@@ -72,7 +84,25 @@ def replacing_a_token_that_repeats_refused_approvals(mission):
     assert statuses(mission, sum(sets, [])) == ["approved"] + ["draft"] * 247
 
 
+def replacing_a_token_during_a_large_approval(mission, radio):
+    plans, (account, token), delete = drafts(mission, "big"), new_director(), deleter(radio)
+    with ThreadPoolExecutor(1) as director, repeating(1, delete, pause=2, times=8) as deletions:
+        approving = director.submit(ask, token, "POST", "/approvals", {"approve": plans})
+        time.sleep(1)
+        replace_token(account)
+        replaced = time.monotonic()
+        status, _ = approving.result()
+        late = time.monotonic() - replaced
+
+    assert status == 401 or (status == 200 and late <= 5), (status, late)
+    assert statuses(mission, plans) == ["approved" if status == 200 else "draft"] * 62
+    assert set(deletions) <= {204}, deletions
+
+
 with serving():
     mission = Mission()
+    send(ADMIN, "POST", "/teams", {"name": "radio"}, 201)
+    radio = sign_up(role="engineer", team="radio")
     add_routines(mission)
     replacing_a_token_that_repeats_refused_approvals(mission)
+    replacing_a_token_during_a_large_approval(mission, radio)
