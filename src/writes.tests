@@ -101,19 +101,19 @@ fn holding(locks: sql.Statement, f: fn()) {
 
 // Sends these at once, and calls `meanwhile` a second later. Until that returns, each of them stops
 // once it has changed a row, or as it comes to account 3's token.
-fn stalled(requests: [Write], meanwhile: fn()) -> List<Int> {
+fn stalled(requests: [Write], meanwhile: fn()) -> List<Reply> {
   add_stalls()
-  (_, statuses) = tasks.all(
+  (_, replies) = tasks.all(
     () => holding("select pg_advisory_xact_lock(-1) from account where id = 3 for update", () => {
       wait(2s)
       meanwhile()
     }),
     () => {
       wait(1s)
-      tasks.map(requests, write => write.send().status())
+      tasks.map(requests, write => write.send())
     },
   )
-  statuses
+  replies
 }
 
 fn replace_token(account: Int) {
@@ -142,5 +142,50 @@ test "a token is replaced within 5 seconds, though it has more writes than there
     // Replacements don't pile up, since one only ever waits for a commit.
     count = if write.route == "POST /accounts/:id/token" { 1 } else { 20 }
     _ = stalled(List.filled(count, write), () => replace_token(write.account))
+  })
+}
+
+fn expect_shut_out(reply: Reply, write: Write) {
+  usual = write.send()
+  expect reply.status() == 401 and reply.body == usual.body
+  expect reply.header("www-authenticate") == usual.header("www-authenticate")
+}
+
+test "a write that would be saved over 5 seconds after its token ended gets 401, and saves nothing" {
+  with_server(() => {
+    write = every_write()[each(0..write_count)]
+    var rows = List<scenarios.StoredRow>()
+    replies = stalled(List.filled(6, write), () => {
+      replace_token(write.account)
+      wait(5_001ms)
+      rows = test_db.read_rows()
+    })
+
+    expect test_db.read_rows() == rows
+    for reply in replies { expect_shut_out(reply, write) }
+  })
+}
+
+test "a write whose body arrives after its token ended gets 401" {
+  with_server(() => {
+    crew = mission()
+    (reply, _) = tasks.all(
+      () => crew.director.with_slow_body(8s).put("/limits", `{"max_running":1}`),
+      () => {
+        wait(1s)
+        replace_token(5)
+      },
+    )
+    expect reply.status() == 401 and admin().get("/limits").int_at("max_running") == 8
+  })
+}
+
+test "an admin whose token is replaced can't get another by replacing it at the same moment" {
+  with_server(() => {
+    clients = [admin(), scenes.add_account("ada", "admin")]
+    replies = simulate(only: [], () => tasks.map(clients, it => it.post("/accounts/2/token", "")))
+    given =
+      scenarios.anonymous().with_header("authorization", "Bearer {replies[0].text_at("token")}")
+    expect given.get("/limits").status() == 200
   })
 }
