@@ -24,29 +24,37 @@ pub Role is Row
 // The first migration adds this account.
 pub const first_admin_id = 1
 
+// An account, and the token that it signed in with. The first admin's isn't stored.
+pub type Bearer { account: Int, token_hash: [u8; 32]? = none }
+
+fn account_id(bearer: Bearer) -> Text { "{bearer.account}" }
+
 data TokenOwner is Row { id: Int, role: Role }
 
 // The admin's token is a setting. Every other is stored, as its hash.
-pub fn sign_in(request: http.SignInRequest, admin_token: keys.Key) -> auth.SignIn<Text> {
+pub fn sign_in(request: http.SignInRequest, admin_token: keys.Key) -> auth.SignIn<Bearer> {
   proof = auth.verify_key("ADMIN_TOKEN", request.bearer(), admin_token) catch e {
     return auth.key_unavailable(e)
   }
 
   if proof is not none {
-    return auth.by_proof_lookup(proof, _ => :found("{first_admin_id}", Int(Role.admin)))
+    admin = Bearer { account: first_admin_id }
+    return auth.by_proof_lookup_with_id(proof, _ => :found(admin, Int(Role.admin)), account_id)
   }
 
-  auth.by_hash(request.bearer(), hash => {
-    owner = Accounts.whole().find_by_token<TokenOwner>("token_hash", hash) else return :unknown
-    :found("{owner.id}", Int(owner.role))
-  })
+  auth.by_hash_with_id(request.bearer(), hash => look_up(hash), account_id)
 }
 
-pub check Engineer { caller: SignedIn<Text>, pub readonly team: Name }
+fn look_up(hash: [u8; 32]) -> auth.LookupResult<Bearer> {
+  owner = Accounts.whole().find_by_token<TokenOwner>("token_hash", hash) else return :unknown
+  :found(Bearer { account: owner.id, token_hash: hash }, Int(owner.role))
+}
 
-pub Engineer is verbs.Caller<Text> {
+pub check Engineer { caller: SignedIn<Bearer>, pub readonly team: Name }
+
+pub Engineer is verbs.Caller<Bearer> {
   checks = ["engineer"]
-  fn admit(take by: SignedIn<Text>, _: (), edit tx: Tx) -> Engineer {
+  fn admit(take by: SignedIn<Bearer>, _: (), edit tx: Tx) -> Engineer {
     if by.role != Int(Role.engineer) { fail error.forbidden("Only a team's engineer may do that.") }
     team = row.required(
       tx.one<Name>("select team from {Accounts.readable(by.owner())} where team is not null")
@@ -57,9 +65,9 @@ pub Engineer is verbs.Caller<Text> {
 
 pub check Planner {}
 
-pub Planner is verbs.Caller<Text> {
+pub Planner is verbs.Caller<Bearer> {
   checks = ["planner"]
-  fn admit(take by: SignedIn<Text>, _: (), edit _tx: verbs.NoDatabase) -> Planner {
+  fn admit(take by: SignedIn<Bearer>, _: (), edit _tx: verbs.NoDatabase) -> Planner {
     if by.role != Int(Role.planner) { fail error.forbidden("Only a planner may do that.") }
     Planner {}
   }
@@ -67,11 +75,11 @@ pub Planner is verbs.Caller<Text> {
 
 pub check Director { pub readonly account: Int }
 
-pub Director is verbs.Caller<Text> {
+pub Director is verbs.Caller<Bearer> {
   checks = ["director"]
-  fn admit(take by: SignedIn<Text>, _: (), edit _tx: verbs.NoDatabase) -> Director {
+  fn admit(take by: SignedIn<Bearer>, _: (), edit _tx: verbs.NoDatabase) -> Director {
     if by.role != Int(Role.director) { fail error.forbidden("Only a flight director may do that.") }
-    Director { account: by.id.to_int() else panic("sign_in gives an account's id") }
+    Director { account: by.id.account }
   }
 }
 
@@ -85,14 +93,14 @@ Accounts is tables.OfMember {
   member_column = "id"
 }
 
-pub fn accounts_for_staff(staff: Staff<Text>) -> sql.Writable<Accounts, sql.Everyone> {
+pub fn accounts_for_staff(staff: Staff<Bearer>) -> sql.Writable<Accounts, sql.Everyone> {
   Accounts.whole().for_staff(staff)
 }
 
 pub type Teams {}
 Teams is tables.Shared { name = "team" }
 
-pub fn teams_for_staff(_: Staff<Text>) -> sql.Writable<Teams, sql.Everyone> { Teams.rows() }
+pub fn teams_for_staff(_: Staff<Bearer>) -> sql.Writable<Teams, sql.Everyone> { Teams.rows() }
 
 pub type Spacecraft {}
 Spacecraft is tables.Shared { name = "spacecraft" }
@@ -108,7 +116,7 @@ Equipment is tables.Shared { name = "equipment" }
 
 pub fn equipment() -> sql.Rows<Equipment> { Equipment.rows().read_only() }
 
-pub fn equipment_to_add(_: Staff<Text>) -> sql.Writable<Equipment, sql.Everyone> {
+pub fn equipment_to_add(_: Staff<Bearer>) -> sql.Writable<Equipment, sql.Everyone> {
   Equipment.rows()
 }
 

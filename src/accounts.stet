@@ -7,12 +7,12 @@ import server/db { Tx }
 import server/http { Created, Staff }
 import server/row
 import server/verbs { Verbs }
-import ./access { Role }
+import ./access { Bearer, Role }
 import ./names { Name }
 import ./refusals
 import ./writes
 
-pub fn add_routes(edit router: http.Router<Text>) {
+pub fn add_routes(edit router: http.Router<Bearer>) {
   writes.add(edit router, "POST /teams", add_team)
   writes.add(edit router, "POST /accounts", add_account)
 
@@ -22,7 +22,7 @@ pub fn add_routes(edit router: http.Router<Text>) {
 
 data NewTeam is Json { name: Name }
 
-fn add_team(staff: Staff<Text>, edit tx: Tx, new: NewTeam) -> http.Response {
+fn add_team(staff: Staff<Bearer>, edit tx: Tx, new: NewTeam) -> http.Response {
   added = tx.execute_and_count(
     "insert into {access.teams_for_staff(staff)} (name) values ({new.name}) on conflict do nothing"
   )
@@ -36,7 +36,7 @@ type PersonName = Text where 1 <= it.char_count() <= 100
 data NewAccount is Json { name: PersonName, role: Role, team: Name? }
 data Added is Json, Row { id: Int }
 
-fn add_account(staff: Staff<Text>, edit tx: Tx, new: NewAccount) -> Created<Added> {
+fn add_account(staff: Staff<Bearer>, edit tx: Tx, new: NewAccount) -> Created<Added> {
   error.check(
     (new.role == :engineer) == (new.team is not none),
     "An engineer needs a team, and nobody else has one.",
@@ -54,7 +54,7 @@ fn add_account(staff: Staff<Text>, edit tx: Tx, new: NewAccount) -> Created<Adde
 }
 
 // The account's last token stops working. `must_change` fails with 404 if no row matches.
-fn replace_token(staff: Staff<Text>, edit tx: Tx, id: Int) -> http.Response {
+fn replace_token(staff: Staff<Bearer>, edit tx: Tx, id: Int) -> http.Response {
   if id == access.first_admin_id {
     fail error.conflict("To replace that token, change ADMIN_TOKEN.", code: "token_is_a_setting")
   }

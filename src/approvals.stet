@@ -4,7 +4,7 @@ import json { Json }
 import time { Date }
 import server/db { Tx }
 import server/http
-import ./access { Director }
+import ./access { Bearer, Director }
 import ./clashes
 import ./handovers
 import ./plans { Basis, Status }
@@ -12,7 +12,7 @@ import ./refusals
 import ./snapshots { Snapshot }
 import ./writes
 
-pub fn add_routes(edit router: http.Router<Text>) {
+pub fn add_routes(edit router: http.Router<Bearer>) {
   writes.add(edit router, "POST /plans/:id/approve", approve)
   writes.add(edit router, "POST /plans/:id/withdraw", withdraw)
 

@@ -5,11 +5,11 @@ import time { Date }
 import server/db { Tx }
 import server/http { SignedIn }
 import server/verbs { Verbs }
-import ./access
+import ./access { Bearer }
 import ./names { Name }
 import ./refusals
 
-pub fn add_routes(edit router: http.Router<Text>) { router.query("GET /handover", show_handover) }
+pub fn add_routes(edit router: http.Router<Bearer>) { router.query("GET /handover", show_handover) }
 
 data Handover is Json { starts_on: List<Name> = [], from: Int? = none }
 data Approved is Row { id: Int, starts_on: List<Name>, ends_on: List<Name> }
@@ -25,7 +25,7 @@ fn handover_to(edit tx: Tx, day: Date) -> Handover {
 
 data Asked is http.Query { day: Date }
 
-fn show_handover(_: SignedIn<Text>, edit tx: Tx, asked: Asked) -> Handover {
+fn show_handover(_: SignedIn<Bearer>, edit tx: Tx, asked: Asked) -> Handover {
   handover_to(edit tx, asked.day)
 }
 

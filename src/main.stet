@@ -8,7 +8,7 @@ import system
 import server/config
 import server/db { Db, Tx }
 import server/http
-import ./access { Role }
+import ./access { Bearer, Role }
 import ./accounts
 import ./approvals { Approval, Decisions }
 import ./clashes
@@ -45,7 +45,7 @@ claim before approvals.record_approval(_, _, id, basis) inside db.change {
 // There's no other way to approve one. A planner's rows only take drafts.
 claim never uses access.plans_to_decide except [approvals.record_approval, approvals.withdraw_one]
 
-fn add_routes(edit router: http.Router<Text>) {
+fn add_routes(edit router: http.Router<Bearer>) {
   accounts.add_routes(edit router)
   spacecraft.add_routes(edit router)
   plans.add_routes(edit router)

@@ -8,7 +8,7 @@ import server/http { Created, SignedIn }
 import server/owned
 import server/row
 import server/verbs { Verbs }
-import ./access { Planner }
+import ./access { Bearer, Planner }
 import ./carryover { Carryover }
 import ./catalog { VersionKey }
 import ./names { Name }
@@ -16,7 +16,7 @@ import ./spacecraft { MaxRunning }
 import ./timeline { Call }
 import ./writes
 
-pub fn add_routes(edit router: http.Router<Text>) {
+pub fn add_routes(edit router: http.Router<Bearer>) {
   router.read("GET /plans", list_plans)
   router.query("GET /plans/:id", show_plan)
   writes.add(edit router, "POST /plans", add_plan)
@@ -60,12 +60,12 @@ pub fn Plan.carryover(self) -> Carryover {
 
 pub fn find(edit tx: Tx, id: Int) -> Plan { error.found(tx.find<Plan>(access.plans(), id)) }
 
-fn show_plan(_: SignedIn<Text>, edit tx: Tx, id: Int) -> Plan { find(edit tx, id) }
+fn show_plan(_: SignedIn<Bearer>, edit tx: Tx, id: Int) -> Plan { find(edit tx, id) }
 
 data Listed is Json, Row { id: Int, day: Date, revision: Int, status: Status }
 data Filter is http.Query { day: Date? = none }
 
-fn list_plans(_: SignedIn<Text>, filter: Filter, paging: owned.Wanted<100>) -> Page<Listed> {
+fn list_plans(_: SignedIn<Bearer>, filter: Filter, paging: owned.Wanted<100>) -> Page<Listed> {
   var rows = access.plans()
   if filter.day is some(day) { rows = rows.where("day = {day}") }
   db.page<Listed>(rows, "id", paging.page())

@@ -6,6 +6,7 @@ import server/db
 import server/http { SignedIn }
 import server/verbs { Verbs }
 import ./aborts { Cancel, Hazard }
+import ./access { Bearer }
 import ./carryover { Carryover, On }
 import ./clashes { Clash }
 import ./names { Name }
@@ -13,7 +14,7 @@ import ./plans { Basis }
 import ./snapshots { Snapshot }
 import ./timeline { Command, Run, Timeline }
 
-pub fn add_routes(edit router: http.Router<Text>) {
+pub fn add_routes(edit router: http.Router<Bearer>) {
   router.read("GET /plans/:id/timeline", show_timeline)
   router.read("GET /plans/:id/check", show_check)
   router.read("GET /plans/:id/aborts", show_aborts)
@@ -30,7 +31,7 @@ fn report<R: Json + Owned>(
 
 data TimelineReport is Json { fingerprint: Text, runs: List<Run>, commands: List<Command> }
 
-fn show_timeline(_: SignedIn<Text>, request: http.Request, id: Int) -> http.Response {
+fn show_timeline(_: SignedIn<Bearer>, request: http.Request, id: Int) -> http.Response {
   report(request, id, snapshot => {
     unfolded = snapshot.unfold()
     TimelineReport {
@@ -43,7 +44,7 @@ fn show_timeline(_: SignedIn<Text>, request: http.Request, id: Int) -> http.Resp
 
 data CheckReport is Json { fingerprint: Text, basis: Basis, clashes: List<Clash> }
 
-fn show_check(_: SignedIn<Text>, request: http.Request, id: Int) -> http.Response {
+fn show_check(_: SignedIn<Bearer>, request: http.Request, id: Int) -> http.Response {
   report(request, id, snapshot => CheckReport {
     fingerprint: snapshot.fingerprint(),
     basis: snapshot.basis(),
@@ -65,7 +66,12 @@ data AbortReport is Json {
   runs: List<Run>,    // Those that the windows name.
 }
 
-fn show_aborts(_: SignedIn<Text>, request: http.Request, id: Int, asked: WhatIf) -> http.Response {
+fn show_aborts(
+  _: SignedIn<Bearer>,
+  request: http.Request,
+  id: Int,
+  asked: WhatIf,
+) -> http.Response {
   report(
     request,
     id,

@@ -6,14 +6,14 @@ import server/db { Page, Tx }
 import server/http { Created, SignedIn }
 import server/owned
 import server/verbs { Verbs }
-import ./access { Engineer }
+import ./access { Bearer, Engineer }
 import ./catalog
 import ./names { Name }
 import ./refusals
 import ./steps { Routine, Step }
 import ./writes
 
-pub fn add_routes(edit router: http.Router<Text>) {
+pub fn add_routes(edit router: http.Router<Bearer>) {
   router.read("GET /routines", list_routines)
   router.read("GET /routines/:name", show_latest)
   writes.add(edit router, "POST /routines", add_routine)
@@ -24,7 +24,7 @@ pub fn add_routes(edit router: http.Router<Text>) {
 
 data Listed is Json, Row { name: Name, team: Name, version: Int }
 
-fn list_routines(_: SignedIn<Text>, paging: owned.Wanted<100>) -> Page<Listed> {
+fn list_routines(_: SignedIn<Bearer>, paging: owned.Wanted<100>) -> Page<Listed> {
   db.page<Listed>(access.routines(), "name", paging.page())
 }
 
@@ -45,11 +45,11 @@ fn versions_of(name: Name) -> sql.Rows<Version> {
     """
 }
 
-fn show_latest(_: SignedIn<Text>, name: Name) -> Version {
+fn show_latest(_: SignedIn<Bearer>, name: Name) -> Version {
   error.found(db.one<Version>("select * from {versions_of(name)} order by version desc limit 1"))
 }
 
-fn show_version(_: SignedIn<Text>, name: Name, version: Int) -> Version {
+fn show_version(_: SignedIn<Bearer>, name: Name, version: Int) -> Version {
   error.found(db.one<Version>("select * from {versions_of(name)} where version = {version}"))
 }
 

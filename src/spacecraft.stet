@@ -6,12 +6,12 @@ import server/http { SignedIn, Staff }
 import server/owned
 import server/row
 import server/verbs { Verbs }
-import ./access { Director }
+import ./access { Bearer, Director }
 import ./names { Name }
 import ./refusals
 import ./writes
 
-pub fn add_routes(edit router: http.Router<Text>) {
+pub fn add_routes(edit router: http.Router<Bearer>) {
   router.read("GET /equipment", list_equipment)
   writes.add(edit router, "POST /equipment", add_equipment)
   router.query("GET /limits", show_limits)
@@ -20,11 +20,11 @@ pub fn add_routes(edit router: http.Router<Text>) {
 
 data Equipment is Json, Row { name: Name }
 
-fn list_equipment(_: SignedIn<Text>, paging: owned.Wanted<100>) -> Page<Equipment> {
+fn list_equipment(_: SignedIn<Bearer>, paging: owned.Wanted<100>) -> Page<Equipment> {
   db.page<Equipment>(access.equipment(), "name", paging.page())
 }
 
-fn add_equipment(admin: Staff<Text>, edit tx: Tx, new: Equipment) -> http.Response {
+fn add_equipment(admin: Staff<Bearer>, edit tx: Tx, new: Equipment) -> http.Response {
   added = tx.execute_and_count(
     "insert into {access.equipment_to_add(admin)} (name) values ({new.name}) on conflict do nothing"
   )
@@ -41,7 +41,7 @@ pub fn max_running(edit tx: Tx) -> MaxRunning {
   row.required(tx.one<MaxRunning>("select max_running from {access.spacecraft()}"))
 }
 
-fn show_limits(_: SignedIn<Text>, edit tx: Tx) -> Limits {
+fn show_limits(_: SignedIn<Bearer>, edit tx: Tx) -> Limits {
   Limits { max_running: max_running(edit tx) }
 }
 
