@@ -16,7 +16,7 @@ None.
 10. Each approved plan starts with just the equipment on that the approved plan before it leaves on, even when directors act at the same moment. The first starts with everything off.
 11. A request that decides on several plans saves all of it, or none.
 12. No draft, and no routine's latest version, ever names a routine that doesn't exist, even when people act at the same moment.
-13. Replacing a token is answered within 5 seconds, whatever its account is doing.
+13. Replacing a token shuts its holder out, whatever they're doing. It's answered within 5 seconds, and nothing is saved under the old token more than 5 seconds after that.
 
 ## Other rules
 - A routine counts as running from its start until its last step ends, including while it waits for another. It only counts in the second that it ends if it starts then, sends a command or starts another then, or is waiting for one that counts then. One that only finishes a wait makes room first.
@@ -38,5 +38,5 @@ None.
 - An approved or withdrawn plan is no reason to refuse to delete a routine. Its reports stay as they were.
 - A routine is only known by its name. So once that's reused, an older version of another routine, or an approved plan's `basis`, can't be followed to the routine that it meant, and `based_on` is a version of the new one.
 - Nothing but a routine is ever deleted, nothing is renamed, and an account keeps its role and team. To shut someone out, replace their token.
-- A request that's under way may outlast its token by a few seconds.
+- A read that's under way when its token is replaced is still answered.
 - The admin can't edit routines or plans, or approve one.

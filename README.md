@@ -67,7 +67,7 @@ A step is taken `after` seconds (0 if that's left out) from the end of the step 
 
 Send a token as `Authorization: Bearer …`. Anyone who has one may read anything. Times in a plan are seconds from the start of its day. A refusal is `{"error": …}`, often with a `code`. A list has `items`, and a `next` to pass as `?after=`. A write may have an `idempotency-key`.
 
-A token is checked when a request begins. So a request that's under way when its token is replaced may outlast it by a few seconds and still be saved, even an approval.
+Replacing a token takes under 5 seconds, whatever its account is doing. Nothing is saved under the old token more than 5 seconds after that's answered. A write checks its token again just before it commits, and if that has been replaced, it gets 401 and saves nothing.
 
 | Route | Who | Body, or what it shows |
 |-|-|-|

@@ -50,6 +50,50 @@ fn look_up(hash: [u8; 32]) -> auth.LookupResult<Bearer> {
   :found(Bearer { account: owner.id, token_hash: hash }, Int(owner.role))
 }
 
+fn token_ended() -> error.Error { error.new(401, "sign in to do this") }
+
+fn account_with_token(by: SignedIn<Bearer>) -> sql.Writable<Accounts> {
+  Accounts.writable(by.owner()).where("token_hash is not distinct from {by.id.token_hash}")
+}
+
+// Fails with 401 if the caller's token has been replaced since they signed in.
+pub fn require_token(edit tx: Tx, by: SignedIn<Bearer>) {
+  if tx.one<Int>("select id from {account_with_token(by)}") is none { fail token_ended() }
+}
+
+// Like require_token, and the token then can't be replaced until the commit, so call it just before
+// that. The lock isn't a shared one, because a stream of those would keep a replacement waiting.
+pub fn hold_token(edit tx: Tx, by: SignedIn<Bearer>) {
+  if tx.one<Int>("select id from {account_with_token(by)} for no key update") is none {
+    fail token_ended()
+  }
+}
+
+// The library signs a caller in again if their request is slow to arrive or to start, but answers
+// 503 if the token has ended by then. This is its usual order, with 401 for that.
+pub data Order {}
+
+pub Order is http.Order<Bearer> {
+  fn answer(
+    self,
+    edit arrived: http.Arrived<Bearer>,
+    steps: http.OrderSteps<Bearer>,
+  ) -> http.Response {
+    arrived.require_path()
+    route = arrived.require_route()
+    bearer = arrived.caller() catch _ { none }  // `run` reports that failure in its turn.
+    arrived.run(steps, route) catch e {
+      if e.cause is :not_started
+          and bearer?.token_hash is some(hash)
+          and look_up(hash) is :unknown {
+        fail token_ended()
+      }
+
+      fail e
+    }
+  }
+}
+
 pub check Engineer { caller: SignedIn<Bearer>, pub readonly team: Name }
 
 pub Engineer is verbs.Caller<Bearer> {
@@ -63,24 +107,43 @@ pub Engineer is verbs.Caller<Bearer> {
   }
 }
 
-pub check Planner {}
+pub check Planner { caller: SignedIn<Bearer> }
 
 pub Planner is verbs.Caller<Bearer> {
   checks = ["planner"]
   fn admit(take by: SignedIn<Bearer>, _: (), edit _tx: verbs.NoDatabase) -> Planner {
     if by.role != Int(Role.planner) { fail error.forbidden("Only a planner may do that.") }
-    Planner {}
+    Planner { caller: by }
   }
 }
 
-pub check Director { pub readonly account: Int }
+pub check Director { caller: SignedIn<Bearer>, pub readonly account: Int }
 
 pub Director is verbs.Caller<Bearer> {
   checks = ["director"]
   fn admit(take by: SignedIn<Bearer>, _: (), edit _tx: verbs.NoDatabase) -> Director {
     if by.role != Int(Role.director) { fail error.forbidden("Only a flight director may do that.") }
-    Director { account: by.id.account }
+    Director { account: by.id.account, caller: by }
   }
+}
+
+// A caller who may save something.
+pub trait Writer<C>: verbs.Caller<C> { signed_in(self) -> SignedIn<C> }
+
+pub Engineer is Writer<Bearer> {
+  fn signed_in(self) -> SignedIn<Bearer> { @caller }
+}
+
+pub Planner is Writer<Bearer> {
+  fn signed_in(self) -> SignedIn<Bearer> { @caller }
+}
+
+pub Director is Writer<Bearer> {
+  fn signed_in(self) -> SignedIn<Bearer> { @caller }
+}
+
+pub Staff<C: Copy + Owned> is Writer<C> {
+  fn signed_in(self) -> SignedIn<C> { http.caller_of_staff(self) }
 }
 
 // ## Tables

@@ -53,15 +53,19 @@ fn add_account(staff: Staff<Bearer>, edit tx: Tx, new: NewAccount) -> Created<Ad
     """)))
 }
 
-// The account's last token stops working. `must_change` fails with 404 if no row matches.
+// The account's last token stops working.
 fn replace_token(staff: Staff<Bearer>, edit tx: Tx, id: Int) -> http.Response {
   if id == access.first_admin_id {
     fail error.conflict("To replace that token, change ADMIN_TOKEN.", code: "token_is_a_setting")
   }
 
+  // The admin's own token is held after any wait for the account, and before the update, which may
+  // be of that same token.
+  accounts = access.accounts_for_staff(staff)
+  _ = error.found(tx.one<Int>("select id from {accounts} where id = {id} for no key update"))
+  access.hold_token(edit tx, http.caller_of_staff(staff))
+
   token = auth.new_token()
-  tx.must_change(
-    "update {access.accounts_for_staff(staff)} set token_hash = {token.hash} where id = {id}"
-  )
+  tx.must_change("update {accounts} set token_hash = {token.hash} where id = {id}")
   http.json_with_token(201, "token", token)
 }

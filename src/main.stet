@@ -93,6 +93,7 @@ fn main() {
         request => access.sign_in(request, admin_token),
         refusals.respond,
         add_routes,
+        order: access.Order {},
       )
     }
   })

@@ -7,8 +7,8 @@ import server/marks
 import server/repeats
 import server/row_ids
 import server/slots
-import server/verbs { Caller, Outcome }
-import ./access { Bearer }
+import server/verbs { Outcome }
+import ./access { Bearer, Writer }
 
 // How many of one copy's writes may have a connection. The others wait without one, so that there
 // are always some left for reading, and for replacing a token.
@@ -19,7 +19,7 @@ const time_limit = 5m
 
 // Like `router.change`, for every write but the replacement of a token, which mustn't wait for
 // these.
-pub fn add<W: Caller<Bearer>, A: record of Input, R: row_ids.Searchable + Outcome of db.Recorded>(
+pub fn add<W: Writer<Bearer>, A: record of Input, R: row_ids.Searchable + Outcome of db.Recorded>(
   edit router: http.Router<Bearer>,
   route: Route<W, A>,
   handler: pure fn(W, edit Tx, ..A) -> R fails error.Error allowing marks.InTx,
@@ -36,7 +36,7 @@ pub fn add<W: Caller<Bearer>, A: record of Input, R: row_ids.Searchable + Outcom
   )
 }
 
-fn save<W: Caller<Bearer>, A: record of Input, R: row_ids.Searchable + Outcome of db.Recorded>(
+fn save<W: Writer<Bearer>, A: record of Input, R: row_ids.Searchable + Outcome of db.Recorded>(
   call: http.Call<W.By>,
   handle: marks.ChangeBy<W, Tx, R>,
 ) -> http.Response {
@@ -44,19 +44,25 @@ fn save<W: Caller<Bearer>, A: record of Input, R: row_ids.Searchable + Outcome o
 
   key = repeats.key_sent(call)
   slots.run_when_free("writes", () => max_writes, time_limit, () => {
-    verbs.change_once<http.Router<Bearer>, W, A, R>(call, key, :optional, handle)
+    verbs.change_once<http.Router<Bearer>, W, A, R>(call, key, :optional, (caller, tx) => {
+      // The token may be replaced while this waits, or while it works.
+      access.require_token(edit tx, caller.signed_in())
+      reply = handle(caller, edit tx)
+      access.hold_token(edit tx, caller.signed_in())
+      reply
+    })
   }) else fail error.unavailable("it waited too long for other writes")
 }
 
 // So that the wrong role gets 403 even if its body is too large.
-fn admit<W: Caller<Bearer>>(call: http.Call<W.By>) {
+fn admit<W: Writer<Bearer>>(call: http.Call<W.By>) {
   _ = W.Tx.by_itself(tx => W.admit(call.verified(), call.inputs<W.Given>(), edit tx))
 }
 
 // A method and a path, as in "PUT /plans/:id". It doesn't compile unless each `:name` is read.
-pub type Route<W: Caller<Bearer>, A> { planned: read http.Planned<http.Writes, W.By> }
+pub type Route<W: Writer<Bearer>, A> { planned: read http.Planned<http.Writes, W.By> }
 
-pub Route<W: Caller<Bearer>, A: record of Input> is FromLiteral<()> {
+pub Route<W: Writer<Bearer>, A: record of Input> is FromLiteral<()> {
   fn plan(pieces: [Str], _known: [type_parts.Nothing?]) -> http.Planned<http.Writes, W.By>
       fails type_parts.Refused {
     http.plan<http.Writes, Bearer, W.By>(

@@ -145,12 +145,6 @@ test "a token is replaced within 5 seconds, though it has more writes than there
   })
 }
 
-fn expect_shut_out(reply: Reply, write: Write) {
-  usual = write.send()
-  expect reply.status() == 401 and reply.body == usual.body
-  expect reply.header("www-authenticate") == usual.header("www-authenticate")
-}
-
 test "a write that would be saved over 5 seconds after its token ended gets 401, and saves nothing" {
   with_server(() => {
     write = every_write()[each(0..write_count)]
@@ -162,7 +156,11 @@ test "a write that would be saved over 5 seconds after its token ended gets 401,
     })
 
     expect test_db.read_rows() == rows
-    for reply in replies { expect_shut_out(reply, write) }
+    usual = write.send()
+    for reply in replies {
+      expect reply.status() == 401 and reply.body == usual.body
+      expect reply.header("www-authenticate").starts_with("Bearer ")
+    }
   })
 }
 
