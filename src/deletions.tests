@@ -197,3 +197,56 @@ test "the database refuses a draft that calls a deleted routine" {
     expect rule_broken_by("update plan set calls = {bad}, revision = 2") == "constraint"
   })
 }
+
+fn expect_saved(reply: Reply, version: Int) {
+  expect reply.status() == 201 and reply.int_at("version") == version
+}
+
+test "an edit of a deleted routine doesn't replace a new one of the same name" {
+  with_server(() => {
+    People { optics, radio, .. } = set_up()
+    expect optics.delete("/routines/survey").status() == 204
+    waiting: List<Step> = [pause(0, 5)]
+    expect_saved(create(optics, "survey", waiting), 2)
+
+    refusal = revise(optics, "survey", 1, [call(6, "snap")])
+    expect refusal.status() == 409 and refusal.text_at("code") == "stale"
+    expect optics.get("/routines/survey").json_at("steps") == json.encode(waiting)
+    expect_saved(revise(optics, "survey", 2, [call(6, "snap")]), 3)
+
+    expect optics.delete("/routines/survey").status() == 204
+    scenarios.kill()
+    scenarios.start([])
+    expect_saved(create(radio, "survey", []), 4)
+    for version in 1..=3 {
+      expect radio.get("/routines/survey/versions/{version}").status() == 404
+    }
+
+    expect_saved(create(radio, "scan", []), 1)
+  })
+}
+
+test "an approved plan's basis doesn't lead to a new routine of the same name" {
+  with_server(() => {
+    People { optics, radio, planner } = set_up()
+    scenes.add_equipment(["heater"])
+    id = draft(planner, [(100, "survey")], "2027-03-01").int_at("id")
+    seen = planner.get("/plans/{id}/check").text_at("fingerprint")
+    expect scenes.approve_as(add_account("flo", "director"), id, seen).status() == 200
+    expect optics.delete("/routines/survey").status() == 204
+    expect_saved(create(radio, "survey", [on(0, "heater"), off(30, "heater")]), 2)
+
+    expect planner.get("/routines/survey/versions/1").status() == 404
+    expect planner.get("/plans/{id}").json_at("basis.versions.1")
+      == `{"routine":"survey","version":1}`
+    expect planner.get("/plans/{id}/check").text_at("fingerprint") == seen
+    expect commands_of(planner, id) == ["on at 105", "off at 115"]
+    expect planner.get("/plans/{id}/timeline").text_at("commands.0.equipment") == "camera"
+
+    next = draft(planner, [(100, "survey")]).int_at("id")
+    expect commands_of(planner, next) == ["on at 100", "off at 130"]
+    expect planner.get("/plans/{next}/timeline").text_at("commands.0.equipment") == "heater"
+    expect planner.get("/plans/{next}/check").json_at("basis.versions")
+      == `[{"routine":"survey","version":2}]`
+  })
+}
