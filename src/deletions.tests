@@ -1,6 +1,8 @@
 // A team deletes its routines. What approved plans keep of them is in approvals.tests.
 import json
 import keys
+import random
+import sim
 import tasks
 import server/scenarios { Reply, TestClient, anonymous }
 import ./samples { call, off, on, pause, start }
@@ -248,5 +250,39 @@ test "an approved plan's basis doesn't lead to a new routine of the same name" {
     expect planner.get("/plans/{next}/timeline").text_at("commands.0.equipment") == "heater"
     expect planner.get("/plans/{next}/check").json_at("basis.versions")
       == `[{"routine":"survey","version":2}]`
+  })
+}
+
+// This doesn't know how versions are numbered. Each save waits a different time, to tell them
+// apart.
+test "a name and a version number never come to mean other steps" (seed: sim.Seed) {
+  set_time_limit(2m)
+  with_server(() => {
+    teams = [add_team("optics"), add_team("radio")]
+    var rng = random.new(seed), meanings = Map<Text, Int>()
+    for turn in 0..30 {
+      (team, name) = (teams[rng.below(2)], ["a", "b"][rng.below(2)])
+      latest = team.get("/routines/{name}")
+      if latest.status() == 200 and rng.below(2) == 0 {
+        _ = team.delete("/routines/{name}")
+        continue
+      }
+
+      saved = if latest.status() == 200 {
+        revise(team, name, latest.int_at("version"), [pause(0, turn)])
+      } else {
+        create(team, name, [pause(0, turn)])
+      }
+
+      if saved.status() == 403 { continue }
+      path = "/routines/{name}/versions/{saved.int_at("version")}"
+      expect not meanings.has(path)
+      meanings[path] = turn
+    }
+
+    for path, seconds in meanings {
+      shown = teams[0].get(path)
+      expect shown.status() == 404 or shown.int_at("steps.0.seconds") == seconds
+    }
   })
 }

@@ -48,6 +48,7 @@ type Model {
   day_count: Int,       // How many of `days` its plans are for.
   carries_one_in: Int,  // How rarely a list has the camera.
   latest: Map<Name, Routine> = Map(),
+  deleted_at: Map<Name, Int> = Map(),  // The version that each name had when it was last deleted.
   max_running: Size = 8,
   plans: List<ModelPlan> = [],
 }
@@ -93,21 +94,21 @@ fn Model.revise_routine(edit self, crew: Crew, edit rng: random.Rng) {
     else => {}
   }
 
-  version = @latest.get(name)?.version else 0
-  code = code_of(
-    if version == 0 {
-      create(crew.thermal, name, list)
-    } else {
-      revise(crew.thermal, name, version, list)
-    }
-  )
+  version = @latest.get(name)?.version else @deleted_at.get(name) else 0
+  reply = if @latest.has(name) {
+    revise(crew.thermal, name, version, list)
+  } else {
+    create(crew.thermal, name, list)
+  }
+
+  code = code_of(reply)
   has_callee = list.any(step => step.target() is not none)
   if has_callee and callee != name and not @latest.has(callee) {
     expect code == "unknown_routine"
   } else if has_callee and @leads_to(callee, name) {
     expect code == "cycle"
   } else {
-    expect code == "ok"
+    expect code == "ok" and reply.int_at("version") == version + 1
     @latest[name] = Routine { version: version + 1, steps: list }
   }
 }
@@ -136,6 +137,7 @@ fn Model.delete_routine(edit self, crew: Crew, name: Name) {
     expect reply.status() == 404
   } else if reasons.is_empty() {
     expect reply.status() == 204
+    @deleted_at[name] = @latest[name].version
     _ = @latest.swap_remove(name)
   } else {
     expect code_of(reply) == "in_use" and reasons.has(reply.text_at("error"))
