@@ -17,6 +17,7 @@ None.
 11. A request that decides on several plans saves all of it, or none.
 12. No draft, and no routine's latest version, ever names a routine that doesn't exist, even when people act at the same moment.
 13. Replacing a token shuts its holder out, whatever they're doing. It's answered within 5 seconds, and nothing is saved under the old token more than 5 seconds after that.
+14. A routine's name and version number never come to mean other steps.
 
 ## Other rules
 - A routine counts as running from its start until its last step ends, including while it waits for another. It only counts in the second that it ends if it starts then, sends a command or starts another then, or is waiting for one that counts then. One that only finishes a wait makes room first.
@@ -36,7 +37,7 @@ None.
 - A draft may have clashes. Any planner may edit any draft.
 - A withdrawn plan can't be edited or approved again.
 - An approved or withdrawn plan is no reason to refuse to delete a routine. Its reports stay as they were.
-- A routine is only known by its name. So once that's reused, an older version of another routine, or an approved plan's `basis`, can't be followed to the routine that it meant, and `based_on` is a version of the new one.
+- A step only knows a routine by its name. So once that's reused, an older version of another routine can't be followed to the routine that it meant.
 - Nothing but a routine is ever deleted, nothing is renamed, and an account keeps its role and team. To shut someone out, replace their token.
 - A read that's under way when its token is replaced is still answered.
 - The admin can't edit routines or plans, or approve one.

@@ -63,6 +63,8 @@ A step is taken `after` seconds (0 if that's left out) from the end of the step 
 | `call` | `routine` | Starts it, and waits for its last step, but not for what it started alongside |
 | `start` | `routine` | Starts it, and carries on alongside |
 
+A new routine starts at one more than the last version that its name ever had, whichever team saves it, or at 1 if the name was never used. A deleted routine's versions get 404. That doesn't cover a deletion that was made before the server kept these numbers (the migration `remember_deleted_routines`), so a name that was deleted then may have its numbers given out again.
+
 ## Routes
 
 Send a token as `Authorization: Bearer …`. Anyone who has one may read anything. Times in a plan are seconds from the start of its day. A refusal is `{"error": …}`, often with a `code`. A list has `items`, and a `next` to pass as `?after=`. A write may have an `idempotency-key`.
@@ -75,7 +77,7 @@ Replacing a token takes under 5 seconds, whatever its account is doing. Nothing 
 | `POST /accounts` | admin | `name`, `role` (`engineer`, `planner`, `director` or `admin`), and an engineer's `team` |
 | `POST /accounts/:id/token` | admin | A new token, which ends the last one. Account 1 gets 409, since its token is `ADMIN_TOKEN` |
 | `PUT /limits` | director | `max_running` |
-| `POST /routines` | engineer | `name`, `steps` |
+| `POST /routines` | engineer | `name`, `steps`. It shows the `version` |
 | `POST /routines/:name/versions` | its team | `based_on` (the latest version), `steps` |
 | `DELETE /routines/:name` | its team | Answers 204, and frees its name for any team. It gets 409 `in_use` if a draft or another routine's latest version names it, and the message says which |
 | `POST /plans` | planner | `day`, and `calls`, each with `at` and `routine`. `starts_on` and `ends_on` list equipment, and are empty if they're left out |
@@ -139,11 +141,12 @@ The proofs are about the functions that work out a timeline and its reports, and
 | **Each hazard is real.** Its `off` is the plan's and undoes its `on`, and its windows have only cancels that skip the `off` and not the `on`. The report's `runs` are just those that the windows name. Narrowing by `run` and `at` keeps every warning about the cancels that fit, and no window that doesn't fit. | The order of the hazards, and of their windows. |
 | **An empty abort report means that nothing extra ends the day on.** `left_on` has just the equipment that the plan leaves on and doesn't have in `ends_on`. If it and `hazards` are both empty, the cancel that you asked about ends the day with nothing on outside `ends_on`. | |
 
-Who may change or delete what is only tested, and so are when a routine is `in_use` and what happens when people act at once. Random plans are also compared with a model probe that flies them a second at a time, in a random order within each, and the server with a plain model of its routines, deletions, plans, approvals and handovers.
+Who may change or delete what is only tested, and so are when a routine is `in_use`, how versions are numbered, when a token ends and what happens when people act at once. Random plans are also compared with a model probe that flies them a second at a time, in a random order within each, and the server with a plain model of its routines, deletions, plans, approvals and handovers.
 
 The database checks these on each commit, whoever makes it:
 - No routine's latest version leads back to it. The list of callees that this follows is just what a version's steps start.
 - A saved version never changes, and is only deleted with its routine. A routine is always at its latest one.
+- A new version never has a number that a deleted routine of that name had.
 - As a routine is deleted, each approved or withdrawn plan that used it gets a copy of its version, which never changes.
 - A plan starts as a draft. A change to its day, calls or lists raises its revision, and can't come with its approval.
 - An approved plan can only be withdrawn, and a day has at most one.

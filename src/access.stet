@@ -220,6 +220,12 @@ KeptVersions is tables.Shared { name = "kept_version" }
 
 pub fn kept_versions() -> sql.Rows<KeptVersions> { KeptVersions.rows().read_only() }
 
+// The database adds these too.
+pub type DeletedRoutines {}
+DeletedRoutines is tables.Shared { name = "deleted_routine" }
+
+pub fn deleted_routines() -> sql.Rows<DeletedRoutines> { DeletedRoutines.rows().read_only() }
+
 pub type Plans {}
 Plans is tables.Shared { name = "plan" }
 

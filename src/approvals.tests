@@ -229,7 +229,8 @@ test "a plan that was approved keeps its routines, however often their names are
     crew = mission()
     var approved = Map<Int, List<Text>>()
     for round in 1..=3 {
-      // One plan has version 1 of "warm" and is withdrawn, and the other has version 2.
+      // One plan has the first version of this "warm" and is withdrawn, and the other has its
+      // second.
       for version in 1..=2 {
         id = draft(crew.planner, [(100, "survey")], "2027-03-0{round}").int_at("id")
         expect check_and_approve(crew, id).status() == 200
@@ -239,7 +240,7 @@ test "a plan that was approved keeps its routines, however often their names are
 
         approved[id] = reports(crew, id)
         list: List<Step> = [on(0, "heater"), off(10 * round + version, "heater")]
-        expect revise(crew.thermal, "warm", version, list).status() == 201
+        expect revise(crew.thermal, "warm", 3 * (round - 1) + version, list).status() == 201
       }
 
       for id, seen in approved { expect reports(crew, id) == seen }
@@ -251,7 +252,7 @@ test "a plan that was approved keeps its routines, however often their names are
   })
 }
 
-test "a report on a deleted routine doesn't approve a new one of the same name and version" {
+test "a report on a deleted routine doesn't approve a new one of the same name" {
   with_server(() => {
     crew = mission()
     id = draft(crew.planner, [(100, "survey")]).int_at("id")

@@ -295,6 +295,31 @@ pub Migrations is db.Schema {
           where token_hash is not null
         """,
     ).ignorable(),
+    // Each name that has been deleted, and the last version that it then had. An older build would
+    // start a new routine of that name at 1.
+    db.step(
+      "remember_deleted_routines",
+      """
+        create table deleted_routine (name text primary key, version bigint not null);
+        create function remember_deletion() returns trigger language plpgsql as $$
+        begin
+          insert into deleted_routine (name, version) values (old.name, old.version)
+          on conflict (name) do update set version = excluded.version;
+          return null;
+        end $$;
+        create trigger remember_deletion after delete on routine
+          for each row execute function remember_deletion()
+        """,
+    ).block_rollback(),
+    db_rules.on_insert(
+      "version_number_is_new",
+      "routine_version",
+      """
+        not exists (
+          select from deleted_routine
+          where deleted_routine.name = new.routine and deleted_routine.version >= new.version)
+        """,
+    ),
   ]
 }
 

@@ -119,22 +119,22 @@ test "a draft stops the deletion of a routine for as long as it calls it" {
   })
 }
 
-test "any team may reuse a deleted routine's name, and starts afresh" {
+test "any team may reuse a deleted routine's name, and carries on from its last version" {
   with_server(() => {
     People { optics, radio, planner } = set_up()
     expect revise(optics, "survey", 1, [call(7, "snap")]).status() == 201
     expect optics.delete("/routines/survey").status() == 204
 
     saved = create(radio, "survey", [call(30, "snap")])
-    expect saved.status() == 201 and saved.int_at("version") == 1
+    expect saved.status() == 201 and saved.int_at("version") == 3
     expect optics.get("/routines/survey").text_at("team") == "radio"
     expect optics.get("/routines/survey/versions/2").status() == 404
-    expect revise(optics, "survey", 1, []).status() == 403
+    expect revise(optics, "survey", 3, []).status() == 403
     expect optics.delete("/routines/survey").status() == 403
 
     id = draft(planner, [(100, "survey")]).int_at("id")
     expect commands_of(planner, id) == ["on at 130", "off at 140"]
-    expect revise(radio, "survey", 1, []).int_at("version") == 2
+    expect revise(radio, "survey", 3, []).int_at("version") == 4
   })
 }
 

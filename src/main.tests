@@ -99,8 +99,43 @@ test "a plan that was approved before routines could be deleted keeps its versio
 
     radio = scenes.sign_up("ray", `{"name":"ray","role":"engineer","team":"radio"}`)
     expect radio.delete("/routines/nap").status() == 204
-    expect create(radio, "nap", []).status() == 201
+    expect create(radio, "nap", []).int_at("version") == 2
     expect admin().get("/plans/1/timeline").body == shown.body
+  })
+}
+
+test "a name that an earlier build started again at 1 keeps that number, and its plan its copy" {
+  earlier = database.Migrations.steps[..34]  // Those before remember_deleted_routines.
+  add_nap: Sql = """
+    with added as (insert into routine values ('nap', 'radio', 1))
+    insert into routine_version (routine, version, steps, step_count, callees, author_id)
+    select 'nap', 1, jsonb_build_array(jsonb_build_object('do', 'wait', 'seconds', 10 + count(*))),
+      1, '\{}', 1
+    from plan
+    """
+  inserts: [Sql] = [
+    "insert into team values ('radio')",
+    add_nap,
+    """
+      insert into plan (day, calls) values ('2027-03-01', '[\{"at":100,"routine":"nap"}]')
+      """,
+    """
+      update plan set status = 'approved', approved_by = 1, approved_at = now(),
+        basis = '\{"max_running":8,"versions":[\{"routine":"nap","version":1}]}'
+      """,
+    "delete from routine",
+    add_nap,
+  ]
+
+  test_db.run(main, earlier, inserts: inserts, () => {
+    expect admin().get("/routines/nap/versions/1").int_at("steps.0.seconds") == 11
+    expect admin().get("/plans/1/timeline").int_at("runs.0.end") == 110
+
+    radio = scenes.sign_up("ray", `{"name":"ray","role":"engineer","team":"radio"}`)
+    expect revise(radio, "nap", 1, []).int_at("version") == 2
+    expect radio.delete("/routines/nap").status() == 204
+    expect create(radio, "nap", []).int_at("version") == 3
+    expect admin().get("/plans/1/timeline").int_at("runs.0.end") == 110
   })
 }
 

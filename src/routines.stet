@@ -58,15 +58,19 @@ type Steps = List<Step> where it.size <= 1_000
 data NewRoutine is Json { name: Name, steps: Steps }
 data Saved is Json { version: Int }
 
+// A name that's reused carries on from its last version, so that a number only ever means one
+// thing.
 fn add_routine(engineer: Engineer, edit tx: Tx, new: NewRoutine) -> Created<Saved> {
+  last = tx.one<Int>("select version from {access.deleted_routines()} where name = {new.name}")
+  version = (last else 0) + 1
   added = tx.execute_and_count("""
     insert into {access.own_routines(engineer)} (name, team, version)
-    values ({new.name}, {engineer.team}, 1) on conflict do nothing
+    values ({new.name}, {engineer.team}, {version}) on conflict do nothing
     """)
   if added == 0 { fail refusals.name_taken() }
 
-  catalog.add_version(edit tx, engineer, new.name, Routine { version: 1, steps: new.steps })
-  Created(Saved { version: 1 })
+  catalog.add_version(edit tx, engineer, new.name, Routine { version, steps: new.steps })
+  Created(Saved { version })
 }
 
 fn find_own(edit tx: Tx, engineer: Engineer, name: Name) -> Listed {

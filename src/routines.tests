@@ -158,3 +158,14 @@ test "the database refuses a version that names a routine that doesn't exist" {
     expect force_version("b", 1, [call(0, "a")], ["a"]) is none
   })
 }
+
+test "the database refuses a version number that a deleted routine had, whoever deleted it" {
+  with_server(() => {
+    optics = add_team("optics")
+    _ = create(optics, "a", [])
+    _ = revise(optics, "a", 1, [])
+    expect rule_broken_by("delete from routine") is none
+    expect force_version("a", each(1, 2), [], []) == "version_number_is_new"
+    expect force_version("a", 3, [], []) is none
+  })
+}
