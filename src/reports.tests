@@ -2,6 +2,7 @@ import keys
 import server/scenarios
 import ./samples { call, off, on, pause, start, use }
 import ./scenes { create, draft, draft_night, mission, night_mission, revise, with_server }
+import ./timeline { SecondOfDay }
 
 with scenarios
 with Keys, keys.KeyChecks = scenes.test_keys()
@@ -227,5 +228,28 @@ test "a plan that keeps the heater on only clashes if that's busy past midnight"
       + `{"at":86341,"do":"use","equipment":"heater","command":"work","seconds":60,"run":0,"step":0}}]`
     expect ids.map(id => crew.director.get("/plans/{id}/check").json_at("clashes"))
       == ["[]", "[]", "[]", late]
+  })
+}
+
+test "an abort report says whether the plan has an overlap, whichever cancel is asked about" {
+  with_server(() => {
+    crew = night_mission()
+    cases: List<(List<(SecondOfDay, Name)>, Text, Int)> = [
+      ([(0, "warm"), (100, "warm"), (100, "cool")], "true", 0),
+      ([(0, "warm"), (100, "cool"), (100, "warm")], "true", 1),
+      ([(0, "warm"), (100, "cool")], "false", 0),
+      ([(0, "warm"), (100, "warm")], "false", 1),
+      ([(0, "warm"), (10, "soak"), (69, "cool")], "true", 0),
+    ]
+    for (calls, has_overlap, left_on) in cases {
+      path = "/plans/{draft(crew.planner, calls).int_at("id")}"
+      shown = crew.director.get("{path}/aborts?run=0&at=50")
+      expect shown.json_at("hazards") == "[]" and shown.int_at("left_on.size") == left_on
+      expect left_on == 0 or shown.text_at("left_on.0.equipment") == "heater"
+      expect crew.director.get("{path}/check").contains(`"overlap"`) == (has_overlap == "true")
+      for query in ["?run=0&at=50", "", "?run=1", "?at=5000"] {
+        expect crew.director.get("{path}/aborts{query}").json_at("has_overlap") == has_overlap
+      }
+    }
   })
 }
