@@ -101,6 +101,22 @@ spec fn is_named(hazards: [Hazard], run: Int) -> Bool {
   }
 }
 
+spec fn reads_as_safe(shown: AbortReport) -> Bool {
+  shown.hazards.is_empty() and shown.left_on.is_empty()
+}
+
+// The probe may send a second's commands in any order, so each piece of equipment only gets its own
+// in the timeline's order if they're all in different seconds.
+spec fn has_one_order(commands: [Command]) -> Bool {
+  every later in 0..commands.size {
+    every earlier in 0..later {
+      if commands[earlier].equipment == commands[later].equipment {
+        commands[earlier].at < commands[later].at
+      }
+    }
+  }
+}
+
 fn abort_report(
   unfolded: Timeline,
   carry: Carryover,
@@ -169,6 +185,9 @@ fn abort_report(
       aborts.leaves_only_ends_on(unfolded, carry, cancel)
     }
   }
+
+  // It never reads as safe when that depends on the order of commands within a second.
+  claim if succeeds and reads_as_safe(result) { has_one_order(unfolded.commands) }
 
   if asked.run is some(id) and unfolded.runs.get(id) is none {
     fail error.new(422, "The plan has no such run.", code: "unknown_run")
