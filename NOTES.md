@@ -18,6 +18,7 @@ None.
 12. No draft, and no routine's latest version, ever names a routine that doesn't exist, even when people act at the same moment.
 13. Replacing a token shuts its holder out, whatever they're doing. It's answered within 5 seconds, and nothing is saved under the old token more than 5 seconds after that.
 14. A routine's name and version number never come to mean other steps.
+15. An abort report never reads as safe when that depends on the order of commands within a second.
 
 ## Other rules
 - A routine counts as running from its start until its last step ends, including while it waits for another. It only counts in the second that it ends if it starts then, sends a command or starts another then, or is waiting for one that counts then. One that only finishes a wait makes room first.

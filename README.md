@@ -89,7 +89,7 @@ Replacing a token takes under 5 seconds, whatever its account is doing. Nothing 
 | `GET /equipment`, `/limits`, `/routines`, `/routines/:name`, `/routines/:name/versions/:version`, `/plans?day=`, `/plans/:id` | anyone | What's stored |
 | `GET /plans/:id/timeline` | anyone | Each run of a routine, and each command in order of time |
 | `GET /plans/:id/check` | anyone | The `clashes`, and the versions and limit that it was checked with |
-| `GET /plans/:id/aborts?run=&at=` | anyone | The `hazards`, or just those of canceling one run, or in one second, and what's `left_on` |
+| `GET /plans/:id/aborts?run=&at=` | anyone | The `hazards`, or just those of canceling one run, or in one second, what's `left_on`, and `has_overlap` |
 
 A draft's reports use the latest routines and limit. An approved plan's use those that it was approved with, even if one of its routines has since been deleted, or a new one has taken the name. Its check is still worked out afresh, so one that was approved under an earlier count of routines may show a clash, and stays approved. A change to a draft or its routines can renumber its runs, so a run's `id` only carries over to a report with the same `fingerprint`.
 
@@ -107,7 +107,9 @@ A run counts from its `start` to its `last_second`, including both. That's its `
 
 A hazard is an `on` command, the `off` that follows it, and `windows`. Canceling a window's `run`, with all that it starts, in any second from `from` to `until` skips that `off` but not that `on`. If the `on` is in another branch, the window is from second 0, since canceling the run before it starts skips the `off` too.
 
-**A cancel is only shown to be safe if `hazards` and `left_on` are both empty.** A draft that never switches something off has no `off` to skip, and so no hazard for it. `left_on` has the `on` for each such piece of equipment that isn't in `ends_on`, whichever `run` and `at` you ask about. A plan like that can't be approved. Safe only means that nothing is on when it shouldn't be. A cancel that skips an `on`, and so leaves equipment in `ends_on` off, isn't reported.
+**A cancel is only shown to be safe if `hazards` and `left_on` are both empty, and `has_overlap` is false.** `has_overlap` is true just when the plan's check lists an `overlap`, whichever `run` and `at` you ask about. The probe may send two commands of one second in either order, and the rest of the report only goes by the timeline's.
+
+A draft that never switches something off has no `off` to skip, and so no hazard for it. `left_on` has the `on` for each such piece of equipment that isn't in `ends_on`, whichever `run` and `at` you ask about. A plan like that can't be approved. Safe only means that nothing is on when it shouldn't be. A cancel that skips an `on`, and so leaves equipment in `ends_on` off, isn't reported.
 
 A routine has at most 1,000 steps, and a plan 5,000 calls. A plan may unfold into 50,000 steps, nested 32 routines deep, and past that its reports and its approval get 422.
 
@@ -124,7 +126,7 @@ To change several days together, use `POST /approvals`, which takes 1 to 62 plan
 The proofs are about the functions that work out a timeline and its reports, and about the checks that an approval has to pass. Three gaps apply to all of them:
 - **What goes in and comes out is only tested.** That's every SQL statement and the JSON that's sent. It's also that a draft is loaded with the latest routines and the director's current limit, and that each report is given the plan's own lists and limit.
 - **They take the probe to work as NOTES.md says.** For example, all that a cancel doesn't skip keeps its planned time, and a run that only finishes a wait makes room before another starts.
-- **Two commands to the same equipment in one second are taken in the order that the timeline lists them,** though the probe may send them either way. That's always an `overlap`, so it can't be approved. Clear it before you rely on a draft's abort report.
+- **Two commands to the same equipment in one second are taken in the order that the timeline lists them,** though the probe may send them either way. That's always an `overlap`, so it can't be approved, and its abort report says so.
 
 | Proved | Only tested |
 |-|-|
@@ -140,6 +142,7 @@ The proofs are about the functions that work out a timeline and its reports, and
 | **No cancel leaves equipment on without a warning.** If a cancel would leave something on at any point when the plan has it off, the abort report has a hazard for it. That includes a branch that has yet to start, equipment that started the day on, and equipment that a later command switches off. | |
 | **Each hazard is real.** Its `off` is the plan's and undoes its `on`, and its windows have only cancels that skip the `off` and not the `on`. The report's `runs` are just those that the windows name. Narrowing by `run` and `at` keeps every warning about the cancels that fit, and no window that doesn't fit. | The order of the hazards, and of their windows. |
 | **An empty abort report means that nothing extra ends the day on.** `left_on` has just the equipment that the plan leaves on and doesn't have in `ends_on`. If it and `hazards` are both empty, the cancel that you asked about ends the day with nothing on outside `ends_on`. | |
+| **No abort report reads as safe because of the order within a second.** `has_overlap` is true just when the check lists an `overlap`. If the report reads as safe, no equipment gets two commands in one second. | |
 
 Who may change or delete what is only tested, and so are when a routine is `in_use`, how versions are numbered, when a token ends and what happens when people act at once. Random plans are also compared with a model probe that flies them a second at a time, in a random order within each, and the server with a plain model of its routines, deletions, plans, approvals and handovers.
 

@@ -46,6 +46,10 @@ pub fn find_clashes(unfolded: Timeline, carry: Carryover, max_running: Size) -> 
       or is_late_command(carry, unfolded.commands, each)
   }
 
+  // It lists an overlap just when there is one.
+  claim (any each in result { each.reason.value is :overlap(_) })
+    == not takes_turns(unfolded.commands)
+
   // Each crowded second in which a run starts is reported once, and each late run is named.
   claim every run in unfolded.runs {
     crowds_at(result, run.start) == Int(running_at(unfolded.runs, run.start) > max_running)
@@ -84,6 +88,10 @@ pub fn find_clashes(unfolded: Timeline, carry: Carryover, max_running: Size) -> 
     prove crowds_at(late_commands(carry, unfolded.commands), second) == 0
   }
 
+  prove if overlaps(unfolded.commands).first() is some(first) {
+    found.has(first) and first.reason.value is :overlap(_)
+  }
+
   found.sorted_by(each => each.at)
 }
 
@@ -97,7 +105,7 @@ pub spec fn is_clear(unfolded: Timeline, carry: Carryover, max_running: Int) -> 
 
 // ## One command at a time
 
-spec fn takes_turns(commands: [Command]) -> Bool {
+pub spec fn takes_turns(commands: [Command]) -> Bool {
   every later in 0..commands.size {
     every earlier in 0..later {
       if commands[earlier].equipment == commands[later].equipment {
@@ -134,6 +142,12 @@ spec fn is_overlap(commands: [Command], found: Clash) -> Bool {
     and any position, command in commands {
       command == pair.command and commands[..position].has(pair.earlier)
     }
+}
+
+pub fn has_overlap(unfolded: Timeline) -> Bool {
+  claim result == not takes_turns(unfolded.commands)
+
+  not overlaps(unfolded.commands).is_empty()
 }
 
 fn overlaps(commands: [Command]) -> List<Clash> {

@@ -207,6 +207,7 @@ fn Model.read_reports(edit self, crew: Crew, which: Int) {
   expect check.int_at("basis.versions.size") == view.library.size
   expect unsafe.json_at("hazards") == json.encode(aborts.find_hazards(view.unfold(), view.carry))
   expect unsafe.json_at("left_on") == json.encode(aborts.find_left_on(view.unfold(), view.carry))
+  expect unsafe.json_at("has_overlap") == "{check.contains(`"overlap"`)}"
 
   fingerprint = check.text_at("fingerprint")
   expect [shown, unsafe].all(reply => reply.text_at("fingerprint") == fingerprint)

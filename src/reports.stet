@@ -63,6 +63,7 @@ data AbortReport is Json {
   fingerprint: Text,
   hazards: List<Hazard>,
   left_on: List<On>,  // What stays on with no cancel, and shouldn't. It's never narrowed.
+  has_overlap: Bool,  // If so, the probe may not keep to the order that those two go by.
   runs: List<Run>,    // Those that the windows name.
 }
 
@@ -102,7 +103,7 @@ spec fn is_named(hazards: [Hazard], run: Int) -> Bool {
 }
 
 spec fn reads_as_safe(shown: AbortReport) -> Bool {
-  shown.hazards.is_empty() and shown.left_on.is_empty()
+  shown.hazards.is_empty() and shown.left_on.is_empty() and not shown.has_overlap
 }
 
 // The probe may send a second's commands in any order, so each piece of equipment only gets its own
@@ -186,6 +187,11 @@ fn abort_report(
     }
   }
 
+  // Whatever was asked, it says whether the check lists an overlap.
+  claim if succeeds {
+    result.has_overlap == not clashes.takes_turns(unfolded.commands)
+  }
+
   // It never reads as safe when that depends on the order of commands within a second.
   claim if succeeds and reads_as_safe(result) { has_one_order(unfolded.commands) }
 
@@ -199,6 +205,7 @@ fn abort_report(
     fingerprint,
     hazards,
     left_on: aborts.find_left_on(unfolded, carry),
+    has_overlap: clashes.has_overlap(unfolded),
     runs: unfolded.runs.filter(run => named.has(run.id)),
   }
 }
