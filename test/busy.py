@@ -40,6 +40,18 @@ def deleter(radio):
     return lambda _: ask(radio, "DELETE", f"/routines/{names.pop()}")[0]
 
 
+def approver(mission):
+    """Returns a function that has another director approve a small plan for 2040 at each call."""
+    plans = [mission.seen(mission.plan(f"2040-{1 + i // 20:02}-{1 + i % 20:02}", [(0, longest("snap"))])) for i in range(60)]
+    _, token = new_director()
+
+    def approve(_):
+        plan = plans.pop(0)
+        return ask(token, "POST", f"/plans/{plan['id']}/approve", {"fingerprint": plan["fingerprint"]})[0]
+
+    return approve
+
+
 def new_director():
     account = send(ADMIN, "POST", "/accounts", {"name": "someone", "role": "director"}, 201)["id"]
     return account, replace_token(account)
@@ -99,6 +111,14 @@ def replacing_a_token_during_a_large_approval(mission, radio):
     assert set(deletions) <= {204}, deletions
 
 
+def approving_large_plans_beside(mission, other_work, status):
+    plans = drafts(mission, "big")
+    with repeating(1, other_work, pause=2) as got:
+        assert len(mission.decide(200, approve=plans)["plans"]) == 62
+    assert statuses(mission, plans) == ["approved"] * 62
+    assert set(got) <= {status}, got
+
+
 with serving():
     mission = Mission()
     send(ADMIN, "POST", "/teams", {"name": "radio"}, 201)
@@ -106,3 +126,5 @@ with serving():
     add_routines(mission)
     replacing_a_token_that_repeats_refused_approvals(mission)
     replacing_a_token_during_a_large_approval(mission, radio)
+    approving_large_plans_beside(mission, deleter(radio), 204)
+    approving_large_plans_beside(mission, approver(mission), 200)
