@@ -6,7 +6,10 @@ import tasks
 import server/db
 import server/scenarios { Reply, TestClient, wait }
 import server/test_db
-import ./scenes { admin, check_and_approve, create, draft, mission, with_server }
+import ./samples { on }
+import ./scenes {
+  Crew, admin, check_and_approve, create, draft, mission, replan, revise, with_server,
+}
 
 with scenarios
 with Keys, keys.KeyChecks = scenes.test_keys()
@@ -14,13 +17,14 @@ with Keys, keys.KeyChecks = scenes.test_keys()
 // A request that would succeed, from the account with that id.
 data Write { route: Text, account: Int, client: TestClient, path: Text, body: Text }
 
-fn Write.send(self) -> Reply { @client.call(@route.cut(' ').0, @path, @body) }
+fn Write.send(self) -> Reply {
+  @client.with_timeout(2m).call(@route.cut(' ').0, @path, @body)
+}
 
 const write_count = 13
 
 // Returns a request to each route that saves something.
-fn every_write() -> List<Write> {
-  crew = mission()
+fn every_write(crew: Crew) -> List<Write> {
   engineer = (2, crew.optics)
   planner = (4, crew.planner)
   director = (5, crew.director)
@@ -62,7 +66,7 @@ fn every_write() -> List<Write> {
 test "these tests cover each route that writes" {
   with_server(() => {
     served = scenarios.served_routes().filter(((method, _)) => method != "GET")
-    writes = every_write()
+    writes = every_write(mission())
     expect Set.of(writes.map(write => copy write.route))
       == Set.of(served.map(((method, path)) => "{method} {path}"))
     expect writes.size == write_count
@@ -128,16 +132,18 @@ test "the wrong role gets 403 before a body that's too large gets 413" {
   })
 }
 
+// ## Replacing a token
+
 test "a token is replaced within 5 seconds, whichever of its writes is under way" {
   with_server(() => {
-    write = every_write()[each(0..write_count)]
+    write = every_write(mission())[each(0..write_count)]
     _ = stalled([write], () => replace_token(write.account))
   })
 }
 
 test "a token is replaced within 5 seconds, though it has more writes than there are connections" {
   with_server(() => {
-    write = every_write()[each(0..write_count)]
+    write = every_write(mission())[each(0..write_count)]
 
     // Replacements don't pile up, since one only ever waits for a commit.
     count = if write.route == "POST /accounts/:id/token" { 1 } else { 20 }
@@ -147,7 +153,7 @@ test "a token is replaced within 5 seconds, though it has more writes than there
 
 test "a write that would be saved over 5 seconds after its token ended gets 401, and saves nothing" {
   with_server(() => {
-    write = every_write()[each(0..write_count)]
+    write = every_write(mission())[each(0..write_count)]
     var rows = List<scenarios.StoredRow>()
     replies = stalled(List.filled(6, write), () => {
       replace_token(write.account)
@@ -185,5 +191,90 @@ test "an admin whose token is replaced can't get another by replacing it at the 
     given =
       scenarios.anonymous().with_header("authorization", "Bearer {replies[0].text_at("token")}")
     expect given.get("/limits").status() == 200
+  })
+}
+
+// ## Beside a long approval
+
+// Drafts two days in 2030 that call "survey", and returns their ids.
+fn draft_two_days(crew: Crew) -> List<Int> {
+  ["01", "02"].map(date => draft(crew.planner, [(100, "survey")], "2030-01-{date}").int_at("id"))
+}
+
+data Raced { approval: Reply, tries: Int, other: Reply, is_other_first: Bool }
+
+// Approves these together, and sends `other` once the last has been checked. The approval then
+// takes another minute, which is longer than the largest does.
+fn beside_approval(crew: Crew, ids: [Int], other: concurrent fn() -> Reply) -> Raced {
+  expect scenes.rule_broken_by("""
+    do $do$ begin
+      create sequence tries;
+      create function stall() returns trigger language plpgsql as $$
+      begin
+        perform nextval('tries'), pg_advisory_xact_lock_shared(-1);
+        return null;
+      end $$;
+      create trigger stall after update on plan for each row
+        when (new.day = '2030-01-02' and new.status = 'approved') execute function stall();
+    end $do$
+    """)
+    is none
+  body = scenes.decisions(crew, [], ids)
+  (_, answered) = tasks.all(
+    () => holding("select pg_advisory_xact_lock(-1)", () => wait(62s)),
+    () => tasks.map_index(2, i => {
+      wait(1s * (1 + i))
+      reply = if i == 0 { crew.director.with_timeout(2m).post("/approvals", body) } else { other() }
+      (reply, Clock.now())
+    }),
+  )
+  tries = test_db.rows("select last_value from tries")[0][0]?.to_int() else panic("a number")
+  Raced {
+    approval: answered[0].0,
+    tries,
+    other: answered[1].0,
+    is_other_first: answered[1].1 < answered[0].1,
+  }
+}
+
+test "no unrelated write makes an approval fail or start again, and each succeeds too" {
+  with_server(() => {
+    crew = mission()
+    write = every_write(crew)[each(0..write_count)]
+    raced = beside_approval(crew, draft_two_days(crew), () => write.send())
+    expect raced.approval.status() == 200 and raced.tries == 1
+    expect raced.other.status() is 200 | 201 | 204
+  })
+}
+
+test "a change to an approval's plans, routines, limit or handovers never slips past its checks" {
+  with_server(() => {
+    crew = mission()
+    _ = create(crew.thermal, "heat", [on(0, "heater")])
+    ids = draft_two_days(crew)
+    rivals = [
+      draft(crew.planner, [], "2030-01-01"),
+      draft(crew.planner, [(0, "heat")], "2029-12-31", scenes.ends_warm),
+    ].map(reply => reply.int_at("id"))
+    seen = rivals.map(id => scenes.fingerprint(crew, id))
+    fay = scenes.add_account("fay", "director").with_timeout(2m)
+
+    way = each(0..5)
+    raced = beside_approval(crew, ids, () => match way {
+      0 => revise(crew.thermal.with_timeout(2m), "warm", 1, [on(0, "heater")])
+      1 => fay.put("/limits", `{"max_running":1}`)
+      2 => replan(crew.planner.with_timeout(2m), ids[0], 1, [(0, "heat")], "2030-01-01")
+      else => scenes.approve_as(fay, rivals[way - 3], seen[way - 3])
+    })
+
+    if raced.is_other_first {
+      expect raced.other.status() is 200 | 201 and raced.approval.status() == 409
+    } else {
+      expect raced.approval.status() == 200
+      expect raced.other.status() == [201, 200, 409, 409, 409][way]
+      for id in ids {
+        expect crew.director.get("/plans/{id}/check").json_at("clashes") == "[]"
+      }
+    }
   })
 }
