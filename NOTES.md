@@ -19,6 +19,7 @@ None.
 13. Replacing a token shuts its holder out, whatever they're doing. It's answered within 5 seconds, and nothing is saved under the old token more than 5 seconds after that.
 14. A routine's name and version number never come to mean other steps.
 15. An abort report never reads as safe when that depends on the order of commands within a second.
+16. No change to a plan, a routine, the limit or a handover slips past an approval's checks, and no unrelated write makes an approval fail.
 
 ## Other rules
 - A routine counts as running from its start until its last step ends, including while it waits for another. It only counts in the second that it ends if it starts then, sends a command or starts another then, or is waiting for one that counts then. One that only finishes a wait makes room first.

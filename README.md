@@ -10,6 +10,8 @@ An HTTP service on Postgres for a probe whose stored routines start other routin
 
 That serves http://127.0.0.1:8080 on a development database, and needs Postgres 14 or later installed. To use your own database, set `DATABASE_URL` and run the program by itself. `HOST` and `PORT` say where it listens, and `HOSTS` lists the names that it answers to. A copy has 16 connections to the database unless you set `SQL_POOL`. With fewer than 7, other writes can take all that a token's replacement could use.
 
+Stop every copy of an older build before you start a newer one, since it may not keep the newer one's rules.
+
 Once it's up, this takes a plan from nothing to approved:
 
     api() { curl -s "127.0.0.1:8080$2" -H "Authorization: Bearer $1" ${3:+--json "$3"}; echo; }
@@ -68,6 +70,8 @@ A new routine starts at one more than the last version that its name ever had, w
 ## Routes
 
 Send a token as `Authorization: Bearer …`. Anyone who has one may read anything. Times in a plan are seconds from the start of its day. A refusal is `{"error": …}`, often with a `code`. A list has `items`, and a `next` to pass as `?after=`. A write may have an `idempotency-key`.
+
+Writes take turns, across all copies of the server, so one may wait for a large approval, which takes up to about half a minute. It only gets 503 if it isn't done in 5 minutes. Reads don't wait, and nor does replacing a token.
 
 Replacing a token takes under 5 seconds, whatever its account is doing. Nothing is saved under the old token more than 5 seconds after that's answered. A write checks its token again just before it commits, and if that has been replaced, it gets 401 and saves nothing.
 
@@ -156,4 +160,4 @@ The database checks these on each commit, whoever makes it:
 - Each approved plan starts with what the one before it leaves on.
 - No draft, and no routine's latest version, names a routine that doesn't exist.
 
-Transactions that overlap only make those copies and keep the last two rules if they're serializable, as the server's are.
+Transactions only make those copies and keep the last two rules if they take turns, as the server's do. So any other that writes has to be at read committed, and begin with `select pg_advisory_xact_lock(1)`.

@@ -128,13 +128,21 @@ pub Director is verbs.Caller<Bearer> {
 }
 
 // A caller who may save something.
-pub trait Writer<C>: verbs.Caller<C> { signed_in(self) -> SignedIn<C> }
+pub trait Writer<C>: verbs.Caller<C> {
+  // Whether their writes may overlap each other's. If so, each has to lock any row that it reads
+  // and then changes, and mustn't change what another checks.
+  const shares_turn: Bool = false
+
+  signed_in(self) -> SignedIn<C>
+}
 
 pub Engineer is Writer<Bearer> {
   fn signed_in(self) -> SignedIn<Bearer> { @caller }
 }
 
+// Nothing that a planner does depends on other drafts.
 pub Planner is Writer<Bearer> {
+  shares_turn = true
   fn signed_in(self) -> SignedIn<Bearer> { @caller }
 }
 
@@ -142,7 +150,9 @@ pub Director is Writer<Bearer> {
   fn signed_in(self) -> SignedIn<Bearer> { @caller }
 }
 
+// The admin only adds teams, accounts and equipment, which are never taken away.
 pub Staff<C: Copy + Owned> is Writer<C> {
+  shares_turn = true
   fn signed_in(self) -> SignedIn<C> { http.caller_of_staff(self) }
 }
 

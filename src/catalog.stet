@@ -74,9 +74,8 @@ pub fn require_routines(edit tx: Tx, wanted: [Name]) {
   }
 }
 
-// Whatever names a routine calls require_routines first, and transactions are serializable, so of
-// that and a deletion at the same time only one is saved. Postgres wouldn't see the conflict if
-// these were read through a GIN index.
+// Whatever names a routine calls require_routines first, and a deletion has a turn to itself, so of
+// the two at the same time only one is saved.
 pub fn require_unused(edit tx: Tx, name: Name) {
   caller = tx.one<Name>("""
     select name from {access.routines()} join {access.versions()}
@@ -102,7 +101,7 @@ pub fn require_equipment(edit tx: Tx, wanted: [Name]) {
 }
 
 // The routine's own row has to be there already. Only a cycle through this routine can be new, and
-// since transactions are serializable, two teams can't each add half of one at the same time. The
+// since engineers take turns, two teams can't each add half of one at the same time. The
 // database would refuse a cycle too, but only this search can tell the team where it is.
 pub fn add_version(edit tx: Tx, engineer: Engineer, name: Name, routine: Routine) {
   callees = Set.of(routine.steps.filter_map(step => step.target())).keys()

@@ -167,7 +167,7 @@ pub Migrations is db.Schema {
     ),
     // A decision can only make a plan start wrongly if that's on its day, or is the next after it.
     // As one of db_rules, this would make every edit of a draft conflict with every other write to
-    // a plan. As it is, overlapping transactions only keep it if they're serializable, as ours are.
+    // a plan. As it is, transactions only keep it if they take turns, as ours do.
     db.step(
       "approved_plans_hand_over",
       """
@@ -237,7 +237,7 @@ pub Migrations is db.Schema {
     ),
     db_rules.drop("version_is_kept"),
     // These are plain triggers for the same reason as approved_plans_hand_over, and like it they
-    // need overlapping transactions to be serializable.
+    // need transactions to take turns.
     db.step(
       "named_routines_exist",
       """

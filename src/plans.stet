@@ -99,6 +99,8 @@ data Revision is Json {
 }
 
 fn revise_plan(planner: Planner, edit tx: Tx, id: Int, new: Revision) -> Saved {
+  // Planners share a turn, so another may be editing it too.
+  tx.execute("select id from {access.drafts(planner)} where id = {id} for no key update")
   plan = find(edit tx, id)
   plan.require_draft()
   if plan.revision != new.based_on {

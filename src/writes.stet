@@ -1,4 +1,5 @@
-// What happens around a handler that saves something.
+// Writes take turns, across all copies of the server. So what a handler has checked is still true
+// when it commits, and a long one never has to start again because of a short one.
 import error
 import type_parts
 import server/db { ForAdmit, Tx }
@@ -10,8 +11,8 @@ import server/slots
 import server/verbs { Outcome }
 import ./access { Bearer, Writer }
 
-// How many of one copy's writes may have a connection. The others wait without one, so that there
-// are always some left for reading, and for replacing a token.
+// How many of one copy's writes may have a connection, if they share a turn. The others wait
+// without one, so that there are always some left for reading, and for replacing a token.
 const max_writes = 4
 
 // This includes the wait for other writes.
@@ -43,8 +44,11 @@ fn save<W: Writer<Bearer>, A: record of Input, R: row_ids.Searchable + Outcome o
   from handle
 
   key = repeats.key_sent(call)
-  slots.run_when_free("writes", () => max_writes, time_limit, () => {
+  places = if W.shares_turn { 1 } else { max_writes }
+  slots.run_when_free_by_size("writes", places, max_writes, time_limit, () => {
     verbs.change_once<http.Router<Bearer>, W, A, R>(call, key, :optional, (caller, tx) => {
+      take_turn(edit tx, W.shares_turn)
+
       // The token may be replaced while this waits, or while it works.
       access.require_token(edit tx, caller.signed_in())
       reply = handle(caller, edit tx)
@@ -52,6 +56,16 @@ fn save<W: Writer<Bearer>, A: record of Input, R: row_ids.Searchable + Outcome o
       reply
     })
   }) else fail error.unavailable("it waited too long for other writes")
+}
+
+// The turn lasts until the transaction ends. Postgres gives these locks in the order that they're
+// asked for, which it doesn't do with a row's, so a stream of shared ones can't keep another out.
+fn take_turn(edit tx: Tx, is_shared: Bool) {
+  if is_shared {
+    tx.execute("select pg_advisory_xact_lock_shared(1)")
+  } else {
+    tx.execute("select pg_advisory_xact_lock(1)")
+  }
 }
 
 // So that the wrong role gets 403 even if its body is too large.

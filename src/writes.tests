@@ -267,14 +267,35 @@ test "a change to an approval's plans, routines, limit or handovers never slips 
       else => scenes.approve_as(fay, rivals[way - 3], seen[way - 3])
     })
 
-    if raced.is_other_first {
-      expect raced.other.status() is 200 | 201 and raced.approval.status() == 409
-    } else {
-      expect raced.approval.status() == 200
-      expect raced.other.status() == [201, 200, 409, 409, 409][way]
-      for id in ids {
-        expect crew.director.get("/plans/{id}/check").json_at("clashes") == "[]"
-      }
+    // The approval had begun, so the change waits, and is judged by what that saved.
+    expect raced.approval.status() == 200 and not raced.is_other_first
+    expect raced.other.status() == [201, 200, 409, 409, 409][way]
+    for id in ids {
+      expect crew.director.get("/plans/{id}/check").json_at("clashes") == "[]"
     }
+  })
+}
+
+// One copy's own writes queue before they reach the database, so only this tests the turn there.
+test "a write waits for another copy's turn, unless both can share it" {
+  with_server(() => {
+    (write, is_shared) = (every_write(mission())[each(0..write_count)], each(true, false))
+    turn: sql.Statement = if is_shared {
+      "select pg_advisory_xact_lock_shared(1)"
+    } else {
+      "select pg_advisory_xact_lock(1)"
+    }
+
+    began = Clock.now()
+    _ = tasks.all(
+      () => holding(turn, () => wait(10s)),
+      () => {
+        wait(1s)
+        expect write.send().status() is 200 | 201 | 204
+        is_alone = write.account is 2 | 5  // An engineer or a director.
+        waits = write.route != "POST /accounts/:id/token" and (is_alone or not is_shared)
+        expect (Clock.now() - began >= 10s) == waits
+      },
+    )
   })
 }
