@@ -1,5 +1,5 @@
 #!/usr/bin/env python3
-"""Replaces tokens and approves plans on the built server, while other requests keep it busy."""
+"""Replaces tokens and approves plans on two copies of the built server, while other requests keep it busy."""
 import contextlib, datetime, itertools, threading, time
 from concurrent.futures import ThreadPoolExecutor
 
@@ -17,9 +17,9 @@ def add_routines(mission):
     mission.routine("big", [step(0, "call", routine=part) for part in parts])
 
 
-def drafts(mission, routine):
-    """Drafts the next 62 days, and returns what a director has seen of each."""
-    plans = [mission.plan(next(DAYS), [(0, longest(routine))]) for _ in range(62)]
+def drafts(mission, routine, count=62):
+    """Drafts the next days, and returns what a director has seen of each."""
+    plans = [mission.plan(next(DAYS), [(0, longest(routine))]) for _ in range(count)]
     with ThreadPoolExecutor(4) as readers:
         return list(readers.map(mission.seen, plans))
 
@@ -119,7 +119,50 @@ def approving_large_plans_beside(mission, other_work, status):
     assert set(got) <= {status}, got
 
 
-with serving():
+def approving_large_plans_beside_a_crowd(mission):
+    """Drafts share their turns, and there are more writers than a copy has connections."""
+    plans, draft = drafts(mission, "big", 10), {"day": "2050-01-01", "calls": []}
+    with repeating(40, lambda i: ask(mission.planner, "POST", "/plans", draft, copy=i % 2)[0]) as got:
+        time.sleep(0.5)
+        mission.decide(200, approve=plans)
+    assert set(got) == {201}, set(got)
+
+
+def replacing_a_token_that_sends_a_crowd_of_large_approvals(mission):
+    body, (account, token) = refused_at_the_last(drafts(mission, "big", 20)), new_director()
+    with repeating(40, lambda i: ask(token, "POST", "/approvals", body, copy=i % 2)[0]) as got:
+        time.sleep(1)
+        replace_token(account)
+    assert 401 in got and set(got) <= {409, 401}, set(got)
+
+
+def at_once(*requests):
+    """Sends one request to each copy, and returns their statuses."""
+    with ThreadPoolExecutor(2) as pool:
+        return list(pool.map(lambda copy: ask(*requests[copy], copy=copy)[0], range(2)))
+
+
+def racing_across_copies(mission):
+    engineer, planner, director = mission.engineer, mission.planner, mission.director
+    for turn in range(40):
+        a, b = mission.routine(f"a-{turn}", []), mission.routine(f"b-{turn}", [])
+        halves = [
+            (engineer, "POST", f"/routines/{caller}/versions", {"based_on": 1, "steps": [step(0, "call", routine=callee)]})
+            for caller, callee in [(a, b), (b, a)]
+        ]
+        assert sorted(at_once(*halves)) == [201, 422]
+
+        name = mission.routine(f"raced-{turn}", [])
+        draft = {"day": "2050-01-01", "calls": [{"at": 0, "routine": name}]}
+        got = at_once((engineer, "DELETE", f"/routines/{name}"), (planner, "POST", "/plans", draft))
+        assert got in [[204, 422], [409, 201]], got
+
+        day = next(DAYS)
+        rivals = [(director, "POST", "/approvals", {"approve": [mission.seen(mission.plan(day, []))]}) for _ in range(2)]
+        assert sorted(at_once(*rivals)) == [200, 409]
+
+
+with serving(), serving(copy=1):
     mission = Mission()
     send(ADMIN, "POST", "/teams", {"name": "radio"}, 201)
     radio = sign_up(role="engineer", team="radio")
@@ -128,3 +171,6 @@ with serving():
     replacing_a_token_during_a_large_approval(mission, radio)
     approving_large_plans_beside(mission, deleter(radio), 204)
     approving_large_plans_beside(mission, approver(mission), 200)
+    approving_large_plans_beside_a_crowd(mission)
+    replacing_a_token_that_sends_a_crowd_of_large_approvals(mission)
+    racing_across_copies(mission)

@@ -1,17 +1,21 @@
 """Starts the built server and calls it, for the scripts in this folder."""
 import contextlib, json, os, secrets, subprocess, time, urllib.error, urllib.request
 
-URL = os.environ["URL"]
+PORT = int(os.environ["PORT"])  # A second copy of the server has the next.
 ADMIN = secrets.token_hex(16)
 opener = urllib.request.build_opener(urllib.request.ProxyHandler({}))
 
 
-def ask(token, method, path, body=None):
+def url(copy):
+    return f"http://127.0.0.1:{PORT + copy}"
+
+
+def ask(token, method, path, body=None, copy=0):
     data = None if body is None else json.dumps(body, separators=(",", ":")).encode()
     headers = {"authorization": f"Bearer {token}", "content-type": "application/json"}
     began = time.monotonic()
     try:
-        reply = opener.open(urllib.request.Request(URL + path, data, headers, method=method), timeout=60)
+        reply = opener.open(urllib.request.Request(url(copy) + path, data, headers, method=method), timeout=300)
     except urllib.error.HTTPError as refusal:
         reply = refusal
     text = reply.read()
@@ -27,20 +31,20 @@ def send(token, method, path, body=None, status=200):
     return json.loads(text) if text else None
 
 
-def wait_until_up():
+def wait_until_up(copy):
     for _ in range(600):
         try:
-            return opener.open(URL + "/healthz", timeout=5)
+            return opener.open(url(copy) + "/healthz", timeout=5)
         except OSError:
             time.sleep(0.1)
     raise SystemExit("the server didn't start")
 
 
 @contextlib.contextmanager
-def serving():
-    server = subprocess.Popen([os.environ["PROGRAM"]], env={**os.environ, "ADMIN_TOKEN": ADMIN})
+def serving(copy=0):
+    server = subprocess.Popen([os.environ["PROGRAM"]], env={**os.environ, "ADMIN_TOKEN": ADMIN, "PORT": str(PORT + copy)})
     try:
-        wait_until_up()
+        wait_until_up(copy)
         yield
     finally:
         server.terminate()
