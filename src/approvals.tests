@@ -25,10 +25,10 @@ fn reports(crew: Crew, id: Int) -> List<Text> {
 test "only a flight director approves a plan, and only once it has no clash" {
   with_server(() => {
     crew = mission()
-    id = draft(crew.planner, [(100, "survey"), (165, "warm")]).int_at("id")
+    id = draft(crew.planner, [(100, "survey"), (165, "thaw")]).int_at("id")
     expect check_and_approve(crew, id).text_at("code") == "has_clash"
 
-    _ = replan(crew.planner, id, 1, [(100, "survey"), (166, "warm")])
+    _ = replan(crew.planner, id, 1, [(100, "survey"), (166, "thaw")])
     _ = crew.director.put("/limits", `{"max_running":1}`)
     expect check_and_approve(crew, id).text_at("code") == "has_clash"
 
@@ -164,7 +164,7 @@ test "a plan isn't approved if anything has changed since the director's report"
     seen = fingerprint(crew, id)
     changed = match each(0..3) {
       0 => replan(crew.planner, id, 1, [(100, "survey")], "2027-03-09")
-      1 => revise(crew.thermal, "warm", 1, [])
+      1 => revise(crew.thermal, "thaw", 1, [])
       else => crew.director.put("/limits", `{"max_running":9}`)
     }
 
@@ -209,7 +209,7 @@ test "an approved plan stays as it was checked, while a draft of the same calls 
     approved = reports(crew, id)
     expect approved[1..] == checked[1..]
 
-    expect revise(crew.thermal, "warm", 1, [on(0, "camera"), off(1, "camera")]).status() == 201
+    expect revise(crew.thermal, "thaw", 1, [on(0, "camera"), off(1, "camera")]).status() == 201
     expect crew.director.put("/limits", `{"max_running":1}`).status() == 200
     expect replan(crew.planner, id, 1, []).text_at("code") == "not_a_draft"
     kill()
@@ -221,7 +221,7 @@ test "an approved plan stays as it was checked, while a draft of the same calls 
 
 fn delete_routines(crew: Crew) {
   expect crew.optics.delete("/routines/survey").status() == 204
-  expect crew.thermal.delete("/routines/warm").status() == 204
+  expect crew.thermal.delete("/routines/thaw").status() == 204
 }
 
 test "a plan that was approved keeps its routines, however often their names are reused" {
@@ -229,7 +229,7 @@ test "a plan that was approved keeps its routines, however often their names are
     crew = mission()
     var approved = Map<Int, List<Text>>()
     for round in 1..=3 {
-      // One plan has the first version of this "warm" and is withdrawn, and the other has its
+      // One plan has the first version of this "thaw" and is withdrawn, and the other has its
       // second.
       for version in 1..=2 {
         id = draft(crew.planner, [(100, "survey")], "2027-03-0{round}").int_at("id")
@@ -240,14 +240,14 @@ test "a plan that was approved keeps its routines, however often their names are
 
         approved[id] = reports(crew, id)
         list: List<Step> = [on(0, "heater"), off(10 * round + version, "heater")]
-        expect revise(crew.thermal, "warm", 3 * (round - 1) + version, list).status() == 201
+        expect revise(crew.thermal, "thaw", 3 * (round - 1) + version, list).status() == 201
       }
 
       for id, seen in approved { expect reports(crew, id) == seen }
       delete_routines(crew)
       for id, seen in approved { expect reports(crew, id) == seen }
-      expect create(crew.thermal, "warm", [pause(0, round)]).status() == 201
-      expect create(crew.optics, "survey", [call(round, "warm")]).status() == 201
+      expect create(crew.thermal, "thaw", [pause(0, round)]).status() == 201
+      expect create(crew.optics, "survey", [call(round, "thaw")]).status() == 201
     }
   })
 }
@@ -258,7 +258,7 @@ test "a report on a deleted routine doesn't approve a new one of the same name" 
     id = draft(crew.planner, [(100, "survey")]).int_at("id")
     seen = fingerprint(crew, id)
 
-    // To free "warm", either the draft or "survey" has to let go of it for a while.
+    // To free "thaw", either the draft or "survey" has to let go of it for a while.
     is_replanned = each(true, false)
     if is_replanned {
       _ = replan(crew.planner, id, 1, [])
@@ -267,13 +267,13 @@ test "a report on a deleted routine doesn't approve a new one of the same name" 
       _ = revise(crew.optics, "survey", 1, [])
     }
 
-    expect crew.thermal.delete("/routines/warm").status() == 204
-    _ = create(crew.thermal, "warm", [pause(0, 5)])
+    expect crew.thermal.delete("/routines/thaw").status() == 204
+    _ = create(crew.thermal, "thaw", [pause(0, 5)])
     if is_replanned {
-      _ = create(crew.optics, "survey", [call(0, "warm")])
+      _ = create(crew.optics, "survey", [call(0, "thaw")])
       expect replan(crew.planner, id, 2, [(100, "survey")]).status() == 200
     } else {
-      expect revise(crew.optics, "survey", 2, [call(0, "warm")]).status() == 201
+      expect revise(crew.optics, "survey", 2, [call(0, "thaw")]).status() == 201
     }
 
     expect approve_as(crew.director, id, seen).text_at("code") == "stale"
@@ -284,7 +284,7 @@ test "the database refuses a change to the copies that a plan keeps of deleted r
   with_server(() => {
     crew = mission()
     _ = check_and_approve(crew, draft(crew.planner, [(100, "survey")]).int_at("id"))
-    expect rule_broken_by("insert into kept_version values (1, 'warm', 1, '[]')")
+    expect rule_broken_by("insert into kept_version values (1, 'thaw', 1, '[]')")
       == "copy_is_of_a_deleted_routine"
 
     // With its versions gone first, there would be nothing to copy.
@@ -327,7 +327,7 @@ test "an approval that races with a clashing edit gets what was checked, or noth
     statuses = simulate(only: [], () => tasks.map_index(3, i => match i {
       0 => approve_as(crew.director, id, seen).status()
       1 => replan(crew.planner, id, 1, [(100, "survey"), (100, "survey")]).status()
-      else => revise(crew.thermal, "warm", 1, [on(0, "heater")]).status()
+      else => revise(crew.thermal, "thaw", 1, [on(0, "heater")]).status()
     }))
 
     expect statuses == [200, 409, 201] or statuses == [409, 200, 201]
@@ -365,7 +365,7 @@ test "a withdrawn plan frees its day, and stays as it was approved" {
     expect crew.planner.post("/plans/{id}/withdraw", "").status() == 403
     expect crew.director.post("/plans/{id}/withdraw", "").text_at("status") == "withdrawn"
 
-    _ = revise(crew.thermal, "warm", 1, [])
+    _ = revise(crew.thermal, "thaw", 1, [])
     expect reports(crew, id)[1..] == approved[1..]
     expect check_and_approve(crew, id).text_at("code") == "not_a_draft"
     expect replan(crew.planner, id, 1, []).text_at("code") == "not_a_draft"

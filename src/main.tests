@@ -157,7 +157,7 @@ test "the admin can't change a routine or a plan, or decide on one" {
     crew = scenes.mission()
     id = draft(crew.planner, []).int_at("id")
     expect create(admin(), "nap", []).status() == 403
-    expect revise(admin(), "warm", 1, []).status() == 403
+    expect revise(admin(), "thaw", 1, []).status() == 403
     expect admin().delete("/routines/survey").status() == 403
     expect draft(admin(), []).status() == 403
     expect replan(admin(), id, 1, []).status() == 403

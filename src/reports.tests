@@ -20,10 +20,10 @@ test "a draft's timeline follows the latest versions of all that it leads to" {
         + `{"at":130,"do":"off","equipment":"camera","seconds":1,"run":0,"step":3},`
         + `{"at":165,"do":"off","equipment":"heater","seconds":1,"run":1,"step":1}]`
     expect before.json_at("runs.1")
-      == `{"id":1,"routine":"warm","version":1,"parent":0,"step":1,"start":105,"end":165,"last_second":165}`
+      == `{"id":1,"routine":"thaw","version":1,"parent":0,"step":1,"start":105,"end":165,"last_second":165}`
 
     _ = create(crew.thermal, "cool", [off(7, "heater")])
-    _ = revise(crew.thermal, "warm", 1, [on(0, "heater"), call(70, "cool")])
+    _ = revise(crew.thermal, "thaw", 1, [on(0, "heater"), call(70, "cool")])
     after = crew.director.get("/plans/{id}/timeline")
     expect after.int_at("commands.4.at") == 182 and after.int_at("runs.1.version") == 2
     expect after.text_at("fingerprint") != before.text_at("fingerprint")
@@ -34,11 +34,11 @@ test "a draft's timeline follows the latest versions of all that it leads to" {
 test "the check names the commands that clash, and what the plan was checked with" {
   with_server(() => {
     crew = mission()
-    id = draft(crew.planner, [(100, "survey"), (140, "warm")]).int_at("id")
+    id = draft(crew.planner, [(100, "survey"), (140, "thaw")]).int_at("id")
     _ = crew.director.put("/limits", `{"max_running":2}`)
     check = crew.optics.get("/plans/{id}/check")
     expect check.json_at("basis")
-      == `{"max_running":2,"versions":[{"routine":"survey","version":1},{"routine":"warm","version":1}]}`
+      == `{"max_running":2,"versions":[{"routine":"survey","version":1},{"routine":"thaw","version":1}]}`
     expect check.int_at("clashes.size") == 2 and check.text_at("clashes.1.kind") == "already_off"
     expect check.text_at("clashes.0.kind") == "already_on" and check.int_at("clashes.0.at") == 140
     expect check.int_at("clashes.0.command.run") == 2 and check.int_at("clashes.0.earlier.run") == 1
@@ -87,8 +87,8 @@ test "the director sees every unsafe cancel, or those of one run or one second" 
       expect crew.director.get("{path}?run=0&at={at}").int_at("hazards.size") == count
     }
 
-    warm = crew.director.get("{path}?run=1")
-    expect warm.int_at("hazards.size") == 1 and warm.text_at("runs.0.routine") == "warm"
+    thaw = crew.director.get("{path}?run=1")
+    expect thaw.int_at("hazards.size") == 1 and thaw.text_at("runs.0.routine") == "thaw"
     expect crew.director.get("{path}?at=150").int_at("hazards.0.windows.size") == 2
     expect crew.director.get("{path}?run=2").text_at("code") == "unknown_run"
     expect crew.director.get("{path}?run=1&at=104").int_at("hazards.size") == 0
@@ -116,10 +116,8 @@ test "an abort report has the run of each of its windows, and no other" {
 
 test "canceling a call that has yet to switch equipment off doesn't look safe" {
   with_server(() => {
-    crew = mission()
-    _ = create(crew.thermal, "heat", [on(0, "heater")])
-    _ = create(crew.thermal, "cool", [off(0, "heater")])
-    path = "/plans/{draft(crew.planner, [(100, "heat"), (500, "cool")]).int_at("id")}/aborts"
+    crew = night_mission()
+    path = "/plans/{draft(crew.planner, [(100, "warm"), (500, "cool")]).int_at("id")}/aborts"
     for query in ["?at=300", "?run=1&at=300", "?run=1", ""] {
       shown = crew.director.get("{path}{query}")
       expect shown.int_at("hazards.size") == 1
@@ -149,7 +147,7 @@ test "a draft that never switches equipment off doesn't look safe to cancel" {
 test "a plan that unfolds too far gets no report" {
   with_server(() => {
     crew = mission()
-    _ = create(crew.optics, "many", List.filled(300, start(0, "warm")))
+    _ = create(crew.optics, "many", List.filled(300, start(0, "thaw")))
     _ = create(crew.optics, "more", List.filled(300, start(0, "many")))
     id = draft(crew.planner, [(0, "more")]).int_at("id")
     for name in ["timeline", "check", "aborts"] {

@@ -102,13 +102,13 @@ pub fn replan(
 
 pub data Crew { optics: TestClient, thermal: TestClient, planner: TestClient, director: TestClient }
 
-// "warm" has the heater on for 60 seconds. "survey" has the camera on for 30, and starts "warm"
+// "thaw" has the heater on for 60 seconds. "survey" has the camera on for 30, and starts "thaw"
 // alongside it after 5.
 pub fn mission() -> Crew {
   add_equipment(["camera", "heater"])
   (optics, thermal) = (add_team("optics"), add_team("thermal"))
-  expect create(thermal, "warm", [on(0, "heater"), off(60, "heater")]).status() == 201
-  survey: List<Step> = [on(0, "camera"), start(5, "warm"), use(5, "camera", 20), off(20, "camera")]
+  expect create(thermal, "thaw", [on(0, "heater"), off(60, "heater")]).status() == 201
+  survey: List<Step> = [on(0, "camera"), start(5, "thaw"), use(5, "camera", 20), off(20, "camera")]
   expect create(optics, "survey", survey).status() == 201
   Crew {
     optics,
@@ -118,11 +118,11 @@ pub fn mission() -> Crew {
   }
 }
 
-// "warm" switches the heater on, and "cool" switches it off. "morning" calls "cool" after 60, and
-// "soak" uses the heater for 60 seconds.
+// Adds to `mission`. "warm" switches the heater on, and "cool" switches it off. "morning" calls
+// "cool" after 60, and "soak" uses the heater for 60 seconds.
 pub fn night_mission() -> Crew {
   crew = mission()
-  expect revise(crew.thermal, "warm", 1, [on(0, "heater")]).status() == 201
+  expect create(crew.thermal, "warm", [on(0, "heater")]).status() == 201
   expect create(crew.thermal, "cool", [off(0, "heater")]).status() == 201
   expect create(crew.thermal, "morning", [call(60, "cool")]).status() == 201
   expect create(crew.thermal, "soak", [use(0, "heater", 60)]).status() == 201

@@ -249,21 +249,20 @@ test "no unrelated write makes an approval fail or start again, and each succeed
 
 test "a change to an approval's plans, routines, limit or handovers never slips past its checks" {
   with_server(() => {
-    crew = mission()
-    _ = create(crew.thermal, "heat", [on(0, "heater")])
+    crew = scenes.night_mission()
     ids = draft_two_days(crew)
     rivals = [
       draft(crew.planner, [], "2030-01-01"),
-      draft(crew.planner, [(0, "heat")], "2029-12-31", scenes.ends_warm),
+      draft(crew.planner, [(0, "warm")], "2029-12-31", scenes.ends_warm),
     ].map(reply => reply.int_at("id"))
     seen = rivals.map(id => scenes.fingerprint(crew, id))
     fay = scenes.add_account("fay", "director").with_timeout(2m)
 
     way = each(0..5)
     raced = beside_approval(crew, ids, () => match way {
-      0 => revise(crew.thermal.with_timeout(2m), "warm", 1, [on(0, "heater")])
+      0 => revise(crew.thermal.with_timeout(2m), "thaw", 1, [on(0, "heater")])
       1 => fay.put("/limits", `{"max_running":1}`)
-      2 => replan(crew.planner.with_timeout(2m), ids[0], 1, [(0, "heat")], "2030-01-01")
+      2 => replan(crew.planner.with_timeout(2m), ids[0], 1, [(0, "warm")], "2030-01-01")
       else => scenes.approve_as(fay, rivals[way - 3], seen[way - 3])
     })
 
