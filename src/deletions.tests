@@ -7,23 +7,12 @@ import tasks
 import server/scenarios { Reply, TestClient, anonymous }
 import ./samples { call, off, on, pause, start }
 import ./scenes {
-  add_account, add_team, create, draft, replan, revise, rule_broken_by, with_server,
+  Crew, add_team, create, draft, replan, revise, rule_broken_by, tour_mission, with_server,
 }
 import ./steps { Step }
 
 with scenarios
 with Keys, keys.KeyChecks = scenes.test_keys()
-
-data People { optics: TestClient, radio: TestClient, planner: TestClient }
-
-// "snap" has the camera on for 10 seconds, and "survey" calls it after 5.
-fn set_up() -> People {
-  scenes.add_equipment(["camera"])
-  optics = add_team("optics")
-  expect create(optics, "snap", [on(0, "camera"), off(10, "camera")]).status() == 201
-  expect create(optics, "survey", [call(5, "snap")]).status() == 201
-  People { optics, radio: add_team("radio"), planner: add_account("pat", "planner") }
-}
 
 fn expect_in_use(reply: Reply, message: Str) {
   expect reply.status() == 409 and reply.text_at("code") == "in_use"
@@ -43,156 +32,156 @@ fn commands_of(client: TestClient, id: Int) -> List<Text> {
 
 test "a routine that's deleted can't be read, revised or named" {
   with_server(() => {
-    People { optics, planner, .. } = set_up()
-    deletion = optics.delete("/routines/survey")
+    Crew { optics, planner, .. } = tour_mission()
+    deletion = optics.delete("/routines/tour")
     expect deletion.status() == 204 and deletion.body == ""
     expect optics.get("/routines").json_at("items")
       == `[{"name":"snap","team":"optics","version":1}]`
 
-    expect optics.get("/routines/survey").status() == 404
-    expect optics.get("/routines/survey/versions/1").status() == 404
-    expect revise(optics, "survey", 1, []).status() == 404
-    expect optics.delete("/routines/survey").status() == 404
-    expect_unknown(draft(planner, [(100, "survey")]))
-    expect_unknown(replan(planner, draft(planner, []).int_at("id"), 1, [(100, "survey")]))
-    expect_unknown(create(optics, "sweep", [start(0, "survey")]))
+    expect optics.get("/routines/tour").status() == 404
+    expect optics.get("/routines/tour/versions/1").status() == 404
+    expect revise(optics, "tour", 1, []).status() == 404
+    expect optics.delete("/routines/tour").status() == 404
+    expect_unknown(draft(planner, [(100, "tour")]))
+    expect_unknown(replan(planner, draft(planner, []).int_at("id"), 1, [(100, "tour")]))
+    expect_unknown(create(optics, "sweep", [start(0, "tour")]))
     expect optics.delete("/routines/snap").status() == 204
   })
 }
 
 test "only its team deletes a routine, whichever of them wrote it" {
   with_server(() => {
-    People { optics, radio, planner } = set_up()
-    for other in [planner, add_account("flo", "director"), scenes.admin()] {
-      for name in ["survey", "snap", "other", "No-Name"] {
+    Crew { optics, thermal, planner, director } = tour_mission()
+    for other in [planner, director, scenes.admin()] {
+      for name in ["tour", "snap", "other", "No-Name"] {
         expect other.delete("/routines/{name}").status() == 403
       }
     }
 
-    for name in ["survey", "snap"] { expect radio.delete("/routines/{name}").status() == 403 }
-    for name in ["other", "No-Name"] { expect radio.delete("/routines/{name}").status() == 404 }
-    expect anonymous().delete("/routines/survey").status() == 401
+    for name in ["tour", "snap"] { expect thermal.delete("/routines/{name}").status() == 403 }
+    for name in ["other", "No-Name"] { expect thermal.delete("/routines/{name}").status() == 404 }
+    expect anonymous().delete("/routines/tour").status() == 401
     expect optics.get("/routines").json_at("items.1")
-      == `{"name":"survey","team":"optics","version":1}`
+      == `{"name":"tour","team":"optics","version":1}`
 
     teammate = scenes.sign_up("oli", `{"name":"oli","role":"engineer","team":"optics"}`)
-    expect teammate.delete("/routines/survey").status() == 204
+    expect teammate.delete("/routines/tour").status() == 204
   })
 }
 
 test "another routine's latest version stops a deletion, and an older one doesn't" {
   with_server(() => {
-    optics = set_up().optics
-    expect_in_use(optics.delete("/routines/snap"), "The routine survey calls or starts it.")
-    _ = revise(optics, "survey", 1, [start(5, "snap")])
-    expect_in_use(optics.delete("/routines/snap"), "The routine survey calls or starts it.")
-    _ = revise(optics, "survey", 2, [pause(0, 5)])
+    optics = tour_mission().optics
+    expect_in_use(optics.delete("/routines/snap"), "The routine tour calls or starts it.")
+    _ = revise(optics, "tour", 1, [start(5, "snap")])
+    expect_in_use(optics.delete("/routines/snap"), "The routine tour calls or starts it.")
+    _ = revise(optics, "tour", 2, [pause(0, 5)])
     expect optics.delete("/routines/snap").status() == 204
 
     first: List<Step> = [call(5, "snap")]
-    expect optics.get("/routines/survey/versions/1").json_at("steps") == json.encode(first)
-    expect_unknown(revise(optics, "survey", 3, first))
+    expect optics.get("/routines/tour/versions/1").json_at("steps") == json.encode(first)
+    expect_unknown(revise(optics, "tour", 3, first))
   })
 }
 
 test "another team's routine stops a deletion too" {
   with_server(() => {
-    People { optics, radio, .. } = set_up()
-    _ = create(radio, "relay", [call(0, "snap"), start(0, "survey")])
-    expect_in_use(optics.delete("/routines/survey"), "The routine relay calls or starts it.")
+    Crew { optics, thermal, .. } = tour_mission()
+    _ = create(thermal, "relay", [call(0, "snap"), start(0, "tour")])
+    expect_in_use(optics.delete("/routines/tour"), "The routine relay calls or starts it.")
   })
 }
 
 test "a draft stops the deletion of a routine for as long as it calls it" {
   with_server(() => {
-    People { optics, planner, .. } = set_up()
-    _ = create(optics, "survey-2", [])
-    _ = draft(planner, [(100, "survey-2")])
-    id = draft(planner, [(100, "survey")], "2027-03-01").int_at("id")
-    expect_in_use(optics.delete("/routines/survey"), "Plan {id} is a draft that calls it.")
+    Crew { optics, planner, .. } = tour_mission()
+    _ = create(optics, "tour-2", [])
+    _ = draft(planner, [(100, "tour-2")])
+    id = draft(planner, [(100, "tour")], "2027-03-01").int_at("id")
+    expect_in_use(optics.delete("/routines/tour"), "Plan {id} is a draft that calls it.")
     expect commands_of(planner, id) == ["on at 105", "off at 115"]
 
-    _ = replan(planner, id, 1, [(0, "snap"), (100, "survey")], "2027-03-01")
-    expect_in_use(optics.delete("/routines/survey"), "Plan {id} is a draft that calls it.")
+    _ = replan(planner, id, 1, [(0, "snap"), (100, "tour")], "2027-03-01")
+    expect_in_use(optics.delete("/routines/tour"), "Plan {id} is a draft that calls it.")
     _ = replan(planner, id, 2, [], "2027-03-01")
-    expect optics.delete("/routines/survey").status() == 204
+    expect optics.delete("/routines/tour").status() == 204
   })
 }
 
 test "any team may reuse a deleted routine's name, and carries on from its last version" {
   with_server(() => {
-    People { optics, radio, planner } = set_up()
-    expect revise(optics, "survey", 1, [call(7, "snap")]).status() == 201
-    expect optics.delete("/routines/survey").status() == 204
+    Crew { optics, thermal, planner, .. } = tour_mission()
+    expect revise(optics, "tour", 1, [call(7, "snap")]).status() == 201
+    expect optics.delete("/routines/tour").status() == 204
 
-    saved = create(radio, "survey", [call(30, "snap")])
+    saved = create(thermal, "tour", [call(30, "snap")])
     expect saved.status() == 201 and saved.int_at("version") == 3
-    expect optics.get("/routines/survey").text_at("team") == "radio"
-    expect optics.get("/routines/survey/versions/2").status() == 404
-    expect revise(optics, "survey", 3, []).status() == 403
-    expect optics.delete("/routines/survey").status() == 403
+    expect optics.get("/routines/tour").text_at("team") == "thermal"
+    expect optics.get("/routines/tour/versions/2").status() == 404
+    expect revise(optics, "tour", 3, []).status() == 403
+    expect optics.delete("/routines/tour").status() == 403
 
-    id = draft(planner, [(100, "survey")]).int_at("id")
+    id = draft(planner, [(100, "tour")]).int_at("id")
     expect commands_of(planner, id) == ["on at 130", "off at 140"]
-    expect revise(radio, "survey", 3, []).int_at("version") == 4
+    expect revise(thermal, "tour", 3, []).int_at("version") == 4
   })
 }
 
 test "a deletion that's retried under its key leaves a new routine of that name alone" {
   with_server(() => {
-    optics = set_up().optics
+    optics = tour_mission().optics
     retrying = optics.with_header("idempotency-key", "k")
-    expect retrying.delete("/routines/survey").status() == 204
-    _ = create(optics, "survey", [])
-    expect retrying.delete("/routines/survey").status() == 204
-    expect optics.get("/routines/survey").status() == 200
+    expect retrying.delete("/routines/tour").status() == 204
+    _ = create(optics, "tour", [])
+    expect retrying.delete("/routines/tour").status() == 204
+    expect optics.get("/routines/tour").status() == 200
   })
 }
 
 test "of a deletion and a save that names the routine at the same moment, just one succeeds" {
   with_server(() => {
-    People { optics, radio, planner } = set_up()
-    _ = create(radio, "relay", [])
+    Crew { optics, thermal, planner, .. } = tour_mission()
+    _ = create(thermal, "relay", [])
     id = draft(planner, []).int_at("id")
     way = each(0..4)
     replies = simulate(only: [], () => tasks.map_index(2, i => match (i, way) {
-      (0, _) => optics.delete("/routines/survey")
-      (_, 0) => draft(planner, [(100, "survey")])
-      (_, 1) => replan(planner, id, 1, [(100, "survey")])
-      (_, 2) => create(radio, "sweep", [start(0, "survey")])
-      else => revise(radio, "relay", 1, [call(0, "survey")])
+      (0, _) => optics.delete("/routines/tour")
+      (_, 0) => draft(planner, [(100, "tour")])
+      (_, 1) => replan(planner, id, 1, [(100, "tour")])
+      (_, 2) => create(thermal, "sweep", [start(0, "tour")])
+      else => revise(thermal, "relay", 1, [call(0, "tour")])
     }))
 
     if replies[0].status() == 204 {
       expect_unknown(replies[1])
-      expect optics.get("/routines/survey").status() == 404
+      expect optics.get("/routines/tour").status() == 404
     } else {
       expect replies[0].status() == 409 and replies[0].text_at("code") == "in_use"
       expect replies[1].status() == if way == 1 { 200 } else { 201 }
-      expect optics.get("/routines/survey").status() == 200
+      expect optics.get("/routines/tour").status() == 200
     }
   })
 }
 
 test "the database refuses to delete a routine that a draft or a latest version names" {
   with_server(() => {
-    People { optics, planner, .. } = set_up()
-    id = draft(planner, [(100, "survey")]).int_at("id")
+    Crew { optics, planner, .. } = tour_mission()
+    id = draft(planner, [(100, "tour")]).int_at("id")
     expect rule_broken_by("delete from routine where name = 'snap'") == "constraint"
-    expect rule_broken_by("delete from routine where name = 'survey'") == "constraint"
+    expect rule_broken_by("delete from routine where name = 'tour'") == "constraint"
 
-    _ = revise(optics, "survey", 1, [])
+    _ = revise(optics, "tour", 1, [])
     expect rule_broken_by("delete from routine where name = 'snap'") is none
     _ = replan(planner, id, 1, [])
-    expect rule_broken_by("delete from routine where name = 'survey'") is none
+    expect rule_broken_by("delete from routine where name = 'tour'") is none
   })
 }
 
 test "the database refuses a draft that calls a deleted routine" {
   with_server(() => {
-    expect set_up().optics.delete("/routines/survey").status() == 204
+    expect tour_mission().optics.delete("/routines/tour").status() == 204
     good: Text = `[{"at":0,"routine":"snap"}]`
-    bad: Text = `[{"at":0,"routine":"snap"},{"at":60,"routine":"survey"}]`
+    bad: Text = `[{"at":0,"routine":"snap"},{"at":60,"routine":"tour"}]`
     expect rule_broken_by("insert into plan (day, calls) values ('2027-03-01', {bad})")
       == "constraint"
     expect rule_broken_by("insert into plan (day, calls) values ('2027-03-01', {good})") is none
@@ -206,50 +195,49 @@ fn expect_saved(reply: Reply, version: Int) {
 
 test "an edit of a deleted routine doesn't replace a new one of the same name" {
   with_server(() => {
-    People { optics, radio, .. } = set_up()
-    expect optics.delete("/routines/survey").status() == 204
+    Crew { optics, thermal, .. } = tour_mission()
+    expect optics.delete("/routines/tour").status() == 204
     waiting: List<Step> = [pause(0, 5)]
-    expect_saved(create(optics, "survey", waiting), 2)
+    expect_saved(create(optics, "tour", waiting), 2)
 
-    refusal = revise(optics, "survey", 1, [call(6, "snap")])
+    refusal = revise(optics, "tour", 1, [call(6, "snap")])
     expect refusal.status() == 409 and refusal.text_at("code") == "stale"
-    expect optics.get("/routines/survey").json_at("steps") == json.encode(waiting)
-    expect_saved(revise(optics, "survey", 2, [call(6, "snap")]), 3)
+    expect optics.get("/routines/tour").json_at("steps") == json.encode(waiting)
+    expect_saved(revise(optics, "tour", 2, [call(6, "snap")]), 3)
 
-    expect optics.delete("/routines/survey").status() == 204
+    expect optics.delete("/routines/tour").status() == 204
     scenarios.kill()
     scenarios.start([])
-    expect_saved(create(radio, "survey", []), 4)
+    expect_saved(create(thermal, "tour", []), 4)
     for version in 1..=3 {
-      expect radio.get("/routines/survey/versions/{version}").status() == 404
+      expect thermal.get("/routines/tour/versions/{version}").status() == 404
     }
 
-    expect_saved(create(radio, "scan", []), 1)
+    expect_saved(create(thermal, "scan", []), 1)
   })
 }
 
 test "an approved plan's basis doesn't lead to a new routine of the same name" {
   with_server(() => {
-    People { optics, radio, planner } = set_up()
-    scenes.add_equipment(["heater"])
-    id = draft(planner, [(100, "survey")], "2027-03-01").int_at("id")
+    Crew { optics, thermal, planner, director } = tour_mission()
+    id = draft(planner, [(100, "tour")], "2027-03-01").int_at("id")
     seen = planner.get("/plans/{id}/check").text_at("fingerprint")
-    expect scenes.approve_as(add_account("flo", "director"), id, seen).status() == 200
-    expect optics.delete("/routines/survey").status() == 204
-    expect_saved(create(radio, "survey", [on(0, "heater"), off(30, "heater")]), 2)
+    expect scenes.approve_as(director, id, seen).status() == 200
+    expect optics.delete("/routines/tour").status() == 204
+    expect_saved(create(thermal, "tour", [on(0, "heater"), off(30, "heater")]), 2)
 
-    expect planner.get("/routines/survey/versions/1").status() == 404
+    expect planner.get("/routines/tour/versions/1").status() == 404
     expect planner.get("/plans/{id}").json_at("basis.versions.1")
-      == `{"routine":"survey","version":1}`
+      == `{"routine":"tour","version":1}`
     expect planner.get("/plans/{id}/check").text_at("fingerprint") == seen
     expect commands_of(planner, id) == ["on at 105", "off at 115"]
     expect planner.get("/plans/{id}/timeline").text_at("commands.0.equipment") == "camera"
 
-    next = draft(planner, [(100, "survey")]).int_at("id")
+    next = draft(planner, [(100, "tour")]).int_at("id")
     expect commands_of(planner, next) == ["on at 100", "off at 130"]
     expect planner.get("/plans/{next}/timeline").text_at("commands.0.equipment") == "heater"
     expect planner.get("/plans/{next}/check").json_at("basis.versions")
-      == `[{"routine":"survey","version":2}]`
+      == `[{"routine":"tour","version":2}]`
   })
 }
 
@@ -258,7 +246,7 @@ test "an approved plan's basis doesn't lead to a new routine of the same name" {
 test "a name and a version number never come to mean other steps" (seed: sim.Seed) {
   set_time_limit(2m)
   with_server(() => {
-    teams = [add_team("optics"), add_team("radio")]
+    teams = [add_team("optics"), add_team("thermal")]
     var rng = random.new(seed), meanings = Map<Text, Int>()
     for turn in 0..30 {
       (team, name) = (teams[rng.below(2)], ["a", "b"][rng.below(2)])

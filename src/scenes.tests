@@ -102,20 +102,39 @@ pub fn replan(
 
 pub data Crew { optics: TestClient, thermal: TestClient, planner: TestClient, director: TestClient }
 
-// "thaw" has the heater on for 60 seconds. "survey" has the camera on for 30, and starts "thaw"
-// alongside it after 5.
-pub fn mission() -> Crew {
+// Adds two teams, a planner and a director, and a camera and a heater for them to use.
+fn add_crew() -> Crew {
   add_equipment(["camera", "heater"])
-  (optics, thermal) = (add_team("optics"), add_team("thermal"))
-  expect create(thermal, "thaw", [on(0, "heater"), off(60, "heater")]).status() == 201
-  survey: List<Step> = [on(0, "camera"), start(5, "thaw"), use(5, "camera", 20), off(20, "camera")]
-  expect create(optics, "survey", survey).status() == 201
   Crew {
-    optics,
-    thermal,
+    optics: add_team("optics"),
+    thermal: add_team("thermal"),
     planner: add_account("pat", "planner"),
     director: add_account("flo", "director"),
   }
+}
+
+// "snap" has the camera on for 10 seconds.
+pub fn snap_mission() -> Crew {
+  crew = add_crew()
+  expect create(crew.optics, "snap", [on(0, "camera"), off(10, "camera")]).status() == 201
+  crew
+}
+
+// Adds to `snap_mission`. "tour" calls "snap" after 5.
+pub fn tour_mission() -> Crew {
+  crew = snap_mission()
+  expect create(crew.optics, "tour", [call(5, "snap")]).status() == 201
+  crew
+}
+
+// "thaw" has the heater on for 60 seconds. "survey" has the camera on for 30, and starts "thaw"
+// alongside it after 5.
+pub fn mission() -> Crew {
+  crew = add_crew()
+  expect create(crew.thermal, "thaw", [on(0, "heater"), off(60, "heater")]).status() == 201
+  survey: List<Step> = [on(0, "camera"), start(5, "thaw"), use(5, "camera", 20), off(20, "camera")]
+  expect create(crew.optics, "survey", survey).status() == 201
+  crew
 }
 
 // Adds to `mission`. "warm" switches the heater on, and "cool" switches it off. "morning" calls
