@@ -8,8 +8,9 @@ import ./carryover
 import ./names { Name }
 import ./samples { call, off, on, pause }
 import ./scenes {
-  Crew, approve_as, check_and_approve, create, decisions, draft, fingerprint, mission, replan,
-  revise, rule_broken_by, with_server,
+  Crew, approve_as, check_and_approve, clashes_of, create, decide, decisions, draft, expect_refusal,
+  fingerprint, mission, replan, revise, rule_broken_by, run_sql, set_limit, starts_wrongly,
+  status_of, with_server,
 }
 import ./steps { Step }
 
@@ -29,10 +30,10 @@ test "only a flight director approves a plan, and only once it has no clash" {
     expect check_and_approve(crew, id).text_at("code") == "has_clash"
 
     _ = replan(crew.planner, id, 1, [(100, "survey"), (166, "thaw")])
-    _ = crew.director.put("/limits", `{"max_running":1}`)
+    set_limit(crew, 1)
     expect check_and_approve(crew, id).text_at("code") == "has_clash"
 
-    _ = crew.director.put("/limits", `{"max_running":2}`)
+    set_limit(crew, 2)
     for other in [crew.planner, crew.optics, scenes.admin()] {
       expect approve_as(other, id, fingerprint(crew, id)).status() == 403
     }
@@ -50,10 +51,10 @@ test "a routine and the one that it waits for aren't approved for a probe that c
     _ = create(crew.optics, "stow", [off(0, "camera")])
     _ = create(crew.optics, "look", [on(0, "camera"), call(30, "stow")])
     id = draft(crew.planner, [(100, "look")]).int_at("id")
-    _ = crew.director.put("/limits", `{"max_running":1}`)
+    set_limit(crew, 1)
     expect check_and_approve(crew, id).text_at("code") == "has_clash"
 
-    _ = crew.director.put("/limits", `{"max_running":2}`)
+    set_limit(crew, 2)
     expect check_and_approve(crew, id).status() == 200
   })
 }
@@ -71,15 +72,6 @@ fn add_power_up(crew: Crew, name: Str, launch: fn(Name) -> Step) {
   }
 
   expect create(crew.optics, name, ons + [pause(0, 600)] + offs).status() == 201
-}
-
-fn set_limit(crew: Crew, max_running: Int) {
-  body = json.object().int("max_running", max_running).finish()
-  expect crew.director.put("/limits", body).status() == 200
-}
-
-fn clashes_of(crew: Crew, id: Int) -> Text {
-  crew.director.get("/plans/{id}/check").json_at("clashes")
 }
 
 test "a routine that calls eight in turn is approved for a probe that can run two" {
@@ -128,8 +120,7 @@ test "a routine can't start in the second of another's last command, if the prob
     set_limit(crew, 1)
     id = draft(crew.planner, [(0, "heat"), (30, "look")]).int_at("id")
     expect clashes_of(crew, id) == `[{"kind":"too_many_routines","at":30,"running":2}]`
-    refusal = check_and_approve(crew, id)
-    expect refusal.status() == 409 and refusal.text_at("code") == "has_clash"
+    expect_refusal(check_and_approve(crew, id), 409, "has_clash")
     expect last_seconds(crew, id) == [30, 60]
 
     _ = replan(crew.planner, id, 1, [(0, "heat"), (31, "look")])
@@ -162,13 +153,14 @@ test "a plan isn't approved if anything has changed since the director's report"
     crew = mission()
     id = draft(crew.planner, [(100, "survey")]).int_at("id")
     seen = fingerprint(crew, id)
-    changed = match each(0..3) {
-      0 => replan(crew.planner, id, 1, [(100, "survey")], "2027-03-09")
-      1 => revise(crew.thermal, "thaw", 1, [])
-      else => crew.director.put("/limits", `{"max_running":9}`)
+    match each(0..3) {
+      0 => {
+        expect replan(crew.planner, id, 1, [(100, "survey")], "2027-03-09").status() == 200
+      }
+      1 => { expect revise(crew.thermal, "thaw", 1, []).status() == 201 }
+      else => set_limit(crew, 9)
     }
 
-    expect changed.status() < 300
     expect approve_as(crew.director, id, seen).text_at("code") == "stale"
     expect check_and_approve(crew, id).status() == 200
   })
@@ -210,7 +202,7 @@ test "an approved plan stays as it was checked, while a draft of the same calls 
     expect approved[1..] == checked[1..]
 
     expect revise(crew.thermal, "thaw", 1, [on(0, "camera"), off(1, "camera")]).status() == 201
-    expect crew.director.put("/limits", `{"max_running":1}`).status() == 200
+    set_limit(crew, 1)
     expect replan(crew.planner, id, 1, []).text_at("code") == "not_a_draft"
     kill()
     start([])
@@ -234,9 +226,7 @@ test "a plan that was approved keeps its routines, however often their names are
       for version in 1..=2 {
         id = draft(crew.planner, [(100, "survey")], "2027-03-0{round}").int_at("id")
         expect check_and_approve(crew, id).status() == 200
-        if version == 1 {
-          expect crew.director.post("/plans/{id}/withdraw", "").status() == 200
-        }
+        if version == 1 { expect scenes.withdraw(crew, id).status() == 200 }
 
         approved[id] = reports(crew, id)
         list: List<Step> = [on(0, "heater"), off(10 * round + version, "heater")]
@@ -306,14 +296,13 @@ test "a plan that was approved with too low a count stays approved, and its chec
     set_limit(crew, 1)
     id = draft(crew.planner, [(0, "heat"), (30, "look")]).int_at("id")
     check = crew.director.get("/plans/{id}/check")
-    expect rule_broken_by("""
+    run_sql("""
       update plan set status = 'approved', approved_by = 1, approved_at = now(),
         basis = {check.json_at("basis")}
       """)
-      is none
 
     set_limit(crew, 8)
-    expect crew.director.get("/plans/{id}").text_at("status") == "approved"
+    expect status_of(crew, id) == "approved"
     expect fingerprint(crew, id) == check.text_at("fingerprint")
     expect clashes_of(crew, id) == `[{"kind":"too_many_routines","at":30,"running":2}]`
   })
@@ -331,7 +320,7 @@ test "an approval that races with a clashing edit gets what was checked, or noth
     }))
 
     expect statuses == [200, 409, 201] or statuses == [409, 200, 201]
-    is_approved = crew.director.get("/plans/{id}").text_at("status") == "approved"
+    is_approved = status_of(crew, id) == "approved"
     expect is_approved == (statuses[0] == 200)
     expect is_approved == (crew.director.get("/plans/{id}/check").int_at("clashes.size") == 0)
   })
@@ -359,11 +348,11 @@ test "a withdrawn plan frees its day, and stays as it was approved" {
   with_server(() => {
     crew = mission()
     id = draft(crew.planner, [(100, "survey")]).int_at("id")
-    expect crew.director.post("/plans/{id}/withdraw", "").text_at("code") == "not_approved"
+    expect scenes.withdraw(crew, id).text_at("code") == "not_approved"
     _ = check_and_approve(crew, id)
     approved = reports(crew, id)
     expect crew.planner.post("/plans/{id}/withdraw", "").status() == 403
-    expect crew.director.post("/plans/{id}/withdraw", "").text_at("status") == "withdrawn"
+    expect scenes.withdraw(crew, id).text_at("status") == "withdrawn"
 
     _ = revise(crew.thermal, "thaw", 1, [])
     expect reports(crew, id)[1..] == approved[1..]
@@ -448,16 +437,7 @@ fn approve_quiet_days(crew: Crew) -> (Int, Int, Int) {
   (ids[0], ids[1], ids[2])
 }
 
-fn decide(crew: Crew, withdraw: List<Int>, approve: [Int]) -> Reply {
-  crew.director.post("/approvals", decisions(crew, withdraw, approve))
-}
-
-fn statuses_of(crew: Crew, ids: [Int]) -> List<Text> { ids.map(id => scenes.status_of(crew, id)) }
-
-fn expect_refusal(reply: Reply, status: Int, code: Str, id: Int) {
-  expect reply.status() == status and reply.text_at("code") == code
-  expect reply.text_at("error").replace(":", "").starts_with("Plan {id} ")
-}
+fn statuses_of(crew: Crew, ids: [Int]) -> List<Text> { ids.map(id => status_of(crew, id)) }
 
 test "a night is added to an approved week by changing both of its days together" {
   with_server(() => {
@@ -465,7 +445,7 @@ test "a night is added to an approved week by changing both of its days together
     (p, q, r) = approve_quiet_days(crew)
     (a, b) = scenes.draft_night(crew)
     expect check_and_approve(crew, a).text_at("code") == "day_taken"
-    expect_refusal(decide(crew, [p], [a]), 409, "handover", q)
+    expect_refusal(decide(crew, [p], [a]), 409, "handover", starts_wrongly(q))
     expect statuses_of(crew, [p, a]) == ["approved", "draft"]
 
     reply = decide(crew, [p, q], [b, a])
@@ -489,7 +469,12 @@ test "if one of several plans is stale, nothing is saved" {
     (a, b) = scenes.draft_night(crew)
     body = decisions(crew, [p, q], if each(true, false) { [b, a] } else { [a, b] })
     _ = revise(crew.thermal, "cool", 1, [off(1, "heater")])
-    expect_refusal(crew.director.post("/approvals", body), 409, "stale", b)
+    expect_refusal(
+      crew.director.post("/approvals", body),
+      409,
+      "stale",
+      "Plan {b}: The plan, a routine or the limit has changed since that report.",
+    )
     expect statuses_of(crew, [p, q, a, b]) == ["approved", "approved", "draft", "draft"]
     expect crew.planner.post("/approvals", body).status() == 403
   })
@@ -525,11 +510,36 @@ test "each of several plans is held to the single routes' rules, and the first r
     (a, b) = scenes.draft_night(crew)
     clashing = draft(crew.planner, [(0, "warm")], "2027-03-09").int_at("id")
     twin = draft(crew.planner, [], "2027-03-01").int_at("id")
-    expect_refusal(decide(crew, [p, a, b], [clashing]), 409, "not_approved", a)
-    expect_refusal(decide(crew, [p], [q, clashing]), 409, "not_a_draft", q)
-    expect_refusal(decide(crew, [p], [a, clashing, q]), 409, "has_clash", clashing)
-    expect_refusal(decide(crew, [p], [a, b]), 409, "day_taken", b)
-    expect_refusal(decide(crew, [p], [a, twin]), 409, "day_taken", twin)
+    expect_refusal(
+      decide(crew, [p, a, b], [clashing]),
+      409,
+      "not_approved",
+      "Plan {a}: The plan isn't approved.",
+    )
+    expect_refusal(
+      decide(crew, [p], [q, clashing]),
+      409,
+      "not_a_draft",
+      "Plan {q}: The plan is no longer a draft.",
+    )
+    expect_refusal(
+      decide(crew, [p], [a, clashing, q]),
+      409,
+      "has_clash",
+      "Plan {clashing}: The plan has a clash.",
+    )
+    expect_refusal(
+      decide(crew, [p], [a, b]),
+      409,
+      "day_taken",
+      "Plan {b}: Plan {q} is approved for that day.",
+    )
+    expect_refusal(
+      decide(crew, [p], [a, twin]),
+      409,
+      "day_taken",
+      "Plan {twin}: Plan {a} is approved for that day.",
+    )
 
     for body in [`{"withdraw":[1,99]}`, `{"approve":[{"id":99,"fingerprint":""}]}`] {
       missing = crew.director.post("/approvals", body)
@@ -548,7 +558,7 @@ test "of several plans that would start wrongly, the earliest is named, whatever
       draft(crew.planner, [], "2027-03-{date}", carry).int_at("id")
     })
 
-    expect_refusal(decide(crew, [], ids), 409, "handover", ids[1])
+    expect_refusal(decide(crew, [], ids), 409, "handover", starts_wrongly(ids[1]))
   })
 }
 
@@ -562,10 +572,10 @@ test "of two directors who replace the same days at once, one saves all and the 
     replies =
       simulate(only: [], () => tasks.map_index(2, i => directors[i].post("/approvals", bodies[i])))
     if replies[0].status() == 200 {
-      expect_refusal(replies[1], 409, "not_approved", q)
+      expect_refusal(replies[1], 409, "not_approved", "Plan {q}: The plan isn't approved.")
       expect statuses_of(crew, [a, b, c, d]) == ["approved", "approved", "draft", "draft"]
     } else {
-      expect_refusal(replies[0], 409, "not_approved", p)
+      expect_refusal(replies[0], 409, "not_approved", "Plan {p}: The plan isn't approved.")
       expect statuses_of(crew, [a, b, c, d]) == ["draft", "draft", "approved", "approved"]
     }
   })

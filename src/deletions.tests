@@ -7,21 +7,13 @@ import tasks
 import server/scenarios { Reply, TestClient, anonymous }
 import ./samples { call, off, on, pause, start }
 import ./scenes {
-  Crew, add_team, create, draft, replan, revise, rule_broken_by, tour_mission, with_server,
+  Crew, add_team, create, draft, expect_refusal, replan, revise, rule_broken_by, tour_mission,
+  with_server,
 }
 import ./steps { Step }
 
 with scenarios
 with Keys, keys.KeyChecks = scenes.test_keys()
-
-fn expect_in_use(reply: Reply, message: Str) {
-  expect reply.status() == 409 and reply.text_at("code") == "in_use"
-  expect reply.text_at("error") == message
-}
-
-fn expect_unknown(reply: Reply) {
-  expect reply.status() == 422 and reply.text_at("code") == "unknown_routine"
-}
 
 fn commands_of(client: TestClient, id: Int) -> List<Text> {
   shown = client.get("/plans/{id}/timeline")
@@ -42,9 +34,13 @@ test "a routine that's deleted can't be read, revised or named" {
     expect optics.get("/routines/tour/versions/1").status() == 404
     expect revise(optics, "tour", 1, []).status() == 404
     expect optics.delete("/routines/tour").status() == 404
-    expect_unknown(draft(planner, [(100, "tour")]))
-    expect_unknown(replan(planner, draft(planner, []).int_at("id"), 1, [(100, "tour")]))
-    expect_unknown(create(optics, "sweep", [start(0, "tour")]))
+    expect_refusal(draft(planner, [(100, "tour")]), 422, "unknown_routine")
+    expect_refusal(
+      replan(planner, draft(planner, []).int_at("id"), 1, [(100, "tour")]),
+      422,
+      "unknown_routine",
+    )
+    expect_refusal(create(optics, "sweep", [start(0, "tour")]), 422, "unknown_routine")
     expect optics.delete("/routines/snap").status() == 204
   })
 }
@@ -72,15 +68,25 @@ test "only its team deletes a routine, whichever of them wrote it" {
 test "another routine's latest version stops a deletion, and an older one doesn't" {
   with_server(() => {
     optics = tour_mission().optics
-    expect_in_use(optics.delete("/routines/snap"), "The routine tour calls or starts it.")
+    expect_refusal(
+      optics.delete("/routines/snap"),
+      409,
+      "in_use",
+      "The routine tour calls or starts it.",
+    )
     _ = revise(optics, "tour", 1, [start(5, "snap")])
-    expect_in_use(optics.delete("/routines/snap"), "The routine tour calls or starts it.")
+    expect_refusal(
+      optics.delete("/routines/snap"),
+      409,
+      "in_use",
+      "The routine tour calls or starts it.",
+    )
     _ = revise(optics, "tour", 2, [pause(0, 5)])
     expect optics.delete("/routines/snap").status() == 204
 
     first: List<Step> = [call(5, "snap")]
     expect optics.get("/routines/tour/versions/1").json_at("steps") == json.encode(first)
-    expect_unknown(revise(optics, "tour", 3, first))
+    expect_refusal(revise(optics, "tour", 3, first), 422, "unknown_routine")
   })
 }
 
@@ -88,7 +94,12 @@ test "another team's routine stops a deletion too" {
   with_server(() => {
     Crew { optics, thermal, .. } = tour_mission()
     _ = create(thermal, "relay", [call(0, "snap"), start(0, "tour")])
-    expect_in_use(optics.delete("/routines/tour"), "The routine relay calls or starts it.")
+    expect_refusal(
+      optics.delete("/routines/tour"),
+      409,
+      "in_use",
+      "The routine relay calls or starts it.",
+    )
   })
 }
 
@@ -98,11 +109,21 @@ test "a draft stops the deletion of a routine for as long as it calls it" {
     _ = create(optics, "tour-2", [])
     _ = draft(planner, [(100, "tour-2")])
     id = draft(planner, [(100, "tour")], "2027-03-01").int_at("id")
-    expect_in_use(optics.delete("/routines/tour"), "Plan {id} is a draft that calls it.")
+    expect_refusal(
+      optics.delete("/routines/tour"),
+      409,
+      "in_use",
+      "Plan {id} is a draft that calls it.",
+    )
     expect commands_of(planner, id) == ["on at 105", "off at 115"]
 
     _ = replan(planner, id, 1, [(0, "snap"), (100, "tour")], "2027-03-01")
-    expect_in_use(optics.delete("/routines/tour"), "Plan {id} is a draft that calls it.")
+    expect_refusal(
+      optics.delete("/routines/tour"),
+      409,
+      "in_use",
+      "Plan {id} is a draft that calls it.",
+    )
     _ = replan(planner, id, 2, [], "2027-03-01")
     expect optics.delete("/routines/tour").status() == 204
   })
@@ -153,10 +174,10 @@ test "of a deletion and a save that names the routine at the same moment, just o
     }))
 
     if replies[0].status() == 204 {
-      expect_unknown(replies[1])
+      expect_refusal(replies[1], 422, "unknown_routine")
       expect optics.get("/routines/tour").status() == 404
     } else {
-      expect replies[0].status() == 409 and replies[0].text_at("code") == "in_use"
+      expect_refusal(replies[0], 409, "in_use")
       expect replies[1].status() == if way == 1 { 200 } else { 201 }
       expect optics.get("/routines/tour").status() == 200
     }
@@ -201,7 +222,7 @@ test "an edit of a deleted routine doesn't replace a new one of the same name" {
     expect_saved(create(optics, "tour", waiting), 2)
 
     refusal = revise(optics, "tour", 1, [call(6, "snap")])
-    expect refusal.status() == 409 and refusal.text_at("code") == "stale"
+    expect_refusal(refusal, 409, "stale")
     expect optics.get("/routines/tour").json_at("steps") == json.encode(waiting)
     expect_saved(revise(optics, "tour", 2, [call(6, "snap")]), 3)
 

@@ -3,26 +3,20 @@ import tasks
 import server/scenarios { Reply, anonymous }
 import ./carryover { Carryover }
 import ./scenes {
-  Crew, check_and_approve, draft, draft_night, night_mission, status_of, with_server,
+  Crew, check_and_approve, draft, draft_night, expect_refusal, night_mission, starts_wrongly,
+  status_of, with_server, withdraw,
 }
 
 with scenarios
 with Keys, keys.KeyChecks = scenes.test_keys()
 
-fn withdraw(crew: Crew, id: Int) -> Reply { crew.director.post("/plans/{id}/withdraw", "") }
 fn handover(crew: Crew, day: Str) -> Text { copy crew.optics.get("/handover?day={day}").body }
-
-fn expect_refused(reply: Reply, id: Int, equipment: Str = "heater") {
-  expect reply.status() == 409 and reply.text_at("code") == "handover"
-  expect reply.text_at("error")
-    == "Plan {id} would start wrongly. What's left on before it differs from its starts_on in: {equipment}."
-}
 
 test "a night is approved from its evening on" {
   with_server(() => {
     crew = night_mission()
     (evening, morning) = draft_night(crew)
-    expect_refused(check_and_approve(crew, morning), morning)
+    expect_refusal(check_and_approve(crew, morning), 409, "handover", starts_wrongly(morning))
     expect status_of(crew, morning) == "draft"
     expect check_and_approve(crew, evening).status() == 200
     expect check_and_approve(crew, morning).status() == 200
@@ -41,13 +35,13 @@ test "equipment is handed to the next approved plan, however many days lie betwe
     expect handover(crew, "2027-03-02") == from_evening
     expect handover(crew, "2027-03-09") == `{"starts_on":[],"from":` + "{morning}}"
 
-    expect_refused(withdraw(crew, evening), morning)
+    expect_refusal(withdraw(crew, evening), 409, "handover", starts_wrongly(morning))
     expect status_of(crew, evening) == "approved"
     expect withdraw(crew, morning).status() == 200
     expect handover(crew, each("2027-03-09", "9999-12-31")) == from_evening
 
     cold = draft(crew.planner, [], "2027-03-09").int_at("id")
-    expect_refused(check_and_approve(crew, cold), cold)
+    expect_refusal(check_and_approve(crew, cold), 409, "handover", starts_wrongly(cold))
     warm = draft(crew.planner, [], "2027-03-09", scenes.stays_warm).int_at("id")
     expect check_and_approve(crew, warm).status() == 200
   })
@@ -58,12 +52,22 @@ test "a plan that goes before another has to hand over what that one starts with
     crew = night_mission()
     later = draft(crew.planner, [], "2027-03-20").int_at("id")
     _ = check_and_approve(crew, later)
-    expect_refused(check_and_approve(crew, draft_night(crew).0), later)
+    expect_refusal(
+      check_and_approve(crew, draft_night(crew).0),
+      409,
+      "handover",
+      starts_wrongly(later),
+    )
 
     // Both would start wrongly, and the earlier is named.
     both = Carryover { starts_on: ["heater", "camera"], ends_on: ["heater", "camera"] }
     id = draft(crew.planner, [], "2027-03-05", both).int_at("id")
-    expect_refused(check_and_approve(crew, id), id, "camera, heater")
+    expect_refusal(
+      check_and_approve(crew, id),
+      409,
+      "handover",
+      starts_wrongly(id, "camera, heater"),
+    )
   })
 }
 
@@ -73,11 +77,16 @@ test "the refusal names what's on and shouldn't be, and what's off and shouldn't
     _ = check_and_approve(crew, draft_night(crew).0)
     camera = Carryover { starts_on: ["camera"], ends_on: ["camera"] }
     id = draft(crew.planner, [], carry: camera).int_at("id")
-    expect_refused(check_and_approve(crew, id), id, "camera, heater")
+    expect_refusal(
+      check_and_approve(crew, id),
+      409,
+      "handover",
+      starts_wrongly(id, "camera, heater"),
+    )
 
     both = Carryover { starts_on: ["heater", "camera"], ends_on: ["heater", "camera"] }
     _ = scenes.replan(crew.planner, id, 1, [], carry: both)
-    expect_refused(check_and_approve(crew, id), id, "camera")
+    expect_refusal(check_and_approve(crew, id), 409, "handover", starts_wrongly(id, "camera"))
 
     // Any other refusal comes first.
     _ = scenes.replan(crew.planner, id, 2, [], "2027-03-01", both)
@@ -110,7 +119,12 @@ test "an evening isn't withdrawn just as its morning is approved" {
 
     expect replies.map(reply => reply.status()).sorted() == [200, 409]
     is_withdrawn = replies[0].status() == 200
-    expect_refused(replies[if is_withdrawn { 1 } else { 0 }], morning)
+    expect_refusal(
+      replies[if is_withdrawn { 1 } else { 0 }],
+      409,
+      "handover",
+      starts_wrongly(morning),
+    )
     expect [status_of(crew, evening), status_of(crew, morning)]
       == if is_withdrawn { ["withdrawn", "draft"] } else { ["approved", "approved"] }
   })
@@ -126,7 +140,12 @@ test "two plans that don't fit together aren't both approved at once" {
       () => tasks.map_index(2, i => scenes.approve_as(crew.director, ids[i], seen[i])),
     )
     expect replies.map(reply => reply.status()).sorted() == [200, 409]
-    expect_refused(replies[if replies[0].status() == 200 { 1 } else { 0 }], ids[1])
+    expect_refusal(
+      replies[if replies[0].status() == 200 { 1 } else { 0 }],
+      409,
+      "handover",
+      starts_wrongly(ids[1]),
+    )
   })
 }
 

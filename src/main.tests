@@ -1,4 +1,3 @@
-import json
 import sim
 import sql
 import server/access_test { Customer }
@@ -25,8 +24,7 @@ test "only the admin hands out tokens, and a new token ends the last one" {
 
 test "the first admin's token is a setting, so a request can't replace it" {
   with_server(() => {
-    refusal = admin().post("/accounts/1/token", "")
-    expect refusal.status() == 409 and refusal.text_at("code") == "token_is_a_setting"
+    scenes.expect_refusal(admin().post("/accounts/1/token", ""), 409, "token_is_a_setting")
 
     ada = add_account("ada", "admin")
     expect ada.post("/accounts/1/token", "").status() == 409
@@ -179,7 +177,8 @@ fn set_up_crew(name: Str) -> Customer {
   _ = revise(engineer, name, 1, [on(0, device), off(5, device)])
   _ = create(engineer, "{name}-trial", [call(1, device)])
   expect engineer.delete("/routines/{name}-trial").status() == 204
-  _ = director.put("/limits", `{"max_running":2}`)
+  crew = scenes.Crew { optics: engineer, thermal: engineer, planner, director }
+  scenes.set_limit(crew, 2)
 
   // The withdrawn plan's day stays free, so that the search can replay its approval.
   month = if name == access_test.names[0] { "2027-03" } else { "2027-04" }
@@ -187,15 +186,10 @@ fn set_up_crew(name: Str) -> Customer {
     day = "{month}-{date}"
     id = draft(planner, [], day).int_at("id")
     _ = replan(planner, id, 1, [(10, "{name}-caller")], day)
-    seen =
-      json.object().text("fingerprint", director.get("/plans/{id}/check").text_at("fingerprint"))
-    if round < 2 {
-      expect director.post("/plans/{id}/approve", seen.finish()).status() == 200
-    }
+    seen = scenes.fingerprint(crew, id)
+    if round < 2 { expect scenes.approve_as(director, id, seen).status() == 200 }
 
-    if round == 0 {
-      expect director.post("/plans/{id}/withdraw", "").status() == 200
-    }
+    if round == 0 { expect scenes.withdraw(crew, id).status() == 200 }
   }
 
   // A night is approved at once and then withdrawn, which leaves its days free too.
@@ -203,14 +197,13 @@ fn set_up_crew(name: Str) -> Customer {
   scenes.add_equipment([pair[1]])
   _ = create(engineer, "{name}-on", pair.map(it => on(0, it)))
   _ = create(engineer, "{name}-off", pair.map(it => off(0, it)))
-  crew = scenes.Crew { optics: engineer, thermal: engineer, planner, director }
   night: List<Int> = [
     draft(planner, [(10, "{name}-on")], "{month}-10", Carryover { ends_on: pair }).int_at("id"),
     draft(planner, [(10, "{name}-off")], "{month}-11", Carryover { starts_on: pair }).int_at("id"),
   ]
-  expect director.post("/approvals", scenes.decisions(crew, [], night)).status() == 200
+  expect scenes.decide(crew, [], night).status() == 200
   expect director.get("/handover?day={month}-11").int_at("from") == night[0]
-  expect director.post("/approvals", scenes.decisions(crew, night, [])).status() == 200
+  expect scenes.decide(crew, night, []).status() == 200
 
   Customer {
     people: [director, planner, engineer],

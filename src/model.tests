@@ -277,7 +277,7 @@ fn Model.approve(edit self, crew: Crew, which: Int) {
 }
 
 fn Model.withdraw(edit self, crew: Crew, which: Int) {
-  @expect_reply(crew.director.post("/plans/{@plans[which].id}/withdraw", ""), [which], [])
+  @expect_reply(scenes.withdraw(crew, @plans[which].id), [which], [])
 }
 
 // Asks for up to three plans, and usually for what their status allows.
@@ -351,10 +351,7 @@ test "the server agrees with a plain model of its routines, plans and approvals"
         3 => model.revise_plan(crew, edit rng, which)
         4 => {
           model.max_running = 1 + rng.below(3)
-          _ = crew.director.put(
-            "/limits",
-            json.object().int("max_running", model.max_running).finish(),
-          )
+          scenes.set_limit(crew, model.max_running)
         }
         5..=7 => model.read_reports(crew, which)
         8..=10 => model.approve(crew, which)

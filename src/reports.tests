@@ -1,7 +1,9 @@
 import keys
 import server/scenarios
 import ./samples { call, off, on, pause, start, use }
-import ./scenes { create, draft, draft_night, mission, night_mission, revise, with_server }
+import ./scenes {
+  clashes_of, create, draft, draft_night, mission, night_mission, revise, set_limit, with_server,
+}
 import ./timeline { SecondOfDay }
 
 with scenarios
@@ -35,7 +37,7 @@ test "the check names the commands that clash, and what the plan was checked wit
   with_server(() => {
     crew = mission()
     id = draft(crew.planner, [(100, "survey"), (140, "thaw")]).int_at("id")
-    _ = crew.director.put("/limits", `{"max_running":2}`)
+    set_limit(crew, 2)
     check = crew.optics.get("/plans/{id}/check")
     expect check.json_at("basis")
       == `{"max_running":2,"versions":[{"routine":"survey","version":1},{"routine":"thaw","version":1}]}`
@@ -43,7 +45,7 @@ test "the check names the commands that clash, and what the plan was checked wit
     expect check.text_at("clashes.0.kind") == "already_on" and check.int_at("clashes.0.at") == 140
     expect check.int_at("clashes.0.command.run") == 2 and check.int_at("clashes.0.earlier.run") == 1
 
-    _ = crew.director.put("/limits", `{"max_running":1}`)
+    set_limit(crew, 1)
     expect crew.optics.get("/plans/{id}/check").json_at("clashes.0")
       == `{"kind":"too_many_routines","at":105,"running":2}`
   })
@@ -55,7 +57,7 @@ test "an overlap names the command that finds its equipment busy, and the one th
     _ = create(crew.optics, "long", [on(0, "camera"), use(1, "camera", 100), off(100, "camera")])
     _ = create(crew.optics, "poke", [use(0, "camera", 1)])
     id = draft(crew.planner, [(0, "long"), (10, "poke")]).int_at("id")
-    expect crew.director.get("/plans/{id}/check").json_at("clashes")
+    expect clashes_of(crew, id)
       == `[{"kind":"overlap","at":10,"command":`
         + `{"at":10,"do":"use","equipment":"camera","command":"work","seconds":1,"run":1,"step":0},`
         + `"earlier":`
@@ -68,8 +70,7 @@ test "the check names the run that goes past midnight" {
     crew = mission()
     _ = create(crew.optics, "nap", [pause(0, 30)])
     id = draft(crew.planner, [(0, "nap"), (86_380, "nap")]).int_at("id")
-    expect crew.director.get("/plans/{id}/check").json_at("clashes")
-      == `[{"kind":"past_midnight","at":86400,"run":1,"routine":"nap"}]`
+    expect clashes_of(crew, id) == `[{"kind":"past_midnight","at":86400,"run":1,"routine":"nap"}]`
   })
 }
 
@@ -163,7 +164,7 @@ test "each day of a night has no clash by itself, and the timeline gains no comm
     crew = night_mission()
     (evening, morning) = draft_night(crew)
     for id in [evening, morning] {
-      expect crew.director.get("/plans/{id}/check").json_at("clashes") == "[]"
+      expect clashes_of(crew, id) == "[]"
       expect crew.director.get("/plans/{id}/aborts").json_at("left_on") == "[]"
     }
 
@@ -192,7 +193,7 @@ test "the reports say that equipment was carried, where they'd give its on" {
   with_server(() => {
     crew = night_mission()
     id = draft(crew.planner, [(100, "warm")], carry: scenes.starts_warm).int_at("id")
-    expect crew.director.get("/plans/{id}/check").json_at("clashes")
+    expect clashes_of(crew, id)
       == `[{"kind":"left_on","at":0,"command":`
         + carried
         + `},{"kind":"already_on","at":100,`
@@ -208,8 +209,7 @@ test "the check names equipment that should be handed over and is off" {
   with_server(() => {
     crew = night_mission()
     id = draft(crew.planner, [], carry: scenes.ends_warm).int_at("id")
-    expect crew.director.get("/plans/{id}/check").json_at("clashes")
-      == `[{"kind":"not_left_on","at":86400,"equipment":"heater"}]`
+    expect clashes_of(crew, id) == `[{"kind":"not_left_on","at":86400,"equipment":"heater"}]`
   })
 }
 
@@ -224,8 +224,7 @@ test "a plan that keeps the heater on only clashes if that's busy past midnight"
     ].map(reply => reply.int_at("id"))
     late = `[{"kind":"busy_past_midnight","at":86400,"command":`
       + `{"at":86341,"do":"use","equipment":"heater","command":"work","seconds":60,"run":0,"step":0}}]`
-    expect ids.map(id => crew.director.get("/plans/{id}/check").json_at("clashes"))
-      == ["[]", "[]", "[]", late]
+    expect ids.map(id => clashes_of(crew, id)) == ["[]", "[]", "[]", late]
   })
 }
 

@@ -27,6 +27,8 @@ fn with_token(name: Str, token: Str) -> TestClient {
   as_user(name).with_header("authorization", "Bearer {token}")
 }
 
+// ## Accounts, routines and drafts
+
 pub fn admin() -> TestClient { with_token("admin", admin_token) }
 
 pub fn sign_up(name: Str, account: Str) -> TestClient {
@@ -100,6 +102,8 @@ pub fn replan(
   planner.put("/plans/{id}", plan_body(based_on, list, day, carry))
 }
 
+// ## Missions to start from
+
 pub data Crew { optics: TestClient, thermal: TestClient, planner: TestClient, director: TestClient }
 
 // Adds two teams, a planner and a director, and a camera and a heater for them to use.
@@ -159,6 +163,8 @@ pub fn draft_night(crew: Crew) -> (Int, Int) {
   (evening.int_at("id"), morning.int_at("id"))
 }
 
+// ## What the director does
+
 pub fn fingerprint(crew: Crew, id: Int) -> Text {
   crew.director.get("/plans/{id}/check").text_at("fingerprint")
 }
@@ -171,21 +177,55 @@ pub fn check_and_approve(crew: Crew, id: Int) -> Reply {
   approve_as(crew.director, id, fingerprint(crew, id))
 }
 
+pub fn withdraw(crew: Crew, id: Int) -> Reply { crew.director.post("/plans/{id}/withdraw", "") }
+
 // Reads each draft's fingerprint, and returns a body for POST /approvals.
-pub fn decisions(crew: Crew, withdraw: List<Int>, approve: [Int]) -> Text {
+pub fn decisions(crew: Crew, withdrawn: List<Int>, approved: [Int]) -> Text {
   json.encode(Decisions {
-    withdraw,
-    approve: approve.map(id => Seen { id, fingerprint: fingerprint(crew, id) }),
+    withdraw: withdrawn,
+    approve: approved.map(id => Seen { id, fingerprint: fingerprint(crew, id) }),
   })
+}
+
+pub fn decide(crew: Crew, withdrawn: List<Int>, approved: [Int]) -> Reply {
+  crew.director.post("/approvals", decisions(crew, withdrawn, approved))
+}
+
+pub fn set_limit(crew: Crew, max_running: Int) {
+  body = json.object().int("max_running", max_running).finish()
+  expect crew.director.put("/limits", body).status() == 200
+}
+
+pub fn clashes_of(crew: Crew, id: Int) -> Text {
+  crew.director.get("/plans/{id}/check").json_at("clashes")
 }
 
 pub fn status_of(crew: Crew, id: Int) -> Text { crew.director.get("/plans/{id}").text_at("status") }
 
-// Sends the database a statement that no route does, and returns the rule that refuses it.
-pub fn rule_broken_by(statement: sql.Statement) -> Text? {
-  with db.Pool = db.new_pool(), db.Db = test_db.of_scene() {
-    db.transaction(tx => tx.execute(statement)) catch e { return "{e.log_tag()}" }
-  }
+// ## Refusals
 
+// The whole of its message has to be `message`, if that's given.
+pub fn expect_refusal(reply: Reply, status: Int, code: Str, message: Str? = none) {
+  expect reply.status() == status and reply.text_at("code") == code
+  if message is some(whole) { expect reply.text_at("error") == whole }
+}
+
+// Returns the message of a `handover` refusal.
+pub fn starts_wrongly(id: Int, equipment: Str = "heater") -> Text {
+  "Plan {id} would start wrongly. What's left on before it differs from its starts_on in: {equipment}."
+}
+
+// ## Behind the server's back
+
+// Sends the database a statement that no route does.
+pub fn run_sql(statement: sql.Statement) {
+  with db.Pool = db.new_pool(), db.Db = test_db.of_scene() {
+    db.transaction(tx => tx.execute(statement))
+  }
+}
+
+// Returns the rule that refuses the statement, or none if it's carried out.
+pub fn rule_broken_by(statement: sql.Statement) -> Text? {
+  run_sql(statement) catch e { return "{e.log_tag()}" }
   none
 }

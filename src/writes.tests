@@ -8,7 +8,7 @@ import server/scenarios { Reply, TestClient, wait }
 import server/test_db
 import ./samples { on }
 import ./scenes {
-  Crew, admin, check_and_approve, create, draft, mission, replan, revise, with_server,
+  Crew, admin, check_and_approve, clashes_of, create, draft, mission, replan, revise, with_server,
 }
 
 with scenarios
@@ -74,7 +74,7 @@ test "these tests cover each route that writes" {
 }
 
 fn add_stalls() {
-  expect scenes.rule_broken_by("""
+  scenes.run_sql("""
     do $do$ declare name text; begin
       create function stall() returns trigger language plpgsql as $$
       begin
@@ -88,7 +88,6 @@ fn add_stalls() {
       end loop;
     end $do$
     """)
-    is none
 }
 
 // Runs `f` while a transaction of the test's own holds the locks that this statement takes.
@@ -206,7 +205,7 @@ data Raced { approval: Reply, tries: Int, other: Reply, is_other_first: Bool }
 // Approves these together, and sends `other` once the last has been checked. The approval then
 // takes another minute, which is longer than the largest does.
 fn beside_approval(crew: Crew, ids: [Int], other: concurrent fn() -> Reply) -> Raced {
-  expect scenes.rule_broken_by("""
+  scenes.run_sql("""
     do $do$ begin
       create sequence tries;
       create function stall() returns trigger language plpgsql as $$
@@ -218,7 +217,6 @@ fn beside_approval(crew: Crew, ids: [Int], other: concurrent fn() -> Reply) -> R
         when (new.day = '2030-01-02' and new.status = 'approved') execute function stall();
     end $do$
     """)
-    is none
   body = scenes.decisions(crew, [], ids)
   (_, answered) = tasks.all(
     () => holding("select pg_advisory_xact_lock(-1)", () => wait(62s)),
@@ -269,9 +267,7 @@ test "a change to an approval's plans, routines, limit or handovers never slips 
     // The approval had begun, so the change waits, and is judged by what that saved.
     expect raced.approval.status() == 200 and not raced.is_other_first
     expect raced.other.status() == [201, 200, 409, 409, 409][way]
-    for id in ids {
-      expect crew.director.get("/plans/{id}/check").json_at("clashes") == "[]"
-    }
+    for id in ids { expect clashes_of(crew, id) == "[]" }
   })
 }
 
