@@ -1,6 +1,7 @@
 import sim
 import sql
 import server/access_test { Customer }
+import server/db
 import server/request_search
 import server/scenarios { anonymous }
 import server/test_db
@@ -15,10 +16,11 @@ with Keys, KeyChecks = scenes.test_keys()
 test "only the admin hands out tokens, and a new token ends the last one" {
   with_server(() => {
     pat = add_account("pat", "planner")
-    expect anonymous().post("/accounts/2/token", "").status() == 401
-    expect pat.post("/accounts/2/token", "").status() == 403
-    expect admin().post("/accounts/2/token", "").status() == 201
-    expect pat.post("/accounts/2/token", "").status() == 401
+    path = "/accounts/{scenes.account_of(pat)}/token"
+    expect anonymous().post(path, "").status() == 401
+    expect pat.post(path, "").status() == 403
+    expect admin().post(path, "").status() == 201
+    expect pat.post(path, "").status() == 401
   })
 }
 
@@ -28,13 +30,22 @@ test "the first admin's token is a setting, so a request can't replace it" {
 
     ada = add_account("ada", "admin")
     expect ada.post("/accounts/1/token", "").status() == 409
-    expect ada.post("/accounts/2/token", "").status() == 201
+    expect ada.post("/accounts/{scenes.account_of(ada)}/token", "").status() == 201
     expect ada.get("/limits").status() == 401
   })
 }
 
+// Returns the migrations before the first whose SQL has these words. The library doesn't tell a
+// step's name.
+fn migrations_before(words: Str) -> List<db.Step> {
+  all = database.Migrations.steps
+  position = all.find_where(step => step.statement().with_placeholders().contains(words))
+    else panic("there's no such migration")
+  copy all[..position]
+}
+
 test "a token that's stored for the first admin is ended, and the database takes no other" {
-  earlier = database.Migrations.steps[..22]  // Those before first_admin_has_no_stored_token.
+  earlier = migrations_before("add constraint first_admin_has_no_stored_token")
   inserts: [Sql] = [
     "update account set token_hash = sha256('first') where id = 1",
     "insert into account (name, role, token_hash) values ('ada', 'admin', sha256('second'))",
@@ -51,7 +62,7 @@ test "a token that's stored for the first admin is ended, and the database takes
 }
 
 test "plans from before there were lists have them empty, and keep their status and fingerprint" {
-  earlier = database.Migrations.steps[..23]  // Those before add_carryover.
+  earlier = migrations_before("add starts_on")
   inserts: [Sql] = [
     "insert into plan (day, calls) values ('2027-03-01', '[]'), ('2027-03-02', '[]')",
     """
@@ -74,7 +85,7 @@ test "plans from before there were lists have them empty, and keep their status 
 }
 
 test "a plan that was approved before routines could be deleted keeps its version of one" {
-  earlier = database.Migrations.steps[..26]  // Those before keep_deleted_versions_for_plans.
+  earlier = migrations_before("create table kept_version")
   inserts: [Sql] = [
     "insert into team values ('radio')",
     """
@@ -103,7 +114,7 @@ test "a plan that was approved before routines could be deleted keeps its versio
 }
 
 test "a name that an earlier build started again at 1 keeps that number, and its plan its copy" {
-  earlier = database.Migrations.steps[..34]  // Those before remember_deleted_routines.
+  earlier = migrations_before("create table deleted_routine")
   add_nap: Sql = """
     with added as (insert into routine values ('nap', 'radio', 1))
     insert into routine_version (routine, version, steps, step_count, callees, author_id)

@@ -40,6 +40,12 @@ pub fn add_account(name: Str, role: Str) -> TestClient {
   sign_up(name, json.object().text("name", name).text("role", role).finish())
 }
 
+// No route tells this, so it's looked up by the client's name.
+pub fn account_of(client: TestClient) -> Int {
+  test_db.rows("select id from account where name = {client.name}")[0][0]?.to_int()
+    else panic("an id is a number")
+}
+
 // Adds a team, and returns an engineer of it.
 pub fn add_team(name: Str) -> TestClient {
   expect admin().post("/teams", json.object().text("name", name).finish()).status() == 201

@@ -6,16 +6,18 @@ import tasks
 import server/db
 import server/scenarios { Reply, TestClient, wait }
 import server/test_db
+import ./access { Role }
 import ./samples { on }
 import ./scenes {
-  Crew, admin, check_and_approve, clashes_of, create, draft, mission, replan, revise, with_server,
+  Crew, account_of, admin, check_and_approve, clashes_of, create, draft, mission, replan, revise,
+  with_server,
 }
 
 with scenarios
 with Keys, keys.KeyChecks = scenes.test_keys()
 
-// A request that would succeed, from the account with that id.
-data Write { route: Text, account: Int, client: TestClient, path: Text, body: Text }
+// A request that would succeed, from the account with that id and role.
+data Write { route: Text, account: Int, role: Role, client: TestClient, path: Text, body: Text }
 
 fn Write.send(self) -> Reply {
   @client.with_timeout(2m).call(@route.cut(' ').0, @path, @body)
@@ -25,19 +27,19 @@ const write_count = 13
 
 // Returns a request to each route that saves something.
 fn every_write(crew: Crew) -> List<Write> {
-  engineer = (2, crew.optics)
-  planner = (4, crew.planner)
-  director = (5, crew.director)
-  ada = (6, scenes.add_account("ada", "admin"))
+  engineer = (Role.engineer, crew.optics)
+  planner = (Role.planner, crew.planner)
+  director = (Role.director, crew.director)
+  ada = (Role.admin, scenes.add_account("ada", "admin"))
   expect create(crew.optics, "unused", []).status() == 201
   for day in ["2027-03-01", "2027-03-02"] { _ = draft(crew.planner, [(100, "survey")], day) }
   expect check_and_approve(crew, 1).status() == 200
   seen = json.object().text("fingerprint", scenes.fingerprint(crew, 2)).finish()
 
-  requests: List<(Text, (Int, TestClient), Text, Text)> = [
+  requests: List<(Text, (Role, TestClient), Text, Text)> = [
     ("POST /teams", ada, "/teams", `{"name":"radio"}`),
     ("POST /accounts", ada, "/accounts", `{"name":"spare","role":"admin"}`),
-    ("POST /accounts/:id/token", ada, "/accounts/3/token", ""),
+    ("POST /accounts/:id/token", ada, "/accounts/{account_of(crew.thermal)}/token", ""),
     ("POST /equipment", ada, "/equipment", `{"name":"radar"}`),
     ("POST /routines", engineer, "/routines", `{"name":"nap","steps":[]}`),
     (
@@ -54,9 +56,10 @@ fn every_write(crew: Crew) -> List<Write> {
     ("POST /plans/:id/withdraw", director, "/plans/1/withdraw", ""),
     ("POST /approvals", director, "/approvals", scenes.decisions(crew, [1], [2])),
   ]
-  requests.map(((route, (account, client), path, body)) => Write {
+  requests.map(((route, (role, client), path, body)) => Write {
     route,
-    account,
+    account: account_of(client),
+    role,
     client,
     path,
     body,
@@ -103,11 +106,13 @@ fn holding(locks: sql.Statement, f: fn()) {
 }
 
 // Sends these at once, and calls `meanwhile` a second later. Until that returns, each of them stops
-// once it has changed a row, or as it comes to account 3's token.
+// once it has changed a row, or as it comes to the thermal engineer's token.
 fn stalled(requests: [Write], meanwhile: fn()) -> List<Reply> {
   add_stalls()
+  locks: sql.Statement =
+    "select pg_advisory_xact_lock(-1) from account where name = 'thermal' for update"
   (_, replies) = tasks.all(
-    () => holding("select pg_advisory_xact_lock(-1) from account where id = 3 for update", () => {
+    () => holding(locks, () => {
       wait(2s)
       meanwhile()
     }),
@@ -176,7 +181,7 @@ test "a write whose body arrives after its token ended gets 401" {
       () => crew.director.with_slow_body(8s).put("/limits", `{"max_running":1}`),
       () => {
         wait(1s)
-        replace_token(5)
+        replace_token(account_of(crew.director))
       },
     )
     expect reply.status() == 401 and admin().get("/limits").int_at("max_running") == 8
@@ -185,8 +190,9 @@ test "a write whose body arrives after its token ended gets 401" {
 
 test "an admin whose token is replaced can't get another by replacing it at the same moment" {
   with_server(() => {
-    clients = [admin(), scenes.add_account("ada", "admin")]
-    replies = simulate(only: [], () => tasks.map(clients, it => it.post("/accounts/2/token", "")))
+    ada = scenes.add_account("ada", "admin")
+    (clients, path) = ([admin(), ada], "/accounts/{account_of(ada)}/token")
+    replies = simulate(only: [], () => tasks.map(clients, it => it.post(path, "")))
     given =
       scenarios.anonymous().with_header("authorization", "Bearer {replies[0].text_at("token")}")
     expect given.get("/limits").status() == 200
@@ -287,7 +293,7 @@ test "a write waits for another copy's turn, unless both can share it" {
       () => {
         wait(1s)
         expect write.send().status() is 200 | 201 | 204
-        is_alone = write.account is 2 | 5  // An engineer or a director.
+        is_alone = write.role is :engineer | :director
         waits = write.route != "POST /accounts/:id/token" and (is_alone or not is_shared)
         expect (Clock.now() - began >= 10s) == waits
       },
