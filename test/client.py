@@ -80,8 +80,9 @@ class Mission:
         return send(self.engineer, "DELETE", f"/routines/{longest(name)}", status=status)
 
     def plan(self, day, routines, **lists):
+        """Drafts a plan, and returns its id."""
         calls = [{"at": at, "routine": name} for at, name in routines]
-        return "/plans/%d" % send(self.planner, "POST", "/plans", {"day": day, "calls": calls, **lists}, 201)["id"]
+        return send(self.planner, "POST", "/plans", {"day": day, "calls": calls, **lists}, 201)["id"]
 
     def nest(self, name, leaves):
         """Returns a routine that calls each of these in turn, 32 levels down."""
@@ -91,14 +92,14 @@ class Mission:
         return inner
 
     def reports(self, plan):
-        return [send(self.director, "GET", f"{plan}/{name}") for name in ["timeline", "check", "aborts"]]
+        return [send(self.director, "GET", f"/plans/{plan}/{name}") for name in ["timeline", "check", "aborts"]]
 
     def approve(self, plan, check, status):
-        send(self.director, "POST", f"{plan}/approve", {"fingerprint": check["fingerprint"]}, status)
+        send(self.director, "POST", f"/plans/{plan}/approve", {"fingerprint": check["fingerprint"]}, status)
 
     def seen(self, plan, fingerprint=None):
-        fingerprint = fingerprint or send(self.director, "GET", f"{plan}/check")["fingerprint"]
-        return {"id": int(plan.split("/")[-1]), "fingerprint": fingerprint}
+        fingerprint = fingerprint or send(self.director, "GET", f"/plans/{plan}/check")["fingerprint"]
+        return {"id": plan, "fingerprint": fingerprint}
 
     def decide(self, status, **body):
         return send(self.director, "POST", "/approvals", body, status)

@@ -22,9 +22,9 @@ def deepest_plan_with_no_clash(mission):
     assert mission.reports(plan) == [timeline, check, aborts]
 
     one_more = mission.plan("2027-03-01", [(0, top), (0, mission.routine("one", pair[:1]))])
-    assert send(mission.director, "GET", f"{one_more}/check", status=422)["code"] == "too_many_steps"
+    assert send(mission.director, "GET", f"/plans/{one_more}/check", status=422)["code"] == "too_many_steps"
     refusal = mission.decide(422, approve=[mission.seen(one_more, "none")])
-    assert refusal["code"] == "too_many_steps" and refusal["error"].startswith(f"Plan {one_more[7:]}:")
+    assert refusal["code"] == "too_many_steps" and refusal["error"].startswith(f"Plan {one_more}:")
     too_much = [step(0, "call", routine=top), step(0, "call", routine=longest("one"))]
     mission.routine("too-much", too_much, 422)
     return plan, one_more
@@ -39,7 +39,7 @@ def plan_in_which_everything_clashes(mission):
     mission.approve(plan, check, 409)
 
     with ThreadPoolExecutor(4) as readers:
-        assert all(readers.map(lambda _: send(mission.director, "GET", f"{plan}/aborts") == aborts, range(4)))
+        assert all(readers.map(lambda _: send(mission.director, "GET", f"/plans/{plan}/aborts") == aborts, range(4)))
 
 
 def plan_of_the_most_calls_and_runs(mission):
@@ -72,8 +72,8 @@ def the_most_plans_at_once(mission):
 def deleting_all_that_the_largest_plans_call(mission, plan, draft):
     """By now, 63 plans have been approved with each of these routines."""
     before = mission.reports(plan)
-    assert mission.delete("clear-30", 409)["error"].startswith(f"Plan {draft[7:]} ")
-    send(mission.planner, "PUT", draft, {"based_on": 1, "day": "2027-03-01", "calls": []})
+    assert mission.delete("clear-30", 409)["error"].startswith(f"Plan {draft} ")
+    send(mission.planner, "PUT", f"/plans/{draft}", {"based_on": 1, "day": "2027-03-01", "calls": []})
     assert longest("clear-0") in mission.delete("leaf-49", 409)["error"]
     for name in [f"clear-{level}" for level in range(30, -1, -1)] + [f"leaf-{i}" for i in range(50)]:
         mission.delete(name)
