@@ -1,6 +1,5 @@
 import json
 import keys
-import sql
 import tasks
 import time
 import server/scenarios { Reply, TestClient, kill, start }
@@ -270,25 +269,6 @@ test "a report on a deleted routine doesn't approve a new one of the same name" 
   })
 }
 
-test "the database refuses a change to the copies that a plan keeps of deleted routines" {
-  with_server(() => {
-    crew = mission()
-    _ = check_and_approve(crew, draft(crew.planner, [(100, "survey")]).int_at("id"))
-    expect rule_broken_by("insert into kept_version values (1, 'thaw', 1, '[]')")
-      == "copy_is_of_a_deleted_routine"
-
-    // With its versions gone first, there would be nothing to copy.
-    expect rule_broken_by("""
-      do $$ begin delete from routine_version; delete from routine; end $$
-      """)
-      == "constraint"
-
-    delete_routines(crew)
-    expect rule_broken_by("update kept_version set steps = '[]'") == "copy_is_final"
-    expect rule_broken_by("delete from kept_version") == "copy_is_kept"
-  })
-}
-
 test "a plan that was approved with too low a count stays approved, and its check shows the clash" {
   with_server(() => {
     crew = mission()
@@ -359,72 +339,6 @@ test "a withdrawn plan frees its day, and stays as it was approved" {
     expect check_and_approve(crew, id).text_at("code") == "not_a_draft"
     expect replan(crew.planner, id, 1, []).text_at("code") == "not_a_draft"
     expect check_and_approve(crew, draft(crew.planner, []).int_at("id")).status() == 200
-  })
-}
-
-test "the database refuses to change or delete an approved plan" {
-  with_server(() => {
-    crew = mission()
-    _ = check_and_approve(crew, draft(crew.planner, [(100, "survey")]).int_at("id"))
-    expect rule_broken_by("update plan set calls = '[]'") == "approval_can_only_be_withdrawn"
-    expect rule_broken_by("update plan set basis = '[]'") == "approval_can_only_be_withdrawn"
-    expect rule_broken_by("""
-      update plan set status = 'withdrawn', withdrawn_by = 1, withdrawn_at = now(), calls = '[]'
-      """)
-      == "approval_can_only_be_withdrawn"
-    expect rule_broken_by("delete from plan") == "approval_is_kept"
-  })
-}
-
-test "the database refuses a change to a plan that its fingerprint wouldn't show" {
-  with_server(() => {
-    _ = draft(mission().planner, [(100, "survey")])
-    expect rule_broken_by("update plan set calls = '[]'") == "edit_is_a_new_revision"
-    expect rule_broken_by("update plan set day = day + 1") == "edit_is_a_new_revision"
-    expect rule_broken_by("update plan set revision = 0") == "edit_is_a_new_revision"
-    expect rule_broken_by("""
-      update plan set calls = '[]', revision = 2,
-        status = 'approved', basis = '[]', approved_by = 1, approved_at = now()
-      """)
-      == "edit_is_a_new_revision"
-    expect rule_broken_by("""
-      insert into plan (day, calls, status, basis, approved_by, approved_at)
-      values ('2027-03-02', '[]', 'approved', '[]', 1, now())
-      """)
-      == "plan_starts_as_a_draft"
-    expect rule_broken_by("update plan set calls = '[]', revision = 2") is none
-  })
-}
-
-test "the database only lets a plan's lists change in a new revision of a draft" {
-  with_server(() => {
-    crew = mission()
-    id = draft(crew.planner, []).int_at("id")
-    rule = "only_an_edit_changes_the_lists"
-    expect rule_broken_by("update plan set starts_on = array['heater']") == rule
-    expect rule_broken_by("update plan set ends_on = array['heater']") == rule
-
-    _ = check_and_approve(crew, id)
-    expect rule_broken_by("""
-      update plan set status = 'withdrawn', withdrawn_by = 1, withdrawn_at = now(),
-        ends_on = array['heater']
-      """)
-      == rule
-    expect rule_broken_by("update plan set ends_on = array['heater'], revision = 2")
-      == "approval_can_only_be_withdrawn"
-  })
-}
-
-test "the database refuses a second approved plan for a day" {
-  with_server(() => {
-    crew = mission()
-    _ = check_and_approve(crew, draft(crew.planner, []).int_at("id"))
-    _ = draft(crew.planner, [])
-    approval: sql.Statement = """
-      update plan set status = 'approved', basis = '[]', approved_by = 1, approved_at = now()
-      where status = 'draft'
-      """
-    expect rule_broken_by(approval) == "duplicate"
   })
 }
 

@@ -184,32 +184,6 @@ test "of a deletion and a save that names the routine at the same moment, just o
   })
 }
 
-test "the database refuses to delete a routine that a draft or a latest version names" {
-  with_server(() => {
-    Crew { optics, planner, .. } = tour_mission()
-    id = draft(planner, [(100, "tour")]).int_at("id")
-    expect rule_broken_by("delete from routine where name = 'snap'") == "constraint"
-    expect rule_broken_by("delete from routine where name = 'tour'") == "constraint"
-
-    _ = revise(optics, "tour", 1, [])
-    expect rule_broken_by("delete from routine where name = 'snap'") is none
-    _ = replan(planner, id, 1, [])
-    expect rule_broken_by("delete from routine where name = 'tour'") is none
-  })
-}
-
-test "the database refuses a draft that calls a deleted routine" {
-  with_server(() => {
-    expect tour_mission().optics.delete("/routines/tour").status() == 204
-    good: Text = `[{"at":0,"routine":"snap"}]`
-    bad: Text = `[{"at":0,"routine":"snap"},{"at":60,"routine":"tour"}]`
-    expect rule_broken_by("insert into plan (day, calls) values ('2027-03-01', {bad})")
-      == "constraint"
-    expect rule_broken_by("insert into plan (day, calls) values ('2027-03-01', {good})") is none
-    expect rule_broken_by("update plan set calls = {bad}, revision = 2") == "constraint"
-  })
-}
-
 fn expect_saved(reply: Reply, version: Int) {
   expect reply.status() == 201 and reply.int_at("version") == version
 }

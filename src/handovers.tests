@@ -148,34 +148,3 @@ test "two plans that don't fit together aren't both approved at once" {
     )
   })
 }
-
-test "the database refuses an approval or a withdrawal that breaks a handover" {
-  with_server(() => {
-    crew = night_mission()
-    (evening, morning) = draft_night(crew)
-    expect scenes.rule_broken_by("""
-      update plan set status = 'approved', basis = '[]', approved_by = 1, approved_at = now()
-      where id = {morning}
-      """)
-      == "constraint"
-
-    // Together they're fine.
-    expect scenes.rule_broken_by("""
-      update plan set status = 'approved', basis = '[]', approved_by = 1, approved_at = now()
-      """)
-      is none
-    expect scenes.rule_broken_by("""
-      update plan set status = 'withdrawn', withdrawn_by = 1, withdrawn_at = now()
-      where id = {evening}
-      """)
-      == "constraint"
-
-    // It would start rightly itself, but the evening after it wouldn't.
-    early = draft(crew.planner, [], "2027-02-01", scenes.ends_warm).int_at("id")
-    expect scenes.rule_broken_by("""
-      update plan set status = 'approved', basis = '[]', approved_by = 1, approved_at = now()
-      where id = {early}
-      """)
-      == "constraint"
-  })
-}

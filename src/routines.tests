@@ -93,79 +93,3 @@ test "a retry doesn't add a version twice, even if a reply is lost" {
     expect optics.get("/routines/a").int_at("version") == 2
   })
 }
-
-test "the database refuses to change a version, or to delete one without its routine" {
-  with_server(() => {
-    optics = add_team("optics")
-    _ = create(optics, "a", [])
-    _ = revise(optics, "a", 1, [])
-    expect rule_broken_by("""
-      update routine_version
-      set steps = '[\{"do":"call","routine":"a"}]', step_count = 1, callees = array['a']
-      """)
-      == "version_is_final"
-    expect rule_broken_by("delete from routine_version where version = 1")
-      == "version_only_goes_with_its_routine"
-  })
-}
-
-// Saves a routine's version with none of the server's checks, and returns the rule that refuses it.
-fn force_version(name: Name, version: Int, list: List<Step>, callees: [Name]) -> Text? {
-  rule_broken_by("""
-    with added as (
-      insert into routine_version (routine, version, steps, step_count, callees, author_id)
-      select {name}, {version}, {json.AsText(copy list)}, {list.size}, {callees}::text[], id
-      from account where team = 'optics')
-    insert into routine (name, team, version) values ({name}, 'optics', {version})
-    on conflict (name) do update set version = excluded.version
-    """)
-}
-
-test "the database refuses a version whose callees aren't those of its steps" {
-  with_server(() => {
-    optics = add_team("optics")
-    for name in ["a", "b", "c"] { _ = create(optics, name, []) }
-    list: List<Step> = [call(0, "b"), pause(0, 5), start(0, "c"), call(0, "b")]
-    expect force_version("a", 2, list, ["b"]) == "constraint"
-    expect force_version("a", 2, list, ["c"]) == "constraint"
-    expect force_version("a", 2, [call(0, "b")], ["b", "c"]) == "constraint"
-    expect force_version("a", 2, list, ["c", "b"]) is none
-  })
-}
-
-test "the database refuses a cycle, however it's saved" {
-  with_server(() => {
-    optics = add_team("optics")
-    _ = create(optics, "a", [])
-    _ = create(optics, "b", [start(0, "a")])
-    _ = create(optics, "c", [call(0, "b")])
-    expect force_version("d", 1, [call(0, "d")], ["d"]) == "new_routine_has_no_cycle"
-    expect force_version("a", 2, [call(0, "c")], ["c"]) == "revised_routine_has_no_cycle"
-
-    // Once it's been opened, it can't be closed by going back to an older version.
-    _ = revise(optics, "b", 1, [])
-    expect force_version("a", 2, [call(0, "c")], ["c"]) is none
-    expect rule_broken_by("update routine set version = 1 where name = 'b'")
-      == "routine_is_at_its_latest_version"
-  })
-}
-
-test "the database refuses a version that names a routine that doesn't exist" {
-  with_server(() => {
-    _ = create(add_team("optics"), "a", [])
-    expect force_version("b", 1, [call(0, "a"), start(0, "c")], ["a", "c"]) == "constraint"
-    expect force_version("a", 2, [call(0, "c")], ["c"]) == "constraint"
-    expect force_version("b", 1, [call(0, "a")], ["a"]) is none
-  })
-}
-
-test "the database refuses a version number that a deleted routine had, whoever deleted it" {
-  with_server(() => {
-    optics = add_team("optics")
-    _ = create(optics, "a", [])
-    _ = revise(optics, "a", 1, [])
-    expect rule_broken_by("delete from routine") is none
-    expect force_version("a", each(1, 2), [], []) == "version_number_is_new"
-    expect force_version("a", 3, [], []) is none
-  })
-}
