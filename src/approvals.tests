@@ -8,19 +8,13 @@ import ./names { Name }
 import ./samples { call, off, on, pause }
 import ./scenes {
   Crew, approve_as, check_and_approve, clashes_of, create, decide, decisions, draft, expect_refusal,
-  fingerprint, mission, replan, revise, rule_broken_by, run_sql, set_limit, starts_wrongly,
-  status_of, with_server,
+  fingerprint, mission, replan, reports_of, revise, run_sql, set_limit, starts_wrongly, status_of,
+  with_server,
 }
 import ./steps { Step }
 
 with scenarios
 with Keys, keys.KeyChecks = scenes.test_keys()
-
-fn reports(crew: Crew, id: Int) -> List<Text> {
-  ["", "/timeline", "/check", "/aborts"].map(
-    path => copy crew.director.get("/plans/{id}{path}").body
-  )
-}
 
 test "only a flight director approves a plan, and only once it has no clash" {
   with_server(() => {
@@ -195,9 +189,9 @@ test "an approved plan stays as it was checked, while a draft of the same calls 
     crew = mission()
     id = draft(crew.planner, [(100, "survey")]).int_at("id")
     twin = draft(crew.planner, [(100, "survey")]).int_at("id")
-    checked = reports(crew, id)
+    checked = reports_of(crew, id)
     _ = check_and_approve(crew, id)
-    approved = reports(crew, id)
+    approved = reports_of(crew, id)
     expect approved[1..] == checked[1..]
 
     expect revise(crew.thermal, "thaw", 1, [on(0, "camera"), off(1, "camera")]).status() == 201
@@ -205,67 +199,8 @@ test "an approved plan stays as it was checked, while a draft of the same calls 
     expect replan(crew.planner, id, 1, []).text_at("code") == "not_a_draft"
     kill()
     start([])
-    expect reports(crew, id) == approved
+    expect reports_of(crew, id) == approved
     expect crew.director.get("/plans/{twin}/check").int_at("clashes.size") == 4
-  })
-}
-
-fn delete_routines(crew: Crew) {
-  expect crew.optics.delete("/routines/survey").status() == 204
-  expect crew.thermal.delete("/routines/thaw").status() == 204
-}
-
-test "a plan that was approved keeps its routines, however often their names are reused" {
-  with_server(() => {
-    crew = mission()
-    var approved = Map<Int, List<Text>>()
-    for round in 1..=3 {
-      // One plan has the first version of this "thaw" and is withdrawn, and the other has its
-      // second.
-      for version in 1..=2 {
-        id = draft(crew.planner, [(100, "survey")], "2027-03-0{round}").int_at("id")
-        expect check_and_approve(crew, id).status() == 200
-        if version == 1 { expect scenes.withdraw(crew, id).status() == 200 }
-
-        approved[id] = reports(crew, id)
-        list: List<Step> = [on(0, "heater"), off(10 * round + version, "heater")]
-        expect revise(crew.thermal, "thaw", 3 * (round - 1) + version, list).status() == 201
-      }
-
-      for id, seen in approved { expect reports(crew, id) == seen }
-      delete_routines(crew)
-      for id, seen in approved { expect reports(crew, id) == seen }
-      expect create(crew.thermal, "thaw", [pause(0, round)]).status() == 201
-      expect create(crew.optics, "survey", [call(round, "thaw")]).status() == 201
-    }
-  })
-}
-
-test "a report on a deleted routine doesn't approve a new one of the same name" {
-  with_server(() => {
-    crew = mission()
-    id = draft(crew.planner, [(100, "survey")]).int_at("id")
-    seen = fingerprint(crew, id)
-
-    // To free "thaw", either the draft or "survey" has to let go of it for a while.
-    is_replanned = each(true, false)
-    if is_replanned {
-      _ = replan(crew.planner, id, 1, [])
-      expect crew.optics.delete("/routines/survey").status() == 204
-    } else {
-      _ = revise(crew.optics, "survey", 1, [])
-    }
-
-    expect crew.thermal.delete("/routines/thaw").status() == 204
-    _ = create(crew.thermal, "thaw", [pause(0, 5)])
-    if is_replanned {
-      _ = create(crew.optics, "survey", [call(0, "thaw")])
-      expect replan(crew.planner, id, 2, [(100, "survey")]).status() == 200
-    } else {
-      expect revise(crew.optics, "survey", 2, [call(0, "thaw")]).status() == 201
-    }
-
-    expect approve_as(crew.director, id, seen).text_at("code") == "stale"
   })
 }
 
@@ -330,12 +265,12 @@ test "a withdrawn plan frees its day, and stays as it was approved" {
     id = draft(crew.planner, [(100, "survey")]).int_at("id")
     expect scenes.withdraw(crew, id).text_at("code") == "not_approved"
     _ = check_and_approve(crew, id)
-    approved = reports(crew, id)
+    approved = reports_of(crew, id)
     expect crew.planner.post("/plans/{id}/withdraw", "").status() == 403
     expect scenes.withdraw(crew, id).text_at("status") == "withdrawn"
 
     _ = revise(crew.thermal, "thaw", 1, [])
-    expect reports(crew, id)[1..] == approved[1..]
+    expect reports_of(crew, id)[1..] == approved[1..]
     expect check_and_approve(crew, id).text_at("code") == "not_a_draft"
     expect replan(crew.planner, id, 1, []).text_at("code") == "not_a_draft"
     expect check_and_approve(crew, draft(crew.planner, []).int_at("id")).status() == 200

@@ -1,4 +1,4 @@
-// A team deletes its routines. What approved plans keep of them is in approvals.tests.
+// A team deletes its routines. Plans that were approved with them keep what they need.
 import json
 import keys
 import random
@@ -7,8 +7,8 @@ import tasks
 import server/scenarios { Reply, TestClient, anonymous }
 import ./samples { call, off, on, pause, start }
 import ./scenes {
-  Crew, add_team, create, draft, expect_refusal, replan, revise, rule_broken_by, tour_mission,
-  with_server,
+  Crew, add_team, approve_as, check_and_approve, create, draft, expect_refusal, fingerprint,
+  mission, replan, reports_of, revise, tour_mission, with_server, withdraw,
 }
 import ./steps { Step }
 
@@ -212,30 +212,6 @@ test "an edit of a deleted routine doesn't replace a new one of the same name" {
   })
 }
 
-test "an approved plan's basis doesn't lead to a new routine of the same name" {
-  with_server(() => {
-    Crew { optics, thermal, planner, director } = tour_mission()
-    id = draft(planner, [(100, "tour")], "2027-03-01").int_at("id")
-    seen = planner.get("/plans/{id}/check").text_at("fingerprint")
-    expect scenes.approve_as(director, id, seen).status() == 200
-    expect optics.delete("/routines/tour").status() == 204
-    expect_saved(create(thermal, "tour", [on(0, "heater"), off(30, "heater")]), 2)
-
-    expect planner.get("/routines/tour/versions/1").status() == 404
-    expect planner.get("/plans/{id}").json_at("basis.versions.1")
-      == `{"routine":"tour","version":1}`
-    expect planner.get("/plans/{id}/check").text_at("fingerprint") == seen
-    expect commands_of(planner, id) == ["on at 105", "off at 115"]
-    expect planner.get("/plans/{id}/timeline").text_at("commands.0.equipment") == "camera"
-
-    next = draft(planner, [(100, "tour")]).int_at("id")
-    expect commands_of(planner, next) == ["on at 100", "off at 130"]
-    expect planner.get("/plans/{next}/timeline").text_at("commands.0.equipment") == "heater"
-    expect planner.get("/plans/{next}/check").json_at("basis.versions")
-      == `[{"routine":"tour","version":2}]`
-  })
-}
-
 // This doesn't know how versions are numbered. Each save waits a different time, to tell them
 // apart.
 test "a name and a version number never come to mean other steps" (seed: sim.Seed) {
@@ -267,5 +243,86 @@ test "a name and a version number never come to mean other steps" (seed: sim.See
       shown = teams[0].get(path)
       expect shown.status() == 404 or shown.int_at("steps.0.seconds") == seconds
     }
+  })
+}
+
+// ## What plans keep of them
+
+test "a plan that was approved keeps its routines, however often their names are reused" {
+  with_server(() => {
+    crew = mission()
+    var approved = Map<Int, List<Text>>()
+    for round in 1..=3 {
+      // One plan has the first version of this "thaw" and is withdrawn, and the other has its
+      // second.
+      for version in 1..=2 {
+        id = draft(crew.planner, [(100, "survey")], "2027-03-0{round}").int_at("id")
+        expect check_and_approve(crew, id).status() == 200
+        if version == 1 { expect withdraw(crew, id).status() == 200 }
+
+        approved[id] = reports_of(crew, id)
+        list: List<Step> = [on(0, "heater"), off(10 * round + version, "heater")]
+        expect revise(crew.thermal, "thaw", 3 * (round - 1) + version, list).status() == 201
+      }
+
+      for id, seen in approved { expect reports_of(crew, id) == seen }
+      expect crew.optics.delete("/routines/survey").status() == 204
+      expect crew.thermal.delete("/routines/thaw").status() == 204
+      for id, seen in approved { expect reports_of(crew, id) == seen }
+      expect create(crew.thermal, "thaw", [pause(0, round)]).status() == 201
+      expect create(crew.optics, "survey", [call(round, "thaw")]).status() == 201
+    }
+  })
+}
+
+test "a report on a deleted routine doesn't approve a new one of the same name" {
+  with_server(() => {
+    crew = mission()
+    id = draft(crew.planner, [(100, "survey")]).int_at("id")
+    seen = fingerprint(crew, id)
+
+    // To free "thaw", either the draft or "survey" has to let go of it for a while.
+    is_replanned = each(true, false)
+    if is_replanned {
+      _ = replan(crew.planner, id, 1, [])
+      expect crew.optics.delete("/routines/survey").status() == 204
+    } else {
+      _ = revise(crew.optics, "survey", 1, [])
+    }
+
+    expect crew.thermal.delete("/routines/thaw").status() == 204
+    _ = create(crew.thermal, "thaw", [pause(0, 5)])
+    if is_replanned {
+      _ = create(crew.optics, "survey", [call(0, "thaw")])
+      expect replan(crew.planner, id, 2, [(100, "survey")]).status() == 200
+    } else {
+      expect revise(crew.optics, "survey", 2, [call(0, "thaw")]).status() == 201
+    }
+
+    expect approve_as(crew.director, id, seen).text_at("code") == "stale"
+  })
+}
+
+test "an approved plan's basis doesn't lead to a new routine of the same name" {
+  with_server(() => {
+    Crew { optics, thermal, planner, director } = tour_mission()
+    id = draft(planner, [(100, "tour")], "2027-03-01").int_at("id")
+    seen = planner.get("/plans/{id}/check").text_at("fingerprint")
+    expect approve_as(director, id, seen).status() == 200
+    expect optics.delete("/routines/tour").status() == 204
+    expect_saved(create(thermal, "tour", [on(0, "heater"), off(30, "heater")]), 2)
+
+    expect planner.get("/routines/tour/versions/1").status() == 404
+    expect planner.get("/plans/{id}").json_at("basis.versions.1")
+      == `{"routine":"tour","version":1}`
+    expect planner.get("/plans/{id}/check").text_at("fingerprint") == seen
+    expect commands_of(planner, id) == ["on at 105", "off at 115"]
+    expect planner.get("/plans/{id}/timeline").text_at("commands.0.equipment") == "camera"
+
+    next = draft(planner, [(100, "tour")]).int_at("id")
+    expect commands_of(planner, next) == ["on at 100", "off at 130"]
+    expect planner.get("/plans/{next}/timeline").text_at("commands.0.equipment") == "heater"
+    expect planner.get("/plans/{next}/check").json_at("basis.versions")
+      == `[{"routine":"tour","version":2}]`
   })
 }

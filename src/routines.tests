@@ -4,9 +4,7 @@ import tasks
 import server/scenarios
 import ./samples { call, off, on, pause, start }
 import ./steps { Step }
-import ./scenes {
-  add_account, add_equipment, add_team, create, rule_broken_by, revise, with_server,
-}
+import ./scenes { add_account, add_equipment, add_team, create, revise, with_server }
 
 with scenarios
 with Keys, keys.KeyChecks = scenes.test_keys()

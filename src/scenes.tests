@@ -202,6 +202,13 @@ pub fn set_limit(crew: Crew, max_running: Int) {
   expect crew.director.put("/limits", body).status() == 200
 }
 
+// Returns the plan, and then each of its reports.
+pub fn reports_of(crew: Crew, id: Int) -> List<Text> {
+  ["", "/timeline", "/check", "/aborts"].map(
+    path => copy crew.director.get("/plans/{id}{path}").body
+  )
+}
+
 pub fn clashes_of(crew: Crew, id: Int) -> Text {
   crew.director.get("/plans/{id}/check").json_at("clashes")
 }
