@@ -277,6 +277,31 @@ test "a withdrawn plan frees its day, and stays as it was approved" {
   })
 }
 
+test "a plan shows who approved it and who withdrew it, once they have" {
+  with_server(() => {
+    crew = scenes.snap_mission()
+    id = draft(crew.planner, [(0, "snap")], "2027-03-01").int_at("id")
+    drafted = crew.planner.get("/plans/{id}")
+    for field in ["basis", "approved_by", "withdrawn_by"] { expect not drafted.contains(field) }
+
+    expect check_and_approve(crew, id).status() == 200
+    approved = crew.planner.get("/plans/{id}")
+    expect approved.int_at("approved_by") == scenes.account_of(crew.director)
+    expect not approved.contains("withdrawn_by")
+
+    fay = scenes.add_account("fay", "director")
+    expect scenes.withdraw(Crew { ..crew, director: fay }, id).status() == 200
+    withdrawn = crew.planner.get("/plans/{id}")
+    expect withdrawn.body
+      == approved.body.replace(`"status":"approved"`, `"status":"withdrawn"`).trim_suffix("}")
+        + `,"withdrawn_by":`
+        + "{scenes.account_of(fay)}"
+        + `,"withdrawn_at":`
+        + withdrawn.json_at("withdrawn_at")
+        + "}"
+  })
+}
+
 // ## Several plans at once
 
 // Approves plans with no calls for the 1st, 2nd and 3rd.

@@ -7,20 +7,13 @@ import tasks
 import server/scenarios { Reply, TestClient, anonymous }
 import ./samples { call, off, on, pause, start }
 import ./scenes {
-  Crew, add_team, approve_as, check_and_approve, create, draft, expect_refusal, fingerprint,
-  mission, replan, reports_of, revise, tour_mission, with_server, withdraw,
+  Crew, add_team, approve_as, check_and_approve, commands_of, create, draft, expect_refusal,
+  fingerprint, mission, replan, reports_of, revise, tour_mission, with_server, withdraw,
 }
 import ./steps { Step }
 
 with scenarios
 with Keys, keys.KeyChecks = scenes.test_keys()
-
-fn commands_of(client: TestClient, id: Int) -> List<Text> {
-  shown = client.get("/plans/{id}/timeline")
-  List.filled_by(shown.int_at("commands.size"), i => {
-    "{shown.text_at("commands.{i}.do")} at {shown.int_at("commands.{i}.at")}"
-  })
-}
 
 test "a routine that's deleted can't be read, revised or named" {
   with_server(() => {
@@ -145,6 +138,17 @@ test "any team may reuse a deleted routine's name, and carries on from its last 
     id = draft(planner, [(100, "tour")]).int_at("id")
     expect commands_of(planner, id) == ["on at 130", "off at 140"]
     expect revise(thermal, "tour", 3, []).int_at("version") == 4
+  })
+}
+
+test "a new routine of a deleted one's name is checked like any other, and a refusal uses no number" {
+  with_server(() => {
+    optics = scenes.snap_mission().optics
+    expect optics.delete("/routines/snap").status() == 204
+    expect_refusal(create(optics, "snap", [on(0, "camrea")]), 422, "unknown_equipment")
+    expect_refusal(create(optics, "snap", [call(0, "snap")]), 422, "cycle")
+    expect optics.get("/routines/snap").status() == 404
+    expect_saved(create(add_team("radio"), "snap", [on(0, "camera"), off(10, "camera")]), 2)
   })
 }
 

@@ -3,7 +3,10 @@ import tasks
 import server/scenarios
 import ./carryover { Carryover }
 import ./names
-import ./scenes { add_account, draft, add_team, create, replan, with_server }
+import ./scenes {
+  add_account, add_team, create, draft, expect_refusal, replan, snap_mission, with_server,
+}
+import ./timeline { SecondOfDay }
 
 with scenarios
 with Keys, keys.KeyChecks = scenes.test_keys()
@@ -73,5 +76,36 @@ test "when two planners edit the same revision at once, one is told that it has 
     statuses =
       simulate(only: [], () => tasks.map_index(2, i => replan(planners[i], id, 1, []).status()))
     expect statuses.sorted() == [200, 409]
+  })
+}
+
+test "an edit is refused for its plan's status, then its revision, then its routines" {
+  with_server(() => {
+    crew = snap_mission()
+    id = draft(crew.planner, [(0, "snap")], "2027-03-01").int_at("id")
+    calls: List<(SecondOfDay, Name)> = [(0, "snpa")]
+    carry = Carryover { ends_on: ["heatre"] }
+    expect_refusal(draft(crew.planner, calls, "2027-03-01", carry), 422, "unknown_routine")
+    expect_refusal(replan(crew.planner, id, 1, calls, "2027-03-01", carry), 422, "unknown_routine")
+    expect_refusal(replan(crew.planner, id, 7, calls, "2027-03-01", carry), 409, "stale")
+    expect crew.planner.get("/plans/{id}").int_at("revision") == 1
+
+    expect scenes.check_and_approve(crew, id).status() == 200
+    expect_refusal(replan(crew.planner, id, 7, calls, "2027-03-01", carry), 409, "not_a_draft")
+  })
+}
+
+test "a plan has at most 5,000 calls, whether it's new or edited" {
+  with_server(() => {
+    planner = snap_mission().planner
+    calls = List.filled_by(5_001, i => (SecondOfDay(12 * i), Name("snap")))
+    expect draft(planner, calls, "2027-03-01").status() == 400
+    saved = draft(planner, calls[..5_000], "2027-03-01")
+    expect saved.status() == 201
+
+    id = saved.int_at("id")
+    expect replan(planner, id, 1, calls, "2027-03-01").status() == 400
+    plan = planner.get("/plans/{id}")
+    expect plan.int_at("calls.size") == 5_000 and plan.int_at("revision") == 1
   })
 }

@@ -250,3 +250,46 @@ test "an abort report says whether the plan has an overlap, whichever cancel is 
     }
   })
 }
+
+test "the clashes of one second are listed by kind, and what's left on goes by its first on" {
+  with_server(() => {
+    crew = night_mission()
+    set_limit(crew, 1)
+    id = draft(crew.planner, [(100, "warm"), (100, "warm")], "2027-03-01").int_at("id")
+    first = `{"at":100,"do":"on","equipment":"heater","seconds":1,"run":0,"step":0}`
+    second = `{"at":100,"do":"on","equipment":"heater","seconds":1,"run":1,"step":0}`
+    expect clashes_of(crew, id)
+      == `[{"kind":"overlap","at":100,"command":`
+        + second
+        + `,"earlier":`
+        + first
+        + `},`
+        + `{"kind":"already_on","at":100,"command":`
+        + second
+        + `,"earlier":`
+        + first
+        + `},`
+        + `{"kind":"left_on","at":100,"command":`
+        + first
+        + `},`
+        + `{"kind":"too_many_routines","at":100,"running":2}]`
+    expect crew.director.get("/plans/{id}/aborts").json_at("left_on") == "[{first}]"
+  })
+}
+
+test "routines may be saved at any depth, but a plan only unfolds 32 deep" {
+  with_server(() => {
+    crew = scenes.snap_mission()
+    for depth in 1..=32 {
+      callee: Name = if depth == 1 { "snap" } else { "d{depth - 1}" }
+      expect create(crew.optics, "d{depth}", [call(0, callee)]).status() == 201
+    }
+
+    deepest = draft(crew.planner, [(100, "d31")], "2027-03-01").int_at("id")
+    expect scenes.commands_of(crew.director, deepest) == ["on at 100", "off at 110"]
+    too_deep = draft(crew.planner, [(100, "d32")], "2027-03-01").int_at("id")
+    for name in ["timeline", "check", "aborts"] {
+      scenes.expect_refusal(crew.director.get("/plans/{too_deep}/{name}"), 422, "too_deep")
+    }
+  })
+}

@@ -91,3 +91,20 @@ test "a retry doesn't add a version twice, even if a reply is lost" {
     expect optics.get("/routines/a").int_at("version") == 2
   })
 }
+
+fn names_in(page: scenarios.Reply) -> List<Text> {
+  List.filled_by(page.int_at("items.size"), i => page.text_at("items.{i}.name"))
+}
+
+test "routines are listed by name, 100 at a time" {
+  with_server(() => {
+    optics = scenes.snap_mission().optics
+    names = List.filled_by(150, i => "r{i.zero_pad(3)}")
+    for name in names { expect create(optics, name, []).status() == 201 }
+
+    first = optics.get("/routines")
+    expect names_in(first)[..] == names[..100]
+    second = optics.get("/routines?after={first.text_at("next")}")
+    expect names_in(second) == names[100..] + ["snap"] and not second.contains(`"next"`)
+  })
+}

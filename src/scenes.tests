@@ -209,6 +209,13 @@ pub fn reports_of(crew: Crew, id: Int) -> List<Text> {
   )
 }
 
+pub fn commands_of(client: TestClient, id: Int) -> List<Text> {
+  shown = client.get("/plans/{id}/timeline")
+  List.filled_by(shown.int_at("commands.size"), i => {
+    "{shown.text_at("commands.{i}.do")} at {shown.int_at("commands.{i}.at")}"
+  })
+}
+
 pub fn clashes_of(crew: Crew, id: Int) -> Text {
   crew.director.get("/plans/{id}/check").json_at("clashes")
 }

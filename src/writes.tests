@@ -136,6 +136,26 @@ test "the wrong role gets 403 before a body that's too large gets 413" {
   })
 }
 
+test "a draft or an approval that's repeated under its key is saved once, and answered the same" {
+  with_server(() => {
+    crew = scenes.snap_mission()
+    planner = crew.planner.with_header("idempotency-key", "drafting")
+    drafts = List.filled_by(2, _ => draft(planner, [(0, "snap")], "2027-03-01"))
+    id = drafts[0].int_at("id")
+    for reply in drafts { expect reply.status() == 201 and reply.int_at("id") == id }
+    expect crew.planner.get("/plans").int_at("items.size") == 1
+
+    body = scenes.decisions(crew, [], [id])
+    director = crew.director.with_header("idempotency-key", "approving")
+    approvals = List.filled_by(2, _ => director.post("/approvals", body))
+    for reply in approvals {
+      expect reply.status() == 200 and reply.body == approvals[0].body
+    }
+
+    scenes.expect_refusal(crew.director.post("/approvals", body), 409, "not_a_draft")
+  })
+}
+
 // ## Replacing a token
 
 test "a token is replaced within 5 seconds, whichever of its writes is under way" {
