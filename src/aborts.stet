@@ -3,9 +3,9 @@
 // Canceling a run in some second skips each command that it, or anything that it starts, would have
 // sent in that second or later, even if it has yet to start. All other commands keep their times.
 import json { Json }
-import ./carryover { Carryover, On }
-import ./clashes { is_left_on, ons_in_force }
+import ./carryover { Carryover }
 import ./names { Name }
+import ./power { On, is_left_on, ons_in_force }
 import ./timeline { Command, Run, Timeline }
 
 // What puts equipment on, the next command that switches it off, and the ways to have the first
@@ -149,7 +149,7 @@ pub fn find_hazards(unfolded: Timeline, carry: Carryover) -> List<Hazard> {
 
   // Equipment is only switched on more than once before it's switched off in a plan that clashes.
   var switched_on: Map<Name, List<On>> =
-    Map.of(carry.starts_on, name => (copy name, [carryover.carried(name)]))
+    Map.of(carry.starts_on, name => (copy name, [power.carried(name)]))
   var hazards = List<Hazard>()
   for position, command in unfolded.commands {
     invariant every equipment: Name {
@@ -252,33 +252,4 @@ fn lineage(runs: [Run], run: Int) -> List<Int> {
   parent = runs[run].parent else return [run]
   if not (0 <= parent < run) { panic("a run comes after the one that started it") }
   [run] + lineage(runs, parent)
-}
-
-// A draft may never switch some equipment off, so it has no off command for a hazard to name.
-// Returns what each such piece has been on since, unless the plan is meant to end with it on.
-pub fn find_left_on(unfolded: Timeline, carry: Carryover) -> List<On> {
-  claim every equipment: Name {
-    (is_left_on(carry, unfolded.commands, equipment) and not carry.ends_on.has(equipment))
-      == any on in result { on.equipment() == equipment }
-  }
-
-  claim every on in result {
-    ons_in_force(carry, unfolded.commands, on.equipment()).first() == on
-  }
-
-  var powered = carryover.powered_at_start(carry.starts_on)
-  for position, command in unfolded.commands {
-    invariant every equipment: Name {
-      powered.get(equipment)
-        == ons_in_force(carry, unfolded.commands[..position], equipment).first()
-    }
-
-    match command.kind {
-      :on => if not powered.has(command.equipment) { powered[command.equipment] = :sent(command) }
-      :use => {}
-      :off => _ = powered.swap_remove(command.equipment)
-    }
-  }
-
-  carry.not_handed_over(powered.values())
 }

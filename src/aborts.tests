@@ -10,6 +10,10 @@ fn unsafe_cancels(routines: [(Name, List<Step>)], carry: Carryover = Carryover {
   }))
 }
 
+fn left_on(unfolded: Timeline, carry: Carryover) -> List<On> {
+  power.find_faults(carry, unfolded.commands).left_on
+}
+
 test "a cancel is unsafe from just after the on, up to and including the second of the off" {
   expect unsafe_cancels([
     ("top", [on(5, "heater"), off(10, "heater"), on(10, "heater"), off(1, "heater")]),
@@ -57,8 +61,7 @@ test "what the plan leaves on is listed once, with the command that it's been on
     [on(1, "heater"), off(1, "heater"), on(1, "heater"), on(1, "heater")],
     [on(0, "camera"), off(9, "camera")],
   ])
-  expect find_left_on(unfolded, Carryover {}).map(on => "{on.at()} {on.equipment()}")
-    == ["3 heater"]
+  expect left_on(unfolded, Carryover {}).map(on => "{on.at()} {on.equipment()}") == ["3 heater"]
 }
 
 test "the first off of equipment that started the day on is unsafe to skip from second 0" {
@@ -73,13 +76,13 @@ test "the first off of equipment that started the day on is unsafe to skip from 
 
 test "what starts the day on and is never switched off is left on" {
   unfolded = samples.side_by_side([[on(1, "heater"), off(1, "camera")]])
-  expect find_left_on(unfolded, Carryover { starts_on: ["camera", "heater"] })
-    == [carryover.carried("heater")]
+  expect left_on(unfolded, Carryover { starts_on: ["camera", "heater"] })
+    == [power.carried("heater")]
 }
 
 test "what's handed over isn't left on, though skipping an off of it is still a hazard" {
   carry = Carryover { starts_on: ["heater"], ends_on: ["heater"] }
   list: List<Step> = [off(5, "heater"), on(5, "heater"), on(1, "camera")]
-  expect find_left_on(samples.side_by_side([list]), carry).map(on => on.equipment()) == ["camera"]
+  expect left_on(samples.side_by_side([list]), carry).map(on => on.equipment()) == ["camera"]
   expect unsafe_cancels([("top", list)], carry) == ["heater: top 0 to 105"]
 }

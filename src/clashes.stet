@@ -1,8 +1,9 @@
 // Finds what's wrong with a timeline.
 import format
 import json { Json }
-import ./carryover { Carryover, On }
+import ./carryover { Carryover }
 import ./names { Name }
+import ./power { On, is_left_on, is_switched_properly, on_since }
 import ./steps { seconds_in_day }
 import ./timeline { Command, Run, Timeline }
 
@@ -184,54 +185,6 @@ fn overlaps(commands: [Command]) -> List<Clash> {
 
 // ## On, then used, then off
 
-// Whether these commands leave the equipment on, if they're the first of the day.
-pub spec fn is_left_on(carry: Carryover, commands: [Command], equipment: Name) -> Bool {
-  last = commands.last() else return carry.starts_on.has(equipment)
-  if last.equipment == equipment and last.kind != :use { return last.kind == :on }
-  is_left_on(carry, commands[..commands.size - 1], equipment)
-}
-
-// All that has put the equipment on since it was last switched off, which may include the day
-// before.
-pub spec fn ons_in_force(carry: Carryover, commands: [Command], equipment: Name) -> [On] {
-  claim every on in result { on.equipment() == equipment }
-  claim every on in result {
-    if on is :sent(command) { command.kind == :on }
-  }
-
-  claim (result.size > 0) == is_left_on(carry, commands, equipment)
-
-  last = commands.last() else {
-    return if carry.starts_on.has(equipment) { [carryover.carried(equipment)] } else { [] }
-  }
-
-  earlier = ons_in_force(carry, commands[..commands.size - 1], equipment)
-  if last.equipment != equipment { return earlier }
-  match last.kind {
-    :on => earlier + [On.sent(last)]
-    :use => earlier
-    :off => []
-  }
-}
-
-spec fn finds_right_state(carry: Carryover, commands: [Command], position: Int) -> Bool {
-  0 <= position < commands.size
-    and is_left_on(carry, commands[..position], commands[position].equipment)
-      == (commands[position].kind != :on)
-}
-
-spec fn is_switched_properly(carry: Carryover, commands: [Command]) -> Bool {
-  (every position in 0..commands.size { finds_right_state(carry, commands, position) })
-    and every equipment: Name {
-      is_left_on(carry, commands, equipment) == carry.ends_on.has(equipment)
-    }
-}
-
-// What the equipment has been on since, or none if these commands leave it off.
-spec fn on_since(carry: Carryover, commands: [Command], equipment: Name) -> On? {
-  ons_in_force(carry, commands, equipment).first()
-}
-
 // The command is one of these, and finds its equipment on since `since`, or off if that's none.
 spec fn finds(carry: Carryover, commands: [Command], command: Command, since: On?) -> Bool {
   any position, each in commands {
@@ -270,32 +223,20 @@ fn wrong_states(carry: Carryover, commands: [Command]) -> List<Clash> {
     }
   }
 
-  // For each piece of equipment that's on, what it has been on since.
-  var found = List<Clash>(), powered = carryover.powered_at_start(carry.starts_on)
-  for position, command in commands {
-    invariant found.is_empty() == every i in 0..position { finds_right_state(carry, commands, i) }
-    invariant every equipment: Name {
-      powered.get(equipment) == on_since(carry, commands[..position], equipment)
-    }
+  faults = power.find_faults(carry, commands)
+  faults.misfits.map(misfit => wrong_state(commands[misfit.position], misfit.since))
+    + faults.left_on.map(on => clash(on.at(), :left_on(Leftover { command: on })))
+    + faults.not_left_on.map(equipment => clash(seconds_in_day, :not_left_on(Missing {
+      equipment,
+    })))
+}
 
-    invariant every each in found { is_wrong_state(carry, commands, each) }
-
-    match (command.kind, powered.get(command.equipment)) {
-      (:on, none) => powered[command.equipment] = :sent(command)
-      (:on, some(earlier)) =>
-        found.push(clash(command.at, :already_on(Repeat { command, earlier })))
-      (:use, none) => found.push(clash(command.at, :used_while_off(Single { command })))
-      (:use, some(_)) => {}
-      (:off, none) => found.push(clash(command.at, :already_off(Single { command })))
-      (:off, some(_)) => _ = powered.swap_remove(command.equipment)
-    }
-  }
-
-  unwanted = carry.not_handed_over(powered.values())
-  missing = carry.ends_on.filter(equipment => not powered.has(equipment))
-  found
-    + unwanted.map(on => clash(on.at(), :left_on(Leftover { command: on })))
-    + missing.map(equipment => clash(seconds_in_day, :not_left_on(Missing { equipment })))
+fn wrong_state(command: Command, since: On?) -> Clash {
+  clash(command.at, match (since, command.kind) {
+    (some(earlier), _) => :already_on(Repeat { command, earlier })
+    (none, :use) => :used_while_off(Single { command })
+    (none, _) => :already_off(Single { command })
+  })
 }
 
 // ## Routines at once

@@ -10,6 +10,7 @@ import ./approvals { Decisions, Seen }
 import ./carryover { Carryover }
 import ./clashes
 import ./names { Name }
+import ./power
 import ./samples { call, off, on, start }
 import ./scenes { Crew, create, draft, replan, revise, with_server }
 import ./steps { Routine, Step }
@@ -206,7 +207,8 @@ fn Model.read_reports(edit self, crew: Crew, which: Int) {
   expect check.int_at("basis.max_running") == view.max_running
   expect check.int_at("basis.versions.size") == view.library.size
   expect unsafe.json_at("hazards") == json.encode(aborts.find_hazards(view.unfold(), view.carry))
-  expect unsafe.json_at("left_on") == json.encode(aborts.find_left_on(view.unfold(), view.carry))
+  expect unsafe.json_at("left_on")
+    == json.encode(power.find_faults(view.carry, view.unfold().commands).left_on)
   expect unsafe.json_at("has_overlap") == "{check.contains(`"overlap"`)}"
 
   fingerprint = check.text_at("fingerprint")

@@ -6,6 +6,7 @@ import ./aborts
 import ./carryover { Carryover }
 import ./clashes
 import ./names { Name }
+import ./power
 import ./samples
 import ./steps { Library, Step }
 import ./timeline { Call, Kind, Timeline }
@@ -327,7 +328,7 @@ test "a plan that takes over or hands over equipment is judged as the probe flie
         expect has_clash == probe.has_clash(carry, 8)
         if has_clash { continue }
         expect_same_hazards(unfolded, carry, probe)
-        expect aborts.find_left_on(unfolded, carry).is_empty()
+        expect power.find_faults(carry, unfolded.commands).left_on.is_empty()
         if starts_on.size > ends_on.size { clear_with_carried_off += 1 }
         if starts_on.size < ends_on.size { clear_with_on_handed_over += 1 }
       }

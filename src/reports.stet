@@ -7,10 +7,11 @@ import server/http { SignedIn }
 import server/verbs { Verbs }
 import ./aborts { Cancel, Hazard }
 import ./access { Bearer }
-import ./carryover { Carryover, On }
+import ./carryover { Carryover }
 import ./clashes { Clash }
 import ./names { Name }
 import ./plans { Basis }
+import ./power { On }
 import ./snapshots { Snapshot }
 import ./timeline { Command, Run, Timeline }
 
@@ -171,7 +172,7 @@ fn abort_report(
   // Whatever was asked, it names all that the plan never switches off and doesn't hand over.
   claim every equipment: Name {
     if succeeds {
-      (clashes.is_left_on(carry, unfolded.commands, equipment) and not carry.ends_on.has(equipment))
+      (power.is_left_on(carry, unfolded.commands, equipment) and not carry.ends_on.has(equipment))
         == any on in result.left_on { on.equipment() == equipment }
     }
   }
@@ -204,7 +205,7 @@ fn abort_report(
   AbortReport {
     fingerprint,
     hazards,
-    left_on: aborts.find_left_on(unfolded, carry),
+    left_on: power.find_faults(carry, unfolded.commands).left_on,
     has_overlap: clashes.has_overlap(unfolded),
     runs: unfolded.runs.filter(run => named.has(run.id)),
   }
