@@ -11,7 +11,7 @@ fn unsafe_cancels(routines: [(Name, List<Step>)], carry: Carryover = Carryover {
 }
 
 fn left_on(unfolded: Timeline, carry: Carryover) -> List<On> {
-  power.find_faults(carry, unfolded.commands).left_on
+  report(unfolded, carry, WhatIf {}).left_on
 }
 
 test "a cancel is unsafe from just after the on, up to and including the second of the off" {

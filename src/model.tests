@@ -10,7 +10,6 @@ import ./approvals { Decisions, Seen }
 import ./carryover { Carryover }
 import ./clashes
 import ./names { Name }
-import ./power
 import ./samples { call, off, on, start }
 import ./scenes { Crew, create, draft, replan, revise, with_server }
 import ./steps { Routine, Step }
@@ -206,9 +205,9 @@ fn Model.read_reports(edit self, crew: Crew, which: Int) {
   expect check.json_at("clashes") == json.encode(view.clashes())
   expect check.int_at("basis.max_running") == view.max_running
   expect check.int_at("basis.versions.size") == view.library.size
-  expect unsafe.json_at("hazards") == json.encode(aborts.find_hazards(view.unfold(), view.carry))
-  expect unsafe.json_at("left_on")
-    == json.encode(power.find_faults(view.carry, view.unfold().commands).left_on)
+  expected = aborts.report(view.unfold(), view.carry, aborts.WhatIf {})
+  expect unsafe.json_at("hazards") == json.encode(expected.hazards)
+  expect unsafe.json_at("left_on") == json.encode(expected.left_on)
   expect unsafe.json_at("has_overlap") == "{check.contains(`"overlap"`)}"
 
   fingerprint = check.text_at("fingerprint")

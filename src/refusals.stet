@@ -23,6 +23,10 @@ pub fn unknown_routine(name: Name) -> error.Error {
   )
 }
 
+pub fn unknown_run() -> error.Error {
+  error.new(422, "The plan has no such run.", code: "unknown_run")
+}
+
 pub fn used_by_routine(caller: Name) -> error.Error {
   error.with_sentence(error.conflict(code: "in_use"), `The routine {name} calls or starts it.`, [
     ("name", caller),

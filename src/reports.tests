@@ -1,5 +1,6 @@
 import keys
 import server/scenarios
+import ./names { Name }
 import ./samples { call, off, on, pause, start, use }
 import ./scenes {
   clashes_of, create, draft, draft_night, mission, night_mission, revise, set_limit, with_server,
