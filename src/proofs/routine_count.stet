@@ -1,5 +1,5 @@
 // Shows that counting the places which are held gives the sum of what the runs need.
-part of clashes
+part of routine_count
 
 spec fn depth_of(runs: [Run], id: Int) -> Int {
   decreases max(id, 0)
