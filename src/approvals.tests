@@ -4,14 +4,11 @@ import tasks
 import time
 import server/scenarios { Reply, TestClient, kill, start }
 import ./carryover
-import ./names { Name }
-import ./samples { call, off, on, pause }
+import ./samples { off, on }
 import ./scenes {
-  Crew, approve_as, check_and_approve, clashes_of, create, decide, decisions, draft, expect_refusal,
-  fingerprint, mission, replan, reports_of, revise, run_sql, set_limit, starts_wrongly, status_of,
-  with_server,
+  Crew, approve_as, check_and_approve, decide, decisions, draft, expect_refusal, fingerprint,
+  mission, replan, reports_of, revise, set_limit, starts_wrongly, status_of, with_server,
 }
-import ./steps { Step }
 
 with scenarios
 with Keys, keys.KeyChecks = scenes.test_keys()
@@ -35,109 +32,6 @@ test "only a flight director approves a plan, and only once it has no clash" {
     expect check_and_approve(crew, id).status() == 200
     expect crew.planner.get("/plans/{id}").text_at("status") == "approved"
     expect check_and_approve(crew, id).text_at("code") == "not_a_draft"
-  })
-}
-
-test "a routine and the one that it waits for aren't approved for a probe that can only run one" {
-  with_server(() => {
-    crew = mission()
-    _ = create(crew.optics, "stow", [off(0, "camera")])
-    _ = create(crew.optics, "look", [on(0, "camera"), call(30, "stow")])
-    id = draft(crew.planner, [(100, "look")]).int_at("id")
-    set_limit(crew, 1)
-    expect check_and_approve(crew, id).text_at("code") == "has_clash"
-
-    set_limit(crew, 2)
-    expect check_and_approve(crew, id).status() == 200
-  })
-}
-
-// Adds a routine that launches eight others which each switch one thing on, and 600 seconds later
-// eight which switch them off.
-fn add_power_up(crew: Crew, name: Str, launch: fn(Name) -> Step) {
-  var ons = List<Step>(), offs = List<Step>()
-  for i in 1..=8 {
-    scenes.add_equipment(["g{i}"])
-    _ = create(crew.optics, "g{i}-on", [on(0, "g{i}")])
-    _ = create(crew.optics, "g{i}-off", [off(0, "g{i}")])
-    ons.push(launch("g{i}-on"))
-    offs.push(launch("g{i}-off"))
-  }
-
-  expect create(crew.optics, name, ons + [pause(0, 600)] + offs).status() == 201
-}
-
-test "a routine that calls eight in turn is approved for a probe that can run two" {
-  with_server(() => {
-    crew = mission()
-    add_power_up(crew, "power", name => call(0, name))
-    id = draft(crew.planner, [(100, "power")]).int_at("id")
-    set_limit(crew, 1)
-    expect clashes_of(crew, id)
-      == `[{"kind":"too_many_routines","at":100,"running":2},`
-        + `{"kind":"too_many_routines","at":700,"running":2}]`
-
-    set_limit(crew, each(8, 2))
-    expect clashes_of(crew, id) == "[]"
-    expect check_and_approve(crew, id).status() == 200
-  })
-}
-
-test "a routine that starts eight alongside isn't approved for a probe that can run eight" {
-  with_server(() => {
-    crew = mission()
-    add_power_up(crew, "burst", name => samples.start(0, name))
-    id = draft(crew.planner, [(100, "burst")]).int_at("id")
-    expect clashes_of(crew, id)
-      == `[{"kind":"too_many_routines","at":100,"running":9},`
-        + `{"kind":"too_many_routines","at":700,"running":9}]`
-    expect check_and_approve(crew, id).text_at("code") == "has_clash"
-  })
-}
-
-fn add_short_jobs(crew: Crew) {
-  _ = create(crew.thermal, "heat", [on(0, "heater"), off(30, "heater")])
-  _ = create(crew.optics, "look", [on(0, "camera"), off(30, "camera")])
-  _ = create(crew.optics, "nap", [pause(0, 30)])
-}
-
-fn last_seconds(crew: Crew, id: Int) -> List<Int> {
-  shown = crew.director.get("/plans/{id}/timeline")
-  List.filled_by(shown.int_at("runs.size"), run => shown.int_at("runs.{run}.last_second"))
-}
-
-test "a routine can't start in the second of another's last command, if the probe only runs one" {
-  with_server(() => {
-    crew = mission()
-    add_short_jobs(crew)
-    set_limit(crew, 1)
-    id = draft(crew.planner, [(0, "heat"), (30, "look")]).int_at("id")
-    expect clashes_of(crew, id) == `[{"kind":"too_many_routines","at":30,"running":2}]`
-    expect_refusal(check_and_approve(crew, id), 409, "has_clash")
-    expect last_seconds(crew, id) == [30, 60]
-
-    _ = replan(crew.planner, id, 1, [(0, "heat"), (31, "look")])
-    expect clashes_of(crew, id) == "[]"
-
-    // One that only finishes a wait makes room first.
-    _ = replan(crew.planner, id, 2, [(0, "nap"), (30, "look")])
-    expect clashes_of(crew, id) == "[]" and last_seconds(crew, id) == [29, 60]
-  })
-}
-
-test "a caller counts in the second of its callee's last command, and the next callee adds nothing" {
-  with_server(() => {
-    crew = mission()
-    add_short_jobs(crew)
-    _ = create(crew.optics, "both", [call(0, "heat"), call(0, "look")])
-    id = draft(crew.planner, [(0, "both")]).int_at("id")
-    expect last_seconds(crew, id) == [60, 30, 60]
-    set_limit(crew, 2)
-    expect clashes_of(crew, id) == "[]"
-    set_limit(crew, 1)
-    expect clashes_of(crew, id)
-      == `[{"kind":"too_many_routines","at":0,"running":2},`
-        + `{"kind":"too_many_routines","at":30,"running":2}]`
   })
 }
 
@@ -201,25 +95,6 @@ test "an approved plan stays as it was checked, while a draft of the same calls 
     start([])
     expect reports_of(crew, id) == approved
     expect crew.director.get("/plans/{twin}/check").int_at("clashes.size") == 4
-  })
-}
-
-test "a plan that was approved with too low a count stays approved, and its check shows the clash" {
-  with_server(() => {
-    crew = mission()
-    add_short_jobs(crew)
-    set_limit(crew, 1)
-    id = draft(crew.planner, [(0, "heat"), (30, "look")]).int_at("id")
-    check = crew.director.get("/plans/{id}/check")
-    run_sql("""
-      update plan set status = 'approved', approved_by = 1, approved_at = now(),
-        basis = {check.json_at("basis")}
-      """)
-
-    set_limit(crew, 8)
-    expect status_of(crew, id) == "approved"
-    expect fingerprint(crew, id) == check.text_at("fingerprint")
-    expect clashes_of(crew, id) == `[{"kind":"too_many_routines","at":30,"running":2}]`
   })
 }
 

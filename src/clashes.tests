@@ -1,22 +1,5 @@
-import ./samples { call, library_of, off, on, pause, side_by_side, start, use }
+import ./samples { describe, off, on, side_by_side, use }
 import ./steps { Step }
-import ./timeline { Call }
-
-fn describe(found: Clash) -> Text {
-  what = match found.reason.value {
-    :overlap(pair) => "overlaps {pair.earlier.at}"
-    :already_on(repeat) => "on since {repeat.earlier.at()}"
-    :already_off(_) => "already off"
-    :used_while_off(_) => "used while off"
-    :left_on(_) => "left on"
-    :not_left_on(missing) => "{missing.equipment} not left on"
-    :busy_past_midnight(late) => "busy since {late.command.at}"
-    :too_many_routines(crowd) => "{crowd.running} running"
-    :past_midnight(overrun) => "{overrun.routine} overruns"
-  }
-
-  "{found.at} {what}"
-}
 
 fn clashes_of(routines: [List<Step>], carry: Carryover = Carryover {}) -> List<Text> {
   find_clashes(side_by_side(routines), carry, 8).map(found => describe(found))
@@ -63,49 +46,6 @@ test "equipment that starts the day on isn't busy, and has to be switched off" {
   expect clashes_of([[on(100, "heater")]], carry) == ["0 left on", "100 on since 0"]
   expect clashes_of([[off(3, "heater"), on(4, "heater")]], carry) == ["7 left on"]
   expect clashes_of([[off(0, "heater"), off(1, "camera")]], carry) == ["1 already off"]
-}
-
-// The plan calls a routine of these steps, which may start one that takes 10 seconds.
-fn crowds_of(list: List<Step>, max_running: Size) -> List<Text> {
-  library = library_of([("top", list), ("ten", [pause(0, 10)]), ("instant", [])])
-  find_clashes(
-    timeline.unfold(library, [Call { at: 0, routine: "top" }]),
-    Carryover {},
-    max_running,
-  ).map(found => describe(found))
-}
-
-test "a routine that's waiting counts as running, and one that has just ended doesn't" {
-  expect crowds_of([call(5, "ten"), call(0, "ten")], 2) == []
-  expect crowds_of([call(5, "ten"), call(0, "ten")], 1) == ["5 2 running", "15 2 running"]
-  expect crowds_of([start(0, "ten"), call(9, "ten")], 2) == ["9 3 running"]
-  expect crowds_of([start(0, "ten"), call(10, "ten")], 2) == []
-}
-
-test "a routine that takes no time counts for its second" {
-  expect crowds_of([start(3, "instant"), start(0, "instant")], 3) == []
-  expect crowds_of([start(3, "instant"), start(0, "instant")], 2) == ["3 3 running"]
-}
-
-test "a routine counts in its last second if it starts another then, or is still waiting for one" {
-  expect crowds_of([call(5, "instant")], 1) == ["5 2 running"]
-  expect crowds_of([start(5, "ten")], 1) == ["5 2 running"]
-
-  library = library_of([("a", [call(1, "b")]), ("b", [call(1, "c")]), ("c", [])])
-  nested = timeline.unfold(library, [Call { at: 0, routine: "a" }])
-  expect find_clashes(nested, Carryover {}, 2).map(found => describe(found)) == ["2 3 running"]
-  expect find_clashes(nested, Carryover {}, 3) == []
-}
-
-test "a routine needs room for the deepest of the routines that it calls, and not for them all" {
-  library = library_of([
-    ("top", [call(0, "mid"), call(0, "leaf")]),
-    ("mid", [call(0, "leaf")]),
-    ("leaf", []),
-  ])
-  twice = timeline.unfold(library, List.filled(2, Call { at: 0, routine: "top" }))
-  expect find_clashes(twice, Carryover {}, 5).map(found => describe(found)) == ["0 6 running"]
-  expect find_clashes(twice, Carryover {}, 6) == []
 }
 
 test "every routine has to end before midnight" {

@@ -1,5 +1,6 @@
-// Short ways to write routines in tests.
+// Short ways to write routines and clashes in tests.
 import format
+import ./clashes { Clash }
 import ./names { Name }
 import ./steps { Action, BusySeconds, Library, Routine, Seconds, Step, Switch, Target, Use, Wait }
 import ./timeline { Call, Timeline }
@@ -24,4 +25,20 @@ pub fn library_of(routines: [(Name, List<Step>)]) -> Library {
 pub fn side_by_side(routines: [List<Step>]) -> Timeline {
   library = library_of(List.filled_by(routines.size, i => (Name("r{i}"), copy routines[i])))
   timeline.unfold(library, library.keys().map(routine => Call { at: 0, routine }))
+}
+
+pub fn describe(found: Clash) -> Text {
+  what = match found.reason.value {
+    :overlap(pair) => "overlaps {pair.earlier.at}"
+    :already_on(repeat) => "on since {repeat.earlier.at()}"
+    :already_off(_) => "already off"
+    :used_while_off(_) => "used while off"
+    :left_on(_) => "left on"
+    :not_left_on(missing) => "{missing.equipment} not left on"
+    :busy_past_midnight(late) => "busy since {late.command.at}"
+    :too_many_routines(crowd) => "{crowd.running} running"
+    :past_midnight(overrun) => "{overrun.routine} overruns"
+  }
+
+  "{found.at} {what}"
 }
