@@ -93,7 +93,7 @@ pub fn report(unfolded: Timeline, carry: Carryover, asked: WhatIf) -> Report {
 
   // Whatever was asked, it says whether the check lists an overlap.
   claim if succeeds {
-    result.has_overlap == not clashes.takes_turns(unfolded.commands)
+    result.has_overlap == not clashes.has_no_overlap(unfolded.commands)
   }
 
   // It never reads as safe when that depends on the order of commands within a second.

@@ -1,4 +1,7 @@
 // Finds what's wrong with a timeline.
+//
+// Among the spec functions, `is_real_…` says that a clash of that kind is true of the plan, and
+// `names_…` that a clash is the one about a given run, command or piece of equipment.
 import format
 import json { Json }
 import ./carryover { Carryover }
@@ -39,16 +42,16 @@ pub fn find_clashes(unfolded: Timeline, carry: Carryover, max_running: Size) -> 
 
   // Each clash is of the right kind, at the right time, and names what really causes it.
   claim every each in result {
-    is_overlap(unfolded.commands, each)
-      or is_wrong_state(carry, unfolded.commands, each)
-      or is_crowd(unfolded.runs, max_running, each)
-      or is_overrun(unfolded.runs, each)
-      or is_late_command(carry, unfolded.commands, each)
+    is_real_overlap(unfolded.commands, each)
+      or is_real_wrong_state(carry, unfolded.commands, each)
+      or is_real_too_many_routines(unfolded.runs, max_running, each)
+      or is_real_past_midnight(unfolded.runs, each)
+      or is_real_busy_past_midnight(carry, unfolded.commands, each)
   }
 
   // It lists an overlap just when there is one.
   claim (any each in result { each.reason.value is :overlap(_) })
-    == not takes_turns(unfolded.commands)
+    == not has_no_overlap(unfolded.commands)
 
   // Each crowded second in which a run starts is reported once, and each late run is named.
   claim every run in unfolded.runs {
@@ -57,35 +60,35 @@ pub fn find_clashes(unfolded: Timeline, carry: Carryover, max_running: Size) -> 
 
   claim every run in unfolded.runs {
     if run.end >= seconds_in_day {
-      any each in result { blames(each, run) }
+      any each in result { names_run_past_midnight(each, run) }
     }
   }
 
   // So is each piece of equipment that isn't handed over as `ends_on` says, and each late command.
   claim every equipment in carry.ends_on {
     if not is_left_on(carry, unfolded.commands, equipment) {
-      any each in result { misses(each, equipment) }
+      any each in result { names_equipment_not_left_on(each, equipment) }
     }
   }
 
   claim every command in unfolded.commands {
-    if is_late(carry, command) {
-      any each in result { calls_late(each, command) }
+    if is_handed_over_busy(carry, command) {
+      any each in result { names_command_past_midnight(each, command) }
     }
   }
 
   found = overlaps(unfolded.commands)
     + wrong_states(carry, unfolded.commands)
     + crowds(unfolded, max_running)
-    + overruns(unfolded.runs)
-    + late_commands(carry, unfolded.commands)
+    + runs_past_midnight(unfolded.runs)
+    + commands_past_midnight(carry, unfolded.commands)
   prove every second: Int {
     crowds_at(found, second) == crowds_at(crowds(unfolded, max_running), second)
   } by {
     prove crowds_at(overlaps(unfolded.commands), second) == 0
     prove crowds_at(wrong_states(carry, unfolded.commands), second) == 0
-    prove crowds_at(overruns(unfolded.runs), second) == 0
-    prove crowds_at(late_commands(carry, unfolded.commands), second) == 0
+    prove crowds_at(runs_past_midnight(unfolded.runs), second) == 0
+    prove crowds_at(commands_past_midnight(carry, unfolded.commands), second) == 0
   }
 
   prove if overlaps(unfolded.commands).first() is some(first) {
@@ -96,16 +99,16 @@ pub fn find_clashes(unfolded: Timeline, carry: Carryover, max_running: Size) -> 
 }
 
 pub spec fn is_clear(unfolded: Timeline, carry: Carryover, max_running: Int) -> Bool {
-  takes_turns(unfolded.commands)
+  has_no_overlap(unfolded.commands)
     and is_switched_properly(carry, unfolded.commands)
     and is_never_crowded(unfolded.runs, max_running)
     and (every run in unfolded.runs { run.end < seconds_in_day })
-    and every command in unfolded.commands { not is_late(carry, command) }
+    and every command in unfolded.commands { not is_handed_over_busy(carry, command) }
 }
 
 // ## One command at a time
 
-pub spec fn takes_turns(commands: [Command]) -> Bool {
+pub spec fn has_no_overlap(commands: [Command]) -> Bool {
   every later in 0..commands.size {
     every earlier in 0..later {
       if commands[earlier].equipment == commands[later].equipment {
@@ -135,7 +138,7 @@ pub proof fn no_equipment_has_two_jobs(
 }
 
 // The clash names two of the commands, and the later one is sent while the other is still at work.
-spec fn is_overlap(commands: [Command], found: Clash) -> Bool {
+spec fn is_real_overlap(commands: [Command], found: Clash) -> Bool {
   :overlap(pair) = found.reason.value else return false
   found.at == pair.command.at
     and is_busy_with(pair.earlier, pair.command.equipment, found.at)
@@ -145,15 +148,15 @@ spec fn is_overlap(commands: [Command], found: Clash) -> Bool {
 }
 
 pub fn has_overlap(unfolded: Timeline) -> Bool {
-  claim result == not takes_turns(unfolded.commands)
+  claim result == not has_no_overlap(unfolded.commands)
 
   not overlaps(unfolded.commands).is_empty()
 }
 
 fn overlaps(commands: [Command]) -> List<Clash> {
   proved require timeline.is_in_order(commands)
-  claim result.is_empty() == takes_turns(commands)
-  claim every each in result { is_overlap(commands, each) }
+  claim result.is_empty() == has_no_overlap(commands)
+  claim every each in result { is_real_overlap(commands, each) }
 
   // For each piece of equipment, the position of the command that keeps it busy until latest.
   var found = List<Clash>(), busiest = Map<Name, Int>()
@@ -191,7 +194,7 @@ spec fn finds(carry: Carryover, commands: [Command], command: Command, since: On
   }
 }
 
-spec fn is_wrong_state(carry: Carryover, commands: [Command], found: Clash) -> Bool {
+spec fn is_real_wrong_state(carry: Carryover, commands: [Command], found: Clash) -> Bool {
   match found.reason.value {
     :already_on(Repeat { command, earlier }) =>
       found.at == command.at and command.kind == :on and finds(carry, commands, command, earlier)
@@ -209,16 +212,16 @@ spec fn is_wrong_state(carry: Carryover, commands: [Command], found: Clash) -> B
   }
 }
 
-spec fn misses(found: Clash, equipment: Name) -> Bool {
+spec fn names_equipment_not_left_on(found: Clash, equipment: Name) -> Bool {
   found.reason.value is :not_left_on(missing) and missing.equipment == equipment
 }
 
 fn wrong_states(carry: Carryover, commands: [Command]) -> List<Clash> {
   claim result.is_empty() == is_switched_properly(carry, commands)
-  claim every each in result { is_wrong_state(carry, commands, each) }
+  claim every each in result { is_real_wrong_state(carry, commands, each) }
   claim every equipment in carry.ends_on {
     if not is_left_on(carry, commands, equipment) {
-      any each in result { misses(each, equipment) }
+      any each in result { names_equipment_not_left_on(each, equipment) }
     }
   }
 
@@ -240,7 +243,7 @@ fn wrong_state(command: Command, since: On?) -> Clash {
 
 // ## Routines at once
 
-spec fn is_crowd(runs: [Run], max_running: Int, found: Clash) -> Bool {
+spec fn is_real_too_many_routines(runs: [Run], max_running: Int, found: Clash) -> Bool {
   :too_many_routines(count) = found.reason.value else return false
   routine_count.is_real_crowd(runs, max_running, found.at, count.running)
 }
@@ -252,7 +255,7 @@ spec fn crowds_at(found: [Clash], second: Int) -> Int {
 fn crowds(unfolded: Timeline, max_running: Size) -> List<Clash> {
   spec runs = unfolded.runs
   claim result.is_empty() == is_never_crowded(runs, max_running)
-  claim every each in result { is_crowd(runs, max_running, each) }
+  claim every each in result { is_real_too_many_routines(runs, max_running, each) }
   claim every run in runs {
     crowds_at(result, run.start) == Int(running_at(runs, run.start) > max_running)
   }
@@ -278,24 +281,24 @@ pub proof fn no_order_within_a_second_is_too_crowded(
 
 // ## Within the day
 
-spec fn is_overrun(runs: [Run], found: Clash) -> Bool {
+spec fn is_real_past_midnight(runs: [Run], found: Clash) -> Bool {
   :past_midnight(overrun) = found.reason.value else return false
   found.at == seconds_in_day and any run in runs {
     run.id == overrun.run and run.routine == overrun.routine and run.end >= seconds_in_day
   }
 }
 
-spec fn blames(found: Clash, run: Run) -> Bool {
+spec fn names_run_past_midnight(found: Clash, run: Run) -> Bool {
   found.reason.value is :past_midnight(overrun) and overrun.run == run.id
 }
 
 // The next day's plan is checked by itself, so nothing of this one may still be running then.
-fn overruns(runs: [Run]) -> List<Clash> {
+fn runs_past_midnight(runs: [Run]) -> List<Clash> {
   claim result.is_empty() == every run in runs { run.end < seconds_in_day }
-  claim every each in result { is_overrun(runs, each) }
+  claim every each in result { is_real_past_midnight(runs, each) }
   claim every run in runs {
     if run.end >= seconds_in_day {
-      any each in result { blames(each, run) }
+      any each in result { names_run_past_midnight(each, run) }
     }
   }
 
@@ -307,26 +310,26 @@ fn overruns(runs: [Run]) -> List<Clash> {
     })))
 }
 
-spec fn is_late(carry: Carryover, command: Command) -> Bool {
+spec fn is_handed_over_busy(carry: Carryover, command: Command) -> Bool {
   carry.ends_on.has(command.equipment) and command.at + command.seconds > seconds_in_day
 }
 
-spec fn is_late_command(carry: Carryover, commands: [Command], found: Clash) -> Bool {
+spec fn is_real_busy_past_midnight(carry: Carryover, commands: [Command], found: Clash) -> Bool {
   :busy_past_midnight(Single { command }) = found.reason.value else return false
-  found.at == seconds_in_day and commands.has(command) and is_late(carry, command)
+  found.at == seconds_in_day and commands.has(command) and is_handed_over_busy(carry, command)
 }
 
-spec fn calls_late(found: Clash, command: Command) -> Bool {
+spec fn names_command_past_midnight(found: Clash, command: Command) -> Bool {
   found.reason.value is :busy_past_midnight(late) and late.command == command
 }
 
 // The next day's plan takes it that what it's handed isn't busy.
-fn late_commands(carry: Carryover, commands: [Command]) -> List<Clash> {
-  claim result.is_empty() == every command in commands { not is_late(carry, command) }
-  claim every each in result { is_late_command(carry, commands, each) }
+fn commands_past_midnight(carry: Carryover, commands: [Command]) -> List<Clash> {
+  claim result.is_empty() == every command in commands { not is_handed_over_busy(carry, command) }
+  claim every each in result { is_real_busy_past_midnight(carry, commands, each) }
   claim every command in commands {
-    if is_late(carry, command) {
-      any each in result { calls_late(each, command) }
+    if is_handed_over_busy(carry, command) {
+      any each in result { names_command_past_midnight(each, command) }
     }
   }
 
