@@ -94,7 +94,7 @@ pub Order is http.Order<Bearer> {
   }
 }
 
-pub check Engineer { caller: SignedIn<Bearer>, pub readonly team: Name }
+pub check Engineer { pub readonly caller: SignedIn<Bearer>, pub readonly team: Name }
 
 pub Engineer is verbs.Caller<Bearer> {
   checks = ["engineer"]
@@ -107,7 +107,7 @@ pub Engineer is verbs.Caller<Bearer> {
   }
 }
 
-pub check Planner { caller: SignedIn<Bearer> }
+pub check Planner { pub readonly caller: SignedIn<Bearer> }
 
 pub Planner is verbs.Caller<Bearer> {
   checks = ["planner"]
@@ -117,7 +117,7 @@ pub Planner is verbs.Caller<Bearer> {
   }
 }
 
-pub check Director { caller: SignedIn<Bearer>, pub readonly account: Int }
+pub check Director { pub readonly caller: SignedIn<Bearer>, pub readonly account: Int }
 
 pub Director is verbs.Caller<Bearer> {
   checks = ["director"]
@@ -125,35 +125,6 @@ pub Director is verbs.Caller<Bearer> {
     if by.role != Int(Role.director) { fail error.forbidden("Only a flight director may do that.") }
     Director { account: by.id.account, caller: by }
   }
-}
-
-// A caller who may save something.
-pub trait Writer<C>: verbs.Caller<C> {
-  // Whether their writes may overlap each other's. If so, each has to lock any row that it reads
-  // and then changes, and mustn't change what another checks.
-  const shares_turn: Bool = false
-
-  signed_in(self) -> SignedIn<C>
-}
-
-pub Engineer is Writer<Bearer> {
-  fn signed_in(self) -> SignedIn<Bearer> { @caller }
-}
-
-// Nothing that a planner does depends on other drafts.
-pub Planner is Writer<Bearer> {
-  shares_turn = true
-  fn signed_in(self) -> SignedIn<Bearer> { @caller }
-}
-
-pub Director is Writer<Bearer> {
-  fn signed_in(self) -> SignedIn<Bearer> { @caller }
-}
-
-// The admin only adds teams, accounts and equipment, which are never taken away.
-pub Staff<C: Copy + Owned> is Writer<C> {
-  shares_turn = true
-  fn signed_in(self) -> SignedIn<C> { http.caller_of_staff(self) }
 }
 
 // ## Tables

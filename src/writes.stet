@@ -1,19 +1,53 @@
 // Writes take turns, across all copies of the server. So what a handler has checked is still true
 // when it commits, and a long one never has to start again because of a short one.
 import error
+import sql
 import type_parts
 import server/db { ForAdmit, Tx }
-import server/http { Input }
+import server/http { Input, SignedIn, Staff }
 import server/marks
 import server/repeats
 import server/row_ids
 import server/slots
 import server/verbs { Outcome }
-import ./access { Bearer, Writer }
+import ./access { Bearer, Director, Engineer, Planner }
 
-// How many of one copy's writes may have a connection, if they share a turn. The others wait
-// without one, so that there are always some left for reading, and for replacing a token.
-const max_writes = 4
+// A caller who may save something.
+pub trait Writer<C>: verbs.Caller<C> {
+  // Whether their writes may overlap each other's. If so, each has to lock any row that it reads
+  // and then changes, and mustn't change what another checks.
+  const shares_turn: Bool = false
+
+  signed_in(self) -> SignedIn<C>
+}
+
+pub Engineer is Writer<Bearer> {
+  fn signed_in(self) -> SignedIn<Bearer> { @caller }
+}
+
+// Nothing that a planner does depends on other drafts.
+pub Planner is Writer<Bearer> {
+  shares_turn = true
+  fn signed_in(self) -> SignedIn<Bearer> { @caller }
+}
+
+pub Director is Writer<Bearer> {
+  fn signed_in(self) -> SignedIn<Bearer> { @caller }
+}
+
+// The admin only adds teams, accounts and equipment, which are never taken away.
+pub Staff<C: Copy + Owned> is Writer<C> {
+  shares_turn = true
+  fn signed_in(self) -> SignedIn<C> { http.caller_of_staff(self) }
+}
+
+// How many of one copy's connections its writes may have. Those that don't fit wait without one, so
+// that there are always some left for reading, and for replacing a token.
+const write_slots = 4
+
+// The key of the advisory lock that gives a turn. Every program that writes has to use the same
+// one, so README.md gives it, and it can't change.
+const turn_lock: Sql = "1"
 
 // This includes the wait for other writes.
 const time_limit = 5m
@@ -44,8 +78,11 @@ fn save<W: Writer<Bearer>, A: record of Input, R: row_ids.Searchable + Outcome o
   from handle
 
   key = repeats.key_sent(call)
-  places = if W.shares_turn { 1 } else { max_writes }
-  slots.run_when_free_by_size("writes", places, max_writes, time_limit, () => {
+
+  // A write that has its turn alone takes every slot, since any other would only hold a connection
+  // while it waited for the lock.
+  slots_needed = if W.shares_turn { 1 } else { write_slots }
+  slots.run_when_free_by_size("writes", slots_needed, write_slots, time_limit, () => {
     verbs.change_once<http.Router<Bearer>, W, A, R>(call, key, :optional, (caller, tx) => {
       take_turn(edit tx, W.shares_turn)
 
@@ -62,9 +99,9 @@ fn save<W: Writer<Bearer>, A: record of Input, R: row_ids.Searchable + Outcome o
 // asked for, which it doesn't do with a row's, so a stream of shared ones can't keep another out.
 fn take_turn(edit tx: Tx, is_shared: Bool) {
   if is_shared {
-    tx.execute("select pg_advisory_xact_lock_shared(1)")
+    tx.execute("select pg_advisory_xact_lock_shared({turn_lock})")
   } else {
-    tx.execute("select pg_advisory_xact_lock(1)")
+    tx.execute("select pg_advisory_xact_lock({turn_lock})")
   }
 }
 
