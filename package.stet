@@ -7,6 +7,7 @@ limits src/main.stet
 
   // One file says which rows a statement can reach. Plain SQL can reach any (stet doc POSTGRES).
   only src/access may use server/tables
+  only src/tokens may use src/access.token_owner, src/access.own_account_to_lock
   only src/catalog may use src/access.versions_to_add
   only src/approvals may use src/access.plans_to_decide
   nobody may use db.unchecked

@@ -7,9 +7,11 @@ import server/db { Tx }
 import server/http { Created, Staff }
 import server/row
 import server/verbs { Verbs }
-import ./access { Bearer, Role }
+import ./access
 import ./names { Name }
 import ./refusals
+import ./roles { Role }
+import ./tokens { Bearer }
 import ./writes
 
 pub fn add_routes(edit router: http.Router<Bearer>) {
@@ -55,7 +57,7 @@ fn add_account(staff: Staff<Bearer>, edit tx: Tx, new: NewAccount) -> Created<Ad
 
 // The account's last token stops working.
 fn replace_token(staff: Staff<Bearer>, edit tx: Tx, id: Int) -> http.Response {
-  if id == access.first_admin_id {
+  if id == tokens.first_admin_id {
     fail error.conflict("To replace that token, change ADMIN_TOKEN.", code: "token_is_a_setting")
   }
 
@@ -63,7 +65,7 @@ fn replace_token(staff: Staff<Bearer>, edit tx: Tx, id: Int) -> http.Response {
   // be of that same token.
   accounts = access.accounts_for_staff(staff)
   _ = error.found(tx.one<Int>("select id from {accounts} where id = {id} for no key update"))
-  access.hold_token(edit tx, http.caller_of_staff(staff))
+  tokens.hold_token(edit tx, http.caller_of_staff(staff))
 
   token = auth.new_token()
   tx.must_change("update {accounts} set token_hash = {token.hash} where id = {id}")

@@ -4,12 +4,14 @@ import json { Json }
 import time { Date }
 import server/db { Tx }
 import server/http
-import ./access { Bearer, Director }
+import ./access
 import ./clashes
 import ./handovers
 import ./plans { Basis, Status }
 import ./refusals
+import ./roles { Director }
 import ./snapshots { Snapshot }
+import ./tokens { Bearer }
 import ./writes
 
 pub fn add_routes(edit router: http.Router<Bearer>) {

@@ -2,10 +2,11 @@
 import json { Json }
 import sql { Row }
 import server/db { Tx }
-import ./access { Engineer }
+import ./access
 import ./cycles
 import ./names { Name }
 import ./refusals
+import ./roles { Engineer }
 import ./steps { Library, Routine, Step }
 import ./timeline { max_steps }
 

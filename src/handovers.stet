@@ -5,9 +5,10 @@ import time { Date }
 import server/db { Tx }
 import server/http { SignedIn }
 import server/verbs { Verbs }
-import ./access { Bearer }
+import ./access
 import ./names { Name }
 import ./refusals
+import ./tokens { Bearer }
 
 pub fn add_routes(edit router: http.Router<Bearer>) { router.query("GET /handover", show_handover) }
 

@@ -8,7 +8,7 @@ import system
 import server/config
 import server/db { Db, Tx }
 import server/http
-import ./access { Bearer, Role }
+import ./access
 import ./accounts
 import ./approvals { Approval, Decisions }
 import ./clashes
@@ -17,9 +17,11 @@ import ./handovers
 import ./plans
 import ./refusals
 import ./reports
+import ./roles { Role }
 import ./routines
 import ./snapshots { Snapshot }
 import ./spacecraft
+import ./tokens { Bearer }
 
 // Whichever route approves a plan has loaded it in the same transaction, and found a draft that has
 // the fingerprint in the request and no clash. It records the versions and the limit that it
@@ -90,10 +92,10 @@ fn main() {
         host,
         port,
         http_config,
-        request => access.sign_in(request, admin_token),
+        request => tokens.sign_in(request, admin_token),
         refusals.respond,
         add_routes,
-        order: access.Order {},
+        order: tokens.Order {},
       )
     }
   })

@@ -8,12 +8,14 @@ import server/http { Created, SignedIn }
 import server/owned
 import server/row
 import server/verbs { Verbs }
-import ./access { Bearer, Planner }
+import ./access
 import ./carryover { Carryover }
 import ./catalog { VersionKey }
 import ./names { Name }
+import ./roles { Planner }
 import ./spacecraft { MaxRunning }
 import ./timeline { Call }
+import ./tokens { Bearer }
 import ./writes
 
 pub fn add_routes(edit router: http.Router<Bearer>) {

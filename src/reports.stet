@@ -7,12 +7,12 @@ import server/db
 import server/http { SignedIn }
 import server/verbs { Verbs }
 import ./aborts { UnknownRun, WhatIf }
-import ./access { Bearer }
 import ./clashes { Clash }
 import ./plans { Basis }
 import ./refusals
 import ./snapshots { Snapshot }
 import ./timeline { Command, Run }
+import ./tokens { Bearer }
 
 pub fn add_routes(edit router: http.Router<Bearer>) {
   router.read("GET /plans/:id/timeline", show_timeline)

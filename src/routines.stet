@@ -6,11 +6,13 @@ import server/db { Page, Tx }
 import server/http { Created, SignedIn }
 import server/owned
 import server/verbs { Verbs }
-import ./access { Bearer, Engineer }
+import ./access
 import ./catalog
 import ./names { Name }
 import ./refusals
+import ./roles { Engineer }
 import ./steps { Routine, Step }
+import ./tokens { Bearer }
 import ./writes
 
 pub fn add_routes(edit router: http.Router<Bearer>) {

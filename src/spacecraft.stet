@@ -6,9 +6,11 @@ import server/http { SignedIn, Staff }
 import server/owned
 import server/row
 import server/verbs { Verbs }
-import ./access { Bearer, Director }
+import ./access
 import ./names { Name }
 import ./refusals
+import ./roles { Director }
+import ./tokens { Bearer }
 import ./writes
 
 pub fn add_routes(edit router: http.Router<Bearer>) {

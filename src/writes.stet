@@ -10,7 +10,8 @@ import server/repeats
 import server/row_ids
 import server/slots
 import server/verbs { Outcome }
-import ./access { Bearer, Director, Engineer, Planner }
+import ./roles { Director, Engineer, Planner }
+import ./tokens { Bearer }
 
 // A caller who may save something.
 pub trait Writer<C>: verbs.Caller<C> {
@@ -87,9 +88,9 @@ fn save<W: Writer<Bearer>, A: record of Input, R: row_ids.Searchable + Outcome o
       take_turn(edit tx, W.shares_turn)
 
       // The token may be replaced while this waits, or while it works.
-      access.require_token(edit tx, caller.signed_in())
+      tokens.require_token(edit tx, caller.signed_in())
       reply = handle(caller, edit tx)
-      access.hold_token(edit tx, caller.signed_in())
+      tokens.hold_token(edit tx, caller.signed_in())
       reply
     })
   }) else fail error.unavailable("it waited too long for other writes")

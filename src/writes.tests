@@ -6,7 +6,7 @@ import tasks
 import server/db
 import server/scenarios { Reply, TestClient, wait }
 import server/test_db
-import ./access { Role }
+import ./roles { Role }
 import ./samples { on }
 import ./scenes {
   Crew, account_of, admin, check_and_approve, clashes_of, create, draft, mission, replan, revise,
