@@ -5,7 +5,7 @@ import sql
 import server/auth
 import server/db { Tx }
 import server/http { SignedIn }
-import ./access { Accounts }
+import ./access
 import ./roles { Role }
 
 // The first migration adds this account.
@@ -37,21 +37,21 @@ fn look_up(hash: [u8; 32]) -> auth.LookupResult<Bearer> {
 
 fn token_ended() -> error.Error { error.new(401, "sign in to do this") }
 
-fn account_with_token(by: SignedIn<Bearer>) -> sql.Writable<Accounts> {
-  access.own_account_to_lock(by).where("token_hash is not distinct from {by.id.token_hash}")
-}
-
 // Fails with 401 if the caller's token has been replaced since they signed in.
-pub fn require_token(edit tx: Tx, by: SignedIn<Bearer>) {
-  if tx.one<Int>("select id from {account_with_token(by)}") is none { fail token_ended() }
-}
+pub fn require_token(edit tx: Tx, by: SignedIn<Bearer>) { check_token(edit tx, by, "") }
 
 // Like require_token, and the token then can't be replaced until the commit, so call it just before
 // that. The lock isn't a shared one, because a stream of those would keep a replacement waiting.
 pub fn hold_token(edit tx: Tx, by: SignedIn<Bearer>) {
-  if tx.one<Int>("select id from {account_with_token(by)} for no key update") is none {
-    fail token_ended()
-  }
+  check_token(edit tx, by, "for no key update")
+}
+
+type RowLock {}
+
+fn check_token(edit tx: Tx, by: SignedIn<Bearer>, lock: sql.Fragment<RowLock>) {
+  account =
+    access.own_account_to_lock(by).where("token_hash is not distinct from {by.id.token_hash}")
+  if tx.one<Int>("select id from {account} {lock}") is none { fail token_ended() }
 }
 
 // The library signs a caller in again if their request is slow to arrive or to start, but answers
