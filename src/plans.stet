@@ -74,48 +74,75 @@ fn list_plans(_: SignedIn<Bearer>, filter: Filter, paging: owned.Wanted<100>) ->
 }
 
 type Calls = List<Call> where it.size <= 5_000
-type Equipment = List<Name> where Set.of(it).size == it.size, "can't have a name twice"
+type EquipmentList = List<Name> where Set.of(it).size == it.size, "can't have a name twice"
 
-data NewPlan is Json { day: Date, calls: Calls, starts_on: Equipment = [], ends_on: Equipment = [] }
+// All that a planner writes of a plan.
+data Contents is Json {
+  day: Date,
+  calls: Calls,
+  starts_on: EquipmentList = [],
+  ends_on: EquipmentList = [],
+}
+
+// The same, as it's stored.
+data Checked {
+  day: Date,
+  calls: json.AsText<List<Call>>,
+  starts_on: List<Name>,
+  ends_on: List<Name>,
+}
+
+// Refuses a name that doesn't exist, and sorts the lists, since the database compares them as they
+// are. A draft may have clashes, since finding them is what it's for.
+fn checked(edit tx: Tx, contents: Contents) -> Checked {
+  catalog.require_routines(edit tx, contents.calls.map(call => copy call.routine))
+  catalog.require_equipment(edit tx, contents.starts_on + contents.ends_on)
+  Checked {
+    day: contents.day,
+    calls: json.AsText<List<Call>>(contents.calls),
+    starts_on: contents.starts_on.sorted(),
+    ends_on: contents.ends_on.sorted(),
+  }
+}
+
 data Saved is Json, Row { id: Int, revision: Int }
 
-// A draft may have clashes, since finding them is what it's for.
-fn add_plan(planner: Planner, edit tx: Tx, new: NewPlan) -> Created<Saved> {
-  catalog.require_routines(edit tx, new.calls.map(call => copy call.routine))
-  catalog.require_equipment(edit tx, new.starts_on + new.ends_on)
+fn add_plan(planner: Planner, edit tx: Tx, contents: Contents) -> Created<Saved> {
+  new = checked(edit tx, contents)
   Created(row.required(tx.execute_one<Saved>("""
     insert into {access.drafts(planner)} (day, calls, starts_on, ends_on)
-    values ({new.day}, {json.AsText<List<Call>>(new.calls)},
-      {new.starts_on.sorted()}::text[], {new.ends_on.sorted()}::text[])
+    values ({new.day}, {new.calls}, {new.starts_on}::text[], {new.ends_on}::text[])
     returning id, revision
     """)))
 }
 
-// `based_on` is the revision that was edited.
+// `based_on` is the revision that was edited. The rest isn't a `format.Flat<Contents>`, since a
+// body with two bad fields would then be refused for another than its first.
 data Revision is Json {
   based_on: Int,
   day: Date,
   calls: Calls,
-  starts_on: Equipment = [],
-  ends_on: Equipment = [],
+  starts_on: EquipmentList = [],
+  ends_on: EquipmentList = [],
 }
 
-fn revise_plan(planner: Planner, edit tx: Tx, id: Int, new: Revision) -> Saved {
+fn revise_plan(planner: Planner, edit tx: Tx, id: Int, take edited: Revision) -> Saved {
+  Revision { based_on, day, calls, starts_on, ends_on } = take edited
+
   // Planners share a turn, so another may be editing it too.
   tx.execute("select id from {access.drafts(planner)} where id = {id} for no key update")
   plan = find(edit tx, id)
   plan.require_draft()
-  if plan.revision != new.based_on {
+  if plan.revision != based_on {
     fail error.conflict("The plan has changed since that revision.", code: "stale")
   }
 
-  catalog.require_routines(edit tx, new.calls.map(call => copy call.routine))
-  catalog.require_equipment(edit tx, new.starts_on + new.ends_on)
+  new = checked(edit tx, Contents { day, calls, starts_on, ends_on })
   revision = plan.revision + 1
   tx.must_change("""
     update {access.drafts(planner)}
-    set day = {new.day}, calls = {json.AsText<List<Call>>(new.calls)}, revision = {revision},
-      starts_on = {new.starts_on.sorted()}::text[], ends_on = {new.ends_on.sorted()}::text[]
+    set day = {new.day}, calls = {new.calls}, revision = {revision},
+      starts_on = {new.starts_on}::text[], ends_on = {new.ends_on}::text[]
     where id = {id}
     """)
   Saved { id, revision }

@@ -109,3 +109,12 @@ test "a plan has at most 5,000 calls, whether it's new or edited" {
     expect plan.int_at("calls.size") == 5_000 and plan.int_at("revision") == 1
   })
 }
+
+test "an edit with several bad fields is refused for the first of them" {
+  with_server(() => {
+    planner = add_account("pat", "planner")
+    path = "/plans/{draft(planner, []).int_at("id")}"
+    expect planner.put(path, "\{}").text_at("field") == "based_on"
+    expect planner.put(path, `{"day":"x","based_on":null,"calls":[]}`).text_at("field") == "day"
+  })
+}
