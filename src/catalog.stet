@@ -1,4 +1,6 @@
-// Loads and saves the versions of routines. A version never changes once it's saved.
+// Loads and saves the versions of routines, which never change once they're saved. It also checks
+// that the routines and equipment which a step or a plan names exist, and that nothing names a
+// routine that's to be deleted.
 import json { Json }
 import sql { Row }
 import server/db { Tx }
@@ -15,21 +17,25 @@ pub data VersionKey is Json, Row { routine: Name, version: Int }
 data Summary is Row { key: VersionKey, step_count: Int }
 data Stored is Row { routine: Name, version: Int, steps: json.AsText<List<Step>> }
 
+data Latest is Row { routine: Name, version: Int, step_count: Int, callees: List<Name> }
+
+fn latest_versions() -> sql.Rows<Latest> {
+  """
+    select name as routine, routine.version, step_count, callees
+    from {access.routines()} join {access.versions()}
+      on routine_version.routine = routine.name and routine_version.version = routine.version
+    """
+}
+
 // Returns the latest version of each of these routines and of all that they lead to.
 pub fn latest_library(edit tx: Tx, roots: [Name]) -> Library {
   reached = tx.all<Summary>("""
     with recursive reached (name) as (
       select unnest({roots}::text[])
       union
-      select unnest(routine_version.callees) from reached
-      join {access.routines()} on routine.name = reached.name
-      join {access.versions()}
-        on routine_version.routine = routine.name and routine_version.version = routine.version
+      select unnest(callees) from reached join {latest_versions()} on routine = reached.name
     )
-    select routine_version.routine, routine_version.version, routine_version.step_count from reached
-    join {access.routines()} on routine.name = reached.name
-    join {access.versions()}
-      on routine_version.routine = routine.name and routine_version.version = routine.version
+    select routine, version, step_count from reached join {latest_versions()} on routine = reached.name
     """)
 
   // Each would be unfolded at least once, so this is known before their steps are loaded.
@@ -69,20 +75,29 @@ fn as_library(stored: [Stored]) -> Library {
 }
 
 pub fn require_routines(edit tx: Tx, wanted: [Name]) {
-  known = Set.of(tx.all<Name>("select name from {access.routines()} where name = any({wanted})"))
-  if wanted.first_where(name => not known.has(name)) is some(name) {
+  if first_unknown(edit tx, access.routines(), wanted) is some(name) {
     fail refusals.unknown_routine(name)
   }
+}
+
+pub fn require_equipment(edit tx: Tx, wanted: [Name]) {
+  if first_unknown(edit tx, access.equipment(), wanted) is some(name) {
+    fail refusals.unknown_equipment(name)
+  }
+}
+
+// Returns the first of these that isn't the `name` of any of the rows.
+fn first_unknown<T: sql.Named>(edit tx: Tx, rows: sql.Rows<T>, wanted: [Name]) -> Name? {
+  known = Set.of(tx.all<Name>("select name from {rows} where name = any({wanted})"))
+  wanted.first_where(name => not known.has(name))
 }
 
 // Whatever names a routine calls require_routines first, and a deletion has a turn to itself, so of
 // the two at the same time only one is saved.
 pub fn require_unused(edit tx: Tx, name: Name) {
-  caller = tx.one<Name>("""
-    select name from {access.routines()} join {access.versions()}
-      on routine_version.routine = routine.name and routine_version.version = routine.version
-    where {name} = any(callees) order by name limit 1
-    """)
+  caller = tx.one<Name>(
+    "select routine from {latest_versions()} where {name} = any(callees) order by routine limit 1"
+  )
   if caller is some(other) { fail refusals.used_by_routine(other) }
 
   draft = tx.one<Int>("""
@@ -92,13 +107,6 @@ pub fn require_unused(edit tx: Tx, name: Name) {
     order by id limit 1
     """)
   if draft is some(id) { fail refusals.used_by_draft(id) }
-}
-
-pub fn require_equipment(edit tx: Tx, wanted: [Name]) {
-  known = Set.of(tx.all<Name>("select name from {access.equipment()} where name = any({wanted})"))
-  if wanted.first_where(name => not known.has(name)) is some(name) {
-    fail refusals.unknown_equipment(name)
-  }
 }
 
 // The routine's own row has to be there already. Only a cycle through this routine can be new, and
