@@ -20,13 +20,13 @@ pub fn add_routes(edit router: http.Router<Bearer>) {
   writes.add(edit router, "PUT /limits", set_limits)
 }
 
-data Equipment is Json, Row { name: Name }
+data PieceOfEquipment is Json, Row { name: Name }
 
-fn list_equipment(_: SignedIn<Bearer>, paging: owned.Wanted<100>) -> Page<Equipment> {
-  db.page<Equipment>(access.equipment(), "name", paging.page())
+fn list_equipment(_: SignedIn<Bearer>, paging: owned.Wanted<100>) -> Page<PieceOfEquipment> {
+  db.page<PieceOfEquipment>(access.equipment(), "name", paging.page())
 }
 
-fn add_equipment(admin: Staff<Bearer>, edit tx: Tx, new: Equipment) -> http.Response {
+fn add_equipment(admin: Staff<Bearer>, edit tx: Tx, new: PieceOfEquipment) -> http.Response {
   added = tx.execute_and_count(
     "insert into {access.equipment_to_add(admin)} (name) values ({new.name}) on conflict do nothing"
   )
