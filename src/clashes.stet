@@ -226,18 +226,19 @@ fn wrong_states(carry: Carryover, commands: [Command]) -> List<Clash> {
   }
 
   faults = power.find_faults(carry, commands)
-  faults.misfits.map(misfit => wrong_state(commands[misfit.position], misfit.since))
+  faults.misfits.map(misfit => wrong_state(commands, misfit))
     + faults.left_on.map(on => clash(on.at(), :left_on(Leftover { command: on })))
     + faults.not_left_on.map(equipment => clash(seconds_in_day, :not_left_on(Missing {
       equipment,
     })))
 }
 
-fn wrong_state(command: Command, since: On?) -> Clash {
-  clash(command.at, match (since, command.kind) {
-    (some(earlier), _) => :already_on(Repeat { command, earlier })
-    (none, :use) => :used_while_off(Single { command })
-    (none, _) => :already_off(Single { command })
+fn wrong_state(commands: [Command], misfit: power.Misfit) -> Clash {
+  command = commands[misfit.position]
+  clash(command.at, match misfit.since {
+    some(since) => :already_on(Repeat { command, earlier: since.on(commands, command.equipment) })
+    none if command.kind == :use => :used_while_off(Single { command })
+    none => :already_off(Single { command })
   })
 }
 

@@ -48,9 +48,19 @@ pub data Faults {
   not_left_on: List<Name>,  // What's in `ends_on`, and ends the day off.
 }
 
-// The position of a command that finds its equipment in the wrong state, and what that has been on
-// since, if it's on.
-pub data Misfit { position: Int, since: On? }
+// The position of a command that finds its equipment in the wrong state, and since when that has
+// been on, if it is.
+pub data Misfit { position: Int, since: Since? }
+
+// An On that only has its command's position, since copying each of those slows a large plan down.
+pub type Since = day_start | command(Int)
+
+pub fn Since.on(self, commands: [Command], equipment: Name) -> On {
+  match self {
+    :day_start => carried(equipment)
+    :command(position) => :sent(commands[position])
+  }
+}
 
 pub fn find_faults(carry: Carryover, commands: [Command]) -> Faults {
   claim (result.misfits.is_empty() and result.left_on.is_empty() and result.not_left_on.is_empty())
@@ -71,18 +81,23 @@ pub fn find_faults(carry: Carryover, commands: [Command]) -> Faults {
       == result.not_left_on.has(equipment)
   }
 
-  // For each piece of equipment that's on, what it has been on since.
-  var powered = powered_at_start(carry.starts_on), misfits = List<Misfit>()
+  var powered = Map.of(carry.starts_on, equipment => (copy equipment, Since.day_start))
+  var misfits = List<Misfit>()
   for position, command in commands {
     invariant every equipment: Name {
-      powered.get(equipment) == on_since(carry, commands[..position], equipment)
+      stands_for(
+        commands,
+        equipment,
+        powered.get(equipment),
+        on_since(carry, commands[..position], equipment),
+      )
     }
 
     invariant misfits.is_empty() == every i in 0..position { finds_right_state(carry, commands, i) }
     invariant every misfit in misfits { is_real_misfit(carry, commands, misfit) }
 
     match (command.kind, powered.get(command.equipment)) {
-      (:on, none) => powered[command.equipment] = :sent(command)
+      (:on, none) => powered[command.equipment] = :command(position)
       (:use, some(_)) => {}
       (:off, some(_)) => _ = powered.swap_remove(command.equipment)
       (:on, some(since)) => misfits.push(Misfit { position, since })
@@ -90,24 +105,22 @@ pub fn find_faults(carry: Carryover, commands: [Command]) -> Faults {
     }
   }
 
-  prove every equipment, on in powered {
-    on.equipment() == equipment and on_since(carry, commands, equipment) == on
+  ons = powered.map((equipment, since) => since.on(commands, equipment))
+  prove every equipment, since in powered {
+    on_since(carry, commands, equipment) == since.on(commands, equipment)
+      and since.on(commands, equipment).equipment() == equipment
+  }
+
+  prove every on in ons { on_since(carry, commands, on.equipment()) == on }
+  prove every equipment: Name {
+    is_left_on(carry, commands, equipment) == any on in ons { on.equipment() == equipment }
   }
 
   Faults {
     misfits,
-    left_on: not_handed_over(carry, powered.values()),
+    left_on: not_handed_over(carry, ons),
     not_left_on: carry.ends_on.filter(equipment => not powered.has(equipment)),
   }
-}
-
-// Returns what's on as the day starts, by its name.
-fn powered_at_start(starts_on: [Name]) -> Map<Name, On> {
-  claim every equipment: Name {
-    result.get(equipment) == if starts_on.has(equipment) { some(carried(equipment)) } else { none }
-  }
-
-  Map.of(starts_on, equipment => (copy equipment, carried(equipment)))
 }
 
 // Returns those of these whose equipment isn't in `ends_on`.
@@ -168,8 +181,17 @@ pub spec fn on_since(carry: Carryover, commands: [Command], equipment: Name) -> 
   ons_in_force(carry, commands, equipment).first()
 }
 
-pub spec fn is_real_misfit(carry: Carryover, commands: [Command], misfit: Misfit) -> Bool {
+spec fn stands_for(commands: [Command], equipment: Name, since: Since?, on: On?) -> Bool {
+  match since {
+    none => on is none
+    some(:day_start) => on == carried(equipment)
+    some(:command(position)) => 0 <= position < commands.size and on == On.sent(commands[position])
+  }
+}
+
+spec fn is_real_misfit(carry: Carryover, commands: [Command], misfit: Misfit) -> Bool {
   command = commands.get(misfit.position) else return false
-  misfit.since == on_since(carry, commands[..misfit.position], command.equipment)
-    and (misfit.since is not none) == (command.kind == :on)
+  on = on_since(carry, commands[..misfit.position], command.equipment)
+  stands_for(commands, command.equipment, misfit.since, on)
+    and (on is not none) == (command.kind == :on)
 }
