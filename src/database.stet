@@ -166,8 +166,9 @@ pub Migrations is db.Schema {
         """,
     ),
     // A decision can only make a plan start wrongly if that's on its day, or is the next after it.
-    // As one of db_rules, this would make every edit of a draft conflict with every other write to
-    // a plan. As it is, transactions only keep it if they take turns, as ours do.
+    // As one of db_rules, this would have every save of a draft check all the plans, and planners
+    // could no longer commit side by side. As a plain trigger, it only holds because each decision
+    // has its turn alone (writes.stet).
     db.step(
       "approved_plans_hand_over",
       """
@@ -192,9 +193,10 @@ pub Migrations is db.Schema {
           execute function check_handovers()
         """,
     ),
-    // A basis only has names and numbers, and a new routine may reuse both. So as a routine is
-    // deleted, each plan that was approved with it gets a copy of its version. A plan that already
-    // has one was approved with an earlier routine of that name. An older build wouldn't read them.
+    // A basis only has names and numbers, and a routine's versions are deleted with it. So as that
+    // happens, each plan that was approved with it gets a copy of its version. No approval is under
+    // way then, since a deletion has its turn alone. A plan that already has a copy was approved
+    // with an earlier routine of that name. An older build wouldn't read them.
     db.step(
       "keep_deleted_versions_for_plans",
       """
@@ -236,8 +238,8 @@ pub Migrations is db.Schema {
       "not exists (select from routine where routine.name = old.routine)",
     ),
     db_rules.drop("version_is_kept"),
-    // These are plain triggers for the same reason as approved_plans_hand_over, and like it they
-    // need transactions to take turns.
+    // These are plain triggers for the same reason as approved_plans_hand_over. They only hold
+    // because a deletion has its turn alone, so that no save can name the routine meanwhile.
     db.step(
       "named_routines_exist",
       """
