@@ -1,28 +1,30 @@
 # Spacecraft sequence unfolding
 
-An HTTP service on Postgres for a probe whose stored routines start other routines. Instrument teams maintain the routines, and a planner arranges a day's calls. The service unfolds those into one timeline, finds its clashes, and shows the flight director when canceling a branch would leave equipment on. NOTES.md has the rules.
+A distant science probe runs stored routines, which send timed commands and start other routines. This HTTP service checks a day's plan before the probe flies it. Instrument teams maintain the routines, and a planner arranges a day's calls to them. The service unfolds those calls into one timeline and finds its clashes, such as two commands that need the same equipment at once. It also shows the flight director when canceling a routine would leave equipment on. The director can only approve a plan that has no clash.
 
 ## Running it
+
+You need Stet, Postgres 14 or later, and curl 7.82 or later. These commands start the server at http://127.0.0.1:8080 on a development database, and wait until it's up. The example expects that database to be empty.
 
     stet build
     export ADMIN_TOKEN=$(openssl rand -hex 16)
     kit/bin/with-database tmp/main &
+    curl -s --retry 30 --retry-delay 1 --retry-connrefused 127.0.0.1:8080/healthz
 
-That serves http://127.0.0.1:8080 on a development database, and needs Postgres 14 or later installed. To use your own database, set `DATABASE_URL` and run the program by itself. `HOST` and `PORT` say where it listens, and `HOSTS` lists the names that it answers to. A copy has 16 connections to the database unless you set `SQL_POOL`. With fewer than 7, other writes can take all that a token's replacement could use.
+The admin adds a team, a camera and three people. **No route lists accounts, so the admin has to keep each account's id.** The only way to shut someone out is to replace their token, and that takes the id.
 
-Stop every copy of an older build before you start a newer one, since it may not keep the newer one's rules.
-
-Once it's up, this takes a plan from nothing to approved:
-
-    api() { curl -s "127.0.0.1:8080$2" -H "Authorization: Bearer $1" ${3:+--json "$3"}; echo; }
+    api() { curl -s "127.0.0.1:8080$2" -H "Authorization: Bearer $1" ${3:+--json} ${3:+"$3"}; echo; }
     field() { sed "s/.*\"$1\":\"\{0,1\}\([^\",}]*\).*/\1/"; }
-    hire() { api $ADMIN_TOKEN /accounts/$(api $ADMIN_TOKEN /accounts "$1" | field id)/token '{}' | field token; }
+    new_token() { api $ADMIN_TOKEN /accounts/$1/token '{}' | field token; }
 
     api $ADMIN_TOKEN /teams '{"name":"optics"}'
     api $ADMIN_TOKEN /equipment '{"name":"camera"}'
-    engineer=$(hire '{"name":"Eve","role":"engineer","team":"optics"}')
-    planner=$(hire '{"name":"Pat","role":"planner"}')
-    director=$(hire '{"name":"Flo","role":"director"}')
+    eve=$(api $ADMIN_TOKEN /accounts '{"name":"Eve","role":"engineer","team":"optics"}' | field id)
+    pat=$(api $ADMIN_TOKEN /accounts '{"name":"Pat","role":"planner"}' | field id)
+    flo=$(api $ADMIN_TOKEN /accounts '{"name":"Flo","role":"director"}' | field id)
+    engineer=$(new_token $eve) planner=$(new_token $pat) director=$(new_token $flo)
+
+The engineer saves two routines. The planner drafts a day that calls `survey` at second 3600, which is 01:00.
 
     api $engineer /routines '{"name":"snap","steps":[
       {"do":"use","equipment":"camera","command":"expose","seconds":20}, {"do":"wait","seconds":20}]}'
@@ -31,29 +33,88 @@ Once it's up, this takes a plan from nothing to approved:
       {"after":2,"do":"off","equipment":"camera"}]}'
     api $planner /plans '{"day":"2027-03-02","calls":[{"at":3600,"routine":"survey"}]}'
 
-    api $director /plans/1/timeline  # on at 3600, expose at 3605, off at 3627
-    api $director /plans/1/aborts    # canceling run 0 from 3601 to 3627 leaves the camera on
+The director reads the plan's timeline, in which the camera goes on at 3600, exposes at 3605 and goes off at 3627. The next request asks for its abort report.
+
+    api $director /plans/1/timeline
+    api $director /plans/1/aborts
+
+The abort report comes on one line. Here it's laid out, with its fingerprint cut short.
+
+```json
+{
+  "fingerprint": "6fc7d20c…",
+  "hazards": [{
+    "on":  {"at": 3600, "do": "on",  "equipment": "camera", "seconds": 1, "run": 0, "step": 0},
+    "off": {"at": 3627, "do": "off", "equipment": "camera", "seconds": 1, "run": 0, "step": 2},
+    "windows": [{"run": 0, "from": 3601, "until": 3627}]
+  }],
+  "left_on": [],
+  "has_overlap": false,
+  "runs": [{"id": 0, "routine": "survey", "version": 1, "step": 0, "start": 3600, "end": 3627, "last_second": 3627}]
+}
+```
+
+A *run* is one running of a routine, and `runs` says that run 0 is `survey`. The one hazard says that if you cancel run 0 in any second from 3601 to 3627, the camera has had its `on` and never gets its `off`. The empty `left_on` says that the plan leaves nothing on by mistake if nobody cancels. `has_overlap` is false, so no two commands compete for the camera.
+
+You can also ask about one cancel. **It's only shown to be safe if `hazards` and `left_on` are both empty, and `has_overlap` is false.** That's so here, since the cancel comes in time to skip the `on` too.
+
+    api $director "/plans/1/aborts?run=0&at=3600"
+
+A hazard doesn't stop an approval, but a clash does. The check lists no clashes, so the director approves the plan. The fingerprint makes sure that nothing has changed since the director looked.
+
+    api $director /plans/1/check
     seen=$(api $director /plans/1/check | field fingerprint)
     api $director /plans/1/approve "{\"fingerprint\":\"$seen\"}"
 
-And this keeps a heater on from 22:00 on the 2nd to 06:00 on the 3rd, in place of that plan:
+## What's proved, and what's only tested
 
-    api $ADMIN_TOKEN /equipment '{"name":"heater"}'
-    api $engineer /routines '{"name":"warm","steps":[{"do":"on","equipment":"heater"}]}'
-    api $engineer /routines '{"name":"cool","steps":[{"do":"off","equipment":"heater"}]}'
-    api $planner /plans '{"day":"2027-03-02","ends_on":["heater"],
-      "calls":[{"at":3600,"routine":"survey"}, {"at":79200,"routine":"warm"}]}'
-    api $planner /plans '{"day":"2027-03-03","starts_on":["heater"],
-      "calls":[{"at":21600,"routine":"cool"}]}'
+`stet prove` proves the claims in the code for every input, and `stet test --scripts` runs the tests.
 
-    api $director /plans/3/aborts    # canceling run 0 from 0 to 21600 leaves the heater on
-    evening=$(api $director /plans/2/check | field fingerprint)
-    morning=$(api $director /plans/3/check | field fingerprint)
-    api $director /approvals "{\"withdraw\":[1],\"approve\":[
-      {\"id\":2,\"fingerprint\":\"$evening\"}, {\"id\":3,\"fingerprint\":\"$morning\"}]}"
-    api $planner '/handover?day=2027-03-03'  # the heater, from plan 2
+- **Times are exact.** A timeline has just the commands that its routines send, each from the right run and at the sum of the offsets and waits that lead to it. Each run has the right times, version and parent.
+- **A plan is never cut short.** Unfolding refuses it just when it's past the limit on steps or on nesting. The values of those limits are only tested, and so is the earlier refusal of routines that are too large to load.
+- **The search for a routine that starts itself is right** about the routines that it's given. It's only tested that each save gives it the right ones.
+- **The check is empty just when the plan has no clash,** and no equipment is then busy past midnight. Each clash that it lists is real and names its cause. It lists every `past_midnight`, `not_left_on`, `busy_past_midnight` and `too_many_routines`. It's only tested that it lists every clash of the other kinds, and that they're in order of time.
+- **A plan with no clash never runs more routines than the limit,** in whatever order separate branches act within a second. Routines that one run calls in turn are never counted together.
+- **Only a draft with no clash is approved,** and only if it has the fingerprint that the director sent. It's checked in the transaction that approves it, and the versions and limit that it was checked with are passed on to be saved. It's only tested that each change gives a new fingerprint, and that a good plan can be approved.
+- **An approved or withdrawn plan is loaded with the limit that it was approved with,** and asks the database for the same versions. It's only tested that it gets them, even once a routine is deleted.
+- **An approval or a withdrawal asks for a handover check of each day that it changes.** Given plans in order of day, that finds the first which starts with the wrong equipment on. It's only tested that it's given the right plans and that the request is then refused, and so that each approved plan starts with what the one before leaves on.
+- **No cancel leaves equipment on without a warning.** If a cancel would leave something on at any point when the plan has it off, the abort report has a hazard for it, even if you only ask about that cancel.
+- **Each hazard is real.** Its windows only have cancels that skip its `off` and not its `on`, and `runs` has just the runs that they name. The order of hazards and windows is only tested.
+- **A report that reads as safe hides nothing that stays on.** The cancel that you asked about ends the day with nothing on outside `ends_on`, and no equipment gets two commands in one second. `left_on` has just what the plan wrongly leaves on, and `has_overlap` is true just when the check lists an `overlap`.
 
-## Routines
+The proofs take the probe to work as the reference below says. They take two commands to the same equipment in one second in the timeline's order, though the probe may send them either way. That's always an `overlap`, so such a plan can't be approved.
+
+Everything else is only tested. That includes every SQL statement, the JSON that's sent, and that each report is given the right routines, lists and limit. It also includes who may change what, deletions, version numbers, the end of a token, saving several plans together, and what happens when people act at once. The tests compare random plans with a model probe that flies them a second at a time, and the server with a plain model of what it stores.
+
+## Reference
+
+NOTES.md has the rules that must always hold, and a few smaller ones that aren't here.
+
+### Routes
+
+Send a token as `Authorization: Bearer …`. Anyone who has one may read anything. Times in a plan are seconds from the start of its day. A refusal is `{"error": …}`, often with a `code`. A list has `items`, and a `next` to pass as `?after=` if there are more. A write that's repeated under the same `idempotency-key` header gets its first answer, unless it's for a new token.
+
+| Route | Who | Body, or what it shows |
+|-|-|-|
+| `POST /teams`, `POST /equipment` | admin | `name` |
+| `POST /accounts` | admin | `name`, `role` (`engineer`, `planner`, `director` or `admin`), and an engineer's `team`. It shows the `id` |
+| `POST /accounts/:id/token` | admin | A new token, which ends the last one. Account 1 gets 409, since its token is `ADMIN_TOKEN` |
+| `PUT /limits` | director | `max_running` |
+| `POST /routines` | engineer | `name`, `steps`. It shows the `version` |
+| `POST /routines/:name/versions` | its team | `based_on` (the latest version), `steps` |
+| `DELETE /routines/:name` | its team | 204, or 409 `in_use` with the draft or the routine whose latest version names it |
+| `POST /plans` | planner | `day`, `calls` (each with `at` and `routine`), and optional lists `starts_on` and `ends_on` |
+| `PUT /plans/:id` | planner | The same, and `based_on` (the latest revision). A list that's left out is emptied |
+| `POST /plans/:id/approve` | director | `fingerprint`, from a report that's still current |
+| `POST /plans/:id/withdraw` | director | Frees an approved plan's day for another |
+| `POST /approvals` | director | `withdraw`, a list of ids, and `approve`, a list of `id` and `fingerprint`. It shows each plan's new `status` |
+| `GET /handover?day=` | anyone | `starts_on`, which is what the nearest approved plan before that day leaves on, and that plan's id as `from` |
+| `GET /equipment`, `/limits`, `/routines`, `/routines/:name`, `/routines/:name/versions/:version`, `/plans?day=`, `/plans/:id` | anyone | What's stored |
+| `GET /plans/:id/timeline` | anyone | Each run, and each command in order of time |
+| `GET /plans/:id/check` | anyone | The `clashes`, and the versions and limit that it was checked with |
+| `GET /plans/:id/aborts?run=&at=` | anyone | The abort report, for every cancel or just those of one run or second |
+
+### A routine's steps
 
 A step is taken `after` seconds (0 if that's left out) from the end of the step before it, or from the routine's start. Only `wait` and `call` take any of the routine's time.
 
@@ -65,41 +126,17 @@ A step is taken `after` seconds (0 if that's left out) from the end of the step 
 | `call` | `routine` | Starts it, and waits for its last step, but not for what it started alongside |
 | `start` | `routine` | Starts it, and carries on alongside |
 
-A new routine starts at one more than the last version that its name ever had, whichever team saves it, or at 1 if the name was never used. A deleted routine's versions get 404. That doesn't cover a deletion that was made before the server kept these numbers (the migration `remember_deleted_routines`), so a name that was deleted then may have its numbers given out again.
+### Versions and deleted routines
 
-## Routes
+A draft's reports use the latest routines and limit. An approved or withdrawn plan's use those that it was approved with, even once a routine is deleted. Its check is still worked out afresh, so a plan that an older build approved may show a clash, and stays approved. A change to a draft or its routines can renumber its runs, so a run's `id` only carries over to a report with the same `fingerprint`.
 
-Send a token as `Authorization: Bearer …`. Anyone who has one may read anything. Times in a plan are seconds from the start of its day. A refusal is `{"error": …}`, often with a `code`. A list has `items`, and a `next` to pass as `?after=`. A write may have an `idempotency-key`.
+A deleted routine's versions get 404, and any team may reuse its name. The new routine starts at one more than the last version that the name ever had. That doesn't cover a name that was deleted before the migration `remember_deleted_routines`, whose numbers may be given out again.
 
-Writes take turns, across all copies of the server, so one may wait for a large approval, which takes up to about half a minute. It only gets 503 if it isn't done in 5 minutes. Reads don't wait, and nor does replacing a token.
-
-Replacing a token takes under 5 seconds, whatever its account is doing. Nothing is saved under the old token more than 5 seconds after that's answered. A write checks its token again just before it commits, and if that has been replaced, it gets 401 and saves nothing.
-
-| Route | Who | Body, or what it shows |
-|-|-|-|
-| `POST /teams`, `POST /equipment` | admin | `name` |
-| `POST /accounts` | admin | `name`, `role` (`engineer`, `planner`, `director` or `admin`), and an engineer's `team` |
-| `POST /accounts/:id/token` | admin | A new token, which ends the last one. Account 1 gets 409, since its token is `ADMIN_TOKEN` |
-| `PUT /limits` | director | `max_running` |
-| `POST /routines` | engineer | `name`, `steps`. It shows the `version` |
-| `POST /routines/:name/versions` | its team | `based_on` (the latest version), `steps` |
-| `DELETE /routines/:name` | its team | Answers 204, and frees its name for any team. It gets 409 `in_use` if a draft or another routine's latest version names it, and the message says which |
-| `POST /plans` | planner | `day`, and `calls`, each with `at` and `routine`. `starts_on` and `ends_on` list equipment, and are empty if they're left out |
-| `PUT /plans/:id` | planner | `based_on` (the latest revision), `day`, `calls`, `starts_on`, `ends_on`. A list that's left out is emptied |
-| `POST /plans/:id/approve` | director | `fingerprint`, from a report that's still current |
-| `POST /plans/:id/withdraw` | director | Frees an approved plan's day for another |
-| `POST /approvals` | director | `withdraw`, a list of ids, and `approve`, a list of `id` and `fingerprint`. It shows `plans`, with each `id` and new `status` |
-| `GET /handover?day=` | anyone | `starts_on`, which is the `ends_on` of the nearest approved plan before that day, and `from`, which is that plan's id if there is one |
-| `GET /equipment`, `/limits`, `/routines`, `/routines/:name`, `/routines/:name/versions/:version`, `/plans?day=`, `/plans/:id` | anyone | What's stored |
-| `GET /plans/:id/timeline` | anyone | Each run of a routine, and each command in order of time |
-| `GET /plans/:id/check` | anyone | The `clashes`, and the versions and limit that it was checked with |
-| `GET /plans/:id/aborts?run=&at=` | anyone | The `hazards`, or just those of canceling one run, or in one second, what's `left_on`, and `has_overlap` |
-
-A draft's reports use the latest routines and limit. An approved plan's use those that it was approved with, even if one of its routines has since been deleted, or a new one has taken the name. Its check is still worked out afresh, so one that was approved under an earlier count of routines may show a clash, and stays approved. A change to a draft or its routines can renumber its runs, so a run's `id` only carries over to a report with the same `fingerprint`.
+### Clashes
 
 | A clash's `kind` | Means |
 |-|-|
-| `overlap` | A command reaches equipment that's still busy |
+| `overlap` | A command reaches equipment that's still busy, even with a command of the same routine |
 | `already_on`, `already_off`, `used_while_off` | A command finds its equipment in the wrong state |
 | `left_on` | The plan ends with equipment on that isn't in `ends_on` |
 | `not_left_on` | The plan ends with `equipment` off that's in `ends_on` |
@@ -107,51 +144,57 @@ A draft's reports use the latest routines and limit. An approved plan's use thos
 | `too_many_routines` | A routine starts, and more than `max_running` are then running. It's reported once for that second, with the count as `running` |
 | `past_midnight` | A routine doesn't end before midnight |
 
-A run counts from its `start` to its `last_second`, including both. That's its `end` if it sends a command then, but the second before if it only finishes a wait. In each second that it counts, it needs one place, plus the most that any one of the runs that it calls needs then, since those come one after another. A run that the plan or a `start` step began may overlap any other, so a second's count is the sum of what those runs need.
+### How routines at once are counted
 
-A hazard is an `on` command, the `off` that follows it, and `windows`. Canceling a window's `run`, with all that it starts, in any second from `from` to `until` skips that `off` but not that `on`. If the `on` is in another branch, the window is from second 0, since canceling the run before it starts skips the `off` too.
+A run counts from its `start` to its `last_second`, including both, and including while it waits for another. That's its `end` if it starts then, sends a command or starts another then, or is waiting for a run that counts then. A run that only finishes a wait makes room a second earlier.
 
-**A cancel is only shown to be safe if `hazards` and `left_on` are both empty, and `has_overlap` is false.** `has_overlap` is true just when the plan's check lists an `overlap`, whichever `run` and `at` you ask about. The probe may send two commands of one second in either order, and the rest of the report only goes by the timeline's.
+In each second that it counts, a run needs one place, plus the most that any one of the runs that it calls needs then, since those come one after another. A run that the plan or a `start` step began may overlap any other, even one that its parent had finished calling earlier in that second. So a second's count is the sum of what those runs need.
 
-A draft that never switches something off has no `off` to skip, and so no hazard for it. `left_on` has the `on` for each such piece of equipment that isn't in `ends_on`, whichever `run` and `at` you ask about. A plan like that can't be approved. Safe only means that nothing is on when it shouldn't be. A cancel that skips an `on`, and so leaves equipment in `ends_on` off, isn't reported.
+### Abort reports
 
-A routine has at most 1,000 steps, and a plan 5,000 calls. A plan may unfold into 50,000 steps, nested 32 routines deep, and past that its reports and its approval get 422.
+Canceling a run skips each command that it, or anything that it starts, would send in that second or later. The rest of the plan keeps its times, and that includes the run's caller. A run can be canceled before it starts, so if a hazard's `on` is in another branch, the window is from second 0.
 
-## From one day to the next
+Equipment that a draft never switches off has no `off` to skip, and so no hazard. `left_on` has its `on` instead, unless it's in `ends_on`. `run` and `at` never narrow `left_on` or `has_overlap`.
 
-A plan's reports go by its own `starts_on` and `ends_on`, and never by other plans, so a week can be drafted in any order. Equipment in `starts_on` is on, and not busy, as the day starts. Where a report would give its `on` command, it gives `{"equipment": NAME, "carried": true}`. Its first `off` is a hazard, with each window from second 0.
+Safe only means that nothing is on when it shouldn't be. A cancel that skips an `on` isn't reported, even if a later command or `ends_on` needs that equipment.
 
-In order of day, each approved plan's `starts_on` has to equal the `ends_on` of the one before, however many days lie between. The first starts with everything off, and the last may end with anything on. An approval or a withdrawal that would break this gets 409 `handover`, unless another refusal applies. Its message names the earliest plan that would start wrongly, and the equipment that differs.
+### From one day to the next
 
-To change several days together, use `POST /approvals`, which takes 1 to 62 plans with none twice. It makes the withdrawals and then the approvals, in the order given and under the single routes' rules, and only judges the handovers at the end. The first refusal is the answer and names its plan, and nothing is then saved.
+A plan's `starts_on` lists the equipment that's on, and not busy, as its day starts. Its `ends_on` lists what it means to leave on. Its reports go by those lists and never by other plans, so a week can be drafted in any order. Where a report would give the `on` command of equipment in `starts_on`, it gives `{"equipment": NAME, "carried": true}`.
 
-## What's proved, and what's only tested
+A day has at most one approved plan. Each one's `starts_on` has to equal the `ends_on` of the one before, however many days lie between. The first starts with everything off, and the last may end with anything on. An approval or a withdrawal that would break this gets 409 `handover`, unless another refusal applies. Its message names the earliest plan that would start wrongly, and the equipment that differs.
 
-The proofs are about the functions that work out a timeline and its reports, and about the checks that an approval has to pass. Three gaps apply to all of them:
-- **What goes in and comes out is only tested.** That's every SQL statement and the JSON that's sent. It's also that a draft is loaded with the latest routines and the director's current limit, and that each report is given the plan's own lists and limit.
-- **They take the probe to work as NOTES.md says.** For example, all that a cancel doesn't skip keeps its planned time, and a run that only finishes a wait makes room before another starts.
-- **Two commands to the same equipment in one second are taken in the order that the timeline lists them,** though the probe may send them either way. That's always an `overlap`, so it can't be approved, and its abort report says so.
+To change several days together, use `POST /approvals`. It makes the withdrawals and then the approvals, in the order given and under the single routes' rules, and only judges the handovers at the end. The first refusal is the answer and names its plan, and nothing is then saved. This replaces the example's plan with two that keep a heater on from 22:00 to 06:00.
 
-| Proved | Only tested |
-|-|-|
-| **Times are exact.** A timeline has just the commands that its routines send, each from the right run, at the sum of the offsets and waits that lead to it. Each run has the right start, end, version and parent, and is waited for just if it was called. | |
-| **A plan is never cut short.** Unfolding refuses it just when it's past the limit on steps or on nesting. | That those limits are 50,000 and 32, and the earlier refusal of routines that are too large to load. |
-| **The search for a routine that starts itself is right.** It misses no cycle through that routine among those that it's given, and reports none that isn't there. | That it's run on the right routines before each save, and so that no cycle is ever saved. The database checks that too (below). |
-| **The check is empty just when the plan has no clash** of any kind in the table above, starting the day with just `starts_on` on. No equipment at all is then busy past midnight. | |
-| **Each clash is real.** It has the right kind and time, and names what causes it. Every `past_midnight`, `not_left_on` and `busy_past_midnight` is listed. `too_many_routines` is listed once for each crowded second in which a run starts, with the count that's described above. | That all clashes of the other kinds are listed, when there are several. That clashes are in order of time. |
-| **A plan with no clash never runs more routines than the limit,** in whatever order separate branches act within a second. Routines that one run calls in turn are never counted together. | |
-| **Only a draft with no clash is approved,** and only if it has the fingerprint that the director sent. It's loaded and checked in the transaction that approves it, and the versions and limit that it was checked with are the ones passed on to be saved. | That the fingerprint changes whenever the plan, a version or the limit does. That a plan with no clash can be approved. |
-| **An approval or a withdrawal only succeeds once it has asked for a handover check** of each day that it changed. Given plans in order of day, the comparison finds the first that starts wrongly, and just the equipment that differs. | That the check compares the right plans for every one of those days, and refuses what it finds. So it's only tested that each approved plan starts with what the one before leaves on, though the database checks that too (below). That several plans are saved together or not at all. |
-| **An approved or withdrawn plan is loaded with the limit that it was approved with,** and asks the database for the versions that it was approved with. | That it gets those versions, even once a routine has been deleted or its name reused. |
-| **No cancel leaves equipment on without a warning.** If a cancel would leave something on at any point when the plan has it off, the abort report has a hazard for it. That includes a branch that has yet to start, equipment that started the day on, and equipment that a later command switches off. | |
-| **Each hazard is real.** Its `off` is the plan's and undoes its `on`, and its windows have only cancels that skip the `off` and not the `on`. The report's `runs` are just those that the windows name. Narrowing by `run` and `at` keeps every warning about the cancels that fit, and no window that doesn't fit. | The order of the hazards, and of their windows. |
-| **An empty abort report means that nothing extra ends the day on.** `left_on` has just the equipment that the plan leaves on and doesn't have in `ends_on`. If it and `hazards` are both empty, the cancel that you asked about ends the day with nothing on outside `ends_on`. | |
-| **No abort report reads as safe because of the order within a second.** `has_overlap` is true just when the check lists an `overlap`. If the report reads as safe, no equipment gets two commands in one second. | |
+    api $ADMIN_TOKEN /equipment '{"name":"heater"}'
+    api $engineer /routines '{"name":"warm","steps":[{"do":"on","equipment":"heater"}]}'
+    api $engineer /routines '{"name":"cool","steps":[{"do":"off","equipment":"heater"}]}'
+    api $planner /plans '{"day":"2027-03-02","ends_on":["heater"],"calls":[{"at":79200,"routine":"warm"}]}'
+    api $planner /plans '{"day":"2027-03-03","starts_on":["heater"],"calls":[{"at":21600,"routine":"cool"}]}'
 
-Who may change or delete what is only tested, and so are when a routine is `in_use`, how versions are numbered, when a token ends and what happens when people act at once. Random plans are also compared with a model probe that flies them a second at a time, in a random order within each, and the server with a plain model of its routines, deletions, plans, approvals and handovers.
+    evening=$(api $director /plans/2/check | field fingerprint)
+    morning=$(api $director /plans/3/check | field fingerprint)
+    api $director /approvals "{\"withdraw\":[1],\"approve\":[
+      {\"id\":2,\"fingerprint\":\"$evening\"}, {\"id\":3,\"fingerprint\":\"$morning\"}]}"
 
-The database checks these on each commit, whoever makes it:
-- No routine's latest version leads back to it. The list of callees that this follows is just what a version's steps start.
+### Limits
+
+A routine has at most 1,000 steps, and a plan 5,000 calls. A plan may unfold into 50,000 steps, nested 32 routines deep, and past that its reports and its approval get 422. `POST /approvals` takes 1 to 62 plans, with none twice. The probe may run 8 routines at once, until a director sets another `max_running`.
+
+### When a write waits
+
+Writes take turns, across all copies of the server, so one may wait for a large approval, which takes up to about half a minute. It only gets 503 if it isn't done in 5 minutes. Reads don't wait, and nor does replacing a token. A write checks its token again just before it commits, and if that has been replaced, it gets 401 and saves nothing.
+
+### Settings and upgrades
+
+To use your own database, set `DATABASE_URL` and run the program by itself. `HOST` and `PORT` say where it listens, and `HOSTS` lists the names that it answers to. A copy has 16 connections to the database unless you set `SQL_POOL`. With fewer than 7, other writes can take all that a token's replacement could use.
+
+Stop every copy of an older build before you start a newer one, since it may not keep the newer one's rules.
+
+### What the database checks
+
+The database checks these rules on each commit, whoever makes it.
+- No routine's latest version leads back to it.
 - A saved version never changes, and is only deleted with its routine. A routine is always at its latest one.
 - A new version never has a number that a deleted routine of that name had.
 - As a routine is deleted, each approved or withdrawn plan that used it gets a copy of its version, which never changes.
@@ -160,4 +203,4 @@ The database checks these on each commit, whoever makes it:
 - Each approved plan starts with what the one before it leaves on.
 - No draft, and no routine's latest version, names a routine that doesn't exist.
 
-Transactions only make those copies and keep the last two rules if they take turns, as the server's do. So any other that writes has to be at read committed, and begin with `select pg_advisory_xact_lock(1)`.
+The copies and the last two rules depend on writes taking turns. So any other program that writes has to be at read committed, and begin each transaction with `select pg_advisory_xact_lock(1)`.
